@@ -1,6 +1,39 @@
 // Helpers for the tests that call the server.
-import server/scenarios { TestClient, anonymous, as_user }
+import server/scenarios { Reply, TestClient, anonymous, as_user }
 
 pub fn sign_up(name: Str) -> TestClient {
   as_user(name).with_login(anonymous().post("/join", "name={name}&password={name}+password", :form))
+}
+
+// The status and the error's code, as in "409 has_leader".
+pub fn refusal(reply: Reply) -> Text { "{reply.status()} {reply.text_at("error")}" }
+
+// An orchestra, with a client for each kind of person in it.
+pub data Band {
+  path: Text,
+  librarian: TestClient,
+  concertmaster: TestClient,
+  violist: TestClient,  // leads the violas
+  helper: TestClient,
+}
+
+// Its people's names begin with `name`.
+pub fn new_band(name: Str) -> Band {
+  librarian = sign_up("{name}-librarian")
+  path = "/orchestras/{librarian.post("/orchestras", "\{\"name\":\"{name}\"}").text_at("id")}"
+  Band {
+    path,
+    librarian,
+    concertmaster: recruit(librarian, path, "{name}-concertmaster", `{"leads":"violin_1"}`),
+    violist: recruit(librarian, path, "{name}-violist", `{"leads":"viola"}`),
+    helper: recruit(librarian, path, "{name}-helper", `{}`),
+  }
+}
+
+pub fn Band.new_helper(self, name: Str) -> TestClient { recruit(@librarian, @path, name, `{}`) }
+
+fn recruit(librarian: TestClient, path: Str, name: Str, seat: Str) -> TestClient {
+  person = sign_up(name)
+  expect librarian.put("{path}/people/{name}", seat).status() == 200
+  person
 }

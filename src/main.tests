@@ -2,7 +2,7 @@
 import server/access_test { Customer }
 import server/request_search
 import server/scenarios { anonymous, kill, start }
-import ./clients { sign_up }
+import ./clients { new_band, refusal, sign_up }
 
 with scenarios
 
@@ -23,11 +23,53 @@ test "a member founds up to ten orchestras, which outlast a crash" {
   })
 }
 
-fn set_up_customer(name: Str) -> Customer { Customer { people: [sign_up(name)] } }
+test "a librarian seats people, with one leader to a section" {
+  with_server(() => {
+    band = new_band("a")
+    people = "{band.path}/people"
+    expect band.helper.get("/orchestras").text_at("orchestras.0.name") == "a"
+    expect band.helper.get(people).json_at("people.2")
+      == `{"name":"a-violist","is_librarian":false,"leads":"viola"}`
+
+    expect refusal(band.helper.put("{people}/a-helper", `{"leads":"bass"}`)) == "403 not_librarian"
+    expect band.librarian.put("{people}/nobody", `{}`).status() == 404
+    expect refusal(band.librarian.put("{people}/a-helper", `{"leads":"viola"}`)) == "409 has_leader"
+
+    expect band.librarian.delete("{people}/a-violist").status() == 204
+    expect band.violist.get(people).status() == 404
+    expect band.librarian.put("{people}/a-helper", `{"leads":"viola"}`).status() == 200
+  })
+}
+
+test "an orchestra keeps a librarian" {
+  with_server(() => {
+    band = new_band("a")
+    own_seat = "{band.path}/people/a-librarian"
+    expect band.librarian.put(own_seat, `{}`).status() == 409
+    expect band.librarian.delete(own_seat).status() == 409
+
+    expect band.librarian.put("{band.path}/people/a-helper", `{"is_librarian":true}`).status()
+      == 200
+    expect band.librarian.delete(own_seat).status() == 204
+  })
+}
+
+// The next two tests find each route by themselves, and start from an orchestra like this one.
+fn set_up_customer(name: Str) -> Customer {
+  band = new_band(name)
+  spare = band.new_helper("{name}-spare")
+  Customer {
+    people: [band.librarian, band.concertmaster, band.violist, band.helper],
+    leavers: [(spare, band.librarian.new_request("DELETE", "{band.path}/people/{name}-spare", ""))],
+  }
+}
 
 test "each route keeps orchestras apart" {
   set_time_limit(5m)
-  access_test.run(with_server, set_up_customer)
+
+  // An account belongs to no orchestra, so any librarian may seat any member by their name.
+  seating = "PUT /orchestras/:orchestra_id/people/:name"
+  access_test.run(with_server, set_up_customer, [:shared_input(seating, "name")])
 }
 
 test "no sequence of requests breaks a rule" (seed: request_search.Seed) {

@@ -1,6 +1,12 @@
-// The stored data, and the rules that every change to it has to follow.
+// The stored data, and the rules that every change to it has to follow. The tables are private, so
+// the routes reach them only through library.stet.
+part library
+
+import error
+import server/http { SignedIn }
 import server/saved_state { Tx }
 import server/store
+import ./score { Section }
 
 pub type Name = Text
   where not it.is_blank() and it.char_count() <= 120, "must have 1 to 120 characters"
@@ -13,8 +19,28 @@ pub OrchestraIndexes is store.Indexes<Text, Orchestra> {
   fn add_keys(edit self, _id: Text, orchestra: Orchestra) { @founder.add(orchestra.founder_id) }
 }
 
+// One person's place in an orchestra. Anyone who has one may help with the copying.
+pub data Seat { is_librarian: Bool = false, leads: Section? = none }
+
+pub data SeatIndexes {
+  person: store.Index<Text>,
+  librarians: store.Index<Text>,      // by orchestra
+  leader: store.Index<(Text, Text)>,  // by orchestra and section
+}
+
+pub SeatIndexes is store.Indexes<(Text, Text), Seat> {
+  fn add_keys(edit self, key: (Text, Text), seat: Seat) {
+    (orchestra_id, person_id) = key
+    @person.add(person_id)
+    if seat.is_librarian { @librarians.add(orchestra_id) }
+    if seat.leads is some(section) { @leader.add_unique((orchestra_id, section.name)) }
+  }
+}
+
+// Every key begins with an orchestra's id.
 pub type State {
   orchestras: store.Table<Text, Orchestra, store.InMemory, OrchestraIndexes> = store.Table(),
+  seats: store.Table<(Text, Text), Seat, store.InMemory, SeatIndexes> = store.Table(),
 }
 
 pub State is store.Tables
@@ -26,20 +52,41 @@ pub State is saved_state.Stored {
 
   fn rules(before: State, after: State, edit tx: Tx) {
     // A new table won't compile until it's listed here.
-    State { orchestras } = after
+    State { orchestras: _, seats } = after
 
-    few_orchestras = orchestras.all_new_values(
-      before.orchestras,
-      orchestra => orchestra.founder_id,
-      id => orchestras.count_by(it => it.founder, id) <= 10,
-    )
-    tx.guard_rule("orchestra quota", few_orchestras, message: "You can found up to 10 orchestras.")
+    librarians_seat_people = seats.all_changes(before.seats, ((orchestra_id, _), _, _) => {
+      before.is_librarian(tx.user_id, orchestra_id) or not before.orchestras.has(orchestra_id)
+    })
+
+    kept_seats = tx.keeps_rule("only a librarian seats people", librarians_seat_people)
+    proved require kept_seats
+
+    guard_limits(before, after, edit tx)
   }
 }
 
-// Returns the new orchestra's id.
-pub fn State.found_orchestra(edit self, edit tx: Tx, name: Name) -> Text {
-  id = tx.new_id()
-  @orchestras.insert(id, Orchestra { name, founder_id: tx.user_id })
-  id
+// A request may break these, and then gets 409 with the message.
+fn guard_limits(before: State, after: State, edit tx: Tx) {
+  has_librarian = after.seats.all_changes(before.seats, ((orchestra_id, _), _, _) => {
+    after.seats.count_by(it => it.librarians, orchestra_id) > 0
+  })
+
+  tx.guard_rule("a librarian stays", has_librarian, message: "An orchestra needs a librarian.")
+
+  few_orchestras = after.orchestras.all_new_values(
+    before.orchestras,
+    orchestra => orchestra.founder_id,
+    id => after.orchestras.count_by(it => it.founder, id) <= 10,
+  )
+  tx.guard_rule("orchestra quota", few_orchestras, message: "You can found up to 10 orchestras.")
+
+  few_seats = after.seats.all_changes(before.seats, ((orchestra_id, _), _, _) => {
+    after.seats.count_under(orchestra_id) <= 500
+  })
+
+  tx.guard_rule("seat quota", few_seats, message: "An orchestra can have up to 500 people.")
+}
+
+fn State.is_librarian(self, person_id: Str, orchestra_id: Str) -> Bool {
+  @seats.get((orchestra_id, person_id)) is some(seat) and seat.is_librarian
 }

@@ -1,0 +1,64 @@
+// What the routes may read and change. Each function takes a Viewer, and reaches only the rows of
+// that viewer's orchestra.
+part of state
+
+// Someone who has a seat in an orchestra. Only this module can make one, and it can't be saved, so
+// each request looks the seat up again.
+pub check Viewer { orchestra_id: Text, pub readonly person_id: Text, seat: Seat }
+
+pub fn State.reader(self, caller: SignedIn<Text>, orchestra_id: Str) -> Viewer {
+  @viewer(caller.id, orchestra_id)
+}
+
+pub fn State.writer(self, tx: Tx, orchestra_id: Str) -> Viewer { @viewer(tx.user_id, orchestra_id) }
+
+// An outsider gets 404, as if the orchestra didn't exist.
+fn State.viewer(self, person_id: Str, orchestra_id: Str) -> Viewer {
+  Viewer { orchestra_id, person_id, seat: error.found(@seats.get((orchestra_id, person_id))) }
+}
+
+fn Viewer.key(self, id: Str) -> (Text, Text) { (@orchestra_id, id) }
+
+pub fn Viewer.must_be_librarian(self) {
+  if not @seat.is_librarian {
+    fail error.forbidden("Only a librarian can do that.", code: "not_librarian")
+  }
+}
+
+// ## Orchestras and their people
+
+// The founder becomes the first librarian. Returns the new orchestra's id.
+pub fn State.found_orchestra(edit self, edit tx: Tx, name: Name) -> Text {
+  id = tx.new_id()
+  @orchestras.insert(id, Orchestra { name, founder_id: tx.user_id })
+  @seats.insert((id, tx.user_id), Seat { is_librarian: true })
+  id
+}
+
+// A page of the caller's own orchestras, with their ids.
+pub fn State.orchestras_of(self, caller: SignedIn<Text>, cursor: Str) -> store.Page<(Text, Name)> {
+  @seats.all_with_key(it => it.person, caller.id).page(cursor, 100, ((id, _), _) => {
+    orchestra = @orchestras.get(id) else panic("a seat is in an orchestra")
+    (copy id, orchestra.name)
+  })
+}
+
+// Each person's id and seat.
+pub fn State.people(self, viewer: Viewer) -> List<(Text, Seat)> {
+  @seats.all().under(viewer.orchestra_id).to_list().map((((_, id), seat)) => (copy id, seat))
+}
+
+pub fn State.seat(edit self, viewer: Viewer, person_id: Str, seat: Seat) {
+  viewer.must_be_librarian()
+  if @seats.has_conflict(viewer.key(person_id), seat) {
+    fail error.conflict("That section already has a leader.", code: "has_leader")
+  }
+
+  @seats.put(viewer.key(person_id), seat)
+}
+
+pub fn State.unseat(edit self, viewer: Viewer, person_id: Str) {
+  viewer.must_be_librarian()
+  if not @seats.has(viewer.key(person_id)) { fail error.not_found() }
+  @seats.remove(viewer.key(person_id))
+}

@@ -1,0 +1,6 @@
+// The bowings of one piece.
+import json { Json }
+
+// The concertmaster leads the first violins.
+pub type Section = violin_1 | violin_2 | viola | cello | bass
+pub Section is Json

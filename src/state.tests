@@ -1,0 +1,40 @@
+// These tests break each rule in `State.rules` on purpose. The routes never do, so nothing else
+// would notice if a rule were weakened.
+
+// An orchestra "o", with a librarian, a leader of the violas and a helper.
+fn sample_state() -> State {
+  var state = State {}
+  state.orchestras.insert("o", Orchestra { name: "Sinfonia", founder_id: "librarian" })
+  state.seats.insert(("o", "librarian"), Seat { is_librarian: true })
+  state.seats.insert(("o", "violist"), Seat { leads: :viola })
+  state.seats.insert(("o", "helper"), Seat {})
+  state
+}
+
+// Returns whether the rules let this person make this edit to the sample.
+fn is_allowed(person_id: Str, make_edit: fn(edit State)) -> Bool {
+  before = sample_state()
+  var after = copy before, tx = saved_state.fake_tx(person_id, Moment.epoch())
+  make_edit(edit after)
+  saved_state.run_rules(before, after, edit tx)
+  tx.broken_rule is none
+}
+
+test "only a librarian seats people" {
+  person = each("librarian", "violist", "helper", "outsider")
+  expect is_allowed(person, state => state.seats.put(("o", person), Seat {
+    is_librarian: true,
+    leads: :bass,
+  })) == (person == "librarian")
+
+  expect is_allowed(person, state => state.seats.remove(("o", "helper"))) == (person == "librarian")
+}
+
+test "an orchestra has up to 500 people" {
+  size = each(500, 501)
+  allowed = is_allowed("librarian", state => {
+    for i in 3..size { state.seats.insert(("o", "{i}"), Seat {}) }
+  })
+
+  expect allowed == (size == 500)
+}
