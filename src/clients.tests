@@ -1,4 +1,5 @@
 // Helpers for the tests that call the server.
+import json
 import server/scenarios { Reply, TestClient, anonymous, as_user }
 
 pub fn sign_up(name: Str) -> TestClient {
@@ -36,4 +37,11 @@ fn recruit(librarian: TestClient, path: Str, name: Str, seat: Str) -> TestClient
   person = sign_up(name)
   expect librarian.put("{path}/people/{name}", seat).status() == 200
   person
+}
+
+// Adds a piece of 12 measures, and returns its path.
+pub fn Band.add_piece(self, title: Str, first_rehearsal: Str = "2027-03-10") -> Text {
+  body =
+    json.object().put("title", title).put("first_rehearsal", first_rehearsal).put("measures", 12)
+  "{@path}/pieces/{@librarian.post("{@path}/pieces", body.finish()).text_at("id")}"
 }

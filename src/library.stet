@@ -62,3 +62,44 @@ pub fn State.unseat(edit self, viewer: Viewer, person_id: Str) {
   if not @seats.has(viewer.key(person_id)) { fail error.not_found() }
   @seats.remove(viewer.key(person_id))
 }
+
+// ## Pieces
+
+// The pieces with their ids, earliest rehearsal first. Ties stay in the order they were added.
+pub fn State.pieces_by_rehearsal(self, viewer: Viewer) -> List<(Text, Piece)> {
+  rows = @pieces.all().under(viewer.orchestra_id).to_list()
+  rows
+    .map((((_, id), piece)) => (copy id, copy piece))
+    .sorted_by(((_, piece)) => piece.first_rehearsal)
+}
+
+pub fn State.piece(self, viewer: Viewer, piece_id: Str) -> Piece {
+  error.found(@pieces.get(viewer.key(piece_id)))
+}
+
+pub fn State.add_piece(edit self, viewer: Viewer, piece_id: Str, take piece: Piece) {
+  viewer.must_be_librarian()
+  @pieces.insert(viewer.key(piece_id), piece)
+}
+
+// The number of measures can't change, since the bowings and the pages depend on it.
+pub fn State.amend_piece(
+  edit self,
+  viewer: Viewer,
+  piece_id: Str,
+  title: Name?,
+  first_rehearsal: time.Date?,
+) -> Piece {
+  viewer.must_be_librarian()
+  var piece = @piece(viewer, piece_id)
+  if title is some(new_title) { piece.title = new_title }
+  if first_rehearsal is some(date) { piece.first_rehearsal = date }
+  @pieces.put(viewer.key(piece_id), piece)
+  piece
+}
+
+pub fn State.remove_piece(edit self, viewer: Viewer, piece_id: Str) {
+  viewer.must_be_librarian()
+  _ = @piece(viewer, piece_id)
+  @pieces.remove(viewer.key(piece_id))
+}

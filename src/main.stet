@@ -11,11 +11,13 @@ import server/members
 import server/saved_state
 import ./accounts
 import ./orchestras
+import ./pieces
 import ./state { database }
 
 fn add_routes(edit router: http.Router<Text>) {
   accounts.add_routes(edit router)
   orchestras.add_routes(edit router)
+  pieces.add_routes(edit router)
   router.health("/healthz", () => true)
 }
 

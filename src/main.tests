@@ -54,10 +54,31 @@ test "an orchestra keeps a librarian" {
   })
 }
 
+test "pieces are listed by first rehearsal, which a librarian can move" {
+  with_server(() => {
+    band = new_band("a")
+    pieces = "{band.path}/pieces"
+    serenade = band.add_piece("Serenade", "2027-04-01")
+    suite = band.add_piece("Suite", "2027-03-15")
+    expect band.helper.get(pieces).text_at("pieces.0.title") == "Suite"
+
+    sooner = `{"first_rehearsal":"2027-03-02"}`
+    expect refusal(band.violist.patch(serenade, sooner)) == "403 not_librarian"
+    expect band.librarian.patch(serenade, `{"measures":3}`).status() == 400
+    expect band.librarian.patch(serenade, sooner).text_at("title") == "Serenade"
+    expect band.helper.get(pieces).text_at("pieces.0.title") == "Serenade"
+
+    expect band.librarian.delete(suite).status() == 204
+    expect band.librarian.delete(suite).status() == 404
+    expect band.helper.get(pieces).int_at("pieces.size") == 1
+  })
+}
+
 // The next two tests find each route by themselves, and start from an orchestra like this one.
 fn set_up_customer(name: Str) -> Customer {
   band = new_band(name)
   spare = band.new_helper("{name}-spare")
+  _ = band.add_piece("{name} suite")
   Customer {
     people: [band.librarian, band.concertmaster, band.violist, band.helper],
     leavers: [(spare, band.librarian.new_request("DELETE", "{band.path}/people/{name}-spare", ""))],

@@ -3,10 +3,11 @@
 part library
 
 import error
+import time
 import server/http { SignedIn }
 import server/saved_state { Tx }
 import server/store
-import ./score { Section }
+import ./score { Measure, Section }
 
 pub type Name = Text
   where not it.is_blank() and it.char_count() <= 120, "must have 1 to 120 characters"
@@ -37,10 +38,13 @@ pub SeatIndexes is store.Indexes<(Text, Text), Seat> {
   }
 }
 
+pub data Piece { title: Name, first_rehearsal: time.Date, measures: Measure }
+
 // Every key begins with an orchestra's id.
 pub type State {
   orchestras: store.Table<Text, Orchestra, store.InMemory, OrchestraIndexes> = store.Table(),
   seats: store.Table<(Text, Text), Seat, store.InMemory, SeatIndexes> = store.Table(),
+  pieces: store.Table<(Text, Text), Piece> = store.Table(),
 }
 
 pub State is store.Tables
@@ -52,7 +56,7 @@ pub State is saved_state.Stored {
 
   fn rules(before: State, after: State, edit tx: Tx) {
     // A new table won't compile until it's listed here.
-    State { orchestras: _, seats } = after
+    State { orchestras: _, seats, pieces } = after
 
     librarians_seat_people = seats.all_changes(before.seats, ((orchestra_id, _), _, _) => {
       before.is_librarian(tx.user_id, orchestra_id) or not before.orchestras.has(orchestra_id)
@@ -60,6 +64,13 @@ pub State is saved_state.Stored {
 
     kept_seats = tx.keeps_rule("only a librarian seats people", librarians_seat_people)
     proved require kept_seats
+
+    librarians_keep_catalog = pieces.all_changes(before.pieces, ((orchestra_id, _), _, _) => {
+      before.is_librarian(tx.user_id, orchestra_id)
+    })
+
+    kept_catalog = tx.keeps_rule("only a librarian changes the catalog", librarians_keep_catalog)
+    proved require kept_catalog
 
     guard_limits(before, after, edit tx)
   }
@@ -85,6 +96,17 @@ fn guard_limits(before: State, after: State, edit tx: Tx) {
   })
 
   tx.guard_rule("seat quota", few_seats, message: "An orchestra can have up to 500 people.")
+
+  few_pieces = after.pieces.all_changes(before.pieces, ((orchestra_id, _), _, _) => {
+    pieces = after.pieces.all().under(orchestra_id).values()
+    pieces.size <= 500 and pieces.sum(piece => Int(piece.measures)) <= 200_000
+  })
+
+  tx.guard_rule(
+    "piece quota",
+    few_pieces,
+    message: "An orchestra can have up to 500 pieces, with 200,000 measures in all.",
+  )
 }
 
 fn State.is_librarian(self, person_id: Str, orchestra_id: Str) -> Bool {

@@ -1,6 +1,10 @@
 // These tests break each rule in `State.rules` on purpose. The routes never do, so nothing else
 // would notice if a rule were weakened.
 
+fn piece_of(measures: Measure) -> Piece {
+  Piece { title: "Suite", first_rehearsal: time.date(Moment.epoch()), measures }
+}
+
 // An orchestra "o", with a librarian, a leader of the violas and a helper.
 fn sample_state() -> State {
   var state = State {}
@@ -37,4 +41,19 @@ test "an orchestra has up to 500 people" {
   })
 
   expect allowed == (size == 500)
+}
+
+test "only a librarian changes the catalog" {
+  person = each("librarian", "violist", "helper", "outsider")
+  allowed = is_allowed(person, state => state.pieces.insert(("o", "new"), piece_of(4)))
+  expect allowed == (person == "librarian")
+}
+
+test "an orchestra has up to 500 pieces, with 200,000 measures in all" {
+  (count, measures, fits) = each((500, 400, true), (501, 1, false), (500, 401, false))
+  allowed = is_allowed("librarian", state => {
+    for i in state.pieces.size()..count { state.pieces.insert(("o", "{i}"), piece_of(measures)) }
+  })
+
+  expect allowed == fits
 }
