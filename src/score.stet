@@ -1,5 +1,9 @@
-// The bowings of one piece.
+// The bowings of one piece: what each section's leader has decided for each measure, and when.
+//
+// Each decision raises the score's revision. A page of a copy remembers the revision that it was
+// copied from, which is enough to tell which of its measures have changed since.
 import json { Json }
+import server/store
 
 // The concertmaster leads the first violins.
 pub type Section = violin_1 | violin_2 | viola | cello | bass
@@ -7,3 +11,129 @@ pub Section is Json
 
 // Measures are numbered straight through a piece.
 pub type Measure = Int where 1 <= it <= 10_000
+
+// What to pencil over one measure, in the leader's words. "" means that it's played as printed.
+pub type Mark = Text where it.size <= 120
+
+pub type Revision = Size
+
+// A leader who confirms a mark moves `decided_at`, and leaves `changed_at` as it was.
+data Decision { mark: Mark, changed_at: Revision, decided_at: Revision }
+
+// Each measure has a place for each section, in the order of Section's cases.
+pub type Score { pub readonly revision: Revision = 0, measures: List<[Decision?; 5]> }
+  claim every places in @measures {
+    every place in places {
+      if place is some(made) { 1 <= made.changed_at <= made.decided_at <= @revision }
+    }
+  }
+
+pub Score is store.Row
+
+pub fn Score.new(measures: Measure) -> Score {
+  claim result.size() == measures
+  claim every section: Section, measure: Int { not result.is_settled(section, measure) }
+
+  Score { measures: List.filled(measures, [none; 5]) }
+}
+
+// The number of measures.
+pub fn Score.size(self) -> Size { @measures.size }
+
+fn Score.decision(self, section: Section, measure: Int) -> read Decision? {
+  if not (1 <= measure <= @measures.size) { return none }
+  @measures[measure - 1][Int(section)]
+}
+
+// The leader's latest mark, settled or not. It's none until they first decide the measure.
+pub fn Score.mark(self, section: Section, measure: Int) -> Str? {
+  @decision(section, measure)?.mark
+}
+
+// A measure is settled once the section's leader has decided it, and for as long as the
+// concertmaster's mark stays the one that they followed.
+pub fn Score.is_settled(self, section: Section, measure: Int) -> Bool {
+  own = @decision(section, measure) else return false
+  @has_lead(measure, as_of: own.decided_at)
+}
+
+pub fn Score.has_changed(self, section: Section, measure: Int, since: Revision) -> Bool {
+  @decision(section, measure) is some(own) and own.changed_at > since
+}
+
+// Whether the concertmaster had made their present mark by that revision.
+fn Score.has_lead(self, measure: Int, as_of: Revision) -> Bool {
+  @decision(:violin_1, measure) is some(lead) and lead.changed_at <= as_of
+}
+
+pub type Refusal = past_the_end | unknown_revision | concertmaster_first | lead_not_seen
+
+// `seen` is the revision at which the leader last read the concertmaster's marks. Without it, a
+// change made while they were deciding would count as one that they had followed.
+fn Score.check_passage(self, section: Section, first: Measure, size: Size, seen: Revision) {
+  if first + size - 1 > @size() { fail Refusal.past_the_end }
+  if seen > @revision { fail Refusal.unknown_revision }
+  if section is :violin_1 { return }
+  for measure in first..first + size {
+    if not @is_settled(:violin_1, measure) { fail Refusal.concertmaster_first }
+    if @has_changed(:violin_1, measure, seen) { fail Refusal.lead_not_seen }
+  }
+}
+
+// Settles a passage for one section. It begins at `first`, and has a mark for each measure.
+pub fn Score.decide(edit self, section: Section, first: Measure, marks: [Mark], seen: Revision) {
+  claim if fails { identical(self, old self) }
+  claim if succeeds {
+    @revision == old @revision + 1 and @size() == (old self).size()
+  }
+
+  // The concertmaster goes first, and nothing else holds a leader up.
+  claim succeeds
+    == (first + marks.size - 1 <= (old self).size()
+      and seen <= old @revision
+      and (section is :violin_1 or every measure in first..first + marks.size {
+        (old self).is_settled(:violin_1, measure)
+          and not (old self).has_changed(:violin_1, measure, seen)
+      }))
+
+  // The passage is settled with these marks, and no other mark moves.
+  claim if succeeds {
+    every other: Section, measure: Int {
+      if other == section and first <= measure < first + marks.size {
+        @is_settled(other, measure) and @mark(other, measure) == marks[measure - first]
+      } else {
+        @mark(other, measure) == (old self).mark(other, measure)
+      }
+    }
+  }
+
+  // Any other measure stays settled unless the concertmaster's mark on it has changed.
+  claim every other: Section, measure: Int {
+    if not (other == section and first <= measure < first + marks.size) {
+      @is_settled(other, measure)
+        == ((old self).is_settled(other, measure)
+          and @mark(:violin_1, measure) == (old self).mark(:violin_1, measure))
+    }
+  }
+
+  // Whichever revision a page was copied from, just the marks that differ become news to it.
+  claim every other: Section, measure: Int, since: Revision {
+    if since <= old @revision {
+      @has_changed(other, measure, since)
+        == ((old self).has_changed(other, measure, since)
+          or @mark(other, measure) != (old self).mark(other, measure))
+    }
+  }
+
+  @check_passage(section, first, marks.size, seen)
+  @revision += 1
+  for offset, mark in marks {
+    edit place = @measures[first + offset - 1][Int(section)]
+    place = decided(place, mark, @revision)
+  }
+}
+
+fn decided(earlier: Decision?, mark: Mark, now: Revision) -> Decision {
+  changed_at = if earlier is some(made) and made.mark == mark { made.changed_at } else { now }
+  Decision { mark, changed_at, decided_at: now }
+}

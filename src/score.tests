@@ -1,0 +1,41 @@
+// Four measures, of which the concertmaster has settled the first three.
+fn led_score() -> Score {
+  var score = Score(4)
+  score.decide(:violin_1, 1, ["down", "", "up"], seen: 0)
+  score
+}
+
+fn Score.settled(self, section: Section) -> List<Int> {
+  [1, 2, 3, 4].filter(measure => @is_settled(section, measure))
+}
+
+test "a section follows the concertmaster" {
+  var score = led_score()
+  expect score.decide(:viola, 3, ["up", "down"], seen: 1) fails :concertmaster_first
+  expect score.decide(:viola, 1, ["up"], seen: 0) fails :lead_not_seen
+  expect score.decide(:viola, 1, ["up"], seen: 2) fails :unknown_revision
+  expect score.settled(:viola) == []
+
+  score.decide(:viola, 2, ["up", "down"], seen: 1)
+  expect score.settled(:viola) == [2, 3] and score.settled(:cello) == []
+  expect score.mark(:viola, 2) == "up"
+}
+
+test "a passage ends with the piece" {
+  var score = led_score()
+  expect score.decide(:violin_1, 4, ["up", "down"], seen: 0) fails :past_the_end
+  score.decide(:violin_1, 4, ["up"], seen: 0)
+  expect score.settled(:violin_1) == [1, 2, 3, 4]
+}
+
+test "the concertmaster's change unsettles just that measure, until the leader decides it again" {
+  var score = led_score()
+  score.decide(:viola, 1, ["down", "", "up"], seen: 1)
+  score.decide(:violin_1, 1, ["down", "up", "up"], seen: 0)
+  expect score.settled(:violin_1) == [1, 2, 3] and score.settled(:viola) == [1, 3]
+  expect score.has_changed(:violin_1, 2, since: 2) and not score.has_changed(:violin_1, 1, since: 2)
+
+  expect score.decide(:viola, 2, [""], seen: 2) fails :lead_not_seen
+  score.decide(:viola, 2, [""], seen: 3)
+  expect score.settled(:viola) == [1, 2, 3] and not score.has_changed(:viola, 2, since: 2)
+}
