@@ -45,3 +45,20 @@ pub fn Band.add_piece(self, title: Str, first_rehearsal: Str = "2027-03-10") -> 
     json.object().put("title", title).put("first_rehearsal", first_rehearsal).put("measures", 12)
   "{@path}/pieces/{@librarian.post("{@path}/pieces", body.finish()).text_at("id")}"
 }
+
+// Settles a passage, having just read the concertmaster's marks.
+pub fn decide(
+  leader: TestClient,
+  piece: Str,
+  section: Str,
+  first: Int,
+  last: Int,
+  marks: [(Int, Str)] = [],
+) -> Reply {
+  seen = leader.get("{piece}/bowings/violin_1").int_at("revision")
+  listed = marks.map(((measure, mark)) => SentMark { measure, mark })
+  body = json.object().put("first", first).put("last", last).put("seen", seen).put("marks", listed)
+  leader.post("{piece}/bowings/{section}", body.finish())
+}
+
+data SentMark is json.Json { measure: Int, mark: Text }

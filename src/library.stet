@@ -79,6 +79,7 @@ pub fn State.piece(self, viewer: Viewer, piece_id: Str) -> Piece {
 
 pub fn State.add_piece(edit self, viewer: Viewer, piece_id: Str, take piece: Piece) {
   viewer.must_be_librarian()
+  @scores.insert(viewer.key(piece_id), Score(piece.measures))
   @pieces.insert(viewer.key(piece_id), piece)
 }
 
@@ -102,4 +103,29 @@ pub fn State.remove_piece(edit self, viewer: Viewer, piece_id: Str) {
   viewer.must_be_librarian()
   _ = @piece(viewer, piece_id)
   @pieces.remove(viewer.key(piece_id))
+  @scores.remove(viewer.key(piece_id))
+}
+
+// ## Bowings
+
+pub fn State.score(self, viewer: Viewer, piece_id: Str) -> Score {
+  error.found(@scores.get(viewer.key(piece_id)))
+}
+
+pub fn State.decide(
+  edit self,
+  viewer: Viewer,
+  piece_id: Str,
+  section: Section,
+  first: Measure,
+  marks: [Mark],
+  seen: Revision,
+) {
+  if viewer.seat.leads != section {
+    fail error.forbidden("Only that section's leader can decide its bowings.", code: "not_leader")
+  }
+
+  var bowings = @score(viewer, piece_id)
+  bowings.decide(section, first, marks, seen)
+  @scores.put(viewer.key(piece_id), bowings)
 }

@@ -10,6 +10,7 @@ import server/http
 import server/members
 import server/saved_state
 import ./accounts
+import ./bowings
 import ./orchestras
 import ./pieces
 import ./state { database }
@@ -18,6 +19,7 @@ fn add_routes(edit router: http.Router<Text>) {
   accounts.add_routes(edit router)
   orchestras.add_routes(edit router)
   pieces.add_routes(edit router)
+  bowings.add_routes(edit router)
   router.health("/healthz", () => true)
 }
 

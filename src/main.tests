@@ -2,7 +2,7 @@
 import server/access_test { Customer }
 import server/request_search
 import server/scenarios { anonymous, kill, start }
-import ./clients { new_band, refusal, sign_up }
+import ./clients { decide, new_band, refusal, sign_up }
 
 with scenarios
 
@@ -74,11 +74,55 @@ test "pieces are listed by first rehearsal, which a librarian can move" {
   })
 }
 
+test "the concertmaster decides first, and each leader decides only for their own section" {
+  with_server(() => {
+    band = new_band("a")
+    piece = band.add_piece("Suite")
+    expect refusal(decide(band.violist, piece, "viola", 1, 4)) == "409 concertmaster_first"
+    expect refusal(decide(band.violist, piece, "violin_1", 1, 4)) == "403 not_leader"
+    expect refusal(decide(band.librarian, piece, "violin_1", 1, 4)) == "403 not_leader"
+    expect decide(band.concertmaster, piece, "violin_1", 1, 8, [(2, "down")]).status() == 200
+    expect refusal(decide(band.concertmaster, piece, "viola", 1, 4)) == "403 not_leader"
+
+    expect refusal(band.violist.post("{piece}/bowings/viola", `{"first":1,"last":4}`))
+      == "409 lead_not_seen"
+    expect decide(band.violist, piece, "viola", 1, 8, [(3, "up")]).status() == 200
+    expect decide(band.concertmaster, piece, "violin_1", 1, 4, [(2, "up")]).status() == 200
+
+    violas = band.helper.get("{piece}/bowings/viola")
+    expect violas.json_at("marks") == `[{"measure":3,"mark":"up"}]`
+    expect violas.json_at("unsettled") == `[{"first":2,"last":2},{"first":9,"last":12}]`
+  })
+}
+
+test "a passage that makes no sense is refused" {
+  with_server(() => {
+    band = new_band("a")
+    bowings = "{band.add_piece("Suite")}/bowings/violin_1"
+    passages = [
+      `{"first":0,"last":4}`,
+      `{"first":5,"last":4}`,
+      `{"first":1,"last":13}`,
+      `{"first":1,"last":4,"seen":1}`,
+      `{"first":1,"last":4,"marks":[{"measure":5,"mark":"up"}]}`,
+      `{"first":1,"last":4,"marks":[{"measure":2,"mark":" "}]}`,
+      `{"first":1,"last":4,"marks":[{"measure":2,"mark":"up"},{"measure":2,"mark":"down"}]}`,
+    ]
+    for passage in passages {
+      expect band.concertmaster.post(bowings, passage).status() == 400
+    }
+
+    expect band.helper.get(bowings).int_at("revision") == 0
+  })
+}
+
 // The next two tests find each route by themselves, and start from an orchestra like this one.
 fn set_up_customer(name: Str) -> Customer {
   band = new_band(name)
   spare = band.new_helper("{name}-spare")
-  _ = band.add_piece("{name} suite")
+  piece = band.add_piece("{name} suite")
+  _ = decide(band.concertmaster, piece, "violin_1", 1, 12, [(2, "{name} down")])
+  _ = decide(band.violist, piece, "viola", 1, 12, [(2, "{name} up")])
   Customer {
     people: [band.librarian, band.concertmaster, band.violist, band.helper],
     leavers: [(spare, band.librarian.new_request("DELETE", "{band.path}/people/{name}-spare", ""))],

@@ -66,6 +66,20 @@ fn Score.has_lead(self, measure: Int, as_of: Revision) -> Bool {
   @decision(:violin_1, measure) is some(lead) and lead.changed_at <= as_of
 }
 
+// Whether the other sections' decisions are the same in both scores.
+pub fn Score.differs_only_in(self, section: Section, earlier: Score) -> Bool {
+  @size() == earlier.size()
+    and Section.all.all(other => other == section or @has_same_part(other, earlier))
+}
+
+fn Score.has_same_part(self, section: Section, earlier: Score) -> Bool {
+  for measure in 1..=@size() {
+    if @decision(section, measure) != earlier.decision(section, measure) { return false }
+  }
+
+  true
+}
+
 pub type Refusal = past_the_end | unknown_revision | concertmaster_first | lead_not_seen
 
 // `seen` is the revision at which the leader last read the concertmaster's marks. Without it, a
@@ -86,6 +100,8 @@ pub fn Score.decide(edit self, section: Section, first: Measure, marks: [Mark], 
   claim if succeeds {
     @revision == old @revision + 1 and @size() == (old self).size()
   }
+
+  claim @differs_only_in(section, old self)
 
   // The concertmaster goes first, and nothing else holds a leader up.
   claim succeeds

@@ -7,7 +7,7 @@ import time
 import server/http { SignedIn }
 import server/saved_state { Tx }
 import server/store
-import ./score { Measure, Section }
+import ./score { Mark, Measure, Revision, Score, Section }
 
 pub type Name = Text
   where not it.is_blank() and it.char_count() <= 120, "must have 1 to 120 characters"
@@ -45,6 +45,7 @@ pub type State {
   orchestras: store.Table<Text, Orchestra, store.InMemory, OrchestraIndexes> = store.Table(),
   seats: store.Table<(Text, Text), Seat, store.InMemory, SeatIndexes> = store.Table(),
   pieces: store.Table<(Text, Text), Piece> = store.Table(),
+  scores: store.Table<(Text, Text), Score> = store.Table(),  // under the same key as the piece
 }
 
 pub State is store.Tables
@@ -56,7 +57,7 @@ pub State is saved_state.Stored {
 
   fn rules(before: State, after: State, edit tx: Tx) {
     // A new table won't compile until it's listed here.
-    State { orchestras: _, seats, pieces } = after
+    State { orchestras: _, seats, pieces, scores } = after
 
     librarians_seat_people = seats.all_changes(before.seats, ((orchestra_id, _), _, _) => {
       before.is_librarian(tx.user_id, orchestra_id) or not before.orchestras.has(orchestra_id)
@@ -71,6 +72,18 @@ pub State is saved_state.Stored {
 
     kept_catalog = tx.keeps_rule("only a librarian changes the catalog", librarians_keep_catalog)
     proved require kept_catalog
+
+    leaders_decide = scores.all_changes(before.scores, (key, old_score, new_score) => {
+      match (old_score, new_score) {
+        (some(earlier), some(later)) => before.seats.get((key.0, tx.user_id))?.leads
+            is some(section)
+          and later.differs_only_in(section, earlier)
+        else => before.is_librarian(tx.user_id, key.0)  // It comes and goes with its piece.
+      }
+    })
+
+    kept_bowings = tx.keeps_rule("only a section's leader decides its bowings", leaders_decide)
+    proved require kept_bowings
 
     guard_limits(before, after, edit tx)
   }

@@ -5,13 +5,19 @@ fn piece_of(measures: Measure) -> Piece {
   Piece { title: "Suite", first_rehearsal: time.date(Moment.epoch()), measures }
 }
 
-// An orchestra "o", with a librarian, a leader of the violas and a helper.
+// An orchestra "o", with a librarian, a leader of the violas and a helper. The concertmaster
+// has settled its piece "p".
 fn sample_state() -> State {
   var state = State {}
   state.orchestras.insert("o", Orchestra { name: "Sinfonia", founder_id: "librarian" })
   state.seats.insert(("o", "librarian"), Seat { is_librarian: true })
   state.seats.insert(("o", "violist"), Seat { leads: :viola })
   state.seats.insert(("o", "helper"), Seat {})
+
+  var bowings = Score(2)
+  bowings.decide(:violin_1, 1, ["down", "up"], seen: 0)
+  state.pieces.insert(("o", "p"), piece_of(2))
+  state.scores.insert(("o", "p"), bowings)
   state
 }
 
@@ -56,4 +62,14 @@ test "an orchestra has up to 500 pieces, with 200,000 measures in all" {
   })
 
   expect allowed == fits
+}
+
+test "only a section's leader decides its bowings" {
+  person = each("librarian", "violist", "helper", "outsider")
+  section = each(Section.all)
+  allowed = is_allowed(person, state => {
+    _ = state.scores.update(("o", "p"), bowings => bowings.decide(section, 1, ["up"], seen: 1))
+  })
+
+  expect allowed == (person == "violist" and section is :viola)
 }
