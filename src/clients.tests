@@ -46,6 +46,19 @@ pub fn Band.add_piece(self, title: Str, first_rehearsal: Str = "2027-03-10") -> 
   "{@path}/pieces/{@librarian.post("{@path}/pieces", body.finish()).text_at("id")}"
 }
 
+// Sends an edition, given the measure that ends each of its pages.
+pub fn Band.add_edition(self, piece: Str, section: Str, page_ends: [Int]) -> Reply {
+  pages = List.filled_by(page_ends.size, i => {
+    first = if i == 0 { 1 } else { page_ends[i - 1] + 1 }
+    SentPage { number: i + 1, first, last: page_ends[i] }
+  })
+
+  body = json.object().put("name", "Urtext").put("section", section).put("pages", pages)
+  @librarian.post("{piece}/editions", body.finish())
+}
+
+data SentPage is json.Json { number: Int, first: Int, last: Int }
+
 // Settles a passage, having just read the concertmaster's marks.
 pub fn decide(
   leader: TestClient,

@@ -19,7 +19,9 @@ fn State.viewer(self, person_id: Str, orchestra_id: Str) -> Viewer {
 
 fn Viewer.key(self, id: Str) -> (Text, Text) { (@orchestra_id, id) }
 
-pub fn Viewer.must_be_librarian(self) {
+fn Viewer.key_in(self, piece_id: Str, id: Str) -> InPiece { (@orchestra_id, piece_id, id) }
+
+fn Viewer.must_be_librarian(self) {
   if not @seat.is_librarian {
     fail error.forbidden("Only a librarian can do that.", code: "not_librarian")
   }
@@ -104,6 +106,7 @@ pub fn State.remove_piece(edit self, viewer: Viewer, piece_id: Str) {
   _ = @piece(viewer, piece_id)
   @pieces.remove(viewer.key(piece_id))
   @scores.remove(viewer.key(piece_id))
+  _ = @editions.remove_range(:under(viewer.key(piece_id)))
 }
 
 // ## Bowings
@@ -128,4 +131,33 @@ pub fn State.decide(
   var bowings = @score(viewer, piece_id)
   bowings.decide(section, first, marks, seen)
   @scores.put(viewer.key(piece_id), bowings)
+}
+
+// ## Editions
+
+pub fn State.editions_of(self, viewer: Viewer, piece_id: Str) -> List<(Text, Edition)> {
+  _ = @piece(viewer, piece_id)
+  rows = @editions.all().under(viewer.key(piece_id)).to_list()
+  rows.map(((key, printed)) => (copy key.2, copy printed))
+}
+
+pub fn State.edition(self, viewer: Viewer, piece_id: Str, edition_id: Str) -> Edition {
+  error.found(@editions.get(viewer.key_in(piece_id, edition_id)))
+}
+
+pub fn State.add_edition(
+  edit self,
+  viewer: Viewer,
+  piece_id: Str,
+  edition_id: Str,
+  take printed: Edition,
+) {
+  viewer.must_be_librarian()
+  @editions.insert(viewer.key_in(piece_id, edition_id), printed)
+}
+
+pub fn State.remove_edition(edit self, viewer: Viewer, piece_id: Str, edition_id: Str) {
+  viewer.must_be_librarian()
+  _ = @edition(viewer, piece_id, edition_id)
+  @editions.remove(viewer.key_in(piece_id, edition_id))
 }

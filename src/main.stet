@@ -11,6 +11,7 @@ import server/members
 import server/saved_state
 import ./accounts
 import ./bowings
+import ./editions
 import ./orchestras
 import ./pieces
 import ./state { database }
@@ -20,6 +21,7 @@ fn add_routes(edit router: http.Router<Text>) {
   orchestras.add_routes(edit router)
   pieces.add_routes(edit router)
   bowings.add_routes(edit router)
+  editions.add_routes(edit router)
   router.health("/healthz", () => true)
 }
 

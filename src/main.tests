@@ -3,6 +3,7 @@ import server/access_test { Customer }
 import server/request_search
 import server/scenarios { anonymous, kill, start }
 import ./clients { decide, new_band, refusal, sign_up }
+import ./score { Section }
 
 with scenarios
 
@@ -116,6 +117,23 @@ test "a passage that makes no sense is refused" {
   })
 }
 
+test "a librarian lists each edition's page breaks" {
+  with_server(() => {
+    band = new_band("a")
+    piece = band.add_piece("Suite")
+    expect refusal(band.add_edition(piece, "viola", [4, 11])) == "400 wrong_end"
+    expect band.add_edition(piece, "viola", []).status() == 400
+
+    id = band.add_edition(piece, "viola", [4, 12]).text_at("id")
+    expect band.helper.get("{piece}/editions").json_at("editions.0.pages.1")
+      == `{"number":2,"first":5,"last":12}`
+
+    expect refusal(band.helper.delete("{piece}/editions/{id}")) == "403 not_librarian"
+    expect band.librarian.delete("{piece}/editions/{id}").status() == 204
+    expect band.helper.get("{piece}/editions").int_at("editions.size") == 0
+  })
+}
+
 // The next two tests find each route by themselves, and start from an orchestra like this one.
 fn set_up_customer(name: Str) -> Customer {
   band = new_band(name)
@@ -123,6 +141,7 @@ fn set_up_customer(name: Str) -> Customer {
   piece = band.add_piece("{name} suite")
   _ = decide(band.concertmaster, piece, "violin_1", 1, 12, [(2, "{name} down")])
   _ = decide(band.violist, piece, "viola", 1, 12, [(2, "{name} up")])
+  for section in Section.all { _ = band.add_edition(piece, section.name, [4, 12]) }
   Customer {
     people: [band.librarian, band.concertmaster, band.violist, band.helper],
     leavers: [(spare, band.librarian.new_request("DELETE", "{band.path}/people/{name}-spare", ""))],

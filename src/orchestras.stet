@@ -4,8 +4,9 @@ import json { Json }
 import server/http { Created, Reply, Request, Response, SignedIn }
 import server/members { Members }
 import server/verbs { Verbs }
+import ./name { Name }
 import ./score { Section }
-import ./state { database, Name, Seat }
+import ./state { database, Seat }
 
 pub fn add_routes(edit router: http.Router<Text>) {
   router.write("POST /orchestras", found)

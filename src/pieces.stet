@@ -3,8 +3,9 @@ import json { Json }
 import time
 import server/http { Created, Reply, Request, Response, SignedIn }
 import server/verbs { Verbs }
+import ./name { Name }
 import ./score { Measure }
-import ./state { database, Name, Piece }
+import ./state { database, Piece }
 
 pub fn add_routes(edit router: http.Router<Text>) {
   router.write("POST /orchestras/:orchestra_id/pieces", add)

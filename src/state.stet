@@ -7,10 +7,9 @@ import time
 import server/http { SignedIn }
 import server/saved_state { Tx }
 import server/store
+import ./edition { Edition }
+import ./name { Name }
 import ./score { Mark, Measure, Revision, Score, Section }
-
-pub type Name = Text
-  where not it.is_blank() and it.char_count() <= 120, "must have 1 to 120 characters"
 
 pub data Orchestra { name: Name, founder_id: Text }
 
@@ -40,12 +39,16 @@ pub SeatIndexes is store.Indexes<(Text, Text), Seat> {
 
 pub data Piece { title: Name, first_rehearsal: time.Date, measures: Measure }
 
+// The ids of an orchestra, of one of its pieces, and of something that belongs to that piece.
+type InPiece = (Text, Text, Text)
+
 // Every key begins with an orchestra's id.
 pub type State {
   orchestras: store.Table<Text, Orchestra, store.InMemory, OrchestraIndexes> = store.Table(),
   seats: store.Table<(Text, Text), Seat, store.InMemory, SeatIndexes> = store.Table(),
   pieces: store.Table<(Text, Text), Piece> = store.Table(),
   scores: store.Table<(Text, Text), Score> = store.Table(),  // under the same key as the piece
+  editions: store.Table<InPiece, Edition> = store.Table(),
 }
 
 pub State is store.Tables
@@ -57,7 +60,7 @@ pub State is saved_state.Stored {
 
   fn rules(before: State, after: State, edit tx: Tx) {
     // A new table won't compile until it's listed here.
-    State { orchestras: _, seats, pieces, scores } = after
+    State { orchestras: _, seats, pieces, scores, editions } = after
 
     librarians_seat_people = seats.all_changes(before.seats, ((orchestra_id, _), _, _) => {
       before.is_librarian(tx.user_id, orchestra_id) or not before.orchestras.has(orchestra_id)
@@ -66,9 +69,14 @@ pub State is saved_state.Stored {
     kept_seats = tx.keeps_rule("only a librarian seats people", librarians_seat_people)
     proved require kept_seats
 
-    librarians_keep_catalog = pieces.all_changes(before.pieces, ((orchestra_id, _), _, _) => {
-      before.is_librarian(tx.user_id, orchestra_id)
-    })
+    librarians_keep_catalog = pieces.all_changes(
+      before.pieces,
+      (key, _, _) => before.is_librarian(tx.user_id, key.0),
+    )
+      and editions.all_changes(
+        before.editions,
+        (key, _, _) => before.is_librarian(tx.user_id, key.0),
+      )
 
     kept_catalog = tx.keeps_rule("only a librarian changes the catalog", librarians_keep_catalog)
     proved require kept_catalog
@@ -120,6 +128,14 @@ fn guard_limits(before: State, after: State, edit tx: Tx) {
     few_pieces,
     message: "An orchestra can have up to 500 pieces, with 200,000 measures in all.",
   )
+
+  few_editions = after.editions.all_changes(
+    before.editions,
+    ((orchestra_id, piece_id, _), _, _) => {
+      after.editions.count_under((orchestra_id, piece_id)) <= 25
+    },
+  )
+  tx.guard_rule("edition quota", few_editions, message: "A piece can have up to 25 editions.")
 }
 
 fn State.is_librarian(self, person_id: Str, orchestra_id: Str) -> Bool {

@@ -1,8 +1,13 @@
 // These tests break each rule in `State.rules` on purpose. The routes never do, so nothing else
 // would notice if a rule were weakened.
+import ./edition { Page }
 
 fn piece_of(measures: Measure) -> Piece {
   Piece { title: "Suite", first_rehearsal: time.date(Moment.epoch()), measures }
+}
+
+fn one_page_edition() -> Edition {
+  Edition("Urtext", :violin_1, [Page { number: 1, first: 1, last: 2 }], 2)
 }
 
 // An orchestra "o", with a librarian, a leader of the violas and a helper. The concertmaster
@@ -53,6 +58,8 @@ test "only a librarian changes the catalog" {
   person = each("librarian", "violist", "helper", "outsider")
   allowed = is_allowed(person, state => state.pieces.insert(("o", "new"), piece_of(4)))
   expect allowed == (person == "librarian")
+  expect is_allowed(person, state => state.editions.insert(("o", "p", "new"), one_page_edition()))
+    == allowed
 }
 
 test "an orchestra has up to 500 pieces, with 200,000 measures in all" {
@@ -72,4 +79,13 @@ test "only a section's leader decides its bowings" {
   })
 
   expect allowed == (person == "violist" and section is :viola)
+}
+
+test "a piece has up to 25 editions" {
+  count = each(25, 26)
+  allowed = is_allowed("librarian", state => {
+    for i in 0..count { state.editions.insert(("o", "p", "{i}"), one_page_edition()) }
+  })
+
+  expect allowed == (count == 25)
 }

@@ -1,0 +1,66 @@
+// How one edition of a section's part breaks a piece into pages.
+import json { Json }
+import server/store
+import ./name { Name }
+import ./score { Measure, Section }
+
+// The number that's printed on a page. Pages with no music aren't listed, so numbers may skip.
+pub type PageNumber = Int where 1 <= it <= 9_999
+
+// A page has the measures from `first` through `last`.
+pub data Page is Json { number: PageNumber, first: Measure, last: Measure }
+
+pub type Pages = List<Page> where 1 <= it.size <= 300, "must have 1 to 300 pages"
+
+pub type Edition {
+  pub readonly name: Name,
+  pub readonly section: Section,
+  pub readonly pages: Pages,
+}
+
+pub Edition is store.Row
+
+pub type Flaw = out_of_order | broken_run | wrong_end
+
+// A measure that was on no page would never be copied, so each page has to carry on from the one
+// before. It may begin with the measure that the other ended with, if the page break splits it.
+pub fn Edition.new(name: Name, section: Section, pages: Pages, measures: Measure) -> Edition {
+  claim if succeeds { result.section == section and result.pages == pages }
+
+  // Every measure of the piece is on a page, and no page has one that's beyond the piece.
+  claim if succeeds {
+    every measure in 1..=measures {
+      any page in pages { page.first <= measure <= page.last }
+    }
+  }
+
+  claim if succeeds {
+    every page in pages { page.first <= page.last <= measures }
+  }
+
+  // No two pages have the same number.
+  claim if succeeds {
+    every later in 0..pages.size {
+      every i in 0..later { pages[i].number < pages[later].number }
+    }
+  }
+
+  var last_number = 0, last_measure = 0
+  for at, page in pages {
+    invariant every done in pages[..at] { done.first <= done.last <= last_measure }
+    invariant every measure in 1..=last_measure {
+      any i in 0..at { pages[i].first <= measure <= pages[i].last }
+    }
+
+    if page.number <= last_number { fail Flaw.out_of_order }
+    if page.last < page.first or not (last_measure <= page.first <= last_measure + 1) {
+      fail Flaw.broken_run
+    }
+
+    last_number = page.number
+    last_measure = page.last
+  }
+
+  if last_measure != measures { fail Flaw.wrong_end }
+  Edition { name, section, pages }
+}

@@ -1,0 +1,76 @@
+// The routes for the editions of a piece's parts.
+import error
+import json { Json }
+import server/http { Created, Reply, Request, Response, SignedIn }
+import server/verbs { Verbs }
+import ./edition { Edition, Flaw, Page, Pages }
+import ./name { Name }
+import ./score { Section }
+import ./state { database }
+
+pub fn add_routes(edit router: http.Router<Text>) {
+  router.write("POST /orchestras/:orchestra_id/pieces/:piece_id/editions", add)
+  router.read("GET /orchestras/:orchestra_id/pieces/:piece_id/editions", list)
+  router.write("DELETE /orchestras/:orchestra_id/pieces/:piece_id/editions/:edition_id", remove)
+}
+
+data EditionView is Json { id: Text, name: Text, section: Section, pages: List<Page> }
+
+fn edition_view(id: Str, printed: Edition) -> EditionView {
+  EditionView { id, name: printed.name, section: printed.section, pages: printed.pages }
+}
+
+data NewEdition is Json { name: Name, section: Section, pages: Pages }
+
+fn add(
+  caller: SignedIn<Text>,
+  request: Request,
+  orchestra_id: Str,
+  piece_id: Str,
+  new: NewEdition,
+) -> Response {
+  database.write(request, caller, (state, tx) => {
+    viewer = state.writer(tx, orchestra_id)
+    measures = state.piece(viewer, piece_id).measures
+    printed = Edition(new.name, new.section, new.pages, measures) catch flaw {
+      fail explained(flaw)
+    }
+
+    id = tx.new_id()
+    state.add_edition(viewer, piece_id, id, printed)
+    Created(edition_view(id, printed)).respond()
+  })
+}
+
+fn explained(flaw: Flaw) -> error.Error {
+  match flaw {
+    :out_of_order => error.bad_request("The pages' numbers have to rise.", code: "out_of_order")
+    :broken_run => error.bad_request(
+      "The pages have to start at measure 1, and each carry on from the one before.",
+      code: "broken_run",
+    )
+    :wrong_end => error.bad_request("The last page has to end with the piece.", code: "wrong_end")
+  }
+}
+
+data EditionList is Json { editions: List<EditionView> }
+
+fn list(caller: SignedIn<Text>, request: Request, orchestra_id: Str, piece_id: Str) -> EditionList {
+  database.read(request, state => {
+    editions = state.editions_of(state.reader(caller, orchestra_id), piece_id)
+    EditionList { editions: editions.map(((id, printed)) => edition_view(id, printed)) }
+  })
+}
+
+fn remove(
+  caller: SignedIn<Text>,
+  request: Request,
+  orchestra_id: Str,
+  piece_id: Str,
+  edition_id: Str,
+) -> Response {
+  database.write(request, caller, (state, tx) => {
+    state.remove_edition(state.writer(tx, orchestra_id), piece_id, edition_id)
+    http.empty(204)
+  })
+}
