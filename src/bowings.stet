@@ -3,22 +3,12 @@ import error
 import json { Json }
 import server/http { Request, Response, SignedIn }
 import server/verbs { Verbs }
-import ./score { Mark, Measure, Refusal, Revision, Score, Section }
+import ./score { Mark, MarkedMeasure, Measure, Refusal, Revision, Section }
 import ./state { database }
 
 pub fn add_routes(edit router: http.Router<Text>) {
   router.read("GET /orchestras/:orchestra_id/pieces/:piece_id/bowings/:section", show)
   router.write("POST /orchestras/:orchestra_id/pieces/:piece_id/bowings/:section", decide)
-}
-
-pub data MarkedMeasure is Json { measure: Measure, mark: Mark }
-
-// The section's marks on these measures, leaving out those that are played as printed.
-pub fn marks_on(bowings: Score, section: Section, measures: [Measure]) -> List<MarkedMeasure> {
-  measures.filter_map(measure => {
-    mark = try bowings.mark(section, measure)
-    if mark.is_empty() { none } else { MarkedMeasure { measure, mark } }
-  })
 }
 
 data Span is Json { first: Int, last: Int }
@@ -50,7 +40,7 @@ fn show(
     measures = List.filled_by(bowings.size(), i => Measure(i + 1))
     BowingsView {
       revision: bowings.revision,
-      marks: marks_on(bowings, section, measures),
+      marks: bowings.marks_on(section, measures),
       unsettled: spans(measures.filter(measure => not bowings.is_settled(section, measure))),
     }
   })

@@ -10,6 +10,10 @@ pub type PageNumber = Int where 1 <= it <= 9_999
 // A page has the measures from `first` through `last`.
 pub data Page is Json { number: PageNumber, first: Measure, last: Measure }
 
+pub fn Page.measures(self) -> List<Measure> {
+  List.filled_by(@last - @first + 1, i => Measure(@first + i))
+}
+
 pub type Pages = List<Page> where 1 <= it.size <= 300, "must have 1 to 300 pages"
 
 pub type Edition {

@@ -50,6 +50,16 @@ pub fn Score.mark(self, section: Section, measure: Int) -> Str? {
   @decision(section, measure)?.mark
 }
 
+pub data MarkedMeasure is Json { measure: Measure, mark: Mark }
+
+// The section's marks on these measures, leaving out those that are played as printed.
+pub fn Score.marks_on(self, section: Section, measures: [Measure]) -> List<MarkedMeasure> {
+  measures.filter_map(measure => {
+    mark = try @mark(section, measure)
+    if mark.is_empty() { none } else { MarkedMeasure { measure, mark } }
+  })
+}
+
 // A measure is settled once the section's leader has decided it, and for as long as the
 // concertmaster's mark stays the one that they followed.
 pub fn Score.is_settled(self, section: Section, measure: Int) -> Bool {

@@ -1,0 +1,165 @@
+// One page of one physical copy: what's pencilled on it, who is working on it, and what it needs.
+//
+// A page's status is never stored. It's worked out from the score each time, so a decision has no
+// pages to update, and can't miss one.
+import json { Json }
+import server/store
+import ./edition { Page }
+import ./score { MarkedMeasure, Measure, Revision, Score, Section }
+
+// `copied` has all the marks as they stood at that revision. `begun` may have any of them, since a
+// helper was given them and hasn't finished. Either may also have later marks, but only on measures
+// that have changed since.
+pub type Pencil = clean | begun(Revision) | copied(Revision)
+
+// A helper's claim on a page. `revision` is that of the marks that they were given.
+pub data Hold { helper_id: Text, revision: Revision, since: Moment }
+
+pub type Sheet {
+  pub readonly page: Page,
+  pub readonly pencil: Pencil,
+  pub readonly hold: Hold? = none,
+}
+
+pub Sheet is store.Row
+
+// Marks that a page came with count as older than any decision, so they all get erased.
+pub fn Sheet.new(page: Page, has_old_marks: Bool) -> Sheet {
+  Sheet { page, pencil: if has_old_marks { :begun(0) } else { :clean } }
+}
+
+// ## What a page needs
+
+pub type Status = waiting | to_copy | to_erase | claimed | done
+pub Status is Json
+
+pub spec fn Sheet.all_settled(self, bowings: Score, section: Section) -> Bool {
+  every measure in @page.first..=@page.last { bowings.is_settled(section, measure) }
+}
+
+// Whether a measure on the page has changed since pencil was put to it.
+pub spec fn Sheet.any_changed(self, bowings: Score, section: Section) -> Bool {
+  match @pencil {
+    :clean => false
+    :begun(source) | :copied(source) => any measure in @page.first..=@page.last {
+      bowings.has_changed(section, measure, source)
+    }
+  }
+}
+
+pub fn Sheet.status(self, bowings: Score, section: Section) -> Status {
+  spec is_workable = @hold is none and @all_settled(bowings, section)
+  spec is_outdated = @any_changed(bowings, section)
+  claim (result is :claimed) == (@hold is not none)
+  claim (result is :to_erase) == (is_workable and is_outdated)
+  claim (result is :to_copy) == (is_workable and not is_outdated and @pencil is not :copied(_))
+  claim (result is :done) == (is_workable and not is_outdated and @pencil is :copied(_))
+
+  if @hold is not none { :claimed } else { @need(bowings, section) }
+}
+
+// The status that the page would have if nobody held it.
+fn Sheet.need(self, bowings: Score, section: Section) -> Status {
+  if not @is_settled(bowings, section) { return :waiting }
+  if @is_outdated(bowings, section) { return :to_erase }
+  if @pencil is :copied(_) { :done } else { :to_copy }
+}
+
+// Whether the page carries pencil that no longer stands, or that its leader has yet to confirm.
+pub fn Sheet.is_stale(self, bowings: Score, section: Section) -> Bool {
+  claim result
+    == (@pencil is not :clean
+      and (@any_changed(bowings, section) or not @all_settled(bowings, section)))
+
+  @pencil is not :clean and (@is_outdated(bowings, section) or not @is_settled(bowings, section))
+}
+
+fn Sheet.is_settled(self, bowings: Score, section: Section) -> Bool {
+  claim result == @all_settled(bowings, section)
+
+  for measure in @page.first..@page.last + 1 {
+    if not bowings.is_settled(section, measure) { return false }
+  }
+
+  true
+}
+
+fn Sheet.is_outdated(self, bowings: Score, section: Section) -> Bool {
+  claim result == @any_changed(bowings, section)
+
+  for measure in @page.first..@page.last + 1 {
+    if @must_erase(bowings, section, measure) { return true }
+  }
+
+  false
+}
+
+fn Sheet.must_erase(self, bowings: Score, section: Section, measure: Int) -> Bool {
+  match @pencil {
+    :clean => false
+    :begun(source) | :copied(source) => bowings.has_changed(section, measure, source)
+  }
+}
+
+// ## Working on a page
+
+// What a helper is to do: rub out whatever is over the measures in `erase`, and then pencil in the
+// marks in `write`.
+pub data Job { erase: List<Measure>, write: List<MarkedMeasure> }
+
+pub type Refusal = not_settled | already_done | held_by_another | not_held | other_revision
+
+// Claims the page. A helper who already holds it gets the job again, with the latest marks.
+pub fn Sheet.start(
+  edit self,
+  bowings: Score,
+  section: Section,
+  helper_id: Str,
+  now: Moment,
+) -> Job {
+  claim succeeds
+    == (((old @hold)?.helper_id else helper_id) == helper_id
+      and (old self).all_settled(bowings, section)
+      and (old @pencil is not :copied(_) or (old self).any_changed(bowings, section)))
+  claim if fails { identical(self, old self) }
+  claim if succeeds {
+    @hold == Hold { helper_id, revision: bowings.revision, since: now }
+  }
+
+  claim @page == old @page
+
+  if @hold is some(held) and held.helper_id != helper_id { fail Refusal.held_by_another }
+  match @need(bowings, section) {
+    :waiting => fail Refusal.not_settled
+    :done => fail Refusal.already_done
+    else => {}
+  }
+
+  measures = @page.measures()
+  erase = measures.filter(measure => @must_erase(bowings, section, measure))
+  write = bowings.marks_on(section, if @pencil is :copied(_) { erase } else { measures })
+
+  // The helper may give up halfway, so from here on the page can't be taken for clean.
+  if @pencil is :clean { @pencil = :begun(bowings.revision) }
+  @hold = Hold { helper_id, revision: bowings.revision, since: now }
+  Job { erase, write }
+}
+
+// The page counts as copied from the marks that the helper was given, whatever has been decided
+// since. They name that revision, so that a late repeat of one report can't finish a newer job.
+pub fn Sheet.finish(edit self, helper_id: Str, revision: Revision) {
+  claim succeeds
+    == (old @hold is some(was) and was.helper_id == helper_id and was.revision == revision)
+  claim if fails { identical(self, old self) }
+  claim if succeeds {
+    @pencil == :copied(revision) and @hold is none and @page == old @page
+  }
+
+  held = @hold else fail Refusal.not_held
+  if held.helper_id != helper_id { fail Refusal.held_by_another }
+  if held.revision != revision { fail Refusal.other_revision }
+  @pencil = :copied(revision)
+  @hold = none
+}
+
+pub fn Sheet.release(edit self) { @hold = none }

@@ -1,0 +1,92 @@
+// The concertmaster has settled six measures, with marks on 2, 4 and 6.
+fn settled_score() -> Score {
+  var bowings = Score(6)
+  bowings.decide(:violin_1, 1, ["", "down", "", "up", "", "up"], seen: 0)
+  bowings
+}
+
+fn sheet_of(first: Measure, last: Measure, has_old_marks: Bool = false) -> Sheet {
+  Sheet(Page { number: 1, first, last }, has_old_marks)
+}
+
+fn Sheet.start_as(edit self, helper_id: Str, bowings: Score, section: Section = :violin_1) -> Text {
+  job = @start(bowings, section, helper_id, Moment.epoch())
+  "erase {job.erase}, write {job.write.map(it => "{it.measure} {it.mark}").join("; ")}"
+}
+
+fn copied_sheet(bowings: Score, section: Section = :violin_1) -> Sheet {
+  var sheet = sheet_of(1, 4)
+  _ = sheet.start_as("ann", bowings, section)
+  sheet.finish("ann", bowings.revision)
+  sheet
+}
+
+test "a page waits until its last measure is settled" {
+  var bowings = settled_score(), sheet = sheet_of(1, 4)
+  bowings.decide(:viola, 1, ["", "", ""], seen: 1)
+  expect sheet.status(bowings, :viola) == :waiting and not sheet.is_stale(bowings, :viola)
+  expect sheet.start_as("ann", bowings, :viola) fails :not_settled
+
+  bowings.decide(:viola, 4, ["up"], seen: 1)
+  expect sheet.status(bowings, :viola) == :to_copy
+}
+
+test "one helper at a time copies a page" {
+  bowings = settled_score()
+  var sheet = sheet_of(1, 4)
+  expect sheet.finish("ann", 1) fails :not_held
+  expect sheet.start_as("ann", bowings) == "erase [], write 2 down; 4 up"
+  expect sheet.start_as("bo", bowings) fails :held_by_another
+  expect sheet.finish("bo", 1) fails :held_by_another
+  expect sheet.finish("ann", 0) fails :other_revision
+
+  sheet.finish("ann", 1)
+  expect sheet.status(bowings, :violin_1) == :done
+  expect sheet.start_as("bo", bowings) fails :already_done
+}
+
+test "a change reopens a page only if it has that measure, and only that measure is redone" {
+  var bowings = settled_score()
+  var sheet = copied_sheet(bowings)
+  bowings.decide(:violin_1, 4, ["up", "down"], seen: 0)
+  expect sheet.status(bowings, :violin_1) == :done
+
+  bowings.decide(:violin_1, 1, ["up", ""], seen: 0)
+  expect sheet.status(bowings, :violin_1) == :to_erase and sheet.is_stale(bowings, :violin_1)
+  expect sheet.start_as("bo", bowings) == "erase [1, 2], write 1 up"
+}
+
+test "a page that's finished after a change still has to be erased" {
+  var bowings = settled_score(), sheet = sheet_of(1, 4)
+  _ = sheet.start_as("ann", bowings)
+  bowings.decide(:violin_1, 2, ["up"], seen: 0)
+  sheet.finish("ann", 1)
+  expect sheet.start_as("bo", bowings) == "erase [2], write 2 up"
+}
+
+test "a page that was given up may carry some of the old marks" {
+  var bowings = settled_score(), sheet = sheet_of(1, 4)
+  _ = sheet.start_as("ann", bowings)
+  sheet.release()
+  expect sheet.status(bowings, :violin_1) == :to_copy
+
+  bowings.decide(:violin_1, 2, [""], seen: 0)
+  expect sheet.start_as("bo", bowings) == "erase [2], write 4 up"
+}
+
+test "a page that came with old marks is erased throughout" {
+  var sheet = sheet_of(3, 5, has_old_marks: true)
+  expect sheet.start_as("ann", settled_score()) == "erase [3, 4, 5], write 4 up"
+}
+
+test "after the concertmaster's change, another section's page waits for its own leader" {
+  var bowings = settled_score()
+  bowings.decide(:viola, 1, ["up", "", "", ""], seen: 1)
+  sheet = copied_sheet(bowings, :viola)
+  bowings.decide(:violin_1, 1, ["down"], seen: 0)
+  expect sheet.status(bowings, :viola) == :waiting and sheet.is_stale(bowings, :viola)
+
+  mark = each("up", "down")
+  bowings.decide(:viola, 1, [mark], seen: 3)
+  expect sheet.status(bowings, :viola) == if mark == "up" { :done } else { :to_erase }
+}
