@@ -59,6 +59,20 @@ pub fn Band.add_edition(self, piece: Str, section: Str, page_ends: [Int]) -> Rep
 
 data SentPage is json.Json { number: Int, first: Int, last: Int }
 
+// Adds a copy, in an edition of its own, and returns its path.
+pub fn Band.add_copy(self, piece: Str, section: Str, label: Str, page_ends: [Int]) -> Text {
+  edition_id = @add_edition(piece, section, page_ends).text_at("id")
+  body = json.object().put("edition_id", edition_id).put("label", label).finish()
+  "{piece}/copies/{@librarian.post("{piece}/copies", body).text_at("id")}"
+}
+
+// The status of each of a copy's pages, after the copy's own, as in "stale: done to_erase".
+pub fn Band.statuses(self, copy_path: Str) -> Text {
+  shown = @helper.get(copy_path)
+  pages = List.filled_by(shown.int_at("pages.size"), i => shown.text_at("pages.{i}.status"))
+  "{shown.text_at("status")}: {pages.join(" ")}"
+}
+
 // Settles a passage, having just read the concertmaster's marks.
 pub fn decide(
   leader: TestClient,

@@ -68,11 +68,11 @@ pub fn State.unseat(edit self, viewer: Viewer, person_id: Str) {
 // ## Pieces
 
 // The pieces with their ids, earliest rehearsal first. Ties stay in the order they were added.
-pub fn State.pieces_by_rehearsal(self, viewer: Viewer) -> List<(Text, Piece)> {
+pub fn State.pieces_by_rehearsal(self, viewer: Viewer, only: Str? = none) -> List<(Text, Piece)> {
+  if only is some(piece_id) { return [(copy piece_id, @piece(viewer, piece_id))] }
   rows = @pieces.all().under(viewer.orchestra_id).to_list()
-  rows
-    .map((((_, id), piece)) => (copy id, copy piece))
-    .sorted_by(((_, piece)) => piece.first_rehearsal)
+  pieces = rows.map(((key, piece)) => (copy key.1, copy piece))
+  pieces.sorted_by(((_, piece)) => piece.first_rehearsal)
 }
 
 pub fn State.piece(self, viewer: Viewer, piece_id: Str) -> Piece {
@@ -107,6 +107,7 @@ pub fn State.remove_piece(edit self, viewer: Viewer, piece_id: Str) {
   @pieces.remove(viewer.key(piece_id))
   @scores.remove(viewer.key(piece_id))
   _ = @editions.remove_range(:under(viewer.key(piece_id)))
+  _ = @booklets.remove_range(:under(viewer.key(piece_id)))
 }
 
 // ## Bowings
@@ -159,5 +160,41 @@ pub fn State.add_edition(
 pub fn State.remove_edition(edit self, viewer: Viewer, piece_id: Str, edition_id: Str) {
   viewer.must_be_librarian()
   _ = @edition(viewer, piece_id, edition_id)
+  if @booklets.count_by(it => it.edition, viewer.key_in(piece_id, edition_id)) > 0 {
+    fail error.conflict("Remove that edition's copies first.", code: "has_copies")
+  }
+
   @editions.remove(viewer.key_in(piece_id, edition_id))
+}
+
+// ## Copies
+
+// Names a copy within an orchestra.
+pub data CopyId { piece_id: Text, copy_id: Text }
+
+fn Viewer.key_of(self, id: CopyId) -> InPiece { @key_in(id.piece_id, id.copy_id) }
+
+// A piece's copies, in the order they were added.
+pub fn State.booklets_of(self, viewer: Viewer, piece_id: Str) -> List<(CopyId, Booklet)> {
+  rows = @booklets.all().under(viewer.key(piece_id)).to_list()
+  rows.map(((key, booklet)) => (CopyId { piece_id, copy_id: key.2 }, copy booklet))
+}
+
+pub fn State.booklet(self, viewer: Viewer, id: CopyId) -> Booklet {
+  error.found(@booklets.get(viewer.key_of(id)))
+}
+
+pub fn State.add_booklet(edit self, viewer: Viewer, id: CopyId, take booklet: Booklet) {
+  viewer.must_be_librarian()
+  if @booklets.has_conflict(viewer.key_of(id), booklet) {
+    fail error.conflict("That section already has a copy with that label.", code: "label_taken")
+  }
+
+  @booklets.insert(viewer.key_of(id), booklet)
+}
+
+pub fn State.remove_booklet(edit self, viewer: Viewer, id: CopyId) {
+  viewer.must_be_librarian()
+  _ = @booklet(viewer, id)
+  @booklets.remove(viewer.key_of(id))
 }

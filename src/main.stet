@@ -11,6 +11,7 @@ import server/members
 import server/saved_state
 import ./accounts
 import ./bowings
+import ./copies
 import ./editions
 import ./orchestras
 import ./pieces
@@ -22,6 +23,7 @@ fn add_routes(edit router: http.Router<Text>) {
   pieces.add_routes(edit router)
   bowings.add_routes(edit router)
   editions.add_routes(edit router)
+  copies.add_routes(edit router)
   router.health("/healthz", () => true)
 }
 

@@ -1,7 +1,8 @@
 // These tests run the real server on a simulated network, disk and clock.
+import json
 import server/access_test { Customer }
 import server/request_search
-import server/scenarios { anonymous, kill, start }
+import server/scenarios { anonymous, kill, start, stored_rows }
 import ./clients { decide, new_band, refusal, sign_up }
 import ./score { Section }
 
@@ -134,6 +135,43 @@ test "a librarian lists each edition's page breaks" {
   })
 }
 
+test "a settled passage reaches different pages in different editions" {
+  with_server(() => {
+    band = new_band("a")
+    piece = band.add_piece("Suite")
+    desk_1 = band.add_copy(piece, "violin_1", "Desk 1", [4, 8, 12])
+    desk_2 = band.add_copy(piece, "violin_1", "Desk 2", [6, 12])
+    violas = band.add_copy(piece, "viola", "Desk 1", [4, 12])
+    _ = decide(band.concertmaster, piece, "violin_1", 1, 8)
+
+    expect band.statuses(desk_1) == "unfinished: to_copy to_copy waiting"
+    expect band.statuses(desk_2) == "unfinished: to_copy waiting"
+    expect band.statuses(violas) == "unfinished: waiting waiting"
+  })
+}
+
+test "a copy has a label of its own, and goes with its piece" {
+  with_server(() => {
+    band = new_band("a")
+    piece = band.add_piece("Suite")
+    id = band.add_edition(piece, "viola", [12]).text_at("id")
+    new_copy = json.object().put("edition_id", id).put("label", "Desk 1").finish()
+    expect refusal(band.helper.post("{piece}/copies", new_copy)) == "403 not_librarian"
+    expect band.librarian.post("{band.add_piece("Other")}/copies", new_copy).status() == 404
+    expect band.librarian.post("{piece}/copies", new_copy).status() == 201
+    expect refusal(band.librarian.post("{piece}/copies", new_copy.replace("Desk", "desk")))
+      == "409 label_taken"
+    expect refusal(band.librarian.delete("{piece}/editions/{id}")) == "409 has_copies"
+
+    expect band.librarian.delete(band.add_copy(piece, "viola", "Desk 2", [12])).status() == 204
+    expect band.helper.get("{band.path}/copies?status=unfinished").int_at("copies.size") == 1
+    expect band.helper.get("{band.path}/copies?status=ready").int_at("copies.size") == 0
+
+    expect band.librarian.delete(piece).status() == 204
+    expect stored_rows("booklets").is_empty() and stored_rows("editions").is_empty()
+  })
+}
+
 // The next two tests find each route by themselves, and start from an orchestra like this one.
 fn set_up_customer(name: Str) -> Customer {
   band = new_band(name)
@@ -141,7 +179,10 @@ fn set_up_customer(name: Str) -> Customer {
   piece = band.add_piece("{name} suite")
   _ = decide(band.concertmaster, piece, "violin_1", 1, 12, [(2, "{name} down")])
   _ = decide(band.violist, piece, "viola", 1, 12, [(2, "{name} up")])
-  for section in Section.all { _ = band.add_edition(piece, section.name, [4, 12]) }
+  for section in Section.all {
+    _ = band.add_copy(piece, section.name, "{name} desk", [4, 12])
+  }
+
   Customer {
     people: [band.librarian, band.concertmaster, band.violist, band.helper],
     leavers: [(spare, band.librarian.new_request("DELETE", "{band.path}/people/{name}-spare", ""))],

@@ -4,9 +4,11 @@ part library
 
 import error
 import time
+import unicode
 import server/http { SignedIn }
 import server/saved_state { Tx }
 import server/store
+import ./booklet { Booklet }
 import ./edition { Edition }
 import ./name { Name }
 import ./score { Mark, Measure, Revision, Score, Section }
@@ -42,6 +44,22 @@ pub data Piece { title: Name, first_rehearsal: time.Date, measures: Measure }
 // The ids of an orchestra, of one of its pieces, and of something that belongs to that piece.
 type InPiece = (Text, Text, Text)
 
+pub data BookletIndexes {
+  edition: store.Index<InPiece>,
+  label: store.Index<(Text, Text, Text, Text)>,  // by orchestra, piece, section and label
+}
+
+pub BookletIndexes is store.Indexes<InPiece, Booklet> {
+  fn add_keys(edit self, key: InPiece, booklet: Booklet) {
+    (orchestra_id, piece_id, _) = key
+    @edition.add((orchestra_id, piece_id, booklet.edition_id))
+
+    // A helper finds a copy on the shelf by its label, so two alike would get each other's jobs.
+    label = unicode.name_key(booklet.label)
+    @label.add_unique((orchestra_id, piece_id, booklet.section.name, label))
+  }
+}
+
 // Every key begins with an orchestra's id.
 pub type State {
   orchestras: store.Table<Text, Orchestra, store.InMemory, OrchestraIndexes> = store.Table(),
@@ -49,6 +67,7 @@ pub type State {
   pieces: store.Table<(Text, Text), Piece> = store.Table(),
   scores: store.Table<(Text, Text), Score> = store.Table(),  // under the same key as the piece
   editions: store.Table<InPiece, Edition> = store.Table(),
+  booklets: store.Table<InPiece, Booklet, store.InMemory, BookletIndexes> = store.Table(),
 }
 
 pub State is store.Tables
@@ -60,7 +79,7 @@ pub State is saved_state.Stored {
 
   fn rules(before: State, after: State, edit tx: Tx) {
     // A new table won't compile until it's listed here.
-    State { orchestras: _, seats, pieces, scores, editions } = after
+    State { orchestras: _, seats, pieces, scores, editions, booklets } = after
 
     librarians_seat_people = seats.all_changes(before.seats, ((orchestra_id, _), _, _) => {
       before.is_librarian(tx.user_id, orchestra_id) or not before.orchestras.has(orchestra_id)
@@ -77,7 +96,10 @@ pub State is saved_state.Stored {
         before.editions,
         (key, _, _) => before.is_librarian(tx.user_id, key.0),
       )
-
+      and booklets.all_changes(
+        before.booklets,
+        (key, _, _) => before.is_librarian(tx.user_id, key.0),
+      )
     kept_catalog = tx.keeps_rule("only a librarian changes the catalog", librarians_keep_catalog)
     proved require kept_catalog
 
@@ -136,6 +158,19 @@ fn guard_limits(before: State, after: State, edit tx: Tx) {
     },
   )
   tx.guard_rule("edition quota", few_editions, message: "A piece can have up to 25 editions.")
+
+  few_booklets = after.booklets.all_changes(
+    before.booklets,
+    ((orchestra_id, piece_id, _), _, _) => {
+      after.booklets.count_under((orchestra_id, piece_id)) <= 100
+        and after.booklets.count_under(orchestra_id) <= 5_000
+    },
+  )
+  tx.guard_rule(
+    "copy quota",
+    few_booklets,
+    message: "A piece can have up to 100 copies, and an orchestra up to 5,000.",
+  )
 }
 
 fn State.is_librarian(self, person_id: Str, orchestra_id: Str) -> Bool {

@@ -10,6 +10,10 @@ fn one_page_edition() -> Edition {
   Edition("Urtext", :violin_1, [Page { number: 1, first: 1, last: 2 }], 2)
 }
 
+fn booklet_called(label: Name) -> Booklet {
+  Booklet(label, "e", one_page_edition(), has_old_marks: false)
+}
+
 // An orchestra "o", with a librarian, a leader of the violas and a helper. The concertmaster
 // has settled its piece "p".
 fn sample_state() -> State {
@@ -60,6 +64,10 @@ test "only a librarian changes the catalog" {
   expect allowed == (person == "librarian")
   expect is_allowed(person, state => state.editions.insert(("o", "p", "new"), one_page_edition()))
     == allowed
+  expect is_allowed(
+    person,
+    state => state.booklets.insert(("o", "p", "new"), booklet_called("new")),
+  ) == allowed
 }
 
 test "an orchestra has up to 500 pieces, with 200,000 measures in all" {
@@ -88,4 +96,16 @@ test "a piece has up to 25 editions" {
   })
 
   expect allowed == (count == 25)
+}
+
+test "a piece has up to 100 copies, and an orchestra up to 5,000" {
+  (pieces, copies, fits) = each((50, 100, true), (1, 101, false), (51, 99, false))
+  allowed = is_allowed("librarian", state => {
+    state.booklets.clear()
+    for i in 0..pieces * copies {
+      state.booklets.insert(("o", "{i % pieces}", "{i}"), booklet_called("{i}"))
+    }
+  })
+
+  expect allowed == fits
 }

@@ -1,0 +1,120 @@
+// The routes for the physical copies of a piece's parts.
+import json { Json }
+import server/http { Created, Reply, Request, Response, SignedIn }
+import server/verbs { Verbs }
+import ./booklet { Booklet, Standing }
+import ./name { Name }
+import ./score { Score, Section }
+import ./sheet { Sheet, Status }
+import ./state { CopyId, database }
+
+pub fn add_routes(edit router: http.Router<Text>) {
+  router.read("GET /orchestras/:orchestra_id/copies", list)
+  router.write("POST /orchestras/:orchestra_id/pieces/:piece_id/copies", add)
+  router.read("GET /orchestras/:orchestra_id/pieces/:piece_id/copies/:copy_id", show)
+  router.write("DELETE /orchestras/:orchestra_id/pieces/:piece_id/copies/:copy_id", remove)
+}
+
+data PageView is Json { number: Int, first: Int, last: Int, status: Status, is_stale: Bool }
+
+fn page_view(sheet: Sheet, bowings: Score, section: Section) -> PageView {
+  PageView {
+    number: sheet.page.number,
+    first: sheet.page.first,
+    last: sheet.page.last,
+    status: sheet.status(bowings, section),
+    is_stale: sheet.is_stale(bowings, section),
+  }
+}
+
+// A list of copies leaves out their pages.
+data CopyView is Json {
+  id: Text,
+  piece_id: Text,
+  edition_id: Text,
+  section: Section,
+  label: Text,
+  status: Standing,
+  pages: List<PageView>? = none,
+}
+
+fn summary(id: CopyId, booklet: Booklet, bowings: Score) -> CopyView {
+  CopyView {
+    id: id.copy_id,
+    piece_id: id.piece_id,
+    edition_id: booklet.edition_id,
+    section: booklet.section,
+    label: booklet.label,
+    status: booklet.standing(bowings),
+  }
+}
+
+fn detail(id: CopyId, booklet: Booklet, bowings: Score) -> CopyView {
+  pages = booklet.sheets.map(sheet => page_view(sheet, bowings, booklet.section))
+  CopyView { ..summary(id, booklet, bowings), pages }
+}
+
+data Wanted is http.Query { piece_id: Text?, status: Standing? }
+data CopyList is Json { copies: List<CopyView> }
+
+fn list(caller: SignedIn<Text>, request: Request, orchestra_id: Str, wanted: Wanted) -> CopyList {
+  database.read(request, state => {
+    viewer = state.reader(caller, orchestra_id)
+    var copies = List<CopyView>()
+    for (piece_id, _) in state.pieces_by_rehearsal(viewer, only: wanted.piece_id) {
+      bowings = state.score(viewer, piece_id)
+      for (id, booklet) in state.booklets_of(viewer, piece_id) {
+        view = summary(id, booklet, bowings)
+        if wanted.status is none or wanted.status == view.status { copies.push(view) }
+      }
+    }
+
+    CopyList { copies }
+  })
+}
+
+data NewCopy is Json { edition_id: Text, label: Name, has_old_marks: Bool = false }
+
+fn add(
+  caller: SignedIn<Text>,
+  request: Request,
+  orchestra_id: Str,
+  piece_id: Str,
+  new: NewCopy,
+) -> Response {
+  database.write(request, caller, (state, tx) => {
+    viewer = state.writer(tx, orchestra_id)
+    printed = state.edition(viewer, piece_id, new.edition_id)
+    booklet = Booklet(new.label, new.edition_id, printed, new.has_old_marks)
+    id = CopyId { piece_id, copy_id: tx.new_id() }
+    state.add_booklet(viewer, id, booklet)
+    Created(detail(id, booklet, state.score(viewer, piece_id))).respond()
+  })
+}
+
+fn show(
+  caller: SignedIn<Text>,
+  request: Request,
+  orchestra_id: Str,
+  piece_id: Str,
+  copy_id: Str,
+) -> CopyView {
+  id = CopyId { piece_id, copy_id }
+  database.read(request, state => {
+    viewer = state.reader(caller, orchestra_id)
+    detail(id, state.booklet(viewer, id), state.score(viewer, piece_id))
+  })
+}
+
+fn remove(
+  caller: SignedIn<Text>,
+  request: Request,
+  orchestra_id: Str,
+  piece_id: Str,
+  copy_id: Str,
+) -> Response {
+  database.write(request, caller, (state, tx) => {
+    state.remove_booklet(state.writer(tx, orchestra_id), CopyId { piece_id, copy_id })
+    http.empty(204)
+  })
+}
