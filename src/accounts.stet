@@ -1,6 +1,6 @@
 // Signing up, logging in and logging out.
 import server/http { Anyone, NoLimit, Request, Response, SignedIn }
-import server/members
+import server/members { Members }
 import server/verbs { Verbs }
 import ./state { database }
 
@@ -12,6 +12,10 @@ pub fn add_routes(edit router: http.Router<Text>) {
     group.write("POST /join", join)
     group.write("POST /login", log_in)
   })
+}
+
+pub fn name_of(accounts: Members, person_id: Str) -> Text {
+  accounts.get(person_id)?.name else panic("accounts are never removed")
 }
 
 // server/members limits the rate of these two itself.

@@ -3,8 +3,8 @@ import json { Json }
 import server/store
 import ./edition { Edition }
 import ./name { Name }
-import ./score { Score, Section }
-import ./sheet { Sheet }
+import ./score { Revision, Score, Section }
+import ./sheet { Job, Refusal, Sheet }
 
 pub type Booklet {
   pub readonly label: Name,
@@ -23,6 +23,10 @@ pub fn Booklet.new(label: Name, edition_id: Str, printed: Edition, has_old_marks
   Booklet { label, edition_id, section: printed.section, sheets }
 }
 
+pub fn Booklet.sheet(self, number: Int) -> Sheet? {
+  @sheets.first_where(it => it.page.number == number)
+}
+
 pub type Standing = ready | stale | unfinished
 pub Standing is Json
 
@@ -32,4 +36,27 @@ pub fn Booklet.standing(self, bowings: Score) -> Standing {
 
   if @sheets.any(sheet => sheet.is_stale(bowings, @section)) { return :stale }
   if @sheets.all(sheet => sheet.status(bowings, @section) is :done) { :ready } else { :unfinished }
+}
+
+// ## Working on its pages
+
+fn Booklet.position_of(self, number: Int) -> Size {
+  @sheets.find_where(it => it.page.number == number) else fail Refusal.no_such_page
+}
+
+pub fn Booklet.start(edit self, number: Int, bowings: Score, helper_id: Str, now: Moment) -> Job {
+  at = @position_of(number)
+  @sheets[at].start(bowings, @section, helper_id, now)
+}
+
+pub fn Booklet.finish(edit self, number: Int, helper_id: Str, revision: Revision) {
+  at = @position_of(number)
+  @sheets[at].finish(helper_id, revision)
+}
+
+// Ends the claims on the chosen pages, which still need what they needed.
+pub fn Booklet.release(edit self, is_chosen: fn(Sheet) -> Bool) {
+  for edit sheet in @sheets {
+    if is_chosen(sheet) { sheet.release() }
+  }
 }

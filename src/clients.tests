@@ -68,7 +68,7 @@ pub fn Band.add_copy(self, piece: Str, section: Str, label: Str, page_ends: [Int
 
 // The status of each of a copy's pages, after the copy's own, as in "stale: done to_erase".
 pub fn Band.statuses(self, copy_path: Str) -> Text {
-  shown = @helper.get(copy_path)
+  shown = @librarian.get(copy_path)
   pages = List.filled_by(shown.int_at("pages.size"), i => shown.text_at("pages.{i}.status"))
   "{shown.text_at("status")}: {pages.join(" ")}"
 }
@@ -89,3 +89,19 @@ pub fn decide(
 }
 
 data SentMark is json.Json { measure: Int, mark: Text }
+
+pub fn claim_page(helper: TestClient, copy_path: Str, page: Int) -> Reply {
+  helper.post("{copy_path}/pages/{page}/claim", "")
+}
+
+pub fn finish_page(helper: TestClient, copy_path: Str, page: Int, revision: Int) -> Reply {
+  helper.post("{copy_path}/pages/{page}/done", json.object().put("revision", revision).finish())
+}
+
+// Claims and finishes each of these pages.
+pub fn Band.copy_pages(self, copy_path: Str, pages: [Int]) {
+  for page in pages {
+    revision = claim_page(@helper, copy_path, page).int_at("revision")
+    expect finish_page(@helper, copy_path, page, revision).status() == 200
+  }
+}

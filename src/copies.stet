@@ -1,7 +1,9 @@
 // The routes for the physical copies of a piece's parts.
 import json { Json }
 import server/http { Created, Reply, Request, Response, SignedIn }
+import server/members { Members }
 import server/verbs { Verbs }
+import ./accounts { name_of }
 import ./booklet { Booklet, Standing }
 import ./name { Name }
 import ./score { Score, Section }
@@ -15,15 +17,25 @@ pub fn add_routes(edit router: http.Router<Text>) {
   router.write("DELETE /orchestras/:orchestra_id/pieces/:piece_id/copies/:copy_id", remove)
 }
 
-data PageView is Json { number: Int, first: Int, last: Int, status: Status, is_stale: Bool }
+data PageView is Json {
+  number: Int,
+  first: Int,
+  last: Int,
+  status: Status,
+  is_stale: Bool,
+  claimed_by: Text?,
+  claimed_at: Moment?,
+}
 
-fn page_view(sheet: Sheet, bowings: Score, section: Section) -> PageView {
+fn page_view(sheet: Sheet, bowings: Score, section: Section, accounts: Members) -> PageView {
   PageView {
     number: sheet.page.number,
     first: sheet.page.first,
     last: sheet.page.last,
     status: sheet.status(bowings, section),
     is_stale: sheet.is_stale(bowings, section),
+    claimed_by: sheet.hold.map(held => name_of(accounts, held.helper_id)),
+    claimed_at: sheet.hold?.since,
   }
 }
 
@@ -49,8 +61,8 @@ fn summary(id: CopyId, booklet: Booklet, bowings: Score) -> CopyView {
   }
 }
 
-fn detail(id: CopyId, booklet: Booklet, bowings: Score) -> CopyView {
-  pages = booklet.sheets.map(sheet => page_view(sheet, bowings, booklet.section))
+fn detail(id: CopyId, booklet: Booklet, bowings: Score, accounts: Members) -> CopyView {
+  pages = booklet.sheets.map(sheet => page_view(sheet, bowings, booklet.section, accounts))
   CopyView { ..summary(id, booklet, bowings), pages }
 }
 
@@ -88,7 +100,7 @@ fn add(
     booklet = Booklet(new.label, new.edition_id, printed, new.has_old_marks)
     id = CopyId { piece_id, copy_id: tx.new_id() }
     state.add_booklet(viewer, id, booklet)
-    Created(detail(id, booklet, state.score(viewer, piece_id))).respond()
+    Created(detail(id, booklet, state.score(viewer, piece_id), tx.members)).respond()
   })
 }
 
@@ -100,10 +112,12 @@ fn show(
   copy_id: Str,
 ) -> CopyView {
   id = CopyId { piece_id, copy_id }
-  database.read(request, state => {
+  (booklet, bowings) = database.read(request, state => {
     viewer = state.reader(caller, orchestra_id)
-    detail(id, state.booklet(viewer, id), state.score(viewer, piece_id))
+    (state.booklet(viewer, id), state.score(viewer, piece_id))
   })
+
+  detail(id, booklet, bowings, database.members())
 }
 
 fn remove(

@@ -21,7 +21,7 @@ fn Viewer.key(self, id: Str) -> (Text, Text) { (@orchestra_id, id) }
 
 fn Viewer.key_in(self, piece_id: Str, id: Str) -> InPiece { (@orchestra_id, piece_id, id) }
 
-fn Viewer.must_be_librarian(self) {
+pub fn Viewer.must_be_librarian(self) {
   if not @seat.is_librarian {
     fail error.forbidden("Only a librarian can do that.", code: "not_librarian")
   }
@@ -59,10 +59,18 @@ pub fn State.seat(edit self, viewer: Viewer, person_id: Str, seat: Seat) {
   @seats.put(viewer.key(person_id), seat)
 }
 
+// Whatever pages they held go back in the queue.
 pub fn State.unseat(edit self, viewer: Viewer, person_id: Str) {
   viewer.must_be_librarian()
   if not @seats.has(viewer.key(person_id)) { fail error.not_found() }
   @seats.remove(viewer.key(person_id))
+  for id in @copies_held_by(viewer, person_id) {
+    @change_booklet(
+      viewer,
+      id,
+      booklet => booklet.release(sheet => sheet.hold?.helper_id == person_id),
+    )
+  }
 }
 
 // ## Pieces
@@ -182,6 +190,24 @@ pub fn State.booklets_of(self, viewer: Viewer, piece_id: Str) -> List<(CopyId, B
 
 pub fn State.booklet(self, viewer: Viewer, id: CopyId) -> Booklet {
   error.found(@booklets.get(viewer.key_of(id)))
+}
+
+// The copies in which this person holds a page.
+pub fn State.copies_held_by(self, viewer: Viewer, person_id: Str) -> List<CopyId> {
+  keys = @booklets.all_with_key(it => it.helper, viewer.key(person_id)).keys()
+  keys.map(((_, piece_id, copy_id)) => CopyId { piece_id, copy_id })
+}
+
+pub fn State.change_booklet<R: Owned>(
+  edit self,
+  viewer: Viewer,
+  id: CopyId,
+  change: fn(edit Booklet) -> R fails error.Error,
+) -> R {
+  var booklet = @booklet(viewer, id)
+  answer = change(edit booklet)
+  @booklets.put(viewer.key_of(id), booklet)
+  answer
 }
 
 pub fn State.add_booklet(edit self, viewer: Viewer, id: CopyId, take booklet: Booklet) {

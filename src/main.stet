@@ -13,6 +13,7 @@ import ./accounts
 import ./bowings
 import ./copies
 import ./editions
+import ./jobs
 import ./orchestras
 import ./pieces
 import ./state { database }
@@ -24,6 +25,7 @@ fn add_routes(edit router: http.Router<Text>) {
   bowings.add_routes(edit router)
   editions.add_routes(edit router)
   copies.add_routes(edit router)
+  jobs.add_routes(edit router)
   router.health("/healthz", () => true)
 }
 

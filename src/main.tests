@@ -1,9 +1,10 @@
 // These tests run the real server on a simulated network, disk and clock.
 import json
+import tasks
 import server/access_test { Customer }
 import server/request_search
 import server/scenarios { anonymous, kill, start, stored_rows }
-import ./clients { decide, new_band, refusal, sign_up }
+import ./clients { claim_page, decide, finish_page, new_band, refusal, sign_up }
 import ./score { Section }
 
 with scenarios
@@ -172,6 +173,67 @@ test "a copy has a label of its own, and goes with its piece" {
   })
 }
 
+test "a copy is ready once its pages are copied, and stale from a change until it's erased" {
+  with_server(() => {
+    band = new_band("a")
+    piece = band.add_piece("Suite")
+    desk = band.add_copy(piece, "violin_1", "Desk 1", [4, 12])
+    expect refusal(claim_page(band.helper, desk, 1)) == "409 not_settled"
+    expect claim_page(band.helper, desk, 3).status() == 404
+
+    _ = decide(band.concertmaster, piece, "violin_1", 1, 12, [(2, "down"), (6, "up")])
+    band.copy_pages(desk, [1, 2])
+    expect band.statuses(desk) == "ready: done done"
+
+    _ = decide(band.concertmaster, piece, "violin_1", 1, 12, [(2, "down"), (7, "up")])
+    expect band.statuses(desk) == "stale: done to_erase"
+    expect band.helper.get("{band.path}/copies?status=stale").text_at("copies.0.label") == "Desk 1"
+    expect claim_page(band.helper, desk, 2).body
+      == `{"revision":2,"erase":[6,7],"write":[{"measure":7,"mark":"up"}]}`
+
+    // A late repeat of the first report doesn't finish this job.
+    expect refusal(finish_page(band.helper, desk, 2, 1)) == "409 other_revision"
+    expect finish_page(band.helper, desk, 2, 2).body
+      == `{"page_status":"done","copy_status":"ready"}`
+  })
+}
+
+test "a claim ends when its helper or a librarian gives it up, or the helper leaves" {
+  with_server(() => {
+    band = new_band("a")
+    piece = band.add_piece("Suite")
+    desk = band.add_copy(piece, "violin_1", "Desk 1", [3, 6, 9, 10, 12])
+    _ = decide(band.concertmaster, piece, "violin_1", 1, 12)
+    for page in 1..=4 { expect claim_page(band.helper, desk, page).status() == 200 }
+    expect claim_page(band.violist, desk, 5).status() == 200
+    expect band.helper.get("{band.path}/claims").int_at("claims.size") == 4
+    expect band.violist.get(desk).text_at("pages.0.claimed_by") == "a-helper"
+
+    expect refusal(band.violist.delete("{desk}/pages/1/claim")) == "403 not_librarian"
+    expect band.helper.delete("{desk}/pages/1/claim").status() == 204
+    expect band.librarian.delete("{desk}/pages/2/claim").status() == 204
+    expect refusal(finish_page(band.helper, desk, 2, 1)) == "409 not_held"
+    expect band.statuses(desk) == "unfinished: to_copy to_copy claimed claimed claimed"
+
+    expect band.librarian.delete("{band.path}/people/a-helper").status() == 204
+    expect band.statuses(desk) == "unfinished: to_copy to_copy to_copy to_copy claimed"
+  })
+}
+
+test "when helpers claim the same page at once, one of them gets it" {
+  with_server(() => {
+    band = new_band("a")
+    piece = band.add_piece("Suite")
+    desk = band.add_copy(piece, "violin_1", "Desk 1", [12])
+    _ = decide(band.concertmaster, piece, "violin_1", 1, 12)
+
+    helpers = [band.helper, band.violist, band.librarian]
+    statuses =
+      simulate(only: [], () => tasks.map_index(3, i => claim_page(helpers[i], desk, 1).status()))
+    expect statuses.sorted() == [200, 409, 409]
+  })
+}
+
 // The next two tests find each route by themselves, and start from an orchestra like this one.
 fn set_up_customer(name: Str) -> Customer {
   band = new_band(name)
@@ -179,9 +241,10 @@ fn set_up_customer(name: Str) -> Customer {
   piece = band.add_piece("{name} suite")
   _ = decide(band.concertmaster, piece, "violin_1", 1, 12, [(2, "{name} down")])
   _ = decide(band.violist, piece, "viola", 1, 12, [(2, "{name} up")])
-  for section in Section.all {
-    _ = band.add_copy(piece, section.name, "{name} desk", [4, 12])
-  }
+  desks = Section.all.map(section => band.add_copy(piece, section.name, "{name} desk", [4, 8, 12]))
+  band.copy_pages(desks[0], [1])
+  _ = claim_page(band.librarian, desks[0], 2)
+  _ = claim_page(spare, desks[0], 3)
 
   Customer {
     people: [band.librarian, band.concertmaster, band.violist, band.helper],

@@ -4,6 +4,7 @@ import json { Json }
 import server/http { Created, Reply, Request, Response, SignedIn }
 import server/members { Members }
 import server/verbs { Verbs }
+import ./accounts { name_of }
 import ./name { Name }
 import ./score { Section }
 import ./state { database, Seat }
@@ -39,8 +40,11 @@ data PersonView is Json { name: Text, is_librarian: Bool, leads: Section? }
 data PersonList is Json { people: List<PersonView> }
 
 fn person_view(accounts: Members, person_id: Str, seat: Seat) -> PersonView {
-  name = accounts.get(person_id)?.name else panic("accounts are never removed")
-  PersonView { name, is_librarian: seat.is_librarian, leads: seat.leads }
+  PersonView {
+    name: name_of(accounts, person_id),
+    is_librarian: seat.is_librarian,
+    leads: seat.leads,
+  }
 }
 
 fn list_people(caller: SignedIn<Text>, request: Request, orchestra_id: Str) -> PersonList {

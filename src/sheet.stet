@@ -107,7 +107,13 @@ fn Sheet.must_erase(self, bowings: Score, section: Section, measure: Int) -> Boo
 // marks in `write`.
 pub data Job { erase: List<Measure>, write: List<MarkedMeasure> }
 
-pub type Refusal = not_settled | already_done | held_by_another | not_held | other_revision
+pub type Refusal =
+  | no_such_page
+  | not_settled
+  | already_done
+  | held_by_another
+  | not_held
+  | other_revision
 
 // Claims the page. A helper who already holds it gets the job again, with the latest marks.
 pub fn Sheet.start(

@@ -46,6 +46,7 @@ type InPiece = (Text, Text, Text)
 
 pub data BookletIndexes {
   edition: store.Index<InPiece>,
+  helper: store.Index<(Text, Text)>,             // by orchestra and each person who holds a page
   label: store.Index<(Text, Text, Text, Text)>,  // by orchestra, piece, section and label
 }
 
@@ -53,6 +54,9 @@ pub BookletIndexes is store.Indexes<InPiece, Booklet> {
   fn add_keys(edit self, key: InPiece, booklet: Booklet) {
     (orchestra_id, piece_id, _) = key
     @edition.add((orchestra_id, piece_id, booklet.edition_id))
+    for sheet in booklet.sheets {
+      if sheet.hold is some(held) { @helper.add((orchestra_id, held.helper_id)) }
+    }
 
     // A helper finds a copy on the shelf by its label, so two alike would get each other's jobs.
     label = unicode.name_key(booklet.label)
@@ -96,10 +100,10 @@ pub State is saved_state.Stored {
         before.editions,
         (key, _, _) => before.is_librarian(tx.user_id, key.0),
       )
-      and booklets.all_changes(
-        before.booklets,
-        (key, _, _) => before.is_librarian(tx.user_id, key.0),
-      )
+      and booklets.all_changes(before.booklets, (key, old_copy, new_copy) => {
+        (old_copy is not none and new_copy is not none) or before.is_librarian(tx.user_id, key.0)
+      })
+
     kept_catalog = tx.keeps_rule("only a librarian changes the catalog", librarians_keep_catalog)
     proved require kept_catalog
 
@@ -114,6 +118,11 @@ pub State is saved_state.Stored {
 
     kept_bowings = tx.keeps_rule("only a section's leader decides its bowings", leaders_decide)
     proved require kept_bowings
+
+    members_work =
+      booklets.all_changes(before.booklets, (key, _, _) => before.seats.has((key.0, tx.user_id)))
+    kept_copies = tx.keeps_rule("only an orchestra's people work on its copies", members_work)
+    proved require kept_copies
 
     guard_limits(before, after, edit tx)
   }

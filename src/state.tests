@@ -15,7 +15,7 @@ fn booklet_called(label: Name) -> Booklet {
 }
 
 // An orchestra "o", with a librarian, a leader of the violas and a helper. The concertmaster
-// has settled its piece "p".
+// has settled its piece "p", which has a copy "c".
 fn sample_state() -> State {
   var state = State {}
   state.orchestras.insert("o", Orchestra { name: "Sinfonia", founder_id: "librarian" })
@@ -27,6 +27,7 @@ fn sample_state() -> State {
   bowings.decide(:violin_1, 1, ["down", "up"], seen: 0)
   state.pieces.insert(("o", "p"), piece_of(2))
   state.scores.insert(("o", "p"), bowings)
+  state.booklets.insert(("o", "p", "c"), booklet_called("Desk 1"))
   state
 }
 
@@ -68,6 +69,20 @@ test "only a librarian changes the catalog" {
     person,
     state => state.booklets.insert(("o", "p", "new"), booklet_called("new")),
   ) == allowed
+}
+
+test "only an orchestra's people work on its copies" {
+  person = each("librarian", "violist", "helper", "outsider")
+  allowed = is_allowed(person, state => {
+    bowings = state.scores.get(("o", "p")) else panic("the sample has it")
+    _ = state.booklets.update(("o", "p", "c"), booklet => {
+      _ = booklet.start(1, bowings, person, Moment.epoch())
+    })
+  })
+
+  expect allowed == (person != "outsider")
+  expect is_allowed(person, state => state.booklets.remove(("o", "p", "c")))
+    == (person == "librarian")
 }
 
 test "an orchestra has up to 500 pieces, with 200,000 measures in all" {

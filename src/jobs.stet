@@ -1,0 +1,132 @@
+// The routes through which helpers claim pages, and finish them or give them up.
+import error
+import json { Json }
+import server/http { Request, Response, SignedIn }
+import server/verbs { Verbs }
+import ./booklet { Standing }
+import ./score { MarkedMeasure, Measure, Revision }
+import ./sheet { Refusal, Status }
+import ./state { CopyId, database }
+
+pub fn add_routes(edit router: http.Router<Text>) {
+  router.write(
+    "POST /orchestras/:orchestra_id/pieces/:piece_id/copies/:copy_id/pages/:page/claim",
+    start,
+  )
+  router.write(
+    "DELETE /orchestras/:orchestra_id/pieces/:piece_id/copies/:copy_id/pages/:page/claim",
+    release,
+  )
+  router.write(
+    "POST /orchestras/:orchestra_id/pieces/:piece_id/copies/:copy_id/pages/:page/done",
+    finish,
+  )
+  router.read("GET /orchestras/:orchestra_id/claims", list_claims)
+}
+
+data JobView is Json { revision: Int, erase: List<Measure>, write: List<MarkedMeasure> }
+
+fn start(
+  caller: SignedIn<Text>,
+  request: Request,
+  orchestra_id: Str,
+  piece_id: Str,
+  copy_id: Str,
+  page: Int,
+) -> Response {
+  database.write(request, caller, (state, tx) => {
+    viewer = state.writer(tx, orchestra_id)
+    bowings = state.score(viewer, piece_id)
+    job = state.change_booklet(viewer, CopyId { piece_id, copy_id }, booklet => {
+      booklet.start(page, bowings, viewer.person_id, tx.now) catch why { fail explained(why) }
+    })
+
+    http.json_of(200, JobView { revision: bowings.revision, erase: job.erase, write: job.write })
+  })
+}
+
+data Report is Json { revision: Revision }
+data Finished is Json { page_status: Status, copy_status: Standing }
+
+fn finish(
+  caller: SignedIn<Text>,
+  request: Request,
+  orchestra_id: Str,
+  piece_id: Str,
+  copy_id: Str,
+  page: Int,
+  report: Report,
+) -> Response {
+  database.write(request, caller, (state, tx) => {
+    viewer = state.writer(tx, orchestra_id)
+    bowings = state.score(viewer, piece_id)
+    state.change_booklet(viewer, CopyId { piece_id, copy_id }, booklet => {
+      booklet.finish(page, viewer.person_id, report.revision) catch why { fail explained(why) }
+      page_status = error.found(booklet.sheet(page)).status(bowings, booklet.section)
+      http.json_of(200, Finished { page_status, copy_status: booklet.standing(bowings) })
+    })
+  })
+}
+
+fn release(
+  caller: SignedIn<Text>,
+  request: Request,
+  orchestra_id: Str,
+  piece_id: Str,
+  copy_id: Str,
+  page: Int,
+) -> Response {
+  database.write(request, caller, (state, tx) => {
+    viewer = state.writer(tx, orchestra_id)
+    state.change_booklet(viewer, CopyId { piece_id, copy_id }, booklet => {
+      held = error.found(booklet.sheet(page)).hold else fail explained(:not_held)
+      if held.helper_id != viewer.person_id { viewer.must_be_librarian() }
+      booklet.release(sheet => sheet.page.number == page)
+    })
+
+    http.empty(204)
+  })
+}
+
+fn explained(refusal: Refusal) -> error.Error {
+  match refusal {
+    :no_such_page => error.not_found()
+    :not_settled =>
+      error.conflict("The leader hasn't settled all of that page.", code: "not_settled")
+    :already_done => error.conflict("That page needs no work.", code: "already_done")
+    :held_by_another =>
+      error.conflict("Someone else has claimed that page.", code: "held_by_another")
+    :not_held => error.conflict("Nobody has claimed that page.", code: "not_held")
+    :other_revision => error.conflict(
+      "Your claim is for another revision. Claim the page again to see its job.",
+      code: "other_revision",
+    )
+  }
+}
+
+data ClaimView is Json { piece_id: Text, copy_id: Text, label: Text, page: Int, revision: Int }
+data ClaimList is Json { claims: List<ClaimView> }
+
+// The pages that the caller holds.
+fn list_claims(caller: SignedIn<Text>, request: Request, orchestra_id: Str) -> ClaimList {
+  database.read(request, state => {
+    viewer = state.reader(caller, orchestra_id)
+    var claims = List<ClaimView>()
+    for id in state.copies_held_by(viewer, viewer.person_id) {
+      booklet = state.booklet(viewer, id)
+      for sheet in booklet.sheets {
+        if sheet.hold is some(held) and held.helper_id == viewer.person_id {
+          claims.push(ClaimView {
+            piece_id: id.piece_id,
+            copy_id: id.copy_id,
+            label: booklet.label,
+            page: sheet.page.number,
+            revision: held.revision,
+          })
+        }
+      }
+    }
+
+    ClaimList { claims }
+  })
+}
