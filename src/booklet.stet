@@ -11,7 +11,12 @@ pub type Booklet {
   pub readonly edition_id: Text,
   pub readonly section: Section,
   pub readonly sheets: List<Sheet>,
+  pub readonly borrower: Name? = none,  // the player who has taken it home
 }
+  // Nobody holds a page of a copy that isn't in the library.
+  claim if @borrower is not none {
+    every sheet in @sheets { sheet.hold is none }
+  }
 
 pub Booklet is store.Row
 
@@ -46,6 +51,7 @@ fn Booklet.position_of(self, number: Int) -> Size {
 
 pub fn Booklet.start(edit self, number: Int, bowings: Score, helper_id: Str, now: Moment) -> Job {
   at = @position_of(number)
+  if @borrower is not none { fail Refusal.taken_home }
   @sheets[at].start(bowings, @section, helper_id, now)
 }
 
@@ -60,3 +66,14 @@ pub fn Booklet.release(edit self, is_chosen: fn(Sheet) -> Bool) {
     if is_chosen(sheet) { sheet.release() }
   }
 }
+
+// ## Lending it
+
+pub data InUse {}
+
+pub fn Booklet.lend(edit self, borrower: Name) {
+  if @sheets.any(sheet => sheet.hold is not none) { fail InUse {} }
+  @borrower = borrower
+}
+
+pub fn Booklet.take_back(edit self) { @borrower = none }

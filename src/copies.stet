@@ -1,10 +1,11 @@
 // The routes for the physical copies of a piece's parts.
+import error
 import json { Json }
 import server/http { Created, Reply, Request, Response, SignedIn }
 import server/members { Members }
 import server/verbs { Verbs }
 import ./accounts { name_of }
-import ./booklet { Booklet, Standing }
+import ./booklet { Booklet, InUse, Standing }
 import ./name { Name }
 import ./score { Score, Section }
 import ./sheet { Sheet, Status }
@@ -15,6 +16,8 @@ pub fn add_routes(edit router: http.Router<Text>) {
   router.write("POST /orchestras/:orchestra_id/pieces/:piece_id/copies", add)
   router.read("GET /orchestras/:orchestra_id/pieces/:piece_id/copies/:copy_id", show)
   router.write("DELETE /orchestras/:orchestra_id/pieces/:piece_id/copies/:copy_id", remove)
+  router.write("PUT /orchestras/:orchestra_id/pieces/:piece_id/copies/:copy_id/loan", lend)
+  router.write("DELETE /orchestras/:orchestra_id/pieces/:piece_id/copies/:copy_id/loan", take_back)
 }
 
 data PageView is Json {
@@ -47,6 +50,7 @@ data CopyView is Json {
   section: Section,
   label: Text,
   status: Standing,
+  borrower: Text?,
   pages: List<PageView>? = none,
 }
 
@@ -58,6 +62,7 @@ fn summary(id: CopyId, booklet: Booklet, bowings: Score) -> CopyView {
     section: booklet.section,
     label: booklet.label,
     status: booklet.standing(bowings),
+    borrower: booklet.borrower,
   }
 }
 
@@ -129,6 +134,44 @@ fn remove(
 ) -> Response {
   database.write(request, caller, (state, tx) => {
     state.remove_booklet(state.writer(tx, orchestra_id), CopyId { piece_id, copy_id })
+    http.empty(204)
+  })
+}
+
+data Loan is Json { borrower: Name }
+
+fn lend(
+  caller: SignedIn<Text>,
+  request: Request,
+  orchestra_id: Str,
+  piece_id: Str,
+  copy_id: Str,
+  loan: Loan,
+) -> Response {
+  database.write(request, caller, (state, tx) => {
+    viewer = state.writer(tx, orchestra_id)
+    viewer.must_be_librarian()
+    state.change_booklet(viewer, CopyId { piece_id, copy_id }, booklet => {
+      booklet.lend(loan.borrower) catch InUse(_) {
+        fail error.conflict("A helper has claimed a page of that copy.", code: "in_use")
+      }
+    })
+
+    http.empty(204)
+  })
+}
+
+fn take_back(
+  caller: SignedIn<Text>,
+  request: Request,
+  orchestra_id: Str,
+  piece_id: Str,
+  copy_id: Str,
+) -> Response {
+  database.write(request, caller, (state, tx) => {
+    viewer = state.writer(tx, orchestra_id)
+    viewer.must_be_librarian()
+    state.change_booklet(viewer, CopyId { piece_id, copy_id }, booklet => booklet.take_back())
     http.empty(204)
   })
 }

@@ -91,6 +91,7 @@ fn release(
 fn explained(refusal: Refusal) -> error.Error {
   match refusal {
     :no_such_page => error.not_found()
+    :taken_home => error.conflict("A player has taken that copy home.", code: "taken_home")
     :not_settled =>
       error.conflict("The leader hasn't settled all of that page.", code: "not_settled")
     :already_done => error.conflict("That page needs no work.", code: "already_done")

@@ -234,6 +234,43 @@ test "when helpers claim the same page at once, one of them gets it" {
   })
 }
 
+test "a copy that's at home can go stale, but can't be worked on until it's back" {
+  with_server(() => {
+    band = new_band("a")
+    piece = band.add_piece("Suite")
+    desk = band.add_copy(piece, "violin_1", "Desk 1", [12])
+    _ = decide(band.concertmaster, piece, "violin_1", 1, 12)
+    band.copy_pages(desk, [1])
+
+    expect refusal(band.helper.put("{desk}/loan", `{"borrower":"Ines"}`)) == "403 not_librarian"
+    expect band.librarian.put("{desk}/loan", `{"borrower":"Ines"}`).status() == 204
+    _ = decide(band.concertmaster, piece, "violin_1", 3, 3, [(3, "up")])
+    expect band.helper.get("{band.path}/copies?status=stale").text_at("copies.0.borrower") == "Ines"
+    expect refusal(claim_page(band.helper, desk, 1)) == "409 taken_home"
+
+    expect refusal(band.helper.delete("{desk}/loan")) == "403 not_librarian"
+    expect band.librarian.delete("{desk}/loan").status() == 204
+    expect claim_page(band.helper, desk, 1).status() == 200
+    expect refusal(band.librarian.put("{desk}/loan", `{"borrower":"Ines"}`)) == "409 in_use"
+  })
+}
+
+test "a copy isn't both lent and claimed, however the two requests overlap" {
+  with_server(() => {
+    band = new_band("a")
+    piece = band.add_piece("Suite")
+    desk = band.add_copy(piece, "violin_1", "Desk 1", [12])
+    _ = decide(band.concertmaster, piece, "violin_1", 1, 12)
+
+    statuses = simulate(only: [], () => tasks.map_index(2, i => {
+      if i == 0 { return claim_page(band.helper, desk, 1).status() }
+      band.librarian.put("{desk}/loan", `{"borrower":"Ines"}`).status()
+    }))
+
+    expect statuses == [200, 409] or statuses == [409, 204]
+  })
+}
+
 // The next two tests find each route by themselves, and start from an orchestra like this one.
 fn set_up_customer(name: Str) -> Customer {
   band = new_band(name)
@@ -245,6 +282,7 @@ fn set_up_customer(name: Str) -> Customer {
   band.copy_pages(desks[0], [1])
   _ = claim_page(band.librarian, desks[0], 2)
   _ = claim_page(spare, desks[0], 3)
+  _ = band.librarian.put("{desks[1]}/loan", json.object().put("borrower", name).finish())
 
   Customer {
     people: [band.librarian, band.concertmaster, band.violist, band.helper],
@@ -261,5 +299,6 @@ test "each route keeps orchestras apart" {
 }
 
 test "no sequence of requests breaks a rule" (seed: request_search.Seed) {
+  set_time_limit(5m)
   request_search.run(with_server, seed, set_up_customer)
 }

@@ -109,6 +109,7 @@ pub data Job { erase: List<Measure>, write: List<MarkedMeasure> }
 
 pub type Refusal =
   | no_such_page
+  | taken_home
   | not_settled
   | already_done
   | held_by_another
