@@ -1,7 +1,7 @@
 // One physical copy of a section's part. The API calls it a copy, which is a reserved word here.
 import json { Json }
 import server/store
-import ./edition { Edition }
+import ./edition { Edition, Page }
 import ./name { Name }
 import ./score { Revision, Score, Section }
 import ./sheet { Job, Refusal, Sheet }
@@ -44,6 +44,48 @@ pub fn Booklet.standing(self, bowings: Score) -> Standing {
 }
 
 // ## Working on its pages
+
+pub type Task = copying | erasing
+pub Task is Json
+
+pub data Offer { page: Page, task: Task }
+
+// The pages that a helper could claim now.
+pub fn Booklet.offers(self, bowings: Score) -> List<Offer> {
+  // Nobody is sent to a copy that's out, or to a page that's held or isn't settled.
+  claim every offer in result {
+    @borrower is none and any sheet in @sheets {
+      sheet.page == offer.page and sheet.hold is none and sheet.all_settled(bowings, @section)
+    }
+  }
+
+  // Erasing is offered only after a change, and a finished page isn't offered again without one.
+  claim every offer in result {
+    any sheet in @sheets {
+      sheet.page == offer.page
+        and sheet.status(bowings, @section)
+          == if offer.task is :erasing { :to_erase } else { :to_copy }
+    }
+  }
+
+  // No work is left out.
+  claim if @borrower is none {
+    every sheet in @sheets {
+      match sheet.status(bowings, @section) {
+        :to_copy => result.has(Offer { page: sheet.page, task: :copying })
+        :to_erase => result.has(Offer { page: sheet.page, task: :erasing })
+        :waiting | :claimed | :done => true
+      }
+    }
+  }
+
+  if @borrower is not none { return [] }
+  @sheets.filter_map(sheet => match sheet.status(bowings, @section) {
+    :to_copy => Offer { page: sheet.page, task: :copying }
+    :to_erase => Offer { page: sheet.page, task: :erasing }
+    :waiting | :claimed | :done => none
+  })
+}
 
 fn Booklet.position_of(self, number: Int) -> Size {
   @sheets.find_where(it => it.page.number == number) else fail Refusal.no_such_page

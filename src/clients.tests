@@ -105,3 +105,12 @@ pub fn Band.copy_pages(self, copy_path: Str, pages: [Int]) {
     expect finish_page(@helper, copy_path, page, revision).status() == 200
   }
 }
+
+// The queue, with each job as in "erasing Suite Desk 1 p2".
+pub fn Band.queue(self, query: Str = "") -> List<Text> {
+  shown = @helper.get("{@path}/queue{query}")
+  List.filled_by(shown.int_at("jobs.size"), i => {
+    words = ["task", "title", "label"].map(field => shown.text_at("jobs.{i}.{field}")).join(" ")
+    "{words} p{shown.int_at("jobs.{i}.page.number")}"
+  })
+}

@@ -77,6 +77,14 @@ pub fn State.unseat(edit self, viewer: Viewer, person_id: Str) {
 
 // The pieces with their ids, earliest rehearsal first. Ties stay in the order they were added.
 pub fn State.pieces_by_rehearsal(self, viewer: Viewer, only: Str? = none) -> List<(Text, Piece)> {
+  claim if succeeds {
+    every later in 0..result.size {
+      every i in 0..later {
+        result[i].1.first_rehearsal <= result[later].1.first_rehearsal
+      }
+    }
+  }
+
   if only is some(piece_id) { return [(copy piece_id, @piece(viewer, piece_id))] }
   rows = @pieces.all().under(viewer.orchestra_id).to_list()
   pieces = rows.map(((key, piece)) => (copy key.1, copy piece))

@@ -16,6 +16,7 @@ import ./editions
 import ./jobs
 import ./orchestras
 import ./pieces
+import ./queue
 import ./state { database }
 
 fn add_routes(edit router: http.Router<Text>) {
@@ -26,6 +27,7 @@ fn add_routes(edit router: http.Router<Text>) {
   editions.add_routes(edit router)
   copies.add_routes(edit router)
   jobs.add_routes(edit router)
+  queue.add_routes(edit router)
   router.health("/healthz", () => true)
 }
 

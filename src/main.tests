@@ -271,6 +271,53 @@ test "a copy isn't both lent and claimed, however the two requests overlap" {
   })
 }
 
+test "the queue goes by first rehearsal, and then in the order that things were added" {
+  with_server(() => {
+    band = new_band("a")
+    dates = [
+      ("Late", "9999-12-31"),
+      ("Tie", "2027-03-10"),
+      ("Past", "2020-01-01"),
+      ("Also", "2027-03-10"),
+    ]
+    pieces = dates.map(((title, date)) => band.add_piece(title, date))
+    for piece in pieces {
+      _ = band.add_copy(piece, "violin_1", "V", [12])
+      _ = decide(band.concertmaster, piece, "violin_1", 1, 12)
+    }
+
+    expect band.queue() == ["Past", "Tie", "Also", "Late"].map(title => "copying {title} V p1")
+    _ = band.librarian.patch(pieces[0], `{"first_rehearsal":"2027-03-09"}`)
+    expect band.queue("?limit=2") == ["copying Past V p1", "copying Late V p1"]
+    expect band.helper.get("{band.path}/queue?limit=3").json_at("has_more") == "true"
+    expect band.helper.get("{band.path}/queue?limit=4").json_at("has_more") == "false"
+    expect band.queue("?piece_id={pieces[1].cut_last('/').1 else ""}") == ["copying Tie V p1"]
+  })
+}
+
+test "the queue skips what's unsettled, claimed, done or at home" {
+  with_server(() => {
+    band = new_band("a")
+    piece = band.add_piece("Suite")
+    first = band.add_copy(piece, "violin_1", "A", [3, 6, 9, 12])
+    second = band.add_copy(piece, "violin_1", "B", [12])
+    _ = band.add_copy(piece, "viola", "C", [4, 12])
+    expect band.queue() == []
+
+    _ = decide(band.concertmaster, piece, "violin_1", 1, 12)
+    _ = decide(band.violist, piece, "viola", 1, 11)
+    band.copy_pages(first, [1, 2])
+    _ = claim_page(band.violist, first, 3)
+    _ = band.librarian.put("{second}/loan", `{"borrower":"Ines"}`)
+    _ = decide(band.concertmaster, piece, "violin_1", 5, 5, [(5, "up")])
+    expect band.queue() == ["erasing Suite A p2", "copying Suite A p4", "copying Suite C p1"]
+    expect band.queue("?section=viola") == ["copying Suite C p1"]
+
+    _ = band.librarian.delete("{second}/loan")
+    expect band.queue().has("copying Suite B p1")
+  })
+}
+
 // The next two tests find each route by themselves, and start from an orchestra like this one.
 fn set_up_customer(name: Str) -> Customer {
   band = new_band(name)
@@ -280,6 +327,8 @@ fn set_up_customer(name: Str) -> Customer {
   _ = decide(band.violist, piece, "viola", 1, 12, [(2, "{name} up")])
   desks = Section.all.map(section => band.add_copy(piece, section.name, "{name} desk", [4, 8, 12]))
   band.copy_pages(desks[0], [1])
+  _ = claim_page(band.helper, desks[0], 2)
+  _ = band.helper.delete("{desks[0]}/pages/2/claim")
   _ = claim_page(band.librarian, desks[0], 2)
   _ = claim_page(spare, desks[0], 3)
   _ = band.librarian.put("{desks[1]}/loan", json.object().put("borrower", name).finish())
