@@ -3,8 +3,9 @@ import error
 import json { Json }
 import server/http { Request, Response, SignedIn }
 import server/verbs { Verbs }
-import ./score { Mark, MarkedMeasure, Measure, Refusal, Revision, Section }
-import ./state { database }
+import ./booklet { Booklet }
+import ./score { Mark, MarkedMeasure, Measure, Refusal, Revision, Score, Section }
+import ./state { CopyId, database }
 
 pub fn add_routes(edit router: http.Router<Text>) {
   router.read("GET /orchestras/:orchestra_id/pieces/:piece_id/bowings/:section", show)
@@ -73,7 +74,28 @@ fn Passage.mark_by_measure(self) -> List<Mark> {
   marks
 }
 
-data Decided is Json { revision: Int }
+data Reopened is Json {
+  copy_id: Text,
+  section: Section,
+  label: Text,
+  borrower: Text?,
+  pages: List<Int>,
+}
+
+data Decided is Json { revision: Int, reopened: List<Reopened> }
+
+// Returns none if the copy has no page that was reopened after that revision.
+fn reopened_in(id: CopyId, booklet: Booklet, bowings: Score, since: Revision) -> Reopened? {
+  sheets = booklet.sheets.filter(sheet => sheet.is_reopened(bowings, booklet.section, since))
+  if sheets.is_empty() { return none }
+  Reopened {
+    copy_id: id.copy_id,
+    section: booklet.section,
+    label: booklet.label,
+    borrower: booklet.borrower,
+    pages: sheets.map(sheet => Int(sheet.page.number)),
+  }
+}
 
 fn decide(
   caller: SignedIn<Text>,
@@ -90,7 +112,12 @@ fn decide(
       fail explained(why)
     }
 
-    http.json_of(200, Decided { revision: state.score(viewer, piece_id).revision })
+    bowings = state.score(viewer, piece_id)
+    reopened = state.booklets_of(viewer, piece_id).filter_map(((id, booklet)) => {
+      reopened_in(id, booklet, bowings, since: bowings.revision - 1)
+    })
+
+    http.json_of(200, Decided { revision: bowings.revision, reopened })
   })
 }
 

@@ -3,7 +3,7 @@ import json
 import tasks
 import server/access_test { Customer }
 import server/request_search
-import server/scenarios { anonymous, kill, start, stored_rows }
+import server/scenarios { Reply, anonymous, kill, start, stored_rows }
 import ./clients { claim_page, decide, finish_page, new_band, refusal, sign_up }
 import ./score { Section }
 
@@ -315,6 +315,38 @@ test "the queue skips what's unsettled, claimed, done or at home" {
 
     _ = band.librarian.delete("{second}/loan")
     expect band.queue().has("copying Suite B p1")
+  })
+}
+
+// The pages that a decision's reply lists, as in "A [1,2]".
+fn reopened(reply: Reply) -> List<Text> {
+  List.filled_by(reply.int_at("reopened.size"), i => {
+    "{reply.text_at("reopened.{i}.label")} {reply.json_at("reopened.{i}.pages")}"
+  })
+}
+
+test "a late change names the pages that it reopens, in each edition and section" {
+  with_server(() => {
+    band = new_band("a")
+    piece = band.add_piece("Suite")
+    first = band.add_copy(piece, "violin_1", "A", [4, 8, 12])
+    second = band.add_copy(piece, "violin_1", "B", [6, 12])
+    _ = band.add_copy(piece, "violin_1", "Uncopied", [12])
+    violas = band.add_copy(piece, "viola", "C", [4, 6, 12])
+    expect reopened(decide(band.concertmaster, piece, "violin_1", 1, 12)) == []
+    _ = decide(band.violist, piece, "viola", 1, 12)
+    band.copy_pages(first, [1, 2, 3])
+    band.copy_pages(second, [1, 2])
+    band.copy_pages(violas, [1, 2, 3])
+
+    // The whole piece is sent again, but only two measures differ.
+    change = decide(band.concertmaster, piece, "violin_1", 1, 12, [(6, "up"), (7, "down")])
+    expect reopened(change) == ["A [2]", "B [1,2]", "C [2,3]"]
+    expect band.statuses(violas) == "stale: done waiting waiting"
+
+    // The violas follow one of the two changes.
+    expect reopened(decide(band.violist, piece, "viola", 6, 7, [(7, "down")])) == ["C [3]"]
+    expect band.statuses(violas) == "stale: done done to_erase"
   })
 }
 

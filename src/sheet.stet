@@ -74,6 +74,14 @@ pub fn Sheet.is_stale(self, bowings: Score, section: Section) -> Bool {
   @pencil is not :clean and (@is_outdated(bowings, section) or not @is_settled(bowings, section))
 }
 
+// Whether a decision made after that revision has changed a mark that the page's pencil rests on,
+// which is its own section's or the concertmaster's.
+pub fn Sheet.is_reopened(self, bowings: Score, section: Section, since: Revision) -> Bool {
+  @pencil is not :clean and @page.measures().any(measure => {
+    bowings.has_changed(section, measure, since) or bowings.has_changed(:violin_1, measure, since)
+  })
+}
+
 fn Sheet.is_settled(self, bowings: Score, section: Section) -> Bool {
   claim result == @all_settled(bowings, section)
 
