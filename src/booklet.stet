@@ -92,6 +92,14 @@ fn Booklet.position_of(self, number: Int) -> Size {
 }
 
 pub fn Booklet.start(edit self, number: Int, bowings: Score, helper_id: Str, now: Moment) -> Job {
+  claim if succeeds {
+    @borrower is none and any sheet in old @sheets {
+      sheet.page.number == number
+        and sheet.all_settled(bowings, @section)
+        and (sheet.hold?.helper_id else helper_id) == helper_id
+    }
+  }
+
   at = @position_of(number)
   if @borrower is not none { fail Refusal.taken_home }
   @sheets[at].start(bowings, @section, helper_id, now)

@@ -11,6 +11,8 @@ pub type PageNumber = Int where 1 <= it <= 9_999
 pub data Page is Json { number: PageNumber, first: Measure, last: Measure }
 
 pub fn Page.measures(self) -> List<Measure> {
+  claim every measure: Measure { result.has(measure) == (@first <= measure <= @last) }
+
   List.filled_by(@last - @first + 1, i => Measure(@first + i))
 }
 

@@ -77,9 +77,20 @@ pub fn Sheet.is_stale(self, bowings: Score, section: Section) -> Bool {
 // Whether a decision made after that revision has changed a mark that the page's pencil rests on,
 // which is its own section's or the concertmaster's.
 pub fn Sheet.is_reopened(self, bowings: Score, section: Section, since: Revision) -> Bool {
-  @pencil is not :clean and @page.measures().any(measure => {
-    bowings.has_changed(section, measure, since) or bowings.has_changed(:violin_1, measure, since)
-  })
+  claim result
+    == (@pencil is not :clean and any measure in @page.first..=@page.last {
+      bowings.has_changed(section, measure, since) or bowings.has_changed(:violin_1, measure, since)
+    })
+
+  if @pencil is :clean { return false }
+  for measure in @page.first..@page.last + 1 {
+    if bowings.has_changed(section, measure, since)
+        or bowings.has_changed(:violin_1, measure, since) {
+      return true
+    }
+  }
+
+  false
 }
 
 fn Sheet.is_settled(self, bowings: Score, section: Section) -> Bool {
@@ -142,6 +153,22 @@ pub fn Sheet.start(
   }
 
   claim @page == old @page
+  claim if succeeds {
+    @pencil == if old @pencil is :clean { :begun(bowings.revision) } else { old @pencil }
+  }
+
+  // The helper is told to erase just the changed measures, and to write only the leader's marks.
+  claim if succeeds {
+    every measure: Measure {
+      result.erase.has(measure)
+        == (@page.first <= measure <= @page.last
+          and (old self).must_erase(bowings, section, measure))
+    }
+  }
+
+  claim if succeeds {
+    every item in result.write { bowings.mark(section, item.measure) == item.mark }
+  }
 
   if @hold is some(held) and held.helper_id != helper_id { fail Refusal.held_by_another }
   match @need(bowings, section) {
