@@ -1,0 +1,246 @@
+// Compares the score and the copies with a model that keeps flags where they keep revisions. The
+// model also has real paper, on which the helpers do just what their jobs tell them.
+import ./score { Mark, Measure }
+import ./sheet { Status }
+
+// Six measures, two sections and two marks, so that steps often meet.
+const measure_count = 6
+
+type Bar = Int where 1 <= it <= measure_count
+type Stroke = unmarked | down | up
+type PageIndex = Int where 0 <= it < 6  // Three copies have two pages each.
+type Helper = ann | bo
+
+type Step =
+  | decide(is_concertmaster: Bool, first: Bar, strokes: List<Stroke>)
+  | confirm_all(is_concertmaster: Bool)
+  | start(PageIndex, Helper)
+  | finish(PageIndex)
+  | give_up(PageIndex, strokes_made: u8)
+  | catch_up
+  | lend_or_return(PageIndex)
+
+data ModelPage {
+  booklet_at: Size,
+  section: Section,
+  page: Page,
+  paper: Map<Int, Text> = Map(),
+  is_touched: Bool = false,
+  is_copied: Bool = false,
+  is_outdated: Bool = false,
+  held: ModelClaim? = none,
+}
+
+data ModelClaim { helper: Helper, job: Job, revision: Revision, is_overtaken: Bool = false }
+
+type World {
+  bowings: Score = Score(measure_count),
+  booklets: List<Booklet> = [],
+  // The model.
+  marks: Map<(Section, Int), Text> = Map(),
+  settled: Set<(Section, Int)> = Set(),
+  pages: List<ModelPage> = [],
+  at_home: Set<Size> = Set(),
+}
+
+// The second copy splits measure 4 between its pages, and comes with someone else's marks.
+fn new_world() -> World {
+  var world = World {}
+  world.add_copy(:violin_1, 2, 3, has_old_marks: false)
+  world.add_copy(:violin_1, 4, 4, has_old_marks: true)
+  world.add_copy(:viola, 3, 4, has_old_marks: false)
+  world
+}
+
+fn World.add_copy(edit self, section: Section, end: Measure, next: Measure, has_old_marks: Bool) {
+  pages: List<Page> = [
+    Page { number: 1, first: 1, last: end },
+    Page { number: 2, first: next, last: measure_count },
+  ]
+  for page in pages {
+    var model = ModelPage { booklet_at: @booklets.size, section, page }
+    if has_old_marks {
+      model.paper[page.last] = "another orchestra's"
+      model.is_touched = true
+      model.is_outdated = true
+    }
+
+    @pages.push(model)
+  }
+
+  @booklets.push(
+    Booklet("Desk", "e", Edition("Urtext", section, pages, measure_count), has_old_marks)
+  )
+}
+
+// ## What the model expects
+
+fn ModelPage.bars(self) -> List<Int> {
+  [1, 2, 3, 4, 5, 6].filter(bar => @page.first <= bar <= @page.last)
+}
+
+fn World.is_settled(self, model: ModelPage) -> Bool {
+  model.bars().all(bar => @settled.has((model.section, bar)))
+}
+
+fn World.need(self, model: ModelPage) -> Status {
+  if not @is_settled(model) { return :waiting }
+  if model.is_outdated { :to_erase } else if model.is_copied { :done } else { :to_copy }
+}
+
+fn World.status(self, model: ModelPage) -> Status {
+  if model.held is none { @need(model) } else { :claimed }
+}
+
+fn World.has_right_marks(self, model: ModelPage) -> Bool {
+  model.bars().all(bar => @marks.get((model.section, bar)) == (model.paper.get(bar) else ""))
+}
+
+fn World.check(self) {
+  for at, booklet in @booklets {
+    models = @pages.filter(model => model.booklet_at == at)
+    statuses = booklet.sheets.map(sheet => sheet.status(@bowings, booklet.section))
+    expect statuses == models.map(model => @status(model))
+
+    standing = booklet.standing(@bowings)
+    expect (standing is :ready) == statuses.all(status => status is :done)
+    expect (standing is :stale)
+      == models.any(model => model.is_outdated or (model.is_touched and not @is_settled(model)))
+    if standing is :ready { expect models.all(model => @has_right_marks(model)) }
+
+    open = models.filter(model => @status(model) is :to_copy | :to_erase and not @at_home.has(at))
+    expect booklet.offers(@bowings).map(offer => (offer.page, offer.task is :erasing))
+      == open.map(model => (model.page, model.is_outdated))
+  }
+}
+
+// ## The steps, each taken in both
+
+fn World.decide(edit self, section: Section, first: Bar, marks: [Mark]) {
+  bars = List.filled_by(marks.size, i => first + i)
+  is_allowed = bars.all(
+    bar => bar <= measure_count and (section is :violin_1 or @settled.has((:violin_1, bar)))
+  )
+  is_accepted = {
+    @bowings.decide(section, first, marks, seen: @bowings.revision)
+    true
+  } catch _ {
+    false
+  }
+
+  expect is_accepted == is_allowed
+  if not is_allowed { return }
+
+  for i, bar in bars {
+    @settled.add((section, bar))
+    if @marks.get((section, bar)) == marks[i] { continue }
+    @marks[(section, bar)] = marks[i]
+    if section is :violin_1 { _ = @settled.swap_remove((:viola, bar)) }
+    for edit model in @pages {
+      if model.section == section and model.is_touched and model.bars().has(bar) {
+        model.is_outdated = true
+        if edit model.held is some(held) { held.is_overtaken = true }
+      }
+    }
+  }
+}
+
+fn World.start(edit self, index: PageIndex, helper: Helper) {
+  model = copy @pages[index]
+  job = some(
+    @booklets[model.booklet_at].start(model.page.number, @bowings, helper.name, Moment.epoch())
+  ) catch _ {
+    none
+  }
+
+  is_free = (model.held?.helper else helper) == helper and not @at_home.has(model.booklet_at)
+  expect (job is not none) == (is_free and @need(model) is :to_copy | :to_erase)
+
+  if job is some(given) {
+    @pages[index].held = ModelClaim { helper, job: given, revision: @bowings.revision }
+    @pages[index].is_touched = true
+  }
+}
+
+// Does the first few strokes of a job, with the eraser and then with the pencil. A mark that's
+// written over a different one is illegible.
+fn ModelPage.work(edit self, job: Job, strokes: Int) {
+  for bar in job.erase.first_items(strokes) { _ = @paper.swap_remove(bar) }
+  for item in job.write.first_items(max(strokes - job.erase.size, 0)) {
+    expect @bars().has(item.measure)
+    is_clear = (@paper.get(item.measure) else item.mark) == item.mark
+    @paper[item.measure] = if is_clear { item.mark } else { "illegible" }
+  }
+}
+
+fn World.finish(edit self, index: PageIndex) {
+  edit model = @pages[index]
+  held = model.held.take() else return
+  model.work(held.job, strokes: 2 * measure_count)
+  model.is_copied = true
+  model.is_outdated = held.is_overtaken
+  @booklets[model.booklet_at].finish(model.page.number, held.helper.name, held.revision)
+}
+
+fn World.give_up(edit self, index: PageIndex, strokes: Int) {
+  edit model = @pages[index]
+  held = model.held.take() else return
+  model.work(held.job, strokes)
+  @booklets[model.booklet_at].release(sheet => sheet.page == model.page)
+}
+
+fn World.lend_or_return(edit self, at: Size) {
+  if @at_home.has(at) {
+    _ = @at_home.swap_remove(at)
+    @booklets[at].take_back()
+  } else if @pages.any(model => model.booklet_at == at and model.held is not none) {
+    expect @booklets[at].lend("Ines") fails InUse {}
+  } else {
+    @at_home.add(at)
+    @booklets[at].lend("Ines")
+  }
+}
+
+fn World.take_step(edit self, step: Step) {
+  match step {
+    :decide(is_concertmaster, first, strokes) => {
+      marks = strokes.first_items(3).map(it => Mark(if it is :unmarked { "" } else { it.name }))
+      @decide(if is_concertmaster { :violin_1 } else { :viola }, first, marks)
+    }
+    :confirm_all(is_concertmaster) => {
+      section: Section = if is_concertmaster { :violin_1 } else { :viola }
+      @decide(
+        section,
+        1,
+        List.filled_by(measure_count, i => Mark(@marks.get((section, i + 1)) else "")),
+      )
+    }
+    :start(index, helper) => @start(index, helper)
+    :finish(index) => @finish(index)
+    :give_up(index, strokes_made) => @give_up(index, strokes_made % 6)
+    :catch_up => for index in 0..6 {
+      @finish(index)
+      @start(index, :ann)
+      @finish(index)
+    }
+    :lend_or_return(index) => @lend_or_return(@pages[index].booklet_at)
+  }
+
+  @check()
+}
+
+test "the copies agree with the model, and a ready one has the right marks on paper" (
+  steps: List<Step>,
+) {
+  var world = new_world()
+  if each(false, true) {
+    for step in [Step.confirm_all(true), :confirm_all(false)] { world.take_step(step) }
+  }
+
+  for step in steps { world.take_step(step) }
+
+  // Whatever has happened, the work on offer is enough to get every copy ready.
+  for at in world.at_home.keys() { world.lend_or_return(at) }
+  for step in [Step.confirm_all(true), :confirm_all(false), :catch_up] { world.take_step(step) }
+  expect world.booklets.all(booklet => booklet.standing(world.bowings) is :ready)
+}
