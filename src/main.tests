@@ -350,6 +350,42 @@ test "a late change names the pages that it reopens, in each edition and section
   })
 }
 
+// This runs many times, with the two requests in either order, and with a crash, a power loss, a
+// full disk or a failed sync at each point.
+test "whatever fails while a change overlaps a finished page, the copy isn't wrongly ready" {
+  set_time_limit(5m)
+  with_server(() => {
+    band = new_band("a")
+    piece = band.add_piece("Suite")
+    desk = band.add_copy(piece, "violin_1", "Desk 1", [12])
+    bowings = "{piece}/bowings/violin_1"
+    _ = decide(band.concertmaster, piece, "violin_1", 1, 12)
+    revision = claim_page(band.helper, desk, 1).int_at("revision")
+
+    change = `{"first":3,"last":3,"marks":[{"measure":3,"mark":"up"}]}`
+    replies = simulate(() => tasks.map_index(2, i => {
+      if i == 0 {
+        band.concertmaster.post(bowings, change)
+      } else {
+        finish_page(band.helper, desk, 1, revision)
+      }
+    }))
+
+    // A request that got no reply may have been saved, or may not.
+    is_changed = band.helper.get(bowings).int_at("marks.size") == 1
+    is_finished = band.helper.get("{band.path}/claims").int_at("claims.size") == 0
+    if replies[0].end is :status(200) { expect is_changed }
+    if replies[1].end is :status(200) { expect is_finished }
+
+    expect band.statuses(desk) == match (is_changed, is_finished) {
+      (false, false) => "unfinished: claimed"
+      (false, true) => "ready: done"
+      (true, false) => "stale: claimed"
+      (true, true) => "stale: to_erase"
+    }
+  })
+}
+
 // The next two tests find each route by themselves, and start from an orchestra like this one.
 fn set_up_customer(name: Str) -> Customer {
   band = new_band(name)
