@@ -233,9 +233,17 @@ test "the copies agree with the model, and a ready one has the right marks on pa
   steps: List<Step>,
 ) {
   var world = new_world()
-  if each(false, true) {
-    for step in [Step.confirm_all(true), :confirm_all(false)] { world.take_step(step) }
+
+  // Random steps seldom settle a whole page, so most runs begin with marks to copy, or with them
+  // already copied.
+  stage = each(0..3)
+  if stage >= 1 {
+    for section in [Section.violin_1, :viola] {
+      world.decide(section, 1, ["down", "", "up", "down", "", "up"])
+    }
   }
+
+  if stage == 2 { world.take_step(:catch_up) }
 
   for step in steps { world.take_step(step) }
 
