@@ -106,6 +106,15 @@ pub fn Booklet.start(edit self, number: Int, bowings: Score, helper_id: Str, now
 }
 
 pub fn Booklet.finish(edit self, number: Int, helper_id: Str, revision: Revision) {
+  // No other page gets the credit.
+  claim @sheets.size == (old @sheets).size
+  claim every at, was in old @sheets {
+    @sheets[at] == was
+      or (was.page.number == number
+        and was.hold?.revision == revision
+        and @sheets[at].pencil == :copied(revision))
+  }
+
   at = @position_of(number)
   @sheets[at].finish(helper_id, revision)
 }

@@ -78,6 +78,12 @@ fn Score.has_lead(self, measure: Int, as_of: Revision) -> Bool {
 
 // Whether the other sections' decisions are the same in both scores.
 pub fn Score.differs_only_in(self, section: Section, earlier: Score) -> Bool {
+  claim if result {
+    every other: Section, measure: Int {
+      other == section or @mark(other, measure) == earlier.mark(other, measure)
+    }
+  }
+
   @size() == earlier.size()
     and Section.all.all(other => other == section or @has_same_part(other, earlier))
 }

@@ -204,4 +204,8 @@ pub fn Sheet.finish(edit self, helper_id: Str, revision: Revision) {
   @hold = none
 }
 
-pub fn Sheet.release(edit self) { @hold = none }
+pub fn Sheet.release(edit self) {
+  claim self == Sheet { ..old self, hold: none }
+
+  @hold = none
+}
