@@ -17,3 +17,34 @@
 5. Nobody is sent to a page that another helper holds, or to a copy that a player has taken home.
 6. The work for the earliest first rehearsal is offered first.
 7. Nobody outside an orchestra sees or changes its library.
+
+## Other rules
+- Anyone can sign up and found an orchestra. A librarian seats people by their account's name,
+  without asking them. An account that's named like an email address can't be seated, since nothing
+  confirms the address. Accounts and orchestras can't be deleted.
+- An orchestra always has a librarian, and a section has at most one leader. A leader's decisions
+  stand after they've left.
+- A mark is up to 120 bytes of free text for one measure. Any difference in the text is a change,
+  and sending the same text again isn't. A measure can't be made undecided again.
+- A mark that's changed and then changed back still reopens its pages, since a helper may have been
+  at them in between.
+- A page with no marks on it is still a job, so that someone has looked at it.
+- An erasing job also pencils in the new marks. Like any job, it waits until the page is settled.
+- A page that's finished after a change comes straight back as an erasing job. So does one that was
+  given up and then changed, since it may carry some of the old marks.
+- A claim doesn't expire. It ends when it's finished or given up, or its helper leaves the orchestra.
+  Claiming a page that you hold gives you its job again, with the latest marks.
+- A copy can't be lent while one of its pages is claimed. One that's at home keeps its status, so
+  it can be ready or stale, and it's taken to come back with the marks that it left with.
+- A copy that's added with `has_old_marks` is stale until every page has been erased and copied.
+- Rehearsals that are past stay at the front of the queue. Ties go by the order in which the pieces
+  and their copies were added, and then by page.
+- An edition's pages have to cover every measure, in order. Two pages may share a measure that's
+  split between them, and a change to it reopens both.
+- A piece's length and an edition's pages can't be edited. To correct the pages, add a new edition,
+  and add its copies again with `has_old_marks`. An edition can be removed once it has no copies.
+- Removing a piece removes its bowings, editions and copies, even those that are claimed or at home.
+- Within a piece and a section, each copy has its own label, ignoring case.
+- Quotas: a member founds up to 10 orchestras. Each has up to 500 people, 5,000 copies, and 500 pieces
+  of 200,000 measures in all. A piece has up to 10,000 measures, 25 editions and 100 copies, and an
+  edition up to 300 pages. A name has up to 120 characters, and a request up to 64 KiB.
