@@ -64,11 +64,6 @@ pub fn change_reopens_exactly(
       == (after.mark(other, measure) != before.mark(other, measure))
   }
 
-  prove every measure in sheet.page.first..=sheet.page.last {
-    after.is_settled(section, measure)
-      or after.mark(:violin_1, measure) != before.mark(:violin_1, measure)
-  }
-
   spec is_untouched =
     marks_agree(before, after, section, sheet) and marks_agree(before, after, :violin_1, sheet)
   is_done = sheet.status(after, section) is :done

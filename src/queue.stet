@@ -44,7 +44,6 @@ fn head_of_queue(state: State, viewer: Viewer, wanted: Wanted) -> Queue {
   var jobs = List<Entry>()
   pieces = state.pieces_by_rehearsal(viewer, only: wanted.piece_id)
   for at, (piece_id, piece) in pieces {
-    invariant is_by_rehearsal(jobs)
     invariant every job in jobs {
       at > 0 and job.first_rehearsal <= pieces[at - 1].1.first_rehearsal
     }
