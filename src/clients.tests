@@ -39,10 +39,17 @@ fn recruit(librarian: TestClient, path: Str, name: Str, seat: Str) -> TestClient
   person
 }
 
-// Adds a piece of 12 measures, and returns its path.
-pub fn Band.add_piece(self, title: Str, first_rehearsal: Str = "2027-03-10") -> Text {
-  body =
-    json.object().put("title", title).put("first_rehearsal", first_rehearsal).put("measures", 12)
+// Adds a piece, and returns its path.
+pub fn Band.add_piece(
+  self,
+  title: Str,
+  first_rehearsal: Str = "2027-03-10",
+  measures: Int = 12,
+) -> Text {
+  body = json.object()
+    .put("title", title)
+    .put("first_rehearsal", first_rehearsal)
+    .put("measures", measures)
   "{@path}/pieces/{@librarian.post("{@path}/pieces", body.finish()).text_at("id")}"
 }
 
@@ -60,9 +67,20 @@ pub fn Band.add_edition(self, piece: Str, section: Str, page_ends: [Int]) -> Rep
 data SentPage is json.Json { number: Int, first: Int, last: Int }
 
 // Adds a copy, in an edition of its own, and returns its path.
-pub fn Band.add_copy(self, piece: Str, section: Str, label: Str, page_ends: [Int]) -> Text {
+pub fn Band.add_copy(
+  self,
+  piece: Str,
+  section: Str,
+  label: Str,
+  page_ends: [Int],
+  has_old_marks: Bool = false,
+) -> Text {
   edition_id = @add_edition(piece, section, page_ends).text_at("id")
-  body = json.object().put("edition_id", edition_id).put("label", label).finish()
+  body = json.object()
+    .put("edition_id", edition_id)
+    .put("label", label)
+    .put("has_old_marks", has_old_marks)
+    .finish()
   "{piece}/copies/{@librarian.post("{piece}/copies", body).text_at("id")}"
 }
 
@@ -71,6 +89,12 @@ pub fn Band.statuses(self, copy_path: Str) -> Text {
   shown = @librarian.get(copy_path)
   pages = List.filled_by(shown.int_at("pages.size"), i => shown.text_at("pages.{i}.status"))
   "{shown.text_at("status")}: {pages.join(" ")}"
+}
+
+// The labels of the copies that are stale.
+pub fn Band.stale_copies(self) -> List<Text> {
+  shown = @helper.get("{@path}/copies?status=stale")
+  List.filled_by(shown.int_at("copies.size"), i => shown.text_at("copies.{i}.label"))
 }
 
 // Settles a passage, having just read the concertmaster's marks.

@@ -350,6 +350,57 @@ test "a late change names the pages that it reopens, in each edition and section
   })
 }
 
+test "a page that came with old marks is reopened only once a helper has claimed it" {
+  with_server(() => {
+    band = new_band("a")
+    piece = band.add_piece("Symphony", measures: 20)
+    hired = band.add_copy(piece, "violin_1", "Hired 1", [10, 20], has_old_marks: true)
+    _ = band.add_copy(piece, "violin_1", "Own", [10, 20])
+    _ = band.add_copy(piece, "viola", "Hired 2", [20], has_old_marks: true)
+
+    // Nobody has claimed anything.
+    first = decide(band.concertmaster, piece, "violin_1", 1, 20, [(2, "down"), (12, "down")])
+    expect reopened(first) == []
+    expect band.stale_copies() == ["Hired 1", "Hired 2"]
+    expect band.queue() == [
+      "erasing Symphony Hired 1 p1",
+      "erasing Symphony Hired 1 p2",
+      "copying Symphony Own p1",
+      "copying Symphony Own p2",
+    ]
+    expect reopened(decide(band.violist, piece, "viola", 1, 20, [(2, "down")])) == []
+
+    // Page 1 is finished.
+    job = claim_page(band.helper, hired, 1)
+    expect job.json_at("erase") == "[1,2,3,4,5,6,7,8,9,10]"
+    expect finish_page(band.helper, hired, 1, job.int_at("revision")).status() == 200
+    expect reopened(decide(band.concertmaster, piece, "violin_1", 1, 20, [(2, "up"), (12, "up")]))
+      == ["Hired 1 [1]"]
+
+    // Page 2 is held.
+    expect claim_page(band.helper, hired, 2).status() == 200
+    expect reopened(decide(band.concertmaster, piece, "violin_1", 12, 12, [(12, "down")]))
+      == ["Hired 1 [2]"]
+
+    // Page 2 is given up, so it may still have any of its old marks.
+    expect band.helper.delete("{hired}/pages/2/claim").status() == 204
+    kill()
+    start([])
+    expect reopened(decide(band.concertmaster, piece, "violin_1", 12, 12, [(12, "up")]))
+      == ["Hired 1 [2]"]
+    again = claim_page(band.helper, hired, 2)
+    expect again.json_at("erase") == "[11,12,13,14,15,16,17,18,19,20]"
+    expect again.json_at("write") == `[{"measure":12,"mark":"up"}]`
+
+    // Another copy arrives late, and goes home untouched.
+    late = band.add_copy(piece, "violin_1", "Hired 3", [10, 20], has_old_marks: true)
+    expect band.librarian.put("{late}/loan", `{"borrower":"Ines"}`).status() == 204
+    expect reopened(decide(band.concertmaster, piece, "violin_1", 2, 2, [(2, "hooked")]))
+      == ["Hired 1 [1]"]
+    expect band.stale_copies() == ["Hired 1", "Hired 2", "Hired 3"]
+  })
+}
+
 // This runs many times, with the two requests in either order, and with a crash, a power loss, a
 // full disk or a failed sync at each point.
 test "whatever fails while a change overlaps a finished page, the copy isn't wrongly ready" {
