@@ -8,7 +8,7 @@ const measure_count = 6
 
 type Bar = Int where 1 <= it <= measure_count
 type Stroke = unmarked | down | up
-type PageIndex = Int where 0 <= it < 6  // Three copies have two pages each.
+type PageIndex = Int where 0 <= it < 8  // Four copies have two pages each.
 type Helper = ann | bo
 
 type Step =
@@ -25,7 +25,8 @@ data ModelPage {
   section: Section,
   page: Page,
   paper: Map<Int, Text> = Map(),
-  is_touched: Bool = false,
+  is_touched: Bool = false,  // by anyone, including whoever had the copy before
+  was_claimed: Bool = false,
   is_copied: Bool = false,
   is_outdated: Bool = false,
   held: ModelClaim? = none,
@@ -43,12 +44,14 @@ type World {
   at_home: Set<Size> = Set(),
 }
 
-// The second copy splits measure 4 between its pages, and comes with someone else's marks.
+// Each section's second copy splits a measure between its pages, and comes with someone else's
+// marks.
 fn new_world() -> World {
   var world = World {}
   world.add_copy(:violin_1, 2, 3, has_old_marks: false)
   world.add_copy(:violin_1, 4, 4, has_old_marks: true)
   world.add_copy(:viola, 3, 4, has_old_marks: false)
+  world.add_copy(:viola, 2, 2, has_old_marks: true)
   world
 }
 
@@ -114,6 +117,17 @@ fn World.check(self) {
   }
 }
 
+// The latest decision has changed that section's marks on these measures.
+fn World.check_reopened(self, section: Section, changed: [Int]) {
+  for model in @pages {
+    is_followed = section == model.section or section is :violin_1
+    is_changed = is_followed and model.bars().any(bar => changed.has(bar))
+    sheet = @booklets[model.booklet_at].sheet(model.page.number) else panic("each has both pages")
+    expect sheet.is_reopened(@bowings, model.section, since: @bowings.revision - 1)
+      == (model.was_claimed and is_changed)
+  }
+}
+
 // ## The steps, each taken in both
 
 fn World.decide(edit self, section: Section, first: Bar, marks: [Mark]) {
@@ -130,6 +144,9 @@ fn World.decide(edit self, section: Section, first: Bar, marks: [Mark]) {
 
   expect is_accepted == is_allowed
   if not is_allowed { return }
+
+  changed = bars.filter(bar => @marks.get((section, bar)) != marks[bar - first])
+  @check_reopened(section, changed)
 
   for i, bar in bars {
     @settled.add((section, bar))
@@ -159,6 +176,7 @@ fn World.start(edit self, index: PageIndex, helper: Helper) {
   if job is some(given) {
     @pages[index].held = ModelClaim { helper, job: given, revision: @bowings.revision }
     @pages[index].is_touched = true
+    @pages[index].was_claimed = true
   }
 }
 
@@ -218,7 +236,7 @@ fn World.take_step(edit self, step: Step) {
     :start(index, helper) => @start(index, helper)
     :finish(index) => @finish(index)
     :give_up(index, strokes_made) => @give_up(index, strokes_made % 6)
-    :catch_up => for index in 0..6 {
+    :catch_up => for index in 0..@pages.size {
       @finish(index)
       @start(index, :ann)
       @finish(index)

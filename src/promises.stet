@@ -1,7 +1,8 @@
 // The promises that span a score and a page. Nothing calls these functions. Each acts out what can
 // happen to a page with the server's own code, so that its claim covers every such story.
+import ./edition { Page }
 import ./score { Mark, Measure, Revision, Score, Section }
-import ./sheet { Sheet }
+import ./sheet { Job, Sheet }
 
 // What a leader sends.
 pub data Passage { section: Section, first: Measure, marks: List<Mark>, seen: Revision }
@@ -70,4 +71,86 @@ pub fn change_reopens_exactly(
   is_stale = sheet.is_stale(after, section)
   is_reported = sheet.is_reopened(after, section, since: before.revision)
   proof_only(is_done == is_untouched and is_stale != is_done and is_reported != is_done)
+}
+
+// ## A page's whole life, from the day that its copy is added
+
+pub type Event =
+  | decide(Passage)
+  | start(helper_id: Text, now: Moment)
+  | finish(helper_id: Text, revision: Revision)
+  | give_up
+
+// What a helper has done, as the replies to them would tell it.
+type Work = claimed(Job) | finished | neither
+
+fn play(edit sheet: Sheet, section: Section, edit bowings: Score, event: Event) -> Work {
+  match event {
+    :decide(passage) => try_to_decide(edit bowings, passage)
+    :start(helper_id, now) => {
+      job = sheet.start(bowings, section, helper_id, now) catch _ { return :neither }
+      return :claimed(job)
+    }
+    :finish(helper_id, revision) => {
+      sheet.finish(helper_id, revision) catch _ { return :neither }
+      return :finished
+    }
+    :give_up => sheet.release()
+  }
+
+  :neither
+}
+
+// Whatever a page came with, and whatever has happened since, a decision reports it exactly when a
+// helper has claimed it at some time and the decision changes a mark that it follows.
+pub fn only_claimed_pages_are_reopened(
+  page: Page,
+  has_old_marks: Bool,
+  section: Section,
+  take bowings: Score,
+  events: [Event],
+  passage: Passage,
+) -> ProofOnly<Bool> {
+  claim if succeeds { result }
+
+  var sheet = Sheet(page, has_old_marks), was_claimed = false
+  for event in events {
+    invariant sheet.was_claimed() == was_claimed
+    invariant was_claimed or sheet.hold is none
+
+    if play(edit sheet, section, edit bowings, event) is :claimed(_) { was_claimed = true }
+  }
+
+  var after = copy bowings
+  after.decide(passage.section, passage.first, passage.marks, passage.seen)
+  spec is_untouched =
+    marks_agree(bowings, after, section, sheet) and marks_agree(bowings, after, :violin_1, sheet)
+  is_reported = sheet.is_reopened(after, section, since: after.revision - 1)
+  proof_only(is_reported == (was_claimed and not is_untouched))
+}
+
+// A page that came with old marks is stale, and isn't done, until a helper has finished a job that
+// told them to erase all of it.
+pub fn old_marks_are_stale_until_erased(
+  page: Page,
+  section: Section,
+  take bowings: Score,
+  events: [Event],
+) -> ProofOnly<Bool> {
+  require page.first <= page.last
+  claim result
+
+  var sheet = Sheet(page, has_old_marks: true), job_erases_all = false
+  for event in events {
+    invariant sheet.page == page and sheet.pencil == :begun(0)
+    invariant job_erases_all or sheet.hold is none
+
+    match play(edit sheet, section, edit bowings, event) {
+      :claimed(job) => job_erases_all = page.measures().all(measure => job.erase.has(measure))
+      :finished => return proof_only(job_erases_all)
+      :neither => {}
+    }
+  }
+
+  proof_only(sheet.is_stale(bowings, section) and sheet.status(bowings, section) is not :done)
 }

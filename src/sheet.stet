@@ -74,15 +74,18 @@ pub fn Sheet.is_stale(self, bowings: Score, section: Section) -> Bool {
   @pencil is not :clean and (@is_outdated(bowings, section) or not @is_settled(bowings, section))
 }
 
-// Whether a decision made after that revision has changed a mark that the page's pencil rests on,
-// which is its own section's or the concertmaster's.
+// Whether a helper has claimed the page at any time, whatever came of it.
+pub fn Sheet.was_claimed(self) -> Bool { @pencil is not :clean }
+
+// Whether a decision made after that revision has changed a mark that a helper's work on the page
+// rests on, which is its own section's or the concertmaster's.
 pub fn Sheet.is_reopened(self, bowings: Score, section: Section, since: Revision) -> Bool {
   claim result
-    == (@pencil is not :clean and any measure in @page.first..=@page.last {
+    == (@was_claimed() and any measure in @page.first..=@page.last {
       bowings.has_changed(section, measure, since) or bowings.has_changed(:violin_1, measure, since)
     })
 
-  if @pencil is :clean { return false }
+  if not @was_claimed() { return false }
   for measure in @page.first..@page.last + 1 {
     if bowings.has_changed(section, measure, since)
         or bowings.has_changed(:violin_1, measure, since) {
