@@ -23,6 +23,7 @@ pub Booklet is store.Row
 pub fn Booklet.new(label: Name, edition_id: Str, printed: Edition, has_old_marks: Bool) -> Booklet {
   claim result.section == printed.section and result.sheets.map(it => it.page) == printed.pages
   claim every sheet in result.sheets { sheet.pencil is not :copied(_) }
+  claim every sheet in result.sheets { sheet == Sheet(sheet.page, has_old_marks) }
 
   sheets = printed.pages.map(page => Sheet(page, has_old_marks))
   Booklet { label, edition_id, section: printed.section, sheets }

@@ -142,7 +142,7 @@ pub fn old_marks_are_stale_until_erased(
 
   var sheet = Sheet(page, has_old_marks: true), job_erases_all = false
   for event in events {
-    invariant sheet.page == page and sheet.pencil == :begun(0)
+    invariant sheet.page == page and sheet.pencil is :old_marks | :begun(0)
     invariant job_erases_all or sheet.hold is none
 
     match play(edit sheet, section, edit bowings, event) {

@@ -7,10 +7,15 @@ import server/store
 import ./edition { Page }
 import ./score { MarkedMeasure, Measure, Revision, Score, Section }
 
+// A page is `clean`, or has the `old_marks` that it came with, until a helper first claims it.
+//
 // `copied` has all the marks as they stood at that revision. `begun` may have any of them, since a
 // helper was given them and hasn't finished. Either may also have later marks, but only on measures
 // that have changed since.
-pub type Pencil = clean | begun(Revision) | copied(Revision)
+pub type Pencil = clean | begun(Revision) | copied(Revision) | old_marks
+
+// Marks that a page came with count as older than any decision, so they all get erased.
+const before_any_decision: Revision = 0
 
 // A helper's claim on a page. `revision` is that of the marks that they were given.
 pub data Hold { helper_id: Text, revision: Revision, since: Moment }
@@ -21,11 +26,33 @@ pub type Sheet {
   pub readonly hold: Hold? = none,
 }
 
-pub Sheet is store.Row
+pub Sheet is store.Row {
+  version = 2
+  fn upgrade(take old: SheetV1) -> Sheet { old.upgraded() }
+}
 
-// Marks that a page came with count as older than any decision, so they all get erased.
+// Version 1 saved a page with old marks as `begun(0)`, both before and after it was claimed.
+data SheetV1 { page: Page, pencil: Pencil, hold: Hold? = none }
+pub SheetV1 is store.Row
+
+// Only a hold shows that such a page was claimed, so one without a hold counts as never claimed.
+fn SheetV1.upgraded(self) -> Sheet {
+  // Its status and its job are what they were.
+  spec as_saved = Sheet { page: @page, pencil: @pencil, hold: @hold }
+  claim result.page == as_saved.page and result.hold == as_saved.hold
+  claim every bowings: Score, section: Section, measure: Int {
+    result.status(bowings, section) == as_saved.status(bowings, section)
+      and result.is_stale(bowings, section) == as_saved.is_stale(bowings, section)
+      and result.must_erase(bowings, section, measure)
+        == as_saved.must_erase(bowings, section, measure)
+  }
+
+  is_unclaimed = @pencil == :begun(0) and @hold is none
+  Sheet { page: @page, pencil: if is_unclaimed { :old_marks } else { @pencil }, hold: @hold }
+}
+
 pub fn Sheet.new(page: Page, has_old_marks: Bool) -> Sheet {
-  Sheet { page, pencil: if has_old_marks { :begun(0) } else { :clean } }
+  Sheet { page, pencil: if has_old_marks { :old_marks } else { :clean } }
 }
 
 // ## What a page needs
@@ -41,6 +68,9 @@ pub spec fn Sheet.all_settled(self, bowings: Score, section: Section) -> Bool {
 pub spec fn Sheet.any_changed(self, bowings: Score, section: Section) -> Bool {
   match @pencil {
     :clean => false
+    :old_marks => any measure in @page.first..=@page.last {
+      bowings.has_changed(section, measure, before_any_decision)
+    }
     :begun(source) | :copied(source) => any measure in @page.first..=@page.last {
       bowings.has_changed(section, measure, source)
     }
@@ -75,7 +105,7 @@ pub fn Sheet.is_stale(self, bowings: Score, section: Section) -> Bool {
 }
 
 // Whether a helper has claimed the page at any time, whatever came of it.
-pub fn Sheet.was_claimed(self) -> Bool { @pencil is not :clean }
+pub fn Sheet.was_claimed(self) -> Bool { @pencil is :begun(_) | :copied(_) }
 
 // Whether a decision made after that revision has changed a mark that a helper's work on the page
 // rests on, which is its own section's or the concertmaster's.
@@ -119,6 +149,7 @@ fn Sheet.is_outdated(self, bowings: Score, section: Section) -> Bool {
 fn Sheet.must_erase(self, bowings: Score, section: Section, measure: Int) -> Bool {
   match @pencil {
     :clean => false
+    :old_marks => bowings.has_changed(section, measure, before_any_decision)
     :begun(source) | :copied(source) => bowings.has_changed(section, measure, source)
   }
 }
@@ -157,7 +188,11 @@ pub fn Sheet.start(
 
   claim @page == old @page
   claim if succeeds {
-    @pencil == if old @pencil is :clean { :begun(bowings.revision) } else { old @pencil }
+    @pencil == match old @pencil {
+      :clean => :begun(bowings.revision)
+      :old_marks => :begun(before_any_decision)
+      else => old @pencil
+    }
   }
 
   // The helper is told to erase just the changed measures, and to write only the leader's marks.
@@ -184,8 +219,10 @@ pub fn Sheet.start(
   erase = measures.filter(measure => @must_erase(bowings, section, measure))
   write = bowings.marks_on(section, if @pencil is :copied(_) { erase } else { measures })
 
-  // The helper may give up halfway, so from here on the page can't be taken for clean.
+  // The helper may give up halfway, so from here on the page can't be taken for clean, and any
+  // old marks may still be there.
   if @pencil is :clean { @pencil = :begun(bowings.revision) }
+  if @pencil is :old_marks { @pencil = :begun(before_any_decision) }
   @hold = Hold { helper_id, revision: bowings.revision, since: now }
   Job { erase, write }
 }

@@ -1,0 +1,50 @@
+// Reads what earlier versions of the server saved.
+import bytes
+import codec
+import ./booklet { Booklet }
+import ./score { MarkedMeasure, Score }
+
+// The row that the server wrote for a copy with old marks, when Sheet was at version 1. It has two
+// measures to a page. At revision 1, nobody has claimed page 1, and a helper has given up page 2,
+// holds page 3 and has finished page 4.
+const hired_row: List<Text> = [
+  "85fc7bcfaf6ae111f097f0e05820303636343838343862313132623034666436363533626233643461633965",
+  "3461454869726564c0e689a40366022b7b7ee4c1073f0083766bc090f8bb010102e0c1073f0083766bc090f8",
+  "bb020304e0c1073f0083766bc090f8bb03050683ab1c8eb99ff51e082eb1488864060158216d303636343838",
+  "3438623062393639363738393435376532343436303236346566c1d16a0183766bc090f8bb040708e0",
+]
+
+fn hired_copy() -> Booklet {
+  row = codec.from_hex(hired_row.join("")) else panic("it's hex")
+  bytes.read_row<Booklet>(row) else panic("a row of version 1 has to load")
+}
+
+fn saved_score() -> Score {
+  var bowings = Score(8)
+  bowings.decide(:violin_1, 1, ["", "down", "", "down", "", "down", "", "down"], seen: 0)
+  bowings
+}
+
+test "a copy saved at version 1 keeps its statuses and its jobs" {
+  bowings = saved_score()
+  var booklet = hired_copy()
+  expect booklet.standing(bowings) == :stale
+  expect booklet.sheets.map(sheet => sheet.status(bowings, :violin_1))
+    == [:to_erase, :to_erase, :claimed, :done]
+
+  page = each(1..=3)
+  helper_id = booklet.sheets[2].hold?.helper_id else panic("page 3 is held")
+  job = booklet.start(page, bowings, helper_id, Moment.epoch())
+  expect job.erase == [2 * page - 1, 2 * page]
+  expect job.write == [MarkedMeasure { measure: 2 * page, mark: "down" }]
+}
+
+test "a page saved at version 1 with old marks counts as claimed if it was held or finished" {
+  var bowings = saved_score(), booklet = hired_copy()
+  is_given_up = each(false, true)
+  if is_given_up { booklet.release(_ => true) }
+
+  bowings.decide(:violin_1, 1, List.filled(8, "up"), seen: 0)
+  expect booklet.sheets.map(sheet => sheet.is_reopened(bowings, :violin_1, since: 1))
+    == [false, false, true, true]
+}
