@@ -1,13 +1,7 @@
 # Notes
 
 ## Open questions about the spec
-- **Does the concertmaster's change reopen the other sections' pages?** We take it that it does,
-  since their leaders followed a decision that no longer stands. Those pages wait for their own
-  leader. If the leader keeps the same marks, the pages are done again with no erasing.
-- **How are a work's movements numbered?** Measures are counted straight through a piece, from 1.
-  A work whose numbers start again in each movement can be entered as one piece per movement.
-- **Can two helpers work on one copy at once?** The spec has them claim pages, so they can, on
-  different pages.
+None.
 
 ## Rules that must always hold
 1. No copy is called ready while it carries an outdated mark, or lacks a current one.
@@ -17,6 +11,9 @@
 5. Nobody is sent to a page that another helper holds, or to a copy that a player has taken home.
 6. The work for the earliest first rehearsal is offered first.
 7. Nobody outside an orchestra sees or changes its library.
+8. A decision reports as reopened exactly the pages that a helper has worked on and whose measures it
+   changed.
+9. No copy is called ready while it carries the marks that it came with.
 
 ## Other rules
 - Anyone can sign up and found an orchestra. A librarian seats people by their account's name,
@@ -26,17 +23,25 @@
   stand after they've left.
 - A mark is up to 120 bytes of free text for one measure. Any difference in the text is a change,
   and sending the same text again isn't. A measure can't be made undecided again.
+- Measures are counted straight through a piece, from 1. A work whose numbers start again in each
+  movement can be entered as one piece per movement.
+- The concertmaster's change reopens the other sections' pages, until their own leader confirms or
+  changes the marks. If the leader keeps the same marks, the pages are done again with no erasing.
 - A mark that's changed and then changed back still reopens its pages, since a helper may have been
   at them in between.
 - A page with no marks on it is still a job, so that someone has looked at it.
 - An erasing job also pencils in the new marks. Like any job, it waits until the page is settled.
 - A page that's finished after a change comes straight back as an erasing job. So does one that was
   given up and then changed, since it may carry some of the old marks.
+- Two helpers may hold different pages of one copy.
 - A claim doesn't expire. It ends when it's finished or given up, or its helper leaves the orchestra.
   Claiming a page that you hold gives you its job again, with the latest marks.
 - A copy can't be lent while one of its pages is claimed. One that's at home keeps its status, so
   it can be ready or stale, and it's taken to come back with the marks that it left with.
 - A copy that's added with `has_old_marks` is stale until every page has been erased and copied.
+  Until a page has been finished, each of its jobs erases all of it.
+- A page with old marks counts as never claimed if it was saved before Sheet's version 2, and wasn't
+  held or finished then. That data doesn't say whether a helper had given it up.
 - Rehearsals that are past stay at the front of the queue. Ties go by the order in which the pieces
   and their copies were added, and then by page.
 - An edition's pages have to cover every measure, in order. Two pages may share a measure that's

@@ -73,8 +73,12 @@ is optional. Anyone in an orchestra may read all of it, and may help.
   no mark. Any leader but the concertmaster has to read `P/bowings/violin_1` first, and send its
   `revision` as `seen`. That way they can't follow a change that they haven't seen.
 - A page is `waiting`, `to_copy`, `to_erase`, `claimed` or `done`. A copy is `ready` when all its
-  pages are done. It's `stale` when a page has been worked on and one of its measures has since been
-  changed or unsettled. Otherwise it's `unfinished`.
+  pages are done. It's `stale` when a page still has the marks that it came with, or has been worked
+  on and one of its measures has since been changed or unsettled. Otherwise it's `unfinished`.
+- A decision's `reopened` names a page if a helper has ever claimed it, whether they hold it,
+  finished it or gave it up, and the decision changes a mark on one of its measures, in its own
+  section or in the concertmaster's. Old marks make no difference. A copy with no such page is left
+  out.
 - A refusal is `{error, message}`, where `error` is a code such as `concertmaster_first`.
 
 ## What's proved
@@ -84,6 +88,13 @@ is optional. Anyone in an orchestra may read all of it, and may help.
   marks are the ones that stood at the claim.
 - A done page is reopened by a decision exactly when that changes a mark on one of its measures, in
   its own section or in the concertmaster's. A job erases just the measures that have changed.
+- Whatever has happened to a page since its copy was added, with old marks or without, a decision
+  counts it as reopened exactly when a helper has claimed it at some time and the decision changes
+  one of those marks.
+- A page that came with old marks is stale, and isn't done, until a helper has finished a job that
+  erases all of it. So until then its copy isn't ready.
+- Upgrading a page that an earlier version saved changes neither its status, nor whether it's stale,
+  nor the measures to erase.
 - A copy offers a page exactly when it's in the library, and the page is settled, unclaimed and not
   done. A page can't be claimed while it's unsettled or someone else holds it, and no page of a copy
   that's at home is held.
@@ -101,6 +112,8 @@ The proofs trust Stet's store and sign-in.
 
 - That the routes pair each copy and edition with its own piece, and send out what was worked out.
 - That the queue and the lists leave out no piece or copy.
+- That a decision's reply lists the pages that count as reopened, and no copy that has none.
+- That a copy saved by an earlier version loads, and which of its pages then count as claimed.
 - That a job lists every mark to write, so that following it leaves the right marks on paper. A model
   checks that, with helpers who give up halfway and changes that overtake them.
 - That outsiders can't read an orchestra's library, and who may lend a copy or end a claim.
