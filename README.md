@@ -14,6 +14,8 @@ erasing jobs.
     tmp/main
 
 It listens on `HOST` (127.0.0.1) and `PORT` (8080), and keeps its data in the folder `DATA` (data).
+It upgrades an earlier version's data by itself, and going back after that takes a backup.
+
 In this example, Ann is the librarian, the concertmaster and the helper. It needs curl.
 
 ```sh
@@ -90,7 +92,7 @@ is optional. Anyone in an orchestra may read all of it, and may help.
   its own section or in the concertmaster's. A job erases just the measures that have changed.
 - Whatever has happened to a page since its copy was added, with old marks or without, a decision
   counts it as reopened exactly when a helper has claimed it at some time and the decision changes
-  one of those marks.
+  a mark on one of its measures, in its own section or in the concertmaster's.
 - A page that came with old marks is stale, and isn't done, until a helper has finished a job that
   erases all of it. So until then its copy isn't ready.
 - Upgrading a page that an earlier version saved changes neither its status, nor whether it's stale,
