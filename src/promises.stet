@@ -154,3 +154,117 @@ pub fn old_marks_are_stale_until_erased(
 
   proof_only(sheet.is_stale(bowings, section) and sheet.status(bowings, section) is not :done)
 }
+
+// ## What ends up on the paper
+
+// What's over one measure of a page. A mark that's written over a different one is `illegible`, and
+// so is whatever the copy came with.
+type Spot = blank | marked(Mark) | illegible
+
+// What a job says to do to that measure.
+data Strokes { erases: Bool = false, writes: Mark? = none }
+
+fn strokes_at(measure: Measure, job: Job) -> Strokes {
+  Strokes {
+    erases: job.erase.has(measure),
+    writes: job.write.first_where(item => item.measure == measure)?.mark,
+  }
+}
+
+fn Spot.erased(self, strokes: Strokes) -> Spot {
+  if strokes.erases { :blank } else { self }
+}
+
+fn Spot.written(self, strokes: Strokes) -> Spot {
+  mark = strokes.writes else return self
+  if self is :blank or self == :marked(mark) { :marked(mark) } else { :illegible }
+}
+
+spec fn Spot.shows(self, mark: Str?) -> Bool {
+  match self {
+    :blank => mark == ""
+    :marked(written) => mark == written
+    :illegible => false
+  }
+}
+
+// Whoever holds the page may use the eraser or the pencil at any time, as their job tells them.
+pub type Act = event(Event) | erase | write
+
+// If a page is called done, each of its measures has the leader's present mark on paper, and no
+// other. Helpers may stop anywhere in a job, but one who reports it as done has done all of it.
+pub fn done_page_has_the_right_marks(
+  page: Page,
+  has_old_marks: Bool,
+  section: Section,
+  measure: Measure,
+  take bowings: Score,
+  acts: [Act],
+) -> ProofOnly<Bool> {
+  require page.first <= measure <= page.last
+  claim result
+
+  var sheet = Sheet(page, has_old_marks), strokes = Strokes {}
+  var spot: Spot = if has_old_marks { :illegible } else { :blank }
+  for act in acts {
+    invariant sheet.page == page
+    invariant is_on_paper(sheet, bowings, section, measure, spot)
+    invariant is_in_hand(sheet, bowings, section, measure, strokes)
+
+    match act {
+      :event(event) => match play(edit sheet, section, edit bowings, event) {
+        :claimed(job) => strokes = strokes_at(measure, job)
+        :finished => spot = spot.erased(strokes).written(strokes)
+        :neither => {}
+      }
+      :erase => if sheet.hold is not none { spot = spot.erased(strokes) }
+      :write => if sheet.hold is not none { spot = spot.written(strokes) }
+    }
+  }
+
+  is_done = sheet.status(bowings, section) is :done
+  proof_only(not is_done or spot.shows(bowings.mark(section, measure)))
+}
+
+// What a page's pencil says about the paper.
+spec fn is_on_paper(
+  sheet: Sheet,
+  bowings: Score,
+  section: Section,
+  measure: Measure,
+  spot: Spot,
+) -> Bool {
+  is_right = spot.shows(bowings.mark(section, measure))
+  match sheet.pencil {
+    :clean => spot is :blank
+    :old_marks => true
+    :begun(source) => source <= bowings.revision
+      and (bowings.has_changed(section, measure, source) or is_right or spot is :blank)
+    :copied(source) =>
+      source <= bowings.revision and (bowings.has_changed(section, measure, source) or is_right)
+  }
+}
+
+// What a page's hold says about its helper's job, which is the right one until the measure changes.
+spec fn is_in_hand(
+  sheet: Sheet,
+  bowings: Score,
+  section: Section,
+  measure: Measure,
+  strokes: Strokes,
+) -> Bool {
+  held = sheet.hold else return true
+  source = match sheet.pencil {
+    :clean | :old_marks => return false
+    :begun(revision) | :copied(revision) => revision
+  }
+
+  mark = bowings.mark(section, measure)
+  is_changed = bowings.has_changed(section, measure, source)
+  must_write = mark != "" and (is_changed or sheet.pencil is :begun(_))
+  source <= held.revision <= bowings.revision
+    and (bowings.has_changed(section, measure, held.revision)
+      or (mark is not none
+        and strokes.erases == is_changed
+        and if must_write { strokes.writes == mark } else { strokes.writes is none }))
+}

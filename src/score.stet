@@ -54,6 +54,14 @@ pub data MarkedMeasure is Json { measure: Measure, mark: Mark }
 
 // The section's marks on these measures, leaving out those that are played as printed.
 pub fn Score.marks_on(self, section: Section, measures: [Measure]) -> List<MarkedMeasure> {
+  claim every item in result {
+    measures.has(item.measure) and item.mark != "" and @mark(section, item.measure) == item.mark
+  }
+
+  claim every measure in measures {
+    (@mark(section, measure) else "") == "" or any item in result { item.measure == measure }
+  }
+
   measures.filter_map(measure => {
     mark = try @mark(section, measure)
     if mark.is_empty() { none } else { MarkedMeasure { measure, mark } }

@@ -208,6 +208,16 @@ pub fn Sheet.start(
     every item in result.write { bowings.mark(section, item.measure) == item.mark }
   }
 
+  // They're given every mark on the page, or if it was copied before, every one that has changed.
+  claim if succeeds {
+    every measure: Measure {
+      result.write.any(item => item.measure == measure)
+        == (@page.first <= measure <= @page.last
+          and bowings.mark(section, measure) != ""
+          and (old @pencil is not :copied(_) or result.erase.has(measure)))
+    }
+  }
+
   if @hold is some(held) and held.helper_id != helper_id { fail Refusal.held_by_another }
   match @need(bowings, section) {
     :waiting => fail Refusal.not_settled
