@@ -18,6 +18,9 @@ pub type Booklet {
     every sheet in @sheets { sheet.hold is none }
   }
 
+  // The pages' numbers rise, so a number names just one page.
+  claim every at in 1..@sheets.size { @sheets[at - 1].page.number < @sheets[at].page.number }
+
 pub Booklet is store.Row
 
 pub fn Booklet.new(label: Name, edition_id: Str, printed: Edition, has_old_marks: Bool) -> Booklet {
@@ -29,7 +32,19 @@ pub fn Booklet.new(label: Name, edition_id: Str, printed: Edition, has_old_marks
   Booklet { label, edition_id, section: printed.section, sheets }
 }
 
+pub proof fn numbers_rise(booklet: Booklet) {
+  claim every later in 0..booklet.sheets.size {
+    every i in 0..later {
+      booklet.sheets[i].page.number < booklet.sheets[later].page.number
+    }
+  }
+}
+
 pub fn Booklet.sheet(self, number: Int) -> Sheet? {
+  claim if result is some(found) { found.page.number == number and @sheets.has(found) }
+  claim every sheet in @sheets { sheet.page.number != number or result == sheet }
+
+  proof numbers_rise(self)
   @sheets.first_where(it => it.page.number == number)
 }
 
@@ -88,7 +103,19 @@ pub fn Booklet.offers(self, bowings: Score) -> List<Offer> {
   })
 }
 
+// Whether it's the same copy, in the same place, whatever has been done to its pages.
+spec fn Booklet.differs_only_in_work(self, earlier: Booklet) -> Bool {
+  @label == earlier.label
+    and @edition_id == earlier.edition_id
+    and @section == earlier.section
+    and @borrower == earlier.borrower
+    and @sheets.size == earlier.sheets.size
+}
+
 fn Booklet.position_of(self, number: Int) -> Size {
+  claim every at, sheet in @sheets { (sheet.page.number == number) == (succeeds and result == at) }
+
+  proof numbers_rise(self)
   @sheets.find_where(it => it.page.number == number) else fail Refusal.no_such_page
 }
 
@@ -101,14 +128,60 @@ pub fn Booklet.start(edit self, number: Int, bowings: Score, helper_id: Str, now
     }
   }
 
+  // Any page that's on offer can be claimed, and its helper can claim it again.
+  claim succeeds
+    == (@borrower is none and any sheet in old @sheets {
+      sheet.page.number == number and sheet.is_open_to(helper_id, bowings, @section)
+    })
+
+  // That page and its job are as `Sheet.start` makes them, and nothing else changes.
+  claim if fails { identical(self, old self) }
+  claim @differs_only_in_work(old self)
+  claim every at, was in old @sheets {
+    if succeeds and was.page.number == number {
+      (@sheets[at], result) == started(was, bowings, @section, helper_id, now)
+    } else {
+      @sheets[at] == was
+    }
+  }
+
   at = @position_of(number)
   if @borrower is not none { fail Refusal.taken_home }
   @sheets[at].start(bowings, @section, helper_id, now)
 }
 
+// A claim can't make a call that edits, so it calls this.
+fn started(
+  take sheet: Sheet,
+  bowings: Score,
+  section: Section,
+  helper_id: Str,
+  now: Moment,
+) -> (Sheet, Job) {
+  job = sheet.start(bowings, section, helper_id, now)
+  (sheet, job)
+}
+
 pub fn Booklet.finish(edit self, number: Int, helper_id: Str, revision: Revision) {
+  // The helper who holds a page can always finish it, and nobody else can.
+  claim succeeds == any sheet in old @sheets {
+    sheet.page.number == number
+      and sheet.hold is some(held)
+      and held.helper_id == helper_id
+      and held.revision == revision
+  }
+
+  claim if fails { identical(self, old self) }
+  claim every at, was in old @sheets {
+    if succeeds and was.page.number == number {
+      @sheets[at].page == was.page
+        and @sheets[at].pencil == :copied(revision)
+        and @sheets[at].hold is none
+    }
+  }
+
   // No other page gets the credit.
-  claim @sheets.size == (old @sheets).size
+  claim @differs_only_in_work(old self)
   claim every at, was in old @sheets {
     @sheets[at] == was
       or (was.page.number == number
@@ -122,6 +195,13 @@ pub fn Booklet.finish(edit self, number: Int, helper_id: Str, revision: Revision
 
 // Ends the claims on the chosen pages, which still need what they needed.
 pub fn Booklet.release(edit self, is_chosen: fn(Sheet) -> Bool) {
+  claim @differs_only_in_work(old self)
+  claim every at, was in old @sheets {
+    @sheets[at].page == was.page
+      and @sheets[at].pencil == was.pencil
+      and @sheets[at].hold == if is_chosen(was) { none } else { was.hold }
+  }
+
   for edit sheet in @sheets {
     if is_chosen(sheet) { sheet.release() }
   }
@@ -132,8 +212,15 @@ pub fn Booklet.release(edit self, is_chosen: fn(Sheet) -> Bool) {
 pub data InUse {}
 
 pub fn Booklet.lend(edit self, borrower: Name) {
+  claim succeeds == every sheet in old @sheets { sheet.hold is none }
+  claim self == if succeeds { Booklet { ..old self, borrower } } else { old self }
+
   if @sheets.any(sheet => sheet.hold is not none) { fail InUse {} }
   @borrower = borrower
 }
 
-pub fn Booklet.take_back(edit self) { @borrower = none }
+pub fn Booklet.take_back(edit self) {
+  claim self == Booklet { ..old self, borrower: none }
+
+  @borrower = none
+}

@@ -23,6 +23,7 @@ pub type Edition {
   pub readonly section: Section,
   pub readonly pages: Pages,
 }
+  claim every at in 1..@pages.size { @pages[at - 1].number < @pages[at].number }
 
 pub Edition is store.Row
 

@@ -169,6 +169,13 @@ pub type Refusal =
   | not_held
   | other_revision
 
+// Whether the page is settled and needs work, and nobody else holds it.
+pub spec fn Sheet.is_open_to(self, helper_id: Str, bowings: Score, section: Section) -> Bool {
+  (@hold?.helper_id else helper_id) == helper_id
+    and @all_settled(bowings, section)
+    and (@pencil is not :copied(_) or @any_changed(bowings, section))
+}
+
 // Claims the page. A helper who already holds it gets the job again, with the latest marks.
 pub fn Sheet.start(
   edit self,
@@ -177,10 +184,7 @@ pub fn Sheet.start(
   helper_id: Str,
   now: Moment,
 ) -> Job {
-  claim succeeds
-    == (((old @hold)?.helper_id else helper_id) == helper_id
-      and (old self).all_settled(bowings, section)
-      and (old @pencil is not :copied(_) or (old self).any_changed(bowings, section)))
+  claim succeeds == (old self).is_open_to(helper_id, bowings, section)
   claim if fails { identical(self, old self) }
   claim if succeeds {
     @hold == Hold { helper_id, revision: bowings.revision, since: now }
