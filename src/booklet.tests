@@ -14,6 +14,8 @@ type Helper = ann | bo
 type Step =
   | decide(is_concertmaster: Bool, first: Bar, strokes: List<Stroke>)
   | confirm_all(is_concertmaster: Bool)
+  | read_lead
+  | follow_from_memory(first: Bar, strokes: List<Stroke>)
   | start(PageIndex, Helper)
   | finish(PageIndex)
   | give_up(PageIndex, strokes_made: u8)
@@ -42,7 +44,14 @@ type World {
   settled: Set<(Section, Int)> = Set(),
   pages: List<ModelPage> = [],
   at_home: Set<Size> = Set(),
+  last_read: Reading = Reading {},
 }
+
+// The revision at which the violas' leader read the concertmaster's marks, and the measures on
+// which those have changed since.
+data Reading { revision: Revision = 0, missed: Set<Int> = Set() }
+
+fn World.read_lead(self) -> Reading { Reading { revision: @bowings.revision } }
 
 // Each section's second copy splits a measure between its pages, and comes with someone else's
 // marks.
@@ -130,13 +139,12 @@ fn World.check_reopened(self, section: Section, changed: [Int]) {
 
 // ## The steps, each taken in both
 
-fn World.decide(edit self, section: Section, first: Bar, marks: [Mark]) {
+fn World.decide(edit self, section: Section, first: Bar, marks: [Mark], reading: Reading) {
   bars = List.filled_by(marks.size, i => first + i)
-  is_allowed = bars.all(
-    bar => bar <= measure_count and (section is :violin_1 or @settled.has((:violin_1, bar)))
-  )
+  can_follow = bars.all(bar => @settled.has((:violin_1, bar)) and not reading.missed.has(bar))
+  is_allowed = bars.all(bar => bar <= measure_count) and (section is :violin_1 or can_follow)
   is_accepted = {
-    @bowings.decide(section, first, marks, seen: @bowings.revision)
+    @bowings.decide(section, first, marks, seen: reading.revision)
     true
   } catch _ {
     false
@@ -152,7 +160,11 @@ fn World.decide(edit self, section: Section, first: Bar, marks: [Mark]) {
     @settled.add((section, bar))
     if @marks.get((section, bar)) == marks[i] { continue }
     @marks[(section, bar)] = marks[i]
-    if section is :violin_1 { _ = @settled.swap_remove((:viola, bar)) }
+    if section is :violin_1 {
+      _ = @settled.swap_remove((:viola, bar))
+      @last_read.missed.add(bar)
+    }
+
     for edit model in @pages {
       if model.section == section and model.is_touched and model.bars().has(bar) {
         model.is_outdated = true
@@ -219,18 +231,25 @@ fn World.lend_or_return(edit self, at: Size) {
   }
 }
 
+fn marks_of(strokes: [Stroke]) -> List<Mark> {
+  strokes.first_items(3).map(it => Mark(if it is :unmarked { "" } else { it.name }))
+}
+
 fn World.take_step(edit self, step: Step) {
   match step {
     :decide(is_concertmaster, first, strokes) => {
-      marks = strokes.first_items(3).map(it => Mark(if it is :unmarked { "" } else { it.name }))
-      @decide(if is_concertmaster { :violin_1 } else { :viola }, first, marks)
+      section: Section = if is_concertmaster { :violin_1 } else { :viola }
+      @decide(section, first, marks_of(strokes), @read_lead())
     }
+    :read_lead => @last_read = @read_lead()
+    :follow_from_memory(first, strokes) => @decide(:viola, first, marks_of(strokes), @last_read)
     :confirm_all(is_concertmaster) => {
       section: Section = if is_concertmaster { :violin_1 } else { :viola }
       @decide(
         section,
         1,
         List.filled_by(measure_count, i => Mark(@marks.get((section, i + 1)) else "")),
+        @read_lead(),
       )
     }
     :start(index, helper) => @start(index, helper)
@@ -257,8 +276,10 @@ test "the copies agree with the model, and a ready one has the right marks on pa
   stage = each(0..3)
   if stage >= 1 {
     for section in [Section.violin_1, :viola] {
-      world.decide(section, 1, ["down", "", "up", "down", "", "up"])
+      world.decide(section, 1, ["down", "", "up", "down", "", "up"], world.read_lead())
     }
+
+    world.take_step(:read_lead)
   }
 
   if stage == 2 { world.take_step(:catch_up) }
