@@ -193,13 +193,20 @@ pub fn Booklet.finish(edit self, number: Int, helper_id: Str, revision: Revision
   @sheets[at].finish(helper_id, revision)
 }
 
-// Ends the claims on the chosen pages, which still need what they needed.
-pub fn Booklet.release(edit self, is_chosen: fn(Sheet) -> Bool) {
-  claim @differs_only_in_work(old self)
-  claim every at, was in old @sheets {
+// Whether the copy is as it was, except that some of its claims may have ended.
+pub spec fn Booklet.has_only_lost_claims(self, earlier: Booklet) -> Bool {
+  @differs_only_in_work(earlier) and every at, was in earlier.sheets {
     @sheets[at].page == was.page
       and @sheets[at].pencil == was.pencil
-      and @sheets[at].hold == if is_chosen(was) { none } else { was.hold }
+      and (@sheets[at].hold is none or @sheets[at].hold == was.hold)
+  }
+}
+
+// Ends the claims on the chosen pages, which still need what they needed.
+pub fn Booklet.release(edit self, is_chosen: fn(Sheet) -> Bool) {
+  claim @has_only_lost_claims(old self)
+  claim every at, was in old @sheets {
+    @sheets[at].hold == if is_chosen(was) { none } else { was.hold }
   }
 
   for edit sheet in @sheets {

@@ -65,6 +65,14 @@ pub fn State.unseat(edit self, viewer: Viewer, person_id: Str) {
   if not @seats.has(viewer.key(person_id)) { fail error.not_found() }
   @seats.remove(viewer.key(person_id))
   for id in @copies_held_by(viewer, person_id) {
+    invariant every key: InPiece {
+      match ((old self).booklets.row(key), @booklets.row(key)) {
+        (some(was), some(now)) =>
+          now == was or (key.0 == viewer.orchestra_id and now.has_only_lost_claims(was))
+        (was, now) => was is none and now is none
+      }
+    }
+
     @change_booklet(
       viewer,
       id,

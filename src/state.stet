@@ -1,6 +1,6 @@
 // The stored data, and the rules that every change to it has to follow. The tables are private, so
 // the routes reach them only through library.stet.
-part library
+part library, work_rules
 
 import error
 import time
@@ -12,6 +12,7 @@ import ./booklet { Booklet }
 import ./edition { Edition }
 import ./name { Name }
 import ./score { Mark, Measure, Revision, Score, Section }
+import ./sheet { Sheet }
 
 pub data Orchestra { name: Name, founder_id: Text }
 
@@ -124,6 +125,7 @@ pub State is saved_state.Stored {
     kept_copies = tx.keeps_rule("only an orchestra's people work on its copies", members_work)
     proved require kept_copies
 
+    keep_work_rules(before, after, edit tx)
     guard_limits(before, after, edit tx)
   }
 }

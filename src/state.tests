@@ -33,11 +33,15 @@ fn sample_state() -> State {
 
 // Returns whether the rules let this person make this edit to the sample.
 fn is_allowed(person_id: Str, make_edit: fn(edit State)) -> Bool {
-  before = sample_state()
+  verdict(sample_state(), person_id, make_edit) == "allowed"
+}
+
+// The name of the first rule that the edit breaks, or "allowed".
+fn verdict(before: State, person_id: Str, make_edit: fn(edit State)) -> Text {
   var after = copy before, tx = saved_state.fake_tx(person_id, Moment.epoch())
   make_edit(edit after)
   saved_state.run_rules(before, after, edit tx)
-  tx.broken_rule is none
+  "{tx.broken_rule?.text() else "allowed"}"
 }
 
 test "only a librarian seats people" {
@@ -123,4 +127,124 @@ test "a piece has up to 100 copies, and an orchestra up to 5,000" {
   })
 
   expect allowed == fits
+}
+
+// ## Work on a copy
+
+fn State.sample_score(self) -> Score { @scores.get(("o", "p")) else panic("the sample has it") }
+
+fn State.edit_copy(edit self, change: fn(edit Booklet)) {
+  _ = @booklets.update(("o", "p", "c"), change)
+}
+
+fn State.claim_page(edit self, helper_id: Str, bowings: Score) {
+  @edit_copy(booklet => { _ = booklet.start(1, bowings, helper_id, Moment.epoch()) })
+}
+
+fn held_by_helper() -> State {
+  var state = sample_state()
+  state.claim_page("helper", state.sample_score())
+  state
+}
+
+test "a copy keeps its pages" {
+  halves: List<Page> = [
+    Page { number: 1, first: 1, last: 1 },
+    Page { number: 2, first: 2, last: 2 },
+  ]
+  (edition_id, printed) = each(
+    ("other", one_page_edition()),
+    ("e", Edition("Urtext", :viola, [Page { number: 1, first: 1, last: 2 }], 2)),
+    ("e", Edition("Urtext", :violin_1, [Page { number: 1, first: 1, last: 1 }], 1)),
+    ("e", Edition("Urtext", :violin_1, halves, 2)),
+  )
+  other = Booklet("Desk 1", edition_id, printed, has_old_marks: false)
+  expect verdict(sample_state(), "librarian", state => state.booklets.put(("o", "p", "c"), other))
+    == "a copy keeps its pages"
+}
+
+test "only a librarian lends or labels a copy" {
+  person = each("librarian", "violist", "helper")
+  expected = if person == "librarian" {
+    "allowed"
+  } else {
+    "only a librarian lends or labels a copy"
+  }
+
+  var sample = sample_state()
+  expect verdict(sample, person, state => state.edit_copy(it => it.lend("Ines"))) == expected
+  expect verdict(
+    sample,
+    person,
+    state => state.booklets.put(("o", "p", "c"), booklet_called("New")),
+  ) == expected
+
+  sample.edit_copy(it => it.lend("Ines"))
+  expect verdict(sample, person, state => state.edit_copy(it => it.take_back())) == expected
+}
+
+test "a helper claims only a free and settled page, for themselves and with the latest marks" {
+  refused = "a helper claims only a free and settled page"
+  var sample = sample_state()
+  bowings = sample.sample_score()
+  expect verdict(sample, "helper", state => state.claim_page("helper", bowings)) == "allowed"
+  expect verdict(sample, "librarian", state => state.claim_page("helper", bowings)) == refused
+
+  expect verdict(held_by_helper(), "librarian", state => {
+    state.edit_copy(it => it.release(_ => true))
+    state.claim_page("librarian", bowings)
+  }) == refused
+
+  // The saved score has moved on, or has a measure that isn't settled.
+  var later = copy bowings, half_settled = Score(2)
+  later.decide(:violin_1, 1, ["up"], seen: 0)
+  half_settled.decide(:violin_1, 1, ["down"], seen: 0)
+  sample.scores.put(("o", "p"), each(later, half_settled))
+  expect verdict(sample, "helper", state => state.claim_page("helper", bowings)) == refused
+}
+
+test "only its helper or a librarian ends a claim" {
+  person = each("librarian", "violist", "helper")
+  expect verdict(held_by_helper(), person, state => state.edit_copy(it => it.release(_ => true)))
+    == if person == "violist" { "only its helper or a librarian ends a claim" } else { "allowed" }
+}
+
+test "only a helper's work changes a page's pencil" {
+  refused = "only a helper's work changes a page's pencil"
+  person = each("librarian", "helper")
+  expect verdict(
+    held_by_helper(),
+    person,
+    state => state.edit_copy(it => it.finish(1, "helper", 1)),
+  ) == if person == "helper" { "allowed" } else { refused }
+
+  // A page that was begun is taken for clean.
+  expect verdict(held_by_helper(), person, state => {
+    state.booklets.put(("o", "p", "c"), booklet_called("Desk 1"))
+  }) == refused
+
+  // A page is finished, or counts as begun, without ever being held.
+  var sample = sample_state()
+  bowings = sample.sample_score()
+  expect verdict(sample, person, state => {
+    state.claim_page(person, bowings)
+    state.edit_copy(it => it.finish(1, person, 1))
+  }) == refused
+
+  expect verdict(sample, person, state => {
+    state.claim_page(person, bowings)
+    state.edit_copy(it => it.release(_ => true))
+  }) == refused
+
+  // The marks that a page came with are forgotten, at once or at its first claim.
+  sample.booklets.put(
+    ("o", "p", "c"),
+    Booklet("Desk 1", "e", one_page_edition(), has_old_marks: true),
+  )
+  expect verdict(sample, person, state => state.claim_page(person, bowings)) == "allowed"
+  is_claimed = each(false, true)
+  expect verdict(sample, person, state => {
+    state.booklets.put(("o", "p", "c"), booklet_called("Desk 1"))
+    if is_claimed { state.claim_page(person, bowings) }
+  }) == refused
 }
