@@ -32,6 +32,13 @@ pub fn Booklet.new(label: Name, edition_id: Str, printed: Edition, has_old_marks
   Booklet { label, edition_id, section: printed.section, sheets }
 }
 
+// Whether each measure of a piece of that length is on one of its pages.
+pub spec fn Booklet.covers(self, measures: Int) -> Bool {
+  every measure in 1..=measures {
+    any sheet in @sheets { sheet.page.first <= measure <= sheet.page.last }
+  }
+}
+
 pub proof fn numbers_rise(booklet: Booklet) {
   claim every later in 0..booklet.sheets.size {
     every i in 0..later {

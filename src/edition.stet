@@ -27,6 +27,13 @@ pub type Edition {
 
 pub Edition is store.Row
 
+// Whether each measure of a piece of that length is on one of its pages.
+pub spec fn Edition.covers(self, measures: Int) -> Bool {
+  every measure in 1..=measures {
+    any page in @pages { page.first <= measure <= page.last }
+  }
+}
+
 pub type Flaw = out_of_order | broken_run | wrong_end
 
 // A measure that was on no page would never be copied, so each page has to carry on from the one

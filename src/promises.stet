@@ -55,7 +55,7 @@ pub fn change_reopens_exactly(
   passage: Passage,
 ) -> ProofOnly<Bool> {
   require sheet.status(before, section) is :done
-  require sheet.pencil is :copied(source) and source <= before.revision
+  require sheet.is_within(before.revision)  // `State.is_valid` says so of every saved page.
   claim result
 
   var after = copy before

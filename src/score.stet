@@ -104,6 +104,36 @@ fn Score.has_same_part(self, section: Section, earlier: Score) -> Bool {
   true
 }
 
+// Whether every change that the earlier score recorded still shows, and so does every mark that
+// differs from it.
+pub fn Score.carries_on_from(self, earlier: Score) -> Bool {
+  if @revision < earlier.revision or @size() != earlier.size() { return false }
+  every at, places in @measures {
+    every i in 0..5 {
+      carries_on(earlier.measures[at][i], places[i], earlier.revision)
+    }
+  }
+}
+
+fn carries_on(earlier: Decision?, later: Decision?, since: Revision) -> Bool {
+  now = later else return earlier is none
+  if earlier is some(was) and was.mark == now.mark {
+    now.changed_at == was.changed_at
+  } else {
+    now.changed_at > since
+  }
+}
+
+// So to a page that was copied from the earlier score, just the marks that differ are news.
+pub proof fn later_score_hides_no_change(earlier: Score, later: Score, since: Revision) {
+  require later.carries_on_from(earlier), since <= earlier.revision
+  claim every section: Section, measure: Int {
+    later.has_changed(section, measure, since)
+      == (earlier.has_changed(section, measure, since)
+        or later.mark(section, measure) != earlier.mark(section, measure))
+  }
+}
+
 pub type Refusal = past_the_end | unknown_revision | concertmaster_first | lead_not_seen
 
 // `seen` is the revision at which the leader last read the concertmaster's marks. Without it, a
@@ -125,7 +155,7 @@ pub fn Score.decide(edit self, section: Section, first: Measure, marks: [Mark], 
     @revision == old @revision + 1 and @size() == (old self).size()
   }
 
-  claim @differs_only_in(section, old self)
+  claim @differs_only_in(section, old self) and @carries_on_from(old self)
 
   // The concertmaster goes first, and nothing else holds a leader up.
   claim succeeds

@@ -55,6 +55,17 @@ pub fn Sheet.new(page: Page, has_old_marks: Bool) -> Sheet {
   Sheet { page, pencil: if has_old_marks { :old_marks } else { :clean } }
 }
 
+// Whether the page's pencil and its hold date from that revision or before. A page that was ahead
+// of its score would take the next changes for ones that it already had.
+pub fn Sheet.is_within(self, revision: Revision) -> Bool {
+  source = match @pencil {
+    :clean | :old_marks => before_any_decision
+    :begun(made) | :copied(made) => made
+  }
+
+  source <= revision and (@hold?.revision else source) <= revision
+}
+
 // ## What a page needs
 
 pub type Status = waiting | to_copy | to_erase | claimed | done

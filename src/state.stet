@@ -1,6 +1,6 @@
 // The stored data, and the rules that every change to it has to follow. The tables are private, so
 // the routes reach them only through library.stet.
-part library, work_rules
+part library, piece_rules, work_rules
 
 import error
 import time
@@ -126,6 +126,7 @@ pub State is saved_state.Stored {
     proved require kept_copies
 
     keep_work_rules(before, after, edit tx)
+    keep_piece_rules(before, after, edit tx)
     guard_limits(before, after, edit tx)
   }
 }

@@ -15,7 +15,7 @@ fn booklet_called(label: Name) -> Booklet {
 }
 
 // An orchestra "o", with a librarian, a leader of the violas and a helper. The concertmaster
-// has settled its piece "p", which has a copy "c".
+// has settled its piece "p", which has a copy "c" of the edition "e".
 fn sample_state() -> State {
   var state = State {}
   state.orchestras.insert("o", Orchestra { name: "Sinfonia", founder_id: "librarian" })
@@ -27,6 +27,7 @@ fn sample_state() -> State {
   bowings.decide(:violin_1, 1, ["down", "up"], seen: 0)
   state.pieces.insert(("o", "p"), piece_of(2))
   state.scores.insert(("o", "p"), bowings)
+  state.editions.insert(("o", "p", "e"), one_page_edition())
   state.booklets.insert(("o", "p", "c"), booklet_called("Desk 1"))
   state
 }
@@ -111,7 +112,9 @@ test "only a section's leader decides its bowings" {
 test "a piece has up to 25 editions" {
   count = each(25, 26)
   allowed = is_allowed("librarian", state => {
-    for i in 0..count { state.editions.insert(("o", "p", "{i}"), one_page_edition()) }
+    for i in state.editions.size()..count {
+      state.editions.insert(("o", "p", "{i}"), one_page_edition())
+    }
   })
 
   expect allowed == (count == 25)
@@ -121,6 +124,12 @@ test "a piece has up to 100 copies, and an orchestra up to 5,000" {
   (pieces, copies, fits) = each((50, 100, true), (1, 101, false), (51, 99, false))
   allowed = is_allowed("librarian", state => {
     state.booklets.clear()
+    for i in 0..pieces {
+      state.pieces.insert(("o", "{i}"), piece_of(2))
+      state.scores.insert(("o", "{i}"), Score(2))
+      state.editions.insert(("o", "{i}", "e"), one_page_edition())
+    }
+
     for i in 0..pieces * copies {
       state.booklets.insert(("o", "{i % pieces}", "{i}"), booklet_called("{i}"))
     }
@@ -247,4 +256,56 @@ test "only a helper's work changes a page's pencil" {
     state.booklets.put(("o", "p", "c"), booklet_called("Desk 1"))
     if is_claimed { state.claim_page(person, bowings) }
   }) == refused
+}
+
+// ## A piece's rows
+
+test "a new copy has its edition's pages, untouched" {
+  refused = "a new copy has its edition's pages, untouched"
+  var claimed = booklet_called("New")
+  _ = claimed.start(1, sample_state().sample_score(), "librarian", Moment.epoch())
+  var given_up = copy claimed
+  given_up.release(_ => true)
+  short = Edition("Urtext", :violin_1, [Page { number: 1, first: 1, last: 1 }], 1)
+  violas = Edition("Urtext", :viola, [Page { number: 1, first: 1, last: 2 }], 2)
+
+  (added, expected) = each(
+    (Booklet("New", "e", one_page_edition(), has_old_marks: true), "allowed"),
+    (Booklet("New", "unknown", one_page_edition(), has_old_marks: false), refused),
+    (Booklet("New", "e", short, has_old_marks: false), refused),
+    (Booklet("New", "e", violas, has_old_marks: false), refused),
+    (claimed, refused),
+    (given_up, refused),
+  )
+  expect verdict(sample_state(), "librarian", state => state.booklets.put(("o", "p", "new"), added))
+    == expected
+}
+
+test "a score keeps its history" {
+  var sample = sample_state()
+  sample.seats.insert(("o", "concertmaster"), Seat { leads: :violin_1 })
+
+  // These start again from nothing, so a page would miss that a mark has gone or has changed, or
+  // would be reopened though it hasn't.
+  var changed = Score(2), redated = Score(2)
+  changed.decide(:violin_1, 1, ["up", "up"], seen: 0)
+  redated.decide(:violin_1, 1, ["down"], seen: 0)
+  redated.decide(:violin_1, 2, ["up"], seen: 0)
+  other = each(Score(2), changed, redated)
+  expect verdict(sample, "concertmaster", state => state.scores.put(("o", "p"), other))
+    == "a score keeps its history"
+
+  expect verdict(sample, "librarian", state => state.scores.remove(("o", "p")))
+    == "a score keeps its history"
+}
+
+test "no page is ahead of its score" {
+  // The page was claimed at revision 2, but the score is at 1.
+  var sample = sample_state(), later = sample.sample_score()
+  later.decide(:violin_1, 1, ["up"], seen: 0)
+  sample.claim_page("helper", later)
+  is_finished = each(false, true)
+  expect verdict(sample, "helper", state => state.edit_copy(booklet => {
+    if is_finished { booklet.finish(1, "helper", 2) } else { booklet.release(_ => true) }
+  })) == "no page is ahead of its score"
 }
