@@ -102,6 +102,11 @@ pub fn Booklet.offers(self, bowings: Score) -> List<Offer> {
     }
   }
 
+  claim every later in 0..result.size {
+    every i in 0..later { result[i].page.number < result[later].page.number }
+  }
+
+  proof numbers_rise(self)
   if @borrower is not none { return [] }
   @sheets.filter_map(sheet => match sheet.status(bowings, @section) {
     :to_copy => Offer { page: sheet.page, task: :copying }

@@ -27,6 +27,20 @@ pub fn Viewer.must_be_librarian(self) {
   }
 }
 
+// ## The rows of a viewer's orchestra, for claims
+
+pub spec fn State.saved_piece(self, viewer: Viewer, piece_id: Str) -> Piece? {
+  @pieces.row((viewer.orchestra_id, piece_id))
+}
+
+pub spec fn State.saved_score(self, viewer: Viewer, piece_id: Str) -> Score? {
+  @scores.row((viewer.orchestra_id, piece_id))
+}
+
+pub spec fn State.saved_copy(self, viewer: Viewer, piece_id: Str, copy_id: Str) -> Booklet? {
+  @booklets.row((viewer.orchestra_id, piece_id, copy_id))
+}
+
 // ## Orchestras and their people
 
 // The founder becomes the first librarian. Returns the new orchestra's id.
@@ -88,7 +102,23 @@ pub fn State.pieces_by_rehearsal(self, viewer: Viewer, only: Str? = none) -> Lis
   claim if succeeds {
     every later in 0..result.size {
       every i in 0..later {
-        result[i].1.first_rehearsal <= result[later].1.first_rehearsal
+        result[i].1.first_rehearsal < result[later].1.first_rehearsal
+          or (result[i].1.first_rehearsal == result[later].1.first_rehearsal
+            and result[i].0 < result[later].0)
+      }
+    }
+  }
+
+  // They're the orchestra's pieces, and none is left out.
+  claim fails == (only is some(id) and @saved_piece(viewer, id) is none)
+  claim if succeeds {
+    every (id, piece) in result { @saved_piece(viewer, id) == piece and (only else id) == id }
+  }
+
+  claim if succeeds {
+    every id: Text {
+      if @saved_piece(viewer, id) is not none and (only else id) == id {
+        any listed in result { listed.0 == id }
       }
     }
   }
@@ -200,6 +230,19 @@ fn Viewer.key_of(self, id: CopyId) -> InPiece { @key_in(id.piece_id, id.copy_id)
 
 // A piece's copies, in the order they were added.
 pub fn State.booklets_of(self, viewer: Viewer, piece_id: Str) -> List<(CopyId, Booklet)> {
+  claim every (id, booklet) in result {
+    id.piece_id == piece_id and @saved_copy(viewer, piece_id, id.copy_id) == booklet
+  }
+
+  claim every copy_id: Text {
+    @saved_copy(viewer, piece_id, copy_id) is none
+      or any listed in result { listed.0.copy_id == copy_id }
+  }
+
+  claim every later in 0..result.size {
+    every i in 0..later { result[i].0.copy_id < result[later].0.copy_id }
+  }
+
   rows = @booklets.all().under(viewer.key(piece_id)).to_list()
   rows.map(((key, booklet)) => (CopyId { piece_id, copy_id: key.2 }, copy booklet))
 }

@@ -295,6 +295,21 @@ test "the queue goes by first rehearsal, and then in the order that things were 
   })
 }
 
+test "within a piece, the queue goes by the order that copies were added, and may stop partway" {
+  with_server(() => {
+    band = new_band("a")
+    piece = band.add_piece("Suite")
+    for label in ["Z", "A"] { _ = band.add_copy(piece, "violin_1", label, [6, 12]) }
+    _ = decide(band.concertmaster, piece, "violin_1", 1, 12)
+
+    whole = ["Z p1", "Z p2", "A p1", "A p2"].map(page => "copying Suite {page}")
+    for limit in 1..=5 {
+      expect band.queue("?limit={limit}") == whole.first_items(limit)
+      expect band.helper.get("{band.path}/queue?limit={limit}").json_at("has_more") == "{limit < 4}"
+    }
+  })
+}
+
 test "the queue skips what's unsettled, claimed, done or at home" {
   with_server(() => {
     band = new_band("a")
