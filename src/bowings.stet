@@ -5,7 +5,7 @@ import server/http { Request, Response, SignedIn }
 import server/verbs { Verbs }
 import ./booklet { Booklet }
 import ./score { Mark, MarkedMeasure, Measure, Refusal, Revision, Score, Section }
-import ./state { CopyId, database }
+import ./state { CopyId, database, State, Viewer }
 
 pub fn add_routes(edit router: http.Router<Text>) {
   router.read("GET /orchestras/:orchestra_id/pieces/:piece_id/bowings/:section", show)
@@ -56,12 +56,32 @@ data Passage is Json {
 
 // A mark for each of the passage's measures, which is "" for those that it doesn't list.
 fn Passage.mark_by_measure(self) -> List<Mark> {
+  claim if succeeds {
+    result.size == @last - @first + 1
+      and (every item in @marks {
+        @first <= item.measure <= @last and result[item.measure - @first] == item.mark
+      })
+      and every at, mark in result {
+        mark == "" or any item in @marks { item.measure == @first + at }
+      }
+  }
+
   if @last < @first {
     fail error.bad_request("A passage can't end before it begins.")
   }
 
   var marks = List<Mark>.filled(@last - @first + 1, "")
-  for MarkedMeasure { measure, mark } in @marks {
+  for done, MarkedMeasure { measure, mark } in @marks {
+    invariant every item in @marks[..done] {
+      @first <= item.measure <= @last
+        and item.mark != ""
+        and marks[item.measure - @first] == item.mark
+    }
+
+    invariant every at, made in marks {
+      made == "" or any item in @marks { item.measure == @first + at }
+    }
+
     if not (@first <= measure <= @last) { fail error.bad_request("A mark is outside the passage.") }
     if mark.is_blank() {
       fail error.bad_request("Leave out a measure that has no mark.")
@@ -84,8 +104,27 @@ data Reopened is Json {
 
 data Decided is Json { revision: Int, reopened: List<Reopened> }
 
+// Whether the entry is for that copy, and has just the pages that were reopened after that
+// revision.
+spec fn Reopened.describes(self, booklet: Booklet, bowings: Score, since: Revision) -> Bool {
+  @section == booklet.section
+    and @label == booklet.label
+    and @borrower == booklet.borrower
+    and not @pages.is_empty()
+    and every number: Int {
+      @pages.has(number) == any sheet in booklet.sheets {
+        sheet.page.number == number and sheet.is_reopened(bowings, booklet.section, since)
+      }
+    }
+}
+
 // Returns none if the copy has no page that was reopened after that revision.
 fn reopened_in(id: CopyId, booklet: Booklet, bowings: Score, since: Revision) -> Reopened? {
+  claim match result {
+    some(entry) => entry.copy_id == id.copy_id and entry.describes(booklet, bowings, since)
+    none => every sheet in booklet.sheets { not sheet.is_reopened(bowings, booklet.section, since) }
+  }
+
   sheets = booklet.sheets.filter(sheet => sheet.is_reopened(bowings, booklet.section, since))
   if sheets.is_empty() { return none }
   Reopened {
@@ -95,6 +134,85 @@ fn reopened_in(id: CopyId, booklet: Booklet, bowings: Score, since: Revision) ->
     borrower: booklet.borrower,
     pages: sheets.map(sheet => Int(sheet.page.number)),
   }
+}
+
+fn reopened_copies(
+  state: State,
+  viewer: Viewer,
+  piece_id: Str,
+  bowings: Score,
+  since: Revision,
+) -> List<Reopened> {
+  claim every entry in result {
+    state.saved_copy(viewer, piece_id, entry.copy_id) is some(booklet)
+      and entry.describes(booklet, bowings, since)
+  }
+
+  claim every copy_id: Text {
+    if state.saved_copy(viewer, piece_id, copy_id) is some(booklet) {
+      every sheet in booklet.sheets {
+        names_page(result, copy_id, sheet.page.number)
+          == sheet.is_reopened(bowings, booklet.section, since)
+      }
+    }
+  }
+
+  // No copy is listed twice.
+  claim every later in 0..result.size {
+    every i in 0..later { result[i].copy_id < result[later].copy_id }
+  }
+
+  state.booklets_of(viewer, piece_id)
+    .filter_map(((id, booklet)) => reopened_in(id, booklet, bowings, since))
+}
+
+spec fn names_page(reopened: [Reopened], copy_id: Str, number: Int) -> Bool {
+  any entry in reopened { entry.copy_id == copy_id and entry.pages.has(number) }
+}
+
+fn decide_and_report(
+  edit state: State,
+  viewer: Viewer,
+  piece_id: Str,
+  section: Section,
+  first: Measure,
+  marks: [Mark],
+  seen: Revision,
+) -> Decided {
+  // The reply names a page exactly when a helper has worked on it, and the decision has changed a
+  // mark that it follows.
+  claim if succeeds {
+    (old state).saved_score(viewer, piece_id) is some(before)
+      and state.saved_score(viewer, piece_id) is some(after)
+      and result.revision == after.revision
+      and every copy_id: Text {
+        if state.saved_copy(viewer, piece_id, copy_id) is some(booklet) {
+          every sheet in booklet.sheets {
+            names_page(result.reopened, copy_id, sheet.page.number)
+              == (sheet.was_claimed() and any measure in sheet.page.first..=sheet.page.last {
+                after.mark(booklet.section, measure) != before.mark(booklet.section, measure)
+                  or after.mark(:violin_1, measure) != before.mark(:violin_1, measure)
+              })
+          }
+        }
+      }
+  }
+
+  // It names no other copy or page.
+  claim if succeeds {
+    state.saved_score(viewer, piece_id) is some(after) and every entry in result.reopened {
+      state.saved_copy(viewer, piece_id, entry.copy_id) is some(booklet)
+        and entry.describes(booklet, after, since: after.revision - 1)
+    }
+  }
+
+  state.decide(viewer, piece_id, section, first, marks, seen) catch Refusal(why) {
+    fail explained(why)
+  }
+
+  bowings = state.score(viewer, piece_id)
+  reopened = reopened_copies(state, viewer, piece_id, bowings, since: bowings.revision - 1)
+  Decided { revision: bowings.revision, reopened }
 }
 
 fn decide(
@@ -108,16 +226,9 @@ fn decide(
   marks = passage.mark_by_measure()
   database.write(request, caller, (state, tx) => {
     viewer = state.writer(tx, orchestra_id)
-    state.decide(viewer, piece_id, section, passage.first, marks, passage.seen) catch Refusal(why) {
-      fail explained(why)
-    }
-
-    bowings = state.score(viewer, piece_id)
-    reopened = state.booklets_of(viewer, piece_id).filter_map(((id, booklet)) => {
-      reopened_in(id, booklet, bowings, since: bowings.revision - 1)
-    })
-
-    http.json_of(200, Decided { revision: bowings.revision, reopened })
+    decided =
+      decide_and_report(edit state, viewer, piece_id, section, passage.first, marks, passage.seen)
+    http.json_of(200, decided)
   })
 }
 

@@ -179,6 +179,17 @@ pub fn State.decide(
   marks: [Mark],
   seen: Revision,
 ) {
+  // What's news since the revision before is just the marks that this decision changed.
+  claim if succeeds {
+    (old self).saved_score(viewer, piece_id) is some(before)
+      and @saved_score(viewer, piece_id) is some(after)
+      and after.revision == before.revision + 1
+      and every other: Section, measure: Int {
+        after.has_changed(other, measure, before.revision)
+          == (after.mark(other, measure) != before.mark(other, measure))
+      }
+  }
+
   if viewer.seat.leads != section {
     fail error.forbidden("Only that section's leader can decide its bowings.", code: "not_leader")
   }
