@@ -9,7 +9,7 @@ import ./booklet { Booklet, InUse, Standing }
 import ./name { Name }
 import ./score { Score, Section }
 import ./sheet { Sheet, Status }
-import ./state { CopyId, database }
+import ./state { CopyId, database, State, Viewer }
 
 pub fn add_routes(edit router: http.Router<Text>) {
   router.read("GET /orchestras/:orchestra_id/copies", list)
@@ -75,19 +75,69 @@ data Wanted is http.Query { piece_id: Text?, status: Standing? }
 data CopyList is Json { copies: List<CopyView> }
 
 fn list(caller: SignedIn<Text>, request: Request, orchestra_id: Str, wanted: Wanted) -> CopyList {
-  database.read(request, state => {
-    viewer = state.reader(caller, orchestra_id)
-    var copies = List<CopyView>()
-    for (piece_id, _) in state.pieces_by_rehearsal(viewer, only: wanted.piece_id) {
-      bowings = state.score(viewer, piece_id)
-      for (id, booklet) in state.booklets_of(viewer, piece_id) {
-        view = summary(id, booklet, bowings)
-        if wanted.status is none or wanted.status == view.status { copies.push(view) }
+  database.read(request, state => CopyList {
+    copies: wanted_copies(state, state.reader(caller, orchestra_id), wanted),
+  })
+}
+
+// Whether it's a saved copy that was asked for, and has that status by its own piece's score.
+spec fn Wanted.includes(
+  self,
+  piece_id: Str,
+  copy_id: Str,
+  status: Standing,
+  state: State,
+  viewer: Viewer,
+) -> Bool {
+  state.saved_piece(viewer, piece_id) is not none
+    and state.saved_score(viewer, piece_id) is some(bowings)
+    and state.saved_copy(viewer, piece_id, copy_id) is some(booklet)
+    and status == booklet.standing(bowings)
+    and (@piece_id else piece_id) == piece_id
+    and (@status else status) == status
+}
+
+fn wanted_copies(state: State, viewer: Viewer, wanted: Wanted) -> List<CopyView> {
+  claim if state.is_valid() {
+    fails == (wanted.piece_id is some(id) and state.saved_piece(viewer, id) is none)
+  }
+
+  // No copy is called ready that isn't, and no stale one is left off the list.
+  claim if succeeds {
+    every piece_id: Text, copy_id: Text, status: Standing {
+      has_copy(result, piece_id, copy_id, status)
+        == wanted.includes(piece_id, copy_id, status, state, viewer)
+    }
+  }
+
+  var copies = List<CopyView>()
+  pieces = state.pieces_by_rehearsal(viewer, only: wanted.piece_id)
+  for at, (piece_id, _) in pieces {
+    invariant every view in copies {
+      wanted.includes(view.piece_id, view.id, view.status, state, viewer)
+    }
+
+    invariant every i in 0..at {
+      every copy_id: Text, status: Standing {
+        if wanted.includes(pieces[i].0, copy_id, status, state, viewer) {
+          has_copy(copies, pieces[i].0, copy_id, status)
+        }
       }
     }
 
-    CopyList { copies }
-  })
+    bowings = state.score(viewer, piece_id)
+    views =
+      state.booklets_of(viewer, piece_id).map(((id, booklet)) => summary(id, booklet, bowings))
+    copies.append(views.filter(view => wanted.status is none or wanted.status == view.status))
+  }
+
+  copies
+}
+
+spec fn has_copy(copies: [CopyView], piece_id: Str, copy_id: Str, status: Standing) -> Bool {
+  any view in copies {
+    view.piece_id == piece_id and view.id == copy_id and view.status == status
+  }
 }
 
 data NewCopy is Json { edition_id: Text, label: Name, has_old_marks: Bool = false }
