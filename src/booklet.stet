@@ -115,6 +115,10 @@ pub fn Booklet.offers(self, bowings: Score) -> List<Offer> {
   })
 }
 
+pub spec fn Booklet.is_held_by(self, person_id: Str) -> Bool {
+  any sheet in @sheets { sheet.hold?.helper_id == person_id }
+}
+
 // Whether it's the same copy, in the same place, whatever has been done to its pages.
 spec fn Booklet.differs_only_in_work(self, earlier: Booklet) -> Bool {
   @label == earlier.label

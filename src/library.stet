@@ -10,7 +10,14 @@ pub fn State.reader(self, caller: SignedIn<Text>, orchestra_id: Str) -> Viewer {
   @viewer(caller.id, orchestra_id)
 }
 
-pub fn State.writer(self, tx: Tx, orchestra_id: Str) -> Viewer { @viewer(tx.user_id, orchestra_id) }
+pub fn State.writer(self, tx: Tx, orchestra_id: Str) -> Viewer {
+  claim succeeds == (@seats.row((orchestra_id, tx.user_id)) is not none)
+  claim if succeeds {
+    result.orchestra_id == orchestra_id and result.person_id == tx.user_id
+  }
+
+  @viewer(tx.user_id, orchestra_id)
+}
 
 // An outsider gets 404, as if the orchestra didn't exist.
 fn State.viewer(self, person_id: Str, orchestra_id: Str) -> Viewer {
@@ -53,14 +60,32 @@ pub fn State.found_orchestra(edit self, edit tx: Tx, name: Name) -> Text {
 
 // A page of the caller's own orchestras, with their ids.
 pub fn State.orchestras_of(self, caller: SignedIn<Text>, cursor: Str) -> store.Page<(Text, Name)> {
-  @seats.all_with_key(it => it.person, caller.id).page(cursor, 100, ((id, _), _) => {
+  claim every (id, name) in result.items {
+    @seats.row((id, caller.id)) is not none and @orchestras.row(id)?.name == name
+  }
+
+  keys = @seats.all_with_key(it => it.person, caller.id).page(cursor, 100, (key, _) => copy key)
+  prove every key in keys.items { @seats.row(key) is not none }
+  prove every key in keys.items { key.1 == caller.id }
+  items = keys.items.map(((id, _)) => {
     orchestra = @orchestras.get(id) else panic("a seat is in an orchestra")
     (copy id, orchestra.name)
   })
+
+  store.Page { items, next: keys.next }
 }
 
 // Each person's id and seat.
 pub fn State.people(self, viewer: Viewer) -> List<(Text, Seat)> {
+  claim every (id, seat) in result { @seats.row((viewer.orchestra_id, id)) == seat }
+  claim every id: Text {
+    @seats.row((viewer.orchestra_id, id)) is none or any listed in result { listed.0 == id }
+  }
+
+  claim every later in 0..result.size {
+    every i in 0..later { result[i].0 < result[later].0 }
+  }
+
   @seats.all().under(viewer.orchestra_id).to_list().map((((_, id), seat)) => (copy id, seat))
 }
 
@@ -111,6 +136,7 @@ pub fn State.pieces_by_rehearsal(self, viewer: Viewer, only: Str? = none) -> Lis
 
   // They're the orchestra's pieces, and none is left out.
   claim fails == (only is some(id) and @saved_piece(viewer, id) is none)
+  claim if fails error.Error(refusal) { identical(refusal, error.not_found()) }
   claim if succeeds {
     every (id, piece) in result { @saved_piece(viewer, id) == piece and (only else id) == id }
   }
@@ -202,6 +228,21 @@ pub fn State.decide(
 // ## Editions
 
 pub fn State.editions_of(self, viewer: Viewer, piece_id: Str) -> List<(Text, Edition)> {
+  claim fails == (@saved_piece(viewer, piece_id) is none)
+  claim if fails error.Error(refusal) { identical(refusal, error.not_found()) }
+  claim if succeeds {
+    (every (id, printed) in result {
+      @editions.row((viewer.orchestra_id, piece_id, id)) == printed
+    })
+      and (every id: Text {
+        @editions.row((viewer.orchestra_id, piece_id, id)) is none
+          or any listed in result { listed.0 == id }
+      })
+      and every later in 0..result.size {
+        every i in 0..later { result[i].0 < result[later].0 }
+      }
+  }
+
   _ = @piece(viewer, piece_id)
   rows = @editions.all().under(viewer.key(piece_id)).to_list()
   rows.map(((key, printed)) => (copy key.2, copy printed))
@@ -264,6 +305,18 @@ pub fn State.booklet(self, viewer: Viewer, id: CopyId) -> Booklet {
 
 // The copies in which this person holds a page.
 pub fn State.copies_held_by(self, viewer: Viewer, person_id: Str) -> List<CopyId> {
+  claim every id: CopyId {
+    result.has(id)
+      == (@saved_copy(viewer, id.piece_id, id.copy_id) is some(booklet)
+        and booklet.is_held_by(person_id))
+  }
+
+  claim every later in 0..result.size {
+    every i in 0..later {
+      (result[i].piece_id, result[i].copy_id) < (result[later].piece_id, result[later].copy_id)
+    }
+  }
+
   keys = @booklets.all_with_key(it => it.helper, viewer.key(person_id)).keys()
   keys.map(((_, piece_id, copy_id)) => CopyId { piece_id, copy_id })
 }

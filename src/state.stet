@@ -1,6 +1,6 @@
 // The stored data, and the rules that every change to it has to follow. The tables are private, so
 // the routes reach them only through library.stet.
-part library, piece_rules, work_rules
+part library, piece_rules, privacy, work_rules
 
 import error
 import time
@@ -53,6 +53,11 @@ pub data BookletIndexes {
 
 pub BookletIndexes is store.Indexes<InPiece, Booklet> {
   fn add_keys(edit self, key: InPiece, booklet: Booklet) {
+    claim every entry: (Text, Text) {
+      @helper.has(entry)
+        == ((old @helper).has(entry) or (entry.0 == key.0 and booklet.is_held_by(entry.1)))
+    }
+
     (orchestra_id, piece_id, _) = key
     @edition.add((orchestra_id, piece_id, booklet.edition_id))
     for sheet in booklet.sheets {
