@@ -33,6 +33,10 @@ pub fn new_band(name: Str) -> Band {
 
 pub fn Band.new_helper(self, name: Str) -> TestClient { recruit(@librarian, @path, name, `{}`) }
 
+pub fn Band.new_leader(self, name: Str, section: Str) -> TestClient {
+  recruit(@librarian, @path, name, json.object().put("leads", section).finish())
+}
+
 fn recruit(librarian: TestClient, path: Str, name: Str, seat: Str) -> TestClient {
   person = sign_up(name)
   expect librarian.put("{path}/people/{name}", seat).status() == 200

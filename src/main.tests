@@ -457,8 +457,18 @@ fn set_up_customer(name: Str) -> Customer {
   band = new_band(name)
   spare = band.new_helper("{name}-spare")
   piece = band.add_piece("{name} suite")
+
+  // The access test tries each leader's own passage. Unless one has no optional field, it also
+  // reports that it couldn't post for every section.
+  _ = band.concertmaster.post("{piece}/bowings/violin_1", `{"first":1,"last":12}`)
   _ = decide(band.concertmaster, piece, "violin_1", 1, 12, [(2, "{name} down")])
   _ = decide(band.violist, piece, "viola", 1, 12, [(2, "{name} up")])
+  other_leaders = ["violin_2", "cello", "bass"].map(section => {
+    leader = band.new_leader("{name}-{section}", section)
+    expect decide(leader, piece, section, 1, 8, [(2, "{name} {section}")]).status() == 200
+    leader
+  })
+
   desks = Section.all.map(section => band.add_copy(piece, section.name, "{name} desk", [4, 8, 12]))
   band.copy_pages(desks[0], [1])
   _ = claim_page(band.helper, desks[0], 2)
@@ -468,7 +478,7 @@ fn set_up_customer(name: Str) -> Customer {
   _ = band.librarian.put("{desks[1]}/loan", json.object().put("borrower", name).finish())
 
   Customer {
-    people: [band.librarian, band.concertmaster, band.violist, band.helper],
+    people: [band.librarian, band.concertmaster, band.violist] + other_leaders + [band.helper],
     leavers: [(spare, band.librarian.new_request("DELETE", "{band.path}/people/{name}-spare", ""))],
   }
 }
