@@ -3,7 +3,7 @@ import json
 import tasks
 import server/access_test { Customer }
 import server/request_search
-import server/scenarios { Reply, anonymous, kill, start, stored_rows }
+import server/scenarios { Reply, TestClient, anonymous, kill, start, stored_rows }
 import ./clients { claim_page, decide, finish_page, new_band, refusal, sign_up }
 import ./score { Section }
 
@@ -452,6 +452,88 @@ test "whatever fails while a change overlaps a finished page, the copy isn't wro
   })
 }
 
+// What a client is told by each route about a piece, or about its edition or its copy.
+fn told_of_piece(client: TestClient, piece: Str, edition_id: Str, copy_id: Str) -> List<Text> {
+  (pieces, piece_id) = piece.cut_last('/')
+  orchestra = pieces.trim_suffix("/pieces")
+  desk = "{piece}/copies/{copy_id}"
+  pages = `[{"number":1,"first":1,"last":3}]`
+  replies = [
+    client.get("{orchestra}/queue?piece_id={piece_id else ""}"),
+    client.get("{orchestra}/copies?piece_id={piece_id else ""}"),
+    client.patch(piece, `{"title":"Mine"}`),
+    client.get("{piece}/bowings/violin_1"),
+    client.post("{piece}/bowings/violin_1", `{"first":1,"last":99}`),
+    client.get("{piece}/editions"),
+    client.post(
+      "{piece}/editions",
+      "\{\"name\":\"Urtext\",\"section\":\"bass\",\"pages\":{pages}}",
+    ),
+    client.delete("{piece}/editions/{edition_id}"),
+    client.post(
+      "{piece}/copies",
+      json.object().put("edition_id", edition_id).put("label", "Desk 1").finish(),
+    ),
+    client.get(desk),
+    claim_page(client, desk, 1),
+    finish_page(client, desk, 1, 1),
+    client.delete("{desk}/pages/1/claim"),
+    client.put("{desk}/loan", `{"borrower":"Ines"}`),
+    client.delete("{desk}/loan"),
+    client.delete(desk),
+    client.delete(piece),
+  ]
+  replies.map(reply => "{reply.status()} {reply.body}")
+}
+
+fn told_of_orchestra(client: TestClient, orchestra: Str) -> List<Text> {
+  reads =
+    ["people", "pieces", "copies", "queue", "claims"].map(list => client.get("{orchestra}/{list}"))
+  writes = [
+    client.put("{orchestra}/people/a-helper", `{"leads":"viola"}`),
+    client.delete("{orchestra}/people/a-librarian"),
+    client.post(
+      "{orchestra}/pieces",
+      `{"title":"Suite","first_rehearsal":"2027-03-10","measures":4}`,
+    ),
+  ]
+  (reads + writes).map(reply => "{reply.status()} {reply.body}")
+}
+
+// The access test doesn't notice a refusal that gives something away, as a 403 or a 409 would.
+// server/two_worlds does, but with this many ids in a path it runs past the test runner's limits.
+test "an outsider is told the same of another orchestra's things as of ones that don't exist" {
+  with_server(() => {
+    (band, rival) = (new_band("a"), new_band("b"))
+    piece = band.add_piece("Suite")
+    desk = band.add_copy(piece, "violin_1", "Desk 1", [12])
+    _ = decide(band.concertmaster, piece, "violin_1", 1, 12)
+    _ = claim_page(band.helper, desk, 1)
+    shown = band.helper.get(desk)
+    (edition_id, copy_id) = (shown.text_at("edition_id"), shown.text_at("id"))
+
+    // The outsider has every right in an orchestra of their own.
+    outsider = rival.librarian
+    _ = rival.librarian.delete("{rival.path}/people/b-concertmaster")
+    expect outsider.put(
+      "{rival.path}/people/b-librarian",
+      `{"is_librarian":true,"leads":"violin_1"}`,
+    ).status() == 200
+
+    not_found = outsider.get("/orchestras/unknown/pieces")
+    expect not_found.status() == 404
+    told = told_of_orchestra(outsider, band.path)
+      + told_of_orchestra(outsider, "/orchestras/unknown")
+      + told_of_piece(outsider, piece, edition_id, copy_id)
+      + told_of_piece(outsider, piece.replace(band.path, rival.path), edition_id, copy_id)
+      + told_of_piece(outsider, "{rival.path}/pieces/unknown", "unknown", "unknown")
+    for reply in told { expect reply == "404 {not_found.body}" }
+
+    expect band.helper.get(desk).body == shown.body
+    expect outsider.get("/orchestras").int_at("orchestras.size") == 1
+  })
+}
+
 // The next two tests find each route by themselves, and start from an orchestra like this one.
 fn set_up_customer(name: Str) -> Customer {
   band = new_band(name)
@@ -470,6 +552,8 @@ fn set_up_customer(name: Str) -> Customer {
   })
 
   desks = Section.all.map(section => band.add_copy(piece, section.name, "{name} desk", [4, 8, 12]))
+  unused = band.add_edition(piece, "viola", [12]).text_at("id")
+  _ = band.librarian.delete("{piece}/editions/{unused}")
   band.copy_pages(desks[0], [1])
   _ = claim_page(band.helper, desks[0], 2)
   _ = band.helper.delete("{desks[0]}/pages/2/claim")
