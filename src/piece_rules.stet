@@ -47,8 +47,8 @@ fn keep_piece_rules(before: State, after: State, edit tx: Tx) {
 
   none_is_ahead = after.booklets.all_changes(before.booklets, (key, _, new_copy) => {
     booklet = new_copy else return true
-    bowings = after.scores.get((key.0, key.1)) else return false
-    booklet.sheets.all(sheet => sheet.is_within(bowings.revision))
+    revision = after.scores.read((key.0, key.1), bowings => bowings.revision) else return false
+    booklet.sheets.all(sheet => sheet.is_within(revision))
   })
 
   tx.guard_rule("no page is ahead of its score", none_is_ahead)

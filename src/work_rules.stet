@@ -2,75 +2,83 @@
 // after, and call nothing that the routes use to edit a copy, so that one slip can't be in both.
 part of state
 
+type WorkRule = pages | loans | claims | holds | pencil
+
 fn keep_work_rules(before: State, after: State, edit tx: Tx) {
-  keeps_pages = all_copy_edits(before, after, (_, was, now) => has_same_pages(was, now))
+  // A helper who leaves may free pages in thousands of copies, so one pass tests all the rules. The
+  // others only run to name the rule that was broken.
+  all_hold = edits_keep(WorkRule.all, before, after, tx.user_id)
+
+  keeps_pages = all_hold or edits_keep([:pages], before, after, tx.user_id)
   kept_pages = tx.keeps_rule("a copy keeps its pages", keeps_pages)
   proved require kept_pages
 
-  librarians_lend = all_copy_edits(before, after, (key, was, now) => {
-    (now.borrower == was.borrower and now.label == was.label)
-      or before.is_librarian(tx.user_id, key.0)
-  })
-
+  librarians_lend = all_hold or edits_keep([:loans], before, after, tx.user_id)
   kept_loans = tx.keeps_rule("only a librarian lends or labels a copy", librarians_lend)
   proved require kept_loans
 
-  claims_are_fair = all_page_edits(before, after, (key, booklet, was, now) => {
-    now.hold is none
-      or now.hold == was.hold
-      or (before.scores.get((key.0, key.1)) is some(bowings)
-        and is_fair_claim(was, now, tx.user_id, bowings, booklet.section))
-  })
-
+  claims_are_fair = all_hold or edits_keep([:claims], before, after, tx.user_id)
   kept_claims = tx.keeps_rule("a helper claims only a free and settled page", claims_are_fair)
   proved require kept_claims
 
-  holders_release = all_page_edits(before, after, (key, _, was, now) => {
-    now.hold == was.hold or is_free_for(was, tx.user_id) or before.is_librarian(tx.user_id, key.0)
-  })
-
+  holders_release = all_hold or edits_keep([:holds], before, after, tx.user_id)
   kept_holds = tx.keeps_rule("only its helper or a librarian ends a claim", holders_release)
   proved require kept_holds
 
-  pencil_follows_work =
-    all_page_edits(before, after, (_, _, was, now) => is_pencil_earned(was, now, tx.user_id))
+  pencil_follows_work = all_hold or edits_keep([:pencil], before, after, tx.user_id)
   kept_pencil = tx.keeps_rule("only a helper's work changes a page's pencil", pencil_follows_work)
   proved require kept_pencil
 }
 
-// Tests each copy that was edited, given its key, and the copy as it was and as it is.
-fn all_copy_edits(
-  before: State,
-  after: State,
-  rule: fn(InPiece, Booklet, Booklet) -> Bool,
-) -> Bool {
+fn edits_keep(rules: [WorkRule], before: State, after: State, person_id: Str) -> Bool {
   after.booklets.all_changes(before.booklets, (key, old_copy, new_copy) => {
     match (old_copy, new_copy) {
-      (some(was), some(now)) => rule(key, was, now)
+      (some(was), some(now)) => rules.all(rule => rule.allows(before, person_id, key, was, now))
       else => true
     }
   })
 }
 
-// Tests each page that was edited, given its copy's key, its copy, and the page as it was and as it
-// is. A copy that has gained or lost a page fails.
-fn all_page_edits(
+// Whether this person may edit the copy under that key from what it was to what it is now.
+fn WorkRule.allows(
+  self,
   before: State,
-  after: State,
-  rule: fn(InPiece, Booklet, Sheet, Sheet) -> Bool,
+  person_id: Str,
+  key: InPiece,
+  was: Booklet,
+  now: Booklet,
 ) -> Bool {
-  all_copy_edits(before, after, (key, was, now) => {
-    now.sheets.size == was.sheets.size and every at, sheet in now.sheets {
-      sheet == was.sheets[at] or rule(key, now, was.sheets[at], sheet)
-    }
-  })
+  match self {
+    :pages => has_same_pages(was, now)
+    :loans => (now.borrower == was.borrower and now.label == was.label)
+      or before.is_librarian(person_id, key.0)
+    :claims => all_pages(was, now, (earlier, later) => {
+      if later.hold is none or later.hold == earlier.hold { return true }
+      before.scores.read(
+        (key.0, key.1),
+        bowings => is_fair_claim(earlier, later, person_id, bowings, now.section),
+      ) == true
+    })
+    :holds => before.is_librarian(person_id, key.0)
+      or all_pages(
+        was,
+        now,
+        (earlier, later) => later.hold == earlier.hold or is_free_for(earlier, person_id),
+      )
+    :pencil => all_pages(was, now, (earlier, later) => is_pencil_earned(earlier, later, person_id))
+  }
+}
+
+// Tests each page, as it was and as it is. A copy that has gained or lost a page fails.
+fn all_pages(was: Booklet, now: Booklet, rule: fn(Sheet, Sheet) -> Bool) -> Bool {
+  now.sheets.size == was.sheets.size
+    and every at, sheet in now.sheets { rule(was.sheets[at], sheet) }
 }
 
 fn has_same_pages(was: Booklet, now: Booklet) -> Bool {
   now.edition_id == was.edition_id
     and now.section == was.section
-    and now.sheets.size == was.sheets.size
-    and every at, sheet in now.sheets { sheet.page == was.sheets[at].page }
+    and all_pages(was, now, (earlier, later) => later.page == earlier.page)
 }
 
 fn is_free_for(sheet: Sheet, person_id: Str) -> Bool {
