@@ -51,7 +51,6 @@ pub fn Booklet.sheet(self, number: Int) -> Sheet? {
   claim if result is some(found) { found.page.number == number and @sheets.has(found) }
   claim every sheet in @sheets { sheet.page.number != number or result == sheet }
 
-  proof numbers_rise(self)
   @sheets.first_where(it => it.page.number == number)
 }
 
@@ -131,7 +130,6 @@ spec fn Booklet.differs_only_in_work(self, earlier: Booklet) -> Bool {
 fn Booklet.position_of(self, number: Int) -> Size {
   claim every at, sheet in @sheets { (sheet.page.number == number) == (succeeds and result == at) }
 
-  proof numbers_rise(self)
   @sheets.find_where(it => it.page.number == number) else fail Refusal.no_such_page
 }
 

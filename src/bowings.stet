@@ -71,17 +71,7 @@ fn Passage.mark_by_measure(self) -> List<Mark> {
   }
 
   var marks = List<Mark>.filled(@last - @first + 1, "")
-  for done, MarkedMeasure { measure, mark } in @marks {
-    invariant every item in @marks[..done] {
-      @first <= item.measure <= @last
-        and item.mark != ""
-        and marks[item.measure - @first] == item.mark
-    }
-
-    invariant every at, made in marks {
-      made == "" or any item in @marks { item.measure == @first + at }
-    }
-
+  for MarkedMeasure { measure, mark } in @marks {
     if not (@first <= measure <= @last) { fail error.bad_request("A mark is outside the passage.") }
     if mark.is_blank() {
       fail error.bad_request("Leave out a measure that has no mark.")

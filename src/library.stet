@@ -65,8 +65,6 @@ pub fn State.orchestras_of(self, caller: SignedIn<Text>, cursor: Str) -> store.P
   }
 
   keys = @seats.all_with_key(it => it.person, caller.id).page(cursor, 100, (key, _) => copy key)
-  prove every key in keys.items { @seats.row(key) is not none }
-  prove every key in keys.items { key.1 == caller.id }
   items = keys.items.map(((id, _)) => {
     orchestra = @orchestras.get(id) else panic("a seat is in an orchestra")
     (copy id, orchestra.name)

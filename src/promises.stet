@@ -207,7 +207,6 @@ pub fn done_page_has_the_right_marks(
   var sheet = Sheet(page, has_old_marks), strokes = Strokes {}
   var spot: Spot = if has_old_marks { :illegible } else { :blank }
   for act in acts {
-    invariant sheet.page == page
     invariant is_on_paper(sheet, bowings, section, measure, spot)
     invariant is_in_hand(sheet, bowings, section, measure, strokes)
 

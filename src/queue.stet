@@ -170,7 +170,6 @@ fn entries_for(
   var entries = List<Entry>()
   booklets = state.booklets_of(viewer, piece_id)
   for at, (id, booklet) in booklets {
-    invariant is_in_order(entries)
     invariant every job in entries {
       job.piece_id == piece_id
         and is_work(job, state, viewer, section)
