@@ -85,40 +85,82 @@ is optional. Anyone in an orchestra may read all of it, and may help.
 
 ## What's proved
 
+**Pages and jobs**
 - A copy is ready exactly when all its pages are done. A page is done only if it was finished and
   all its measures are settled. Whatever is decided after a page is claimed, it's done only while its
   marks are the ones that stood at the claim.
+- A job erases just the measures that have changed. It writes every mark on the page, or on a page
+  that was copied before, every mark that has changed, and nothing else.
+- If helpers do as their jobs say, then on paper each measure of a done page has the leader's present
+  mark and no other. That holds with old marks or without, however helpers give up partway and
+  changes overtake them.
 - A done page is reopened by a decision exactly when that changes a mark on one of its measures, in
-  its own section or in the concertmaster's. A job erases just the measures that have changed.
-- Whatever has happened to a page since its copy was added, with old marks or without, a decision
-  counts it as reopened exactly when a helper has claimed it at some time and the decision changes
-  a mark on one of its measures, in its own section or in the concertmaster's.
+  its own section or in the concertmaster's.
+- Whatever has happened to a page since its copy was added, with old marks or without, a decision's
+  `reopened` names it exactly when a helper has claimed it at some time and the decision changes a
+  mark on one of its measures, in its own section or in the concertmaster's. It lists no other copy.
 - A page that came with old marks is stale, and isn't done, until a helper has finished a job that
   erases all of it. So until then its copy isn't ready.
 - Upgrading a page that an earlier version saved changes neither its status, nor whether it's stale,
   nor the measures to erase.
-- A copy offers a page exactly when it's in the library, and the page is settled, unclaimed and not
-  done. A page can't be claimed while it's unsettled or someone else holds it, and no page of a copy
-  that's at home is held.
 - A leader can settle only measures that the concertmaster has settled, and hasn't changed since the
   revision that the leader names.
-- Every measure of a piece is on a page of each edition that's accepted for it.
-- No job in the queue comes before one with an earlier first rehearsal.
-- No route lets anyone but a section's leader change its bowings, short of removing the piece. None
-  lets anyone but a librarian change an existing orchestra's people, pieces or editions, or add or
-  remove a copy. None lets an outsider change a copy. These are also checked on every write.
 
-The proofs trust Stet's store and sign-in.
+**Copies and the queue**
+- A copy offers a page exactly when it's in the library, and the page is settled, unclaimed and not
+  done. It accepts a claim on just those pages, or again from the page's own helper, who can always
+  finish it. No page of a copy that's at home is held.
+- Claiming or finishing a page changes no other page. Lending a copy, taking it back and giving up a
+  claim change nobody's pencil.
+- The queue is exactly the first `limit` of the pages on offer that were asked for, each once. They
+  go by first rehearsal, and then by the piece's id, the copy's id and the page's number. `has_more`
+  is true exactly when some are left out.
+- The list of copies has exactly those that were asked for, each with the status that its own
+  piece's bowings give it.
+
+**The saved data, whichever route changes it.** These are also checked on every write.
+- Only a section's leader changes its bowings, short of removing the piece, and a mark that changes
+  always counts as changed for the pages that were copied before.
+- Only a librarian changes an existing orchestra's people, pieces or editions, or adds, removes,
+  lends or takes back a copy. No outsider changes a copy.
+- A copy starts with its edition's pages, unclaimed and uncopied, and keeps those pages.
+- A helper claims a page only for themselves, at the latest revision, while it's settled and nobody
+  else holds it. Only they or a librarian end the claim.
+- A page counts as begun only by its first claim, and as copied only when its helper finishes it, at
+  the revision that they held. Nothing else changes its pencil.
+- No page is at a revision that its piece's bowings haven't reached.
+
+It's also proved, but not checked as the server runs, that every piece has bowings of its own length,
+and that each of its editions and copies has every one of its measures on a page.
+
+**Privacy**
+- Someone without a seat in an orchestra gets the same 404, whatever it has and whether or not it
+  exists, in place of the permission that every read or change of its library takes.
+- What that permission reads doesn't depend on any other orchestra, even in a refusal or an order.
+  A person's list of orchestras has only those in which they have a seat.
+
+### Where the proofs stop
+
+- They trust Stet's store and sign-in.
+- A reply is proved as far as the value that its handler is given, and not as far as its JSON.
+- That no page is ahead of its bowings, and that every measure is on a page, are proved of a server
+  that starts empty. Nothing reads through the data of an earlier version to confirm them.
+- The privacy proof covers the functions that src/privacy.stet lists, which today are all that read
+  the tables for a `GET`. It says nothing of timing, or of what the reply to a member's write shows.
+- The service can't see the paper. It believes a helper who says that a page is done.
 
 ## What's only tested
 
-- That the routes pair each copy and edition with its own piece, and send out what was worked out.
-- That the queue and the lists leave out no piece or copy.
-- That a decision's reply lists the pages that count as reopened, and no copy that has none.
+- That each route passes on what the request says, accepts a valid request, and sends out what was
+  worked out. That includes the job in a claim's reply, and one copy's status and pages.
+- That ids sort in the order that things were added, which is what breaks the queue's ties.
+- That a helper's claims end when they leave the orchestra.
 - That a copy saved by an earlier version loads, and which of its pages then count as claimed.
-- That a job lists every mark to write, so that following it leaves the right marks on paper. A model
-  checks that, with helpers who give up halfway and changes that overtake them.
-- That outsiders can't read an orchestra's library, and who may lend a copy or end a claim.
-- Requests that overlap, crashes and disk failures, the quotas, and the largest piece.
+- That no route, reading or writing, shows an outsider anything. One test finds each route by itself,
+  and another compares the refusals of those that it lists.
+- Requests that overlap, crashes and disk failures, and the largest piece.
 
-The service can't see the paper. It believes a helper who says that a page is done.
+The quotas, and that an orchestra keeps a librarian, are checked on every write and tested.
+
+A model with real paper also tests the pages and the jobs, with helpers who give up halfway, changes
+that overtake them, and a leader who follows an old reading of the concertmaster's marks.
