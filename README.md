@@ -108,10 +108,10 @@ is optional. Anyone in an orchestra may read all of it, and may help.
 
 **Copies and the queue**
 - A copy offers a page exactly when it's in the library, and the page is settled, unclaimed and not
-  done. It accepts a claim on just those pages, or again from the page's own helper, who can always
-  finish it. No page of a copy that's at home is held.
+  done. It accepts a claim on just those pages, or a repeat from the helper who holds a page that's
+  still settled. That helper can always finish it. No page of a copy that's at home is held.
 - Claiming or finishing a page changes no other page. Lending a copy, taking it back and giving up a
-  claim change nobody's pencil.
+  claim leave every page's pencil alone.
 - The queue is exactly the first `limit` of the pages on offer that were asked for, each once. They
   go by first rehearsal, and then by the piece's id, the copy's id and the page's number. `has_more`
   is true exactly when some are left out.
@@ -134,8 +134,8 @@ It's also proved, but not checked as the server runs, that every piece has bowin
 and that each of its editions and copies has every one of its measures on a page.
 
 **Privacy**
-- Someone without a seat in an orchestra gets the same 404, whatever it has and whether or not it
-  exists, in place of the permission that every read or change of its library takes.
+- Reading or changing an orchestra's library takes a permission that only someone with a seat in it
+  can get. Anyone else gets the same 404, whatever the orchestra has and whether or not it exists.
 - What that permission reads doesn't depend on any other orchestra, even in a refusal or an order.
   A person's list of orchestras has only those in which they have a seat.
 
