@@ -1,48 +1,9 @@
 #!/usr/bin/env python3
-"""Tries the built server over a real socket and a real disk, on the largest piece that it allows.
+"""Tries the built server over a real socket and a real disk, on the largest piece that it allows."""
+from client import call, even_pages, join, start
 
-It starts in an empty folder, with the program's path in PROGRAM and a free port in PORT.
-"""
-import http.client
-import json
-import os
-import socket
-import subprocess
-import time
-
-PORT = int(os.environ["PORT"])
 SECTIONS = ["violin_1", "violin_2", "viola", "cello", "bass"]
 MEASURES, PAGES, COPIES, MARK_BYTES = 10_000, 300, 100, 120
-
-
-def start():
-    """Starts the server, and waits until it's listening."""
-    server = subprocess.Popen([os.environ["PROGRAM"]], stdout=subprocess.DEVNULL, stderr=open("server.log", "a"))
-    while server.poll() is None:
-        try:
-            socket.create_connection(("127.0.0.1", PORT)).close()
-            return server
-        except ConnectionRefusedError:
-            time.sleep(0.05)
-    raise AssertionError("the server didn't start")
-
-
-def call(token, method, path, body=None, status=200):
-    """Returns the reply's JSON, once its status has been checked."""
-    headers = {"Content-Type": "application/json"}
-    if token:
-        headers["Authorization"] = f"Bearer {token}"
-    connection = http.client.HTTPConnection("127.0.0.1", PORT, timeout=60)
-    connection.request(method, path, None if body is None else json.dumps(body), headers)
-    response = connection.getresponse()
-    text = response.read()
-    connection.close()
-    assert response.status == status, (method, path, response.status, text[:200])
-    return json.loads(text) if text else None
-
-
-def join(name):
-    return call(None, "POST", "/join", {"name": name, "password": "a long password"})["token"]
 
 
 def settle(leader, piece, section, mark):
@@ -56,8 +17,7 @@ def settle(leader, piece, section, mark):
 
 def add_copies(librarian, piece):
     """Adds an edition for each section, and returns the paths of their copies."""
-    ends = [MEASURES * number // PAGES for number in range(PAGES + 1)]
-    pages = [{"number": n, "first": ends[n - 1] + 1, "last": ends[n]} for n in range(1, PAGES + 1)]
+    pages = even_pages(MEASURES, PAGES)
     paths = []
     for section in SECTIONS:
         edition = {"name": "Urtext", "section": section, "pages": pages}
