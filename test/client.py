@@ -24,8 +24,8 @@ def start():
     raise AssertionError("the server didn't start")
 
 
-def call(token, method, path, body=None, status=200):
-    """Returns the reply's JSON, once its status has been checked."""
+def send(token, method, path, body=None):
+    """Returns the reply's status and its body."""
     headers = {"Content-Type": "application/json"}
     if token:
         headers["Authorization"] = f"Bearer {token}"
@@ -34,7 +34,13 @@ def call(token, method, path, body=None, status=200):
     response = connection.getresponse()
     text = response.read()
     connection.close()
-    assert response.status == status, (method, path, response.status, text[:200])
+    return response.status, text
+
+
+def call(token, method, path, body=None, status=200):
+    """Returns the reply's JSON, once its status has been checked."""
+    got, text = send(token, method, path, body)
+    assert got == status, (method, path, got, text[:200])
     return json.loads(text) if text else None
 
 

@@ -1,0 +1,53 @@
+#!/usr/bin/env python3
+"""Has helpers claim all that they can in the largest library, and then lists and removes them."""
+from concurrent.futures import ThreadPoolExecutor
+
+from client import call, even_pages, join, send, start
+
+PIECES, COPIES, PAGES, MEASURES = 50, 100, 300, 4_000
+
+
+def add_piece(librarian, orchestra):
+    """Adds a piece that's settled throughout, and returns the paths of its copies."""
+    opera = {"title": "Opera", "first_rehearsal": "2027-03-10", "measures": MEASURES}
+    piece = f"{orchestra}/pieces/" + call(librarian, "POST", f"{orchestra}/pieces", opera, 201)["id"]
+    call(librarian, "POST", f"{piece}/bowings/violin_1", {"first": 1, "last": MEASURES})
+    edition = {"name": "Urtext", "section": "violin_1", "pages": even_pages(MEASURES, PAGES)}
+    edition_id = call(librarian, "POST", f"{piece}/editions", edition, 201)["id"]
+    copies = [{"edition_id": edition_id, "label": f"Desk {desk + 1}"} for desk in range(COPIES)]
+    return [f"{piece}/copies/" + call(librarian, "POST", f"{piece}/copies", copy, 201)["id"] for copy in copies]
+
+
+def claim_all(helper, copies, pages):
+    """Claims each of these pages in every copy, until some are refused. Returns how many they got."""
+    held = 0
+    with ThreadPoolExecutor(8) as pool:
+        for page in pages:
+            statuses = list(pool.map(lambda copy: send(helper, "POST", f"{copy}/pages/{page}/claim")[0], copies))
+            assert set(statuses) <= {200, 409}, set(statuses)
+            held += statuses.count(200)
+            if 409 in statuses:
+                break
+    return held
+
+
+server = start()
+try:
+    lib, hoarder, leaver = join("lib"), join("hoarder"), join("leaver")
+    orchestra = "/orchestras/" + call(lib, "POST", "/orchestras", {"name": "Sinfonia"}, 201)["id"]
+    call(lib, "PUT", f"{orchestra}/people/lib", {"is_librarian": True, "leads": "violin_1"})
+    for name in ["hoarder", "leaver"]:
+        call(lib, "PUT", f"{orchestra}/people/{name}", {})
+    with ThreadPoolExecutor(4) as pool:
+        copies = sum(pool.map(lambda _: add_piece(lib, orchestra), range(PIECES)), [])
+
+    # Removing the leaver rewrites each copy that they hold a page in, with the hoarder's claims too.
+    claim_all(leaver, copies, [1])
+    hoarded = claim_all(hoarder, copies, range(2, PAGES + 1))
+    call(lib, "DELETE", f"{orchestra}/people/leaver", status=204)
+    call(leaver, "GET", f"{orchestra}/queue", status=404)
+
+    assert len(call(hoarder, "GET", f"{orchestra}/claims")["claims"]) == hoarded
+    call(lib, "DELETE", f"{orchestra}/people/hoarder", status=204)
+finally:
+    server.kill()
