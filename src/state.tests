@@ -258,6 +258,71 @@ test "only a helper's work changes a page's pencil" {
   }) == refused
 }
 
+// ## How much one helper may hold
+
+// Gives the helper this many pages, in new pieces whose copies have `pages` pages each. Their last
+// copy keeps at least one page free, and its key is returned.
+fn State.give_helper(edit self, count: Size, pages: Measure) -> InPiece {
+  breaks = List.filled_by(pages, i => Page { number: i + 1, first: i + 1, last: i + 1 })
+  printed = Edition("Urtext", :violin_1, breaks, pages)
+  var bowings = Score(pages)
+  bowings.decide(:violin_1, 1, List.filled(pages, ""), seen: 0)
+
+  var key: InPiece = ("o", "", "")
+  for i in 0..=count / pages {
+    key = ("o", "{i / 100}", "{i}")
+    @pieces.put(("o", key.1), piece_of(pages))
+    @scores.put(("o", key.1), bowings)
+    @editions.put(("o", key.1, "e"), printed)
+    var booklet = Booklet("{i}", "e", printed, has_old_marks: false)
+    for number in 1..=min(pages, count - i * pages) {
+      _ = booklet.start(number, bowings, "helper", Moment.epoch())
+    }
+
+    @booklets.insert(key, booklet)
+  }
+
+  key
+}
+
+type PageCount = Int where 1 <= it <= 300
+
+// Listing a helper's claims, or ending them when they leave, takes one request that visits them
+// all. Data from before there was a limit may be over it.
+test "however their claims are spread, a helper can't come to hold over 1,000 pages" (
+  pages: PageCount,
+) {
+  held = each(999, 1_000, 1_002)
+  var sample = sample_state()
+  unfilled = sample.give_helper(held, pages)
+  first = ("o", "0", "0")
+  bowings = sample.scores.get(("o", "0")) else panic("they hold pages of it")
+
+  // Another page counts the same, in a copy that they're working on or in one that they aren't.
+  expected = if held < 1_000 { "allowed" } else { "You can hold up to 1,000 pages at once." }
+  expect verdict(sample, "helper", state => state.claim_page("helper", state.sample_score()))
+    == expected
+  expect verdict(sample, "helper", state => _ = state.booklets.update(unfilled, booklet => {
+    _ = booklet.start(pages, bowings, "helper", Moment.epoch())
+  })) == expected
+
+  // They can still repeat, finish or give up a claim, and nobody else is held up.
+  expect verdict(sample, "helper", state => _ = state.booklets.update(first, booklet => {
+    _ = booklet.start(1, bowings, "helper", Moment.from_ms(1))
+  })) == "allowed"
+
+  expect verdict(sample, "helper", state => {
+    _ = state.booklets.update(first, booklet => booklet.finish(1, "helper", 1))
+  }) == "allowed"
+
+  expect verdict(sample, "helper", state => {
+    _ = state.booklets.update(first, booklet => booklet.release(sheet => sheet.page.number == 1))
+  }) == "allowed"
+
+  expect verdict(sample, "violist", state => state.claim_page("violist", state.sample_score()))
+    == "allowed"
+}
+
 // ## A piece's rows
 
 test "a new copy has its edition's pages, untouched" {
