@@ -53,3 +53,5 @@ None.
 - Quotas: a member founds up to 10 orchestras. Each has up to 500 people, 5,000 copies, and 500 pieces
   of 200,000 measures in all. A piece has up to 10,000 measures, 25 editions and 100 copies, and an
   edition up to 300 pages. A name has up to 120 characters, and a request up to 64 KiB.
+- A helper holds up to 1,000 pages at once in each orchestra. One who already has more, in older
+  data, can repeat, finish or give up those claims, but can't add to them.

@@ -109,7 +109,8 @@ is optional. Anyone in an orchestra may read all of it, and may help.
 **Copies and the queue**
 - A copy offers a page exactly when it's in the library, and the page is settled, unclaimed and not
   done. It accepts a claim on just those pages, or a repeat from the helper who holds a page that's
-  still settled. That helper can always finish it. No page of a copy that's at home is held.
+  still settled. That helper can always finish it. No page of a copy that's at home is held. The
+  quota on a helper's claims comes on top of this, and may still refuse a new one.
 - Claiming or finishing a page changes no other page. Lending a copy, taking it back and giving up a
   claim leave every page's pencil alone.
 - The queue is exactly the first `limit` of the pages on offer that were asked for, each once. They
@@ -158,7 +159,8 @@ and that each of its editions and copies has every one of its measures on a page
 - That a copy saved by an earlier version loads, and which of its pages then count as claimed.
 - That no route, reading or writing, shows an outsider anything. One test finds each route by itself,
   and another compares the refusals of those that it lists.
-- Requests that overlap, crashes and disk failures, and the largest piece.
+- Requests that overlap, crashes and disk failures, the largest piece, and removing a helper who
+  holds all that they may in the largest library.
 
 The quotas, and that an orchestra keeps a librarian, are checked on every write and tested.
 

@@ -47,7 +47,7 @@ type InPiece = (Text, Text, Text)
 
 pub data BookletIndexes {
   edition: store.Index<InPiece>,
-  helper: store.Index<(Text, Text)>,             // by orchestra and each person who holds a page
+  helper: store.Index<(Text, Text)>,             // by orchestra and person, with their pages held
   label: store.Index<(Text, Text, Text, Text)>,  // by orchestra, piece, section and label
 }
 
@@ -61,7 +61,7 @@ pub BookletIndexes is store.Indexes<InPiece, Booklet> {
     (orchestra_id, piece_id, _) = key
     @edition.add((orchestra_id, piece_id, booklet.edition_id))
     for sheet in booklet.sheets {
-      if sheet.hold is some(held) { @helper.add((orchestra_id, held.helper_id)) }
+      if sheet.hold is some(held) { @helper.add_amount((orchestra_id, held.helper_id), 1) }
     }
 
     // A helper finds a copy on the shelf by its label, so two alike would get each other's jobs.
@@ -188,6 +188,19 @@ fn guard_limits(before: State, after: State, edit tx: Tx) {
     few_booklets,
     message: "A piece can have up to 100 copies, and an orchestra up to 5,000.",
   )
+
+  // Removing a helper rewrites every copy in which they hold a page, and has to fit in one change.
+  // Older data may have a helper who is over the limit, and they can still finish what they hold.
+  few_claims = after.booklets.all_changes(before.booklets, ((orchestra_id, _, _), _, _) => {
+    after.pages_held_by(tx.user_id, orchestra_id)
+      <= max(before.pages_held_by(tx.user_id, orchestra_id), 1_000)
+  })
+
+  tx.guard_rule("claim quota", few_claims, message: "You can hold up to 1,000 pages at once.")
+}
+
+fn State.pages_held_by(self, person_id: Str, orchestra_id: Str) -> Size {
+  @booklets.sum_by(it => it.helper, (orchestra_id, person_id))
 }
 
 fn State.is_librarian(self, person_id: Str, orchestra_id: Str) -> Bool {

@@ -4,7 +4,7 @@ from concurrent.futures import ThreadPoolExecutor
 
 from client import call, even_pages, join, send, start
 
-PIECES, COPIES, PAGES, MEASURES = 50, 100, 300, 4_000
+PIECES, COPIES, PAGES, MEASURES, MAX_HELD = 50, 100, 300, 4_000, 1_000
 
 
 def add_piece(librarian, orchestra):
@@ -42,12 +42,22 @@ try:
         copies = sum(pool.map(lambda _: add_piece(lib, orchestra), range(PIECES)), [])
 
     # Removing the leaver rewrites each copy that they hold a page in, with the hoarder's claims too.
-    claim_all(leaver, copies, [1])
-    hoarded = claim_all(hoarder, copies, range(2, PAGES + 1))
+    assert claim_all(leaver, copies, [1]) == MAX_HELD
+    assert claim_all(hoarder, copies, range(2, PAGES + 1)) == MAX_HELD
     call(lib, "DELETE", f"{orchestra}/people/leaver", status=204)
     call(leaver, "GET", f"{orchestra}/queue", status=404)
 
-    assert len(call(hoarder, "GET", f"{orchestra}/claims")["claims"]) == hoarded
+    # The count outlasts a crash, and finishing a page makes room for another.
+    server.kill()
+    server.wait()
+    server = start()
+    claims = call(hoarder, "GET", f"{orchestra}/claims")["claims"]
+    assert len(claims) == MAX_HELD
+    copy = f"{orchestra}/pieces/{claims[0]['piece_id']}/copies/{claims[0]['copy_id']}"
+    refusal = call(hoarder, "POST", f"{copy}/pages/3/claim", status=409)
+    assert refusal["message"] == "You can hold up to 1,000 pages at once."
+    call(hoarder, "POST", f"{copy}/pages/2/done", {"revision": 1})
+    call(hoarder, "POST", f"{copy}/pages/3/claim")
     call(lib, "DELETE", f"{orchestra}/people/hoarder", status=204)
 finally:
     server.kill()
