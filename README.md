@@ -113,6 +113,8 @@ is optional. Anyone in an orchestra may read all of it, and may help.
   quota on a helper's claims comes on top of this, and may still refuse a new one.
 - Claiming or finishing a page changes no other page. Lending a copy, taking it back and giving up a
   claim leave every page's pencil alone.
+- Removing someone from the orchestra takes away their seat and ends all their claims there, and
+  nobody else's.
 - The queue is exactly the first `limit` of the pages on offer that were asked for, each once. They
   go by first rehearsal, and then by the piece's id, the copy's id and the page's number. `has_more`
   is true exactly when some are left out.
@@ -120,10 +122,11 @@ is optional. Anyone in an orchestra may read all of it, and may help.
   piece's bowings give it.
 
 **The saved data, whichever route changes it.** These are also checked on every write.
-- Only a section's leader changes its bowings, short of removing the piece, and a mark that changes
-  always counts as changed for the pages that were copied before.
-- Only a librarian changes an existing orchestra's people, pieces or editions, or adds, removes,
-  lends or takes back a copy. No outsider changes a copy.
+- A new piece has nothing decided, and only a section's leader changes its bowings, short of removing
+  the piece. A mark that changes always counts as changed for the pages that were copied before.
+- Only a librarian changes an existing orchestra, or its people, pieces or editions, or adds,
+  removes, lends or takes back a copy. No outsider changes a copy, and nobody founds an orchestra in
+  another's name.
 - A copy starts with its edition's pages, unclaimed and uncopied, and keeps those pages.
 - A helper claims a page only for themselves, at the latest revision, while it's settled and nobody
   else holds it. Only they or a librarian end the claim.
@@ -155,7 +158,6 @@ and that each of its editions and copies has every one of its measures on a page
 - That each route passes on what the request says, accepts a valid request, and sends out what was
   worked out. That includes the job in a claim's reply, and one copy's status and pages.
 - That ids sort in the order that things were added, which is what breaks the queue's ties.
-- That a helper's claims end when they leave the orchestra.
 - That a copy saved by an earlier version loads, and which of its pages then count as claimed.
 - That no route, reading or writing, shows an outsider anything. One test finds each route by itself,
   and another compares the refusals of those that it lists.

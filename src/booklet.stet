@@ -216,6 +216,13 @@ pub spec fn Booklet.has_only_lost_claims(self, earlier: Booklet) -> Bool {
   }
 }
 
+// Whether every claim that the copy had still stands, except perhaps this person's.
+pub spec fn Booklet.keeps_claims_of_others(self, earlier: Booklet, person_id: Str) -> Bool {
+  @sheets.size == earlier.sheets.size and every at, was in earlier.sheets {
+    was.hold?.helper_id == person_id or @sheets[at].hold == was.hold
+  }
+}
+
 // Ends the claims on the chosen pages, which still need what they needed.
 pub fn Booklet.release(edit self, is_chosen: fn(Sheet) -> Bool) {
   claim @has_only_lost_claims(old self)

@@ -98,14 +98,35 @@ pub fn State.seat(edit self, viewer: Viewer, person_id: Str, seat: Seat) {
 
 // Whatever pages they held go back in the queue.
 pub fn State.unseat(edit self, viewer: Viewer, person_id: Str) {
+  claim if succeeds { @seats.row((viewer.orchestra_id, person_id)) is none }
+
+  // Their claims end, and nobody else's do.
+  claim if succeeds {
+    every id: CopyId {
+      if (old self).saved_copy(viewer, id.piece_id, id.copy_id) is some(was) {
+        @saved_copy(viewer, id.piece_id, id.copy_id) is some(now)
+          and not now.is_held_by(person_id)
+          and now.keeps_claims_of_others(was, person_id)
+      }
+    }
+  }
+
   viewer.must_be_librarian()
   if not @seats.has(viewer.key(person_id)) { fail error.not_found() }
   @seats.remove(viewer.key(person_id))
-  for id in @copies_held_by(viewer, person_id) {
+  held = @copies_held_by(viewer, person_id)
+  for at, id in held {
+    invariant every i in 0..at {
+      @saved_copy(viewer, held[i].piece_id, held[i].copy_id) is some(now)
+        and not now.is_held_by(person_id)
+    }
+
     invariant every key: InPiece {
       match ((old self).booklets.row(key), @booklets.row(key)) {
-        (some(was), some(now)) =>
-          now == was or (key.0 == viewer.orchestra_id and now.has_only_lost_claims(was))
+        (some(was), some(now)) => now == was
+          or (key.0 == viewer.orchestra_id
+            and now.has_only_lost_claims(was)
+            and now.keeps_claims_of_others(was, person_id))
         (was, now) => was is none and now is none
       }
     }

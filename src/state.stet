@@ -89,7 +89,17 @@ pub State is saved_state.Stored {
 
   fn rules(before: State, after: State, edit tx: Tx) {
     // A new table won't compile until it's listed here.
-    State { orchestras: _, seats, pieces, scores, editions, booklets } = after
+    State { orchestras, seats, pieces, scores, editions, booklets } = after
+
+    // The next rule lets anyone take a seat in an orchestra that has no row, so it rests on this.
+    librarians_keep_orchestras = orchestras.all_changes(before.orchestras, (id, was, now) => {
+      if was is none { return now?.founder_id == tx.user_id }
+      before.is_librarian(tx.user_id, id)
+    })
+
+    kept_orchestras =
+      tx.keeps_rule("only a librarian changes an orchestra", librarians_keep_orchestras)
+    proved require kept_orchestras
 
     librarians_seat_people = seats.all_changes(before.seats, ((orchestra_id, _), _, _) => {
       before.is_librarian(tx.user_id, orchestra_id) or not before.orchestras.has(orchestra_id)
@@ -118,7 +128,8 @@ pub State is saved_state.Stored {
         (some(earlier), some(later)) => before.seats.get((key.0, tx.user_id))?.leads
             is some(section)
           and later.differs_only_in(section, earlier)
-        else => before.is_librarian(tx.user_id, key.0)  // It comes and goes with its piece.
+        // It comes and goes with its piece, and starts with nothing decided.
+        else => before.is_librarian(tx.user_id, key.0) and (new_score?.revision else 0) == 0
       }
     })
 

@@ -45,6 +45,15 @@ fn verdict(before: State, person_id: Str, make_edit: fn(edit State)) -> Text {
   "{tx.broken_rule?.text() else "allowed"}"
 }
 
+test "only a librarian changes an orchestra, and nobody founds one in another's name" {
+  person = each("librarian", "violist", "helper", "outsider")
+  renamed = Orchestra { name: "Camerata", founder_id: "librarian" }
+  allowed = is_allowed(person, state => state.orchestras.put("o", renamed))
+  expect allowed == (person == "librarian")
+  expect is_allowed(person, state => state.orchestras.remove("o")) == allowed
+  expect is_allowed(person, state => state.orchestras.insert("new", renamed)) == allowed
+}
+
 test "only a librarian seats people" {
   person = each("librarian", "violist", "helper", "outsider")
   expect is_allowed(person, state => state.seats.put(("o", person), Seat {
@@ -107,6 +116,14 @@ test "only a section's leader decides its bowings" {
   })
 
   expect allowed == (person == "violist" and section is :viola)
+}
+
+test "a new piece's bowings start with nothing decided" {
+  is_decided = each(false, true)
+  expect verdict(sample_state(), "librarian", state => {
+    state.pieces.insert(("o", "new"), piece_of(2))
+    state.scores.insert(("o", "new"), if is_decided { state.sample_score() } else { Score(2) })
+  }) == if is_decided { "only a section's leader decides its bowings" } else { "allowed" }
 }
 
 test "a piece has up to 25 editions" {
