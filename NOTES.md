@@ -1,7 +1,19 @@
 # Notes
 
 ## Open questions about the spec
-None.
+- **Who may found an orchestra?** We let anyone who can reach the server sign up and found ten. But
+  one account can then fill about 400 MB with 210 small requests, and once memory is short, every
+  orchestra's writes get 507. Lower quotas wouldn't stop someone with several accounts. The
+  alternative is that founding takes the operator's invitation.
+- **What if a helper carries on after a librarian has ended their claim?** We take it that they stop,
+  though nothing tells them to. If they pencil in their old job after someone else has done a newer
+  one, their report is refused and the copy stays ready, with an outdated mark. The only remedy is to
+  add the whole copy again with `has_old_marks`. The alternative is a way to send one page back to be
+  erased, by a librarian or by that late report.
+- **Should a seat need the person's consent?** We let any librarian seat anyone, and only a librarian
+  can remove them. So a stranger can fill a person's list of orchestras. Being seated also makes a
+  retry of their earlier writes, in any orchestra, get 409 `already_done` in place of the first reply.
+  The alternative is an invitation that they accept, and a way to leave.
 
 ## Rules that must always hold
 1. No copy is called ready while it carries an outdated mark, or lacks a current one.
@@ -37,7 +49,8 @@ None.
 - A claim doesn't expire. It ends when it's finished or given up, or its helper leaves the orchestra.
   Claiming a page that you hold gives you its job again, with the latest marks.
 - A copy can't be lent while one of its pages is claimed. One that's at home keeps its status, so
-  it can be ready or stale, and it's taken to come back with the marks that it left with.
+  it can be ready or stale, and it's taken to come back with the marks that it left with. Lending it
+  again replaces its borrower.
 - A copy that's added with `has_old_marks` is stale until every page has been erased and copied.
   Until a page has been finished, each of its jobs erases all of it.
 - A page with old marks counts as never claimed if it was saved before Sheet's version 2, and wasn't
@@ -49,6 +62,7 @@ None.
 - A piece's length and an edition's pages can't be edited. To correct the pages, add a new edition,
   and add its copies again with `has_old_marks`. An edition can be removed once it has no copies.
 - Removing a piece removes its bowings, editions and copies, even those that are claimed or at home.
+  Such a copy can also be removed by itself.
 - Within a piece and a section, each copy has its own label, ignoring case.
 - Quotas: a member founds up to 10 orchestras. Each has up to 500 people, 5,000 copies, and 500 pieces
   of 200,000 measures in all. A piece has up to 10,000 measures, 25 editions and 100 copies, and an

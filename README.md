@@ -16,6 +16,9 @@ erasing jobs.
 It listens on `HOST` (127.0.0.1) and `PORT` (8080), and keeps its data in the folder `DATA` (data).
 It upgrades an earlier version's data by itself, and going back after that takes a backup.
 
+Anyone who can reach it can sign up, and all of its data is in memory, which one account can fill
+within its quotas. So let only people whom you trust reach it (see NOTES.md).
+
 In this example, Ann is the librarian, the concertmaster and the helper. It needs curl.
 
 ```sh
@@ -93,7 +96,7 @@ is optional. Anyone in an orchestra may read all of it, and may help.
   that was copied before, every mark that has changed, and nothing else.
 - If helpers do as their jobs say, then on paper each measure of a done page has the leader's present
   mark and no other. That holds with old marks or without, however helpers give up partway and
-  changes overtake them.
+  changes overtake them, as long as a helper only touches a page while they hold it.
 - A done page is reopened by a decision exactly when that changes a mark on one of its measures, in
   its own section or in the concertmaster's.
 - Whatever has happened to a page since its copy was added, with old marks or without, a decision's
@@ -151,7 +154,8 @@ and that each of its editions and copies has every one of its measures on a page
   that starts empty. Nothing reads through the data of an earlier version to confirm them.
 - The privacy proof covers the functions that src/privacy.stet lists, which today are all that read
   the tables for a `GET`. It says nothing of timing, or of what the reply to a member's write shows.
-- The service can't see the paper. It believes a helper who says that a page is done.
+- The service can't see the paper. It believes a helper who says that a page is done, and takes it
+  that one whose claim a librarian has ended stops work.
 
 ## What's only tested
 
