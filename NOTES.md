@@ -1,19 +1,12 @@
 # Notes
 
 ## Open questions about the spec
-- **Who may found an orchestra?** We let anyone who can reach the server sign up and found ten. But
-  one account can then fill about 400 MB with 210 small requests, and once memory is short, every
-  orchestra's writes get 507. Lower quotas wouldn't stop someone with several accounts. The
-  alternative is that founding takes the operator's invitation.
-- **What if a helper carries on after a librarian has ended their claim?** We take it that they stop,
-  though nothing tells them to. If they pencil in their old job after someone else has done a newer
-  one, their report is refused and the copy stays ready, with an outdated mark. The only remedy is to
-  add the whole copy again with `has_old_marks`. The alternative is a way to send one page back to be
-  erased, by a librarian or by that late report.
-- **Should a seat need the person's consent?** We let any librarian seat anyone, and only a librarian
-  can remove them. So a stranger can fill a person's list of orchestras. Being seated also makes a
-  retry of their earlier writes, in any orchestra, get 409 `already_done` in place of the first reply.
-  The alternative is an invitation that they accept, and a way to leave.
+- **Should a report of done name its claim, and not just its revision?** Sending a page back changes
+  no revision. So if the helper who last finished the page claims it again before the next decision,
+  a late repeat of their earlier report looks just like the new one, and finishes the erasing job. We
+  believe it, as we do any report from the page's helper. A client avoids this by sending an
+  `idempotency-key` with each report. The alternative is an id for each claim, which every client
+  would have to send back.
 
 ## Rules that must always hold
 1. No copy is called ready while it carries an outdated mark, or lacks a current one.
@@ -26,11 +19,22 @@
 8. A decision reports as reopened exactly the pages that a helper has worked on and whose measures it
    changed.
 9. No copy is called ready while it carries the marks that it came with.
+10. A page that's sent back isn't done, and its copy isn't ready, until a helper has finished a job
+    that erases all of it.
+11. Sending a page back changes no other page.
+12. While a founding key is set, nobody founds an orchestra without it.
+13. The founding key never appears in a reply or the log.
 
 ## Other rules
-- Anyone can sign up and found an orchestra. A librarian seats people by their account's name,
-  without asking them. An account that's named like an email address can't be seated, since nothing
-  confirms the address. Accounts and orchestras can't be deleted.
+- Anyone can sign up. Without a founding key, anyone who has can found an orchestra. With one, they
+  have to send exactly that text, in the same case and with the same spaces.
+- A librarian seats people by their account's name, without asking them. An account that's named like
+  an email address can't be seated, since nothing confirms the address. Accounts and orchestras can't
+  be deleted.
+- Anyone but the last librarian can leave an orchestra, just as if a librarian had removed them. Only
+  a librarian removes anyone else.
+- After a change to someone's seat, a retry of their earlier writes, in any orchestra, gets 409
+  `already_done` in place of the first reply.
 - An orchestra always has a librarian, and a section has at most one leader. A leader's decisions
   stand after they've left.
 - A mark is up to 120 bytes of free text for one measure. Any difference in the text is a change,
@@ -53,6 +57,11 @@
   again replaces its borrower.
 - A copy that's added with `has_old_marks` is stale until every page has been erased and copied.
   Until a page has been finished, each of its jobs erases all of it.
+- Anyone in an orchestra can send back a page that nobody holds, even one that's waiting or whose copy
+  is at home. It's then like a page with old marks, and sending it back again changes nothing. That
+  isn't a decision: no revision changes, and the page counts as claimed exactly if it did before.
+- A report of done from someone who doesn't hold the page changes nothing. It's up to them to send
+  the page back if they pencilled on it, and its refusal says so.
 - A page with old marks counts as never claimed if it was saved before Sheet's version 2, and wasn't
   held or finished then. That data doesn't say whether a helper had given it up.
 - Rehearsals that are past stay at the front of the queue. Ties go by the order in which the pieces
