@@ -207,6 +207,26 @@ pub fn Booklet.finish(edit self, number: Int, helper_id: Str, revision: Revision
   @sheets[at].finish(helper_id, revision)
 }
 
+// The copy may be at home, since a player may be the one who finds the slip.
+pub fn Booklet.send_back(edit self, number: Int) {
+  claim succeeds == any sheet in old @sheets { sheet.page.number == number and sheet.hold is none }
+  claim if fails { identical(self, old self) }
+
+  // That page is as `Sheet.send_back` makes it, and nothing else changes.
+  claim @differs_only_in_work(old self)
+  claim every at, was in old @sheets {
+    @sheets[at] == if succeeds and was.page.number == number { sent_back(was) } else { was }
+  }
+
+  at = @position_of(number)
+  @sheets[at].send_back()
+}
+
+fn sent_back(take sheet: Sheet) -> Sheet {
+  sheet.send_back()
+  sheet
+}
+
 // Whether the copy is as it was, except that some of its claims may have ended.
 pub spec fn Booklet.has_only_lost_claims(self, earlier: Booklet) -> Bool {
   @differs_only_in_work(earlier) and every at, was in earlier.sheets {

@@ -19,6 +19,7 @@ type Step =
   | start(PageIndex, Helper)
   | finish(PageIndex)
   | give_up(PageIndex, strokes_made: u8)
+  | send_back(PageIndex, slip: Bar)
   | catch_up
   | lend_or_return(PageIndex)
 
@@ -31,6 +32,7 @@ data ModelPage {
   was_claimed: Bool = false,
   is_copied: Bool = false,
   is_outdated: Bool = false,
+  is_sent_back: Bool = false,  // since it was last finished
   held: ModelClaim? = none,
 }
 
@@ -186,6 +188,12 @@ fn World.start(edit self, index: PageIndex, helper: Helper) {
   expect (job is not none) == (is_free and @need(model) is :to_copy | :to_erase)
 
   if job is some(given) {
+    if model.is_sent_back {
+      expect given.erase.map(bar => Int(bar)) == model.bars()
+      expect given.write.map(item => Int(item.measure))
+        == model.bars().filter(bar => @marks.get((model.section, bar)) != "")
+    }
+
     @pages[index].held = ModelClaim { helper, job: given, revision: @bowings.revision }
     @pages[index].is_touched = true
     @pages[index].was_claimed = true
@@ -208,6 +216,7 @@ fn World.finish(edit self, index: PageIndex) {
   held = model.held.take() else return
   model.work(held.job, strokes: 2 * measure_count)
   model.is_copied = true
+  model.is_sent_back = false
   model.is_outdated = held.is_overtaken
   @booklets[model.booklet_at].finish(model.page.number, held.helper.name, held.revision)
 }
@@ -217,6 +226,23 @@ fn World.give_up(edit self, index: PageIndex, strokes: Int) {
   held = model.held.take() else return
   model.work(held.job, strokes)
   @booklets[model.booklet_at].release(sheet => sheet.page == model.page)
+}
+
+// Someone finds a wrong mark over that measure. If it's on another page, they send this one back
+// for nothing.
+fn World.send_back(edit self, index: PageIndex, slip: Bar) {
+  edit model = @pages[index]
+  edit booklet = @booklets[model.booklet_at]
+  if model.held is not none {
+    expect booklet.send_back(model.page.number) fails :in_use
+    return
+  }
+
+  if model.bars().has(slip) { model.paper[slip] = "a slip" }
+  model.is_touched = true
+  model.is_outdated = true
+  model.is_sent_back = true
+  booklet.send_back(model.page.number)
 }
 
 fn World.lend_or_return(edit self, at: Size) {
@@ -255,6 +281,7 @@ fn World.take_step(edit self, step: Step) {
     :start(index, helper) => @start(index, helper)
     :finish(index) => @finish(index)
     :give_up(index, strokes_made) => @give_up(index, strokes_made % 6)
+    :send_back(index, slip) => @send_back(index, slip)
     :catch_up => for index in 0..@pages.size {
       @finish(index)
       @start(index, :ann)

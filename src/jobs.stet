@@ -102,6 +102,7 @@ fn explained(refusal: Refusal) -> error.Error {
       "Your claim is for another revision. Claim the page again to see its job.",
       code: "other_revision",
     )
+    :in_use => error.conflict("A helper has claimed that page.", code: "in_use")
   }
 }
 

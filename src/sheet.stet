@@ -7,14 +7,16 @@ import server/store
 import ./edition { Page }
 import ./score { MarkedMeasure, Measure, Revision, Score, Section }
 
-// A page is `clean`, or has the `old_marks` that it came with, until a helper first claims it.
+// Until a helper first claims it, a page is `clean`, or has `old_marks` because it came with them
+// or was sent back.
 //
 // `copied` has all the marks as they stood at that revision. `begun` may have any of them, since a
 // helper was given them and hasn't finished. Either may also have later marks, but only on measures
 // that have changed since.
 pub type Pencil = clean | begun(Revision) | copied(Revision) | old_marks
 
-// Marks that a page came with count as older than any decision, so they all get erased.
+// Marks that a page came with, or had when it was sent back, count as older than any decision, so
+// they all get erased.
 const before_any_decision: Revision = 0
 
 // A helper's claim on a page. `revision` is that of the marks that they were given.
@@ -179,6 +181,7 @@ pub type Refusal =
   | held_by_another
   | not_held
   | other_revision
+  | in_use
 
 // Whether the page is settled and needs work, and nobody else holds it.
 pub spec fn Sheet.is_open_to(self, helper_id: Str, bowings: Score, section: Section) -> Bool {
@@ -253,7 +256,8 @@ pub fn Sheet.start(
 }
 
 // The page counts as copied from the marks that the helper was given, whatever has been decided
-// since. They name that revision, so that a late repeat of one report can't finish a newer job.
+// since. They name that revision, so that a late repeat of one report can't finish a job with newer
+// marks.
 pub fn Sheet.finish(edit self, helper_id: Str, revision: Revision) {
   claim succeeds
     == (old @hold is some(was) and was.helper_id == helper_id and was.revision == revision)
@@ -274,3 +278,20 @@ pub fn Sheet.release(edit self) {
 
   @hold = none
 }
+
+// Someone has found that the paper is wrong, so none of its marks can be trusted.
+pub fn Sheet.send_back(edit self) {
+  claim succeeds == (old @hold is none)
+  claim if fails { identical(self, old self) }
+  claim @page == old @page and @hold == old @hold and @was_claimed() == (old self).was_claimed()
+  claim if succeeds { @has_unknown_marks() }
+
+  // Sending it back again changes nothing.
+  claim if (old self).has_unknown_marks() { self == old self }
+
+  if @hold is not none { fail Refusal.in_use }
+  @pencil = if @was_claimed() { :begun(before_any_decision) } else { :old_marks }
+}
+
+// Whether it's like a page that came with old marks, and that nobody has finished yet.
+pub spec fn Sheet.has_unknown_marks(self) -> Bool { @pencil is :old_marks | :begun(0) }

@@ -79,6 +79,20 @@ test "a page that came with old marks is erased throughout" {
   expect sheet.start_as("ann", settled_score()) == "erase [3, 4, 5], write 4 up"
 }
 
+test "a page that's sent back is erased throughout, however far it had got" {
+  bowings = settled_score()
+  var sheet = sheet_of(1, 4, has_old_marks: each(false, true))
+  stage = each("untouched", "given up", "finished")
+  if stage != "untouched" { _ = sheet.start_as("ann", bowings) }
+  if stage == "finished" { sheet.finish("ann", 1) } else { sheet.release() }
+
+  sheet.send_back()
+  expect sheet.status(bowings, :violin_1) == :to_erase and sheet.is_stale(bowings, :violin_1)
+  expect sheet.was_claimed() == (stage != "untouched")
+  expect sheet.start_as("bo", bowings) == "erase [1, 2, 3, 4], write 2 down; 4 up"
+  expect sheet.send_back() fails :in_use
+}
+
 test "after the concertmaster's change, another section's page waits for its own leader" {
   var bowings = settled_score()
   bowings.decide(:viola, 1, ["up", "", "", ""], seen: 1)
