@@ -69,6 +69,7 @@ is optional. Anyone in an orchestra may read all of it, and may help.
 | `POST C/pages/:number/claim` | | Gives a `revision`, the measures to `erase`, and then the marks to `write` |
 | `POST C/pages/:number/done` | its helper | `{revision}`, from the claim |
 | `DELETE C/pages/:number/claim` | its helper, or a librarian | Gives the page up |
+| `POST C/pages/:number/redo` | | Sends back a page that nobody holds, to be erased and copied afresh. Gives `{page_status, copy_status}` |
 | `GET O/claims` | | The pages that you hold |
 | `GET O/copies`, `GET C` | | Each copy's status, or one copy with its pages. The list takes `?piece_id=` and `status=` |
 
@@ -78,12 +79,17 @@ is optional. Anyone in an orchestra may read all of it, and may help.
   no mark. Any leader but the concertmaster has to read `P/bowings/violin_1` first, and send its
   `revision` as `seen`. That way they can't follow a change that they haven't seen.
 - A page is `waiting`, `to_copy`, `to_erase`, `claimed` or `done`. A copy is `ready` when all its
-  pages are done. It's `stale` when a page still has the marks that it came with, or has been worked
-  on and one of its measures has since been changed or unsettled. Otherwise it's `unfinished`.
+  pages are done. It's `stale` when a page still has the marks that it came with or was sent back
+  with, or has been worked on and one of its measures has since been changed or unsettled. Otherwise
+  it's `unfinished`.
+- The service can't see the paper, so **a wrong mark is found only when someone sends its page back.**
+  Until then its copy may be `ready`. Send a page back if you find a slip on it, or if you pencilled
+  on it without holding it. If someone holds it, that gets 409 `in_use`, so try again once they've
+  finished or their claim has ended.
 - A decision's `reopened` names a page if a helper has ever claimed it, whether they hold it,
   finished it or gave it up, and the decision changes a mark on one of its measures, in its own
-  section or in the concertmaster's. Old marks make no difference. A copy with no such page is left
-  out.
+  section or in the concertmaster's. Old marks make no difference, and nor does being sent back. A
+  copy with no such page is left out.
 - A refusal is `{error, message}`, where `error` is a code such as `concertmaster_first`.
 
 ## What's proved

@@ -126,6 +126,10 @@ pub fn finish_page(helper: TestClient, copy_path: Str, page: Int, revision: Int)
   helper.post("{copy_path}/pages/{page}/done", json.object().put("revision", revision).finish())
 }
 
+pub fn send_back(person: TestClient, copy_path: Str, page: Int) -> Reply {
+  person.post("{copy_path}/pages/{page}/redo", "")
+}
+
 // Claims and finishes each of these pages.
 pub fn Band.copy_pages(self, copy_path: Str, pages: [Int]) {
   for page in pages {

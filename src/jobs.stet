@@ -1,10 +1,10 @@
-// The routes through which helpers claim pages, and finish them or give them up.
+// The routes through which helpers claim pages, finish them or give them up, and send them back.
 import error
 import json { Json }
 import server/http { Request, Response, SignedIn }
 import server/verbs { Verbs }
-import ./booklet { Standing }
-import ./score { MarkedMeasure, Measure, Revision }
+import ./booklet { Booklet, Standing }
+import ./score { MarkedMeasure, Measure, Revision, Score }
 import ./sheet { Refusal, Status }
 import ./state { CopyId, database }
 
@@ -20,6 +20,10 @@ pub fn add_routes(edit router: http.Router<Text>) {
   router.write(
     "POST /orchestras/:orchestra_id/pieces/:piece_id/copies/:copy_id/pages/:page/done",
     finish,
+  )
+  router.write(
+    "POST /orchestras/:orchestra_id/pieces/:piece_id/copies/:copy_id/pages/:page/redo",
+    send_back,
   )
   router.read("GET /orchestras/:orchestra_id/claims", list_claims)
 }
@@ -45,8 +49,14 @@ fn start(
   })
 }
 
+data Progress is Json { page_status: Status, copy_status: Standing }
+
+fn progress(booklet: Booklet, page: Int, bowings: Score) -> Progress {
+  page_status = error.found(booklet.sheet(page)).status(bowings, booklet.section)
+  Progress { page_status, copy_status: booklet.standing(bowings) }
+}
+
 data Report is Json { revision: Revision }
-data Finished is Json { page_status: Status, copy_status: Standing }
 
 fn finish(
   caller: SignedIn<Text>,
@@ -62,8 +72,7 @@ fn finish(
     bowings = state.score(viewer, piece_id)
     state.change_booklet(viewer, CopyId { piece_id, copy_id }, booklet => {
       booklet.finish(page, viewer.person_id, report.revision) catch why { fail explained(why) }
-      page_status = error.found(booklet.sheet(page)).status(bowings, booklet.section)
-      http.json_of(200, Finished { page_status, copy_status: booklet.standing(bowings) })
+      http.json_of(200, progress(booklet, page, bowings))
     })
   })
 }
@@ -85,6 +94,24 @@ fn release(
     })
 
     http.empty(204)
+  })
+}
+
+fn send_back(
+  caller: SignedIn<Text>,
+  request: Request,
+  orchestra_id: Str,
+  piece_id: Str,
+  copy_id: Str,
+  page: Int,
+) -> Response {
+  database.write(request, caller, (state, tx) => {
+    viewer = state.writer(tx, orchestra_id)
+    bowings = state.score(viewer, piece_id)
+    state.change_booklet(viewer, CopyId { piece_id, copy_id }, booklet => {
+      booklet.send_back(page) catch why { fail explained(why) }
+      http.json_of(200, progress(booklet, page, bowings))
+    })
   })
 }
 

@@ -4,7 +4,7 @@ import tasks
 import server/access_test { Customer }
 import server/request_search
 import server/scenarios { Reply, TestClient, anonymous, kill, start, stored_rows }
-import ./clients { claim_page, decide, finish_page, new_band, refusal, sign_up }
+import ./clients { claim_page, decide, finish_page, new_band, refusal, send_back, sign_up }
 import ./score { Section }
 
 with scenarios
@@ -452,6 +452,104 @@ test "whatever fails while a change overlaps a finished page, the copy isn't wro
   })
 }
 
+const back_to_erase = `{"page_status":"to_erase","copy_status":"stale"}`
+
+test "a page that's sent back is erased throughout, wherever its copy is and whatever it needed" {
+  with_server(() => {
+    band = new_band("a")
+    (ann, bo) = (band.new_helper("ann"), band.helper)
+    piece = band.add_piece("Suite", measures: 8)
+    desk_1 = band.add_copy(piece, "violin_1", "Desk 1", [4, 8])
+    marks: List<(Int, Str)> = [(2, "down"), (3, "slur"), (6, "hooked")]
+    _ = decide(band.concertmaster, piece, "violin_1", 1, 8, marks)
+
+    // Ann pencils in her old job, after Bo has done a newer one.
+    expect claim_page(ann, desk_1, 1).status() == 200
+    expect band.librarian.delete("{desk_1}/pages/1/claim").status() == 204
+    _ = decide(band.concertmaster, piece, "violin_1", 2, 2, [(2, "up")])
+    band.copy_pages(desk_1, [1, 2])
+    expect refusal(finish_page(ann, desk_1, 1, 1)) == "409 not_held"
+    expect band.statuses(desk_1) == "ready: done done"
+    expect send_back(ann, desk_1, 1).body == back_to_erase
+    saved = stored_rows("booklets")
+    expect send_back(ann, desk_1, 1).body == back_to_erase
+    expect stored_rows("booklets") == saved
+    kill()
+    start([])
+    expect band.statuses(desk_1) == "stale: to_erase done"
+    expect band.queue() == ["erasing Suite Desk 1 p1"]
+
+    // Each job is for the whole page, until one is finished.
+    whole = `{"revision":2,"erase":[1,2,3,4],`
+      + `"write":[{"measure":2,"mark":"up"},{"measure":3,"mark":"slur"}]}`
+    expect claim_page(bo, desk_1, 1).body == whole
+    for person in [ann, bo] { expect refusal(send_back(person, desk_1, 1)) == "409 in_use" }
+    expect bo.delete("{desk_1}/pages/1/claim").status() == 204
+    expect claim_page(bo, desk_1, 1).body == whole
+    expect finish_page(bo, desk_1, 1, 2).text_at("copy_status") == "ready"
+    _ = decide(band.concertmaster, piece, "violin_1", 3, 3, [(3, "tied")])
+    expect claim_page(bo, desk_1, 1).json_at("erase") == "[3]"
+    expect finish_page(bo, desk_1, 1, 3).text_at("copy_status") == "ready"
+
+    // One copy is at home, and nobody has claimed the other.
+    expect band.librarian.put("{desk_1}/loan", `{"borrower":"Ines"}`).status() == 204
+    expect send_back(ann, desk_1, 2).body == back_to_erase
+    expect band.queue() == []
+    desk_2 = band.add_copy(piece, "violin_1", "Desk 2", [4, 8])
+    expect send_back(ann, desk_2, 2).body == back_to_erase
+    work: List<Text> = ["copying Suite Desk 2 p1", "erasing Suite Desk 2 p2"]
+    expect band.queue() == work
+    expect reopened(decide(band.concertmaster, piece, "violin_1", 6, 6, [(6, "up")]))
+      == ["Desk 1 [2]"]
+
+    // The violas' leader has settled nothing.
+    violas = band.add_copy(piece, "viola", "Violas", [8])
+    expect send_back(ann, violas, 1).body == `{"page_status":"waiting","copy_status":"stale"}`
+    expect band.queue() == work
+    expect send_back(ann, violas, 9).status() == 404
+
+    outsider = sign_up("outsider")
+    told = send_back(outsider, desk_2, 1)
+    expect told.status() == 404
+    expect told.body == send_back(outsider, desk_2.replace(band.path, "/orchestras/none"), 1).body
+    expect band.statuses(desk_2) == "stale: to_copy to_erase"
+  })
+}
+
+test "a page isn't sent back behind its helper's back, however the requests overlap" {
+  with_server(() => {
+    band = new_band("a")
+    piece = band.add_piece("Suite", measures: 4)
+    desk = band.add_copy(piece, "violin_1", "Desk 1", [4])
+    _ = decide(band.concertmaster, piece, "violin_1", 1, 4)
+
+    replies = simulate(only: [], () => tasks.map_index(2, i => {
+      if i == 0 { claim_page(band.helper, desk, 1) } else { send_back(band.violist, desk, 1) }
+    }))
+
+    expect (replies[0].json_at("erase"), replies[1].status()) is ("[1,2,3,4]", 200) | ("[]", 409)
+  })
+}
+
+// The two reports have the same revision, so only the key tells them apart (see NOTES.md).
+test "a report that's retried under its key doesn't finish the job of a page that was sent back" {
+  with_server(() => {
+    band = new_band("a")
+    piece = band.add_piece("Suite")
+    desk = band.add_copy(piece, "violin_1", "Desk 1", [12])
+    _ = decide(band.concertmaster, piece, "violin_1", 1, 12)
+    retrying = band.helper.with_header("idempotency-key", "the-first-report")
+    _ = claim_page(band.helper, desk, 1)
+    expect finish_page(retrying, desk, 1, 1).status() == 200
+
+    expect send_back(band.violist, desk, 1).body == back_to_erase
+    expect refusal(finish_page(band.helper, desk, 1, 1)) == "409 not_held"
+    expect claim_page(band.helper, desk, 1).int_at("revision") == 1
+    expect finish_page(retrying, desk, 1, 1).status() == 200
+    expect band.statuses(desk) == "stale: claimed"
+  })
+}
+
 // What a client is told by each route about a piece, or about its edition or its copy.
 fn told_of_piece(client: TestClient, piece: Str, edition_id: Str, copy_id: Str) -> List<Text> {
   (pieces, piece_id) = piece.cut_last('/')
@@ -478,6 +576,7 @@ fn told_of_piece(client: TestClient, piece: Str, edition_id: Str, copy_id: Str) 
     claim_page(client, desk, 1),
     finish_page(client, desk, 1, 1),
     client.delete("{desk}/pages/1/claim"),
+    send_back(client, desk, 1),
     client.put("{desk}/loan", `{"borrower":"Ines"}`),
     client.delete("{desk}/loan"),
     client.delete(desk),

@@ -235,8 +235,10 @@ test "only its helper or a librarian ends a claim" {
     == if person == "violist" { "only its helper or a librarian ends a claim" } else { "allowed" }
 }
 
-test "only a helper's work changes a page's pencil" {
-  refused = "only a helper's work changes a page's pencil"
+const pencil_rule = "a page's pencil changes only by work or by sending it back"
+
+test "only a helper's work takes a page's pencil forward" {
+  refused = pencil_rule
   person = each("librarian", "helper")
   expect verdict(
     held_by_helper(),
@@ -273,6 +275,42 @@ test "only a helper's work changes a page's pencil" {
     state.booklets.put(("o", "p", "c"), booklet_called("Desk 1"))
     if is_claimed { state.claim_page(person, bowings) }
   }) == refused
+}
+
+test "anyone in the orchestra may send back a page, whatever has been done to it" {
+  var sample = sample_state()
+  stage = each("untouched", "given up", "finished")
+  if stage != "untouched" { sample = held_by_helper() }
+  if stage == "given up" { sample.edit_copy(it => it.release(_ => true)) }
+  if stage == "finished" { sample.edit_copy(it => it.finish(1, "helper", 1)) }
+
+  person = each("librarian", "violist", "helper", "outsider")
+  expect verdict(sample, person, state => state.edit_copy(it => it.send_back(1)))
+    == if person == "outsider" {
+      "only an orchestra's people work on its copies"
+    } else {
+      "allowed"
+    }
+}
+
+test "a page that's sent back wasn't held, and counts as claimed exactly if it did" {
+  person = each("librarian", "helper")
+  expect verdict(held_by_helper(), person, state => state.edit_copy(booklet => {
+    booklet.release(_ => true)
+    booklet.send_back(1)
+  })) == pencil_rule
+
+  var finished = held_by_helper()
+  finished.edit_copy(it => it.finish(1, "helper", 1))
+  never_claimed = Booklet("Desk 1", "e", one_page_edition(), has_old_marks: true)
+  expect verdict(finished, person, state => state.booklets.put(("o", "p", "c"), never_claimed))
+    == pencil_rule
+
+  expect verdict(sample_state(), person, state => {
+    state.claim_page(person, state.sample_score())
+    state.edit_copy(it => it.release(_ => true))
+    state.edit_copy(it => it.send_back(1))
+  }) == pencil_rule
 }
 
 // ## How much one helper may hold

@@ -26,7 +26,8 @@ fn keep_work_rules(before: State, after: State, edit tx: Tx) {
   proved require kept_holds
 
   pencil_follows_work = all_hold or edits_keep([:pencil], before, after, tx.user_id)
-  kept_pencil = tx.keeps_rule("only a helper's work changes a page's pencil", pencil_follows_work)
+  kept_pencil =
+    tx.keeps_rule("a page's pencil changes only by work or by sending it back", pencil_follows_work)
   proved require kept_pencil
 }
 
@@ -65,7 +66,9 @@ fn WorkRule.allows(
         now,
         (earlier, later) => later.hold == earlier.hold or is_free_for(earlier, person_id),
       )
-    :pencil => all_pages(was, now, (earlier, later) => is_pencil_earned(earlier, later, person_id))
+    :pencil => all_pages(was, now, (earlier, later) => {
+      is_pencil_earned(earlier, later, person_id) or is_sent_back(earlier, later)
+    })
   }
 }
 
@@ -107,4 +110,11 @@ fn is_pencil_earned(was: Sheet, now: Sheet, person_id: Str) -> Bool {
       and now.hold is none
     else => false
   }
+}
+
+// A page that nobody holds can be marked for erasing throughout. It counts as claimed if it did.
+fn is_sent_back(was: Sheet, now: Sheet) -> Bool {
+  was.hold is none
+    and now.hold is none
+    and (was.pencil, now.pencil) is (:clean, :old_marks) | (:begun(_) | :copied(_), :begun(0))
 }

@@ -64,6 +64,13 @@ try:
     assert len(call(lib, "GET", f"{orchestra}/copies?status=stale")["copies"]) == 1
     assert do_job(lib, copies[0], PAGES)["erase"] == [MEASURES]
     assert len(call(lib, "GET", f"{orchestra}/copies?status=ready")["copies"]) == 1
+
+    # The last page has 34 measures, and sending it back leaves the other pages done.
+    sent_back = call(lib, "POST", f"{copies[0]}/pages/{PAGES}/redo")
+    assert sent_back == {"page_status": "to_erase", "copy_status": "stale"}, sent_back
+    job = do_job(lib, copies[0], PAGES)
+    assert len(job["erase"]) == len(job["write"]) == 34
+    assert call(lib, "GET", copies[0])["status"] == "ready"
     call(lib, "DELETE", piece, status=204)
 
     server.terminate()
