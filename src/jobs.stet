@@ -71,7 +71,10 @@ fn finish(
     viewer = state.writer(tx, orchestra_id)
     bowings = state.score(viewer, piece_id)
     state.change_booklet(viewer, CopyId { piece_id, copy_id }, booklet => {
-      booklet.finish(page, viewer.person_id, report.revision) catch why { fail explained(why) }
+      booklet.finish(page, viewer.person_id, report.revision) catch why {
+        fail explained(why, is_report: true)
+      }
+
       http.json_of(200, progress(booklet, page, bowings))
     })
   })
@@ -115,15 +118,24 @@ fn send_back(
   })
 }
 
-fn explained(refusal: Refusal) -> error.Error {
+// Someone who reports a page that they don't hold may have pencilled on it, and only they can tell.
+fn explained(refusal: Refusal, is_report: Bool = false) -> error.Error {
   match refusal {
     :no_such_page => error.not_found()
     :taken_home => error.conflict("A player has taken that copy home.", code: "taken_home")
     :not_settled =>
       error.conflict("The leader hasn't settled all of that page.", code: "not_settled")
     :already_done => error.conflict("That page needs no work.", code: "already_done")
+    :held_by_another if is_report => error.conflict(
+      "Someone else has claimed that page. If you pencilled on it without holding it, send the page back once it's free.",
+      code: "held_by_another",
+    )
     :held_by_another =>
       error.conflict("Someone else has claimed that page.", code: "held_by_another")
+    :not_held if is_report => error.conflict(
+      "Nobody has claimed that page. If you pencilled on it without holding it, send the page back.",
+      code: "not_held",
+    )
     :not_held => error.conflict("Nobody has claimed that page.", code: "not_held")
     :other_revision => error.conflict(
       "Your claim is for another revision. Claim the page again to see its job.",

@@ -516,6 +516,31 @@ test "a page that's sent back is erased throughout, wherever its copy is and wha
   })
 }
 
+test "a report from someone who doesn't hold the page changes nothing, and says to send it back" {
+  with_server(() => {
+    band = new_band("a")
+    piece = band.add_piece("Suite")
+    desk = band.add_copy(piece, "violin_1", "Desk 1", [6, 12])
+    _ = decide(band.concertmaster, piece, "violin_1", 1, 12)
+    _ = claim_page(band.violist, desk, 2)
+
+    saved = stored_rows("booklets")
+    for (page, code) in [(1, "not_held"), (2, "held_by_another")] {
+      reply = finish_page(band.helper, desk, page, 1)
+      expect refusal(reply) == "409 {code}"
+      expect reply.contains("If you pencilled on it without holding it, send the page back")
+    }
+
+    expect stored_rows("booklets") == saved
+
+    // The same refusals of other requests give no such advice.
+    expect band.helper.delete("{desk}/pages/1/claim").text_at("message")
+      == "Nobody has claimed that page."
+    expect claim_page(band.helper, desk, 2).text_at("message")
+      == "Someone else has claimed that page."
+  })
+}
+
 test "a page isn't sent back behind its helper's back, however the requests overlap" {
   with_server(() => {
     band = new_band("a")
