@@ -57,7 +57,8 @@ is optional. Anyone in an orchestra may read all of it, and may help.
 |-|-|-|
 | `POST`, `GET /orchestras` | anyone signed in | `{name}`. The founder is its librarian. The list goes on with `?from=` its `next` |
 | `GET O/people` | | Each person's roles |
-| `PUT`, `DELETE O/people/:name` | librarian | `{is_librarian?, leads?}`, which replaces their roles. `{}` is a helper |
+| `PUT O/people/:name` | librarian | `{is_librarian?, leads?}`, which replaces their roles. `{}` is a helper |
+| `DELETE O/people/:name` | that person, or a librarian | Takes away their seat, and ends their claims. The last librarian gets 409 |
 | `POST`, `GET O/pieces` | librarian adds | `{title, first_rehearsal, measures}` |
 | `PATCH`, `DELETE P` | librarian | `{title?, first_rehearsal?}` |
 | `POST`, `GET P/editions`, `DELETE P/editions/:id` | librarian changes | `{name, section, pages: [{number, first, last}]}` |

@@ -98,6 +98,8 @@ pub fn State.seat(edit self, viewer: Viewer, person_id: Str, seat: Seat) {
 
 // Whatever pages they held go back in the queue.
 pub fn State.unseat(edit self, viewer: Viewer, person_id: Str) {
+  // Anyone may leave, and only a librarian removes anyone else.
+  claim if succeeds { person_id == viewer.person_id or viewer.seat.is_librarian }
   claim if succeeds { @seats.row((viewer.orchestra_id, person_id)) is none }
 
   // Their claims end, and nobody else's do.
@@ -111,7 +113,7 @@ pub fn State.unseat(edit self, viewer: Viewer, person_id: Str) {
     }
   }
 
-  viewer.must_be_librarian()
+  if person_id != viewer.person_id { viewer.must_be_librarian() }
   if not @seats.has(viewer.key(person_id)) { fail error.not_found() }
   @seats.remove(viewer.key(person_id))
   held = @copies_held_by(viewer, person_id)

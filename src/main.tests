@@ -3,7 +3,7 @@ import json
 import tasks
 import server/access_test { Customer }
 import server/request_search
-import server/scenarios { Reply, TestClient, anonymous, kill, start, stored_rows }
+import server/scenarios { Reply, TestClient, anonymous, as_user, kill, start, stored_rows }
 import ./clients { claim_page, decide, finish_page, new_band, refusal, send_back, sign_up }
 import ./score { Section }
 
@@ -54,6 +54,71 @@ test "an orchestra keeps a librarian" {
     expect band.librarian.put("{band.path}/people/a-helper", `{"is_librarian":true}`).status()
       == 200
     expect band.librarian.delete(own_seat).status() == 204
+  })
+}
+
+test "anyone may leave, which ends just their own claims" {
+  with_server(() => {
+    band = new_band("a")
+    (ann, bo) = (band.new_helper("ann"), band.new_helper("bo"))
+    piece = band.add_piece("Suite", measures: 8)
+    desk = band.add_copy(piece, "violin_1", "Desk 2", [4, 8])
+    _ = decide(band.concertmaster, piece, "violin_1", 1, 8)
+    expect send_back(ann, desk, 2).status() == 200
+    retrying = ann.with_header("idempotency-key", "her-claim-on-page-1")
+    expect claim_page(retrying, desk, 1).status() == 200
+    expect claim_page(bo, desk, 2).status() == 200
+
+    expect refusal(ann.delete("{band.path}/people/bo")) == "403 not_librarian"
+    expect ann.delete("{band.path}/people/ann").status() == 204
+    expect band.queue() == ["copying Suite Desk 2 p1"]
+    expect bo.get(desk).text_at("pages.1.claimed_by") == "bo"
+    expect ann.get("{band.path}/queue").status() == 404
+    expect ann.get("/orchestras").int_at("orchestras.size") == 0
+    expect ann.delete("{band.path}/people/ann").status() == 404
+    expect refusal(claim_page(retrying, desk, 1)) == "409 already_done"
+    expect band.librarian.delete("{band.path}/people/a-librarian").status() == 409
+
+    // A leader who leaves makes way for another.
+    expect band.violist.delete("{band.path}/people/A-Violist").status() == 204
+    expect band.librarian.put("{band.path}/people/bo", `{"leads":"viola"}`).status() == 200
+  })
+}
+
+test "a founder who is named like an email address can leave too" {
+  with_server(() => {
+    account = `{"name":"ann@example.com","password":"a long password"}`
+    ann = as_user("ann").with_login(anonymous().post("/join", account))
+    people = "/orchestras/{ann.post("/orchestras", `{"name":"Sinfonia"}`).text_at("id")}/people"
+    expect ann.delete("{people}/ann@example.com").status() == 409
+
+    bo = sign_up("bo")
+    expect ann.put("{people}/bo", `{"is_librarian":true}`).status() == 200
+    expect ann.delete("{people}/someone@example.com").status() == 404
+    expect ann.delete("{people}/Ann@example.com").status() == 204
+    expect bo.get(people).json_at("people") == `[{"name":"bo","is_librarian":true}]`
+  })
+}
+
+test "when two librarians leave at once, one stays, and nobody who leaves is left with a claim" {
+  with_server(() => {
+    band = new_band("a")
+    piece = band.add_piece("Suite")
+    desk = band.add_copy(piece, "violin_1", "Desk 1", [12])
+    _ = decide(band.concertmaster, piece, "violin_1", 1, 12)
+    people = "{band.path}/people"
+    _ = band.librarian.put("{people}/a-violist", `{"is_librarian":true}`)
+
+    calls = [
+      band.librarian.new_request("DELETE", "{people}/a-librarian", ""),
+      band.violist.new_request("DELETE", "{people}/a-violist", ""),
+      band.helper.new_request("DELETE", "{people}/a-helper", ""),
+      band.helper.new_request("POST", "{desk}/pages/1/claim", ""),
+    ]
+    statuses = simulate(only: [], () => tasks.map_index(4, i => calls[i].send().status()))
+    expect statuses[..2].sorted() == [204, 409]
+    expect statuses[2] == 204 and statuses[3] is 200 | 404
+    expect band.concertmaster.get(desk).text_at("pages.0.status") == "to_copy"
   })
 }
 

@@ -4,7 +4,7 @@ import json { Json }
 import server/http { Created, Reply, Request, Response, SignedIn }
 import server/members { Members }
 import server/verbs { Verbs }
-import ./accounts { name_of }
+import ./accounts { id_of_self_or_other, name_of }
 import ./name { Name }
 import ./score { Section }
 import ./state { database, Seat }
@@ -75,9 +75,9 @@ fn seat(
 fn unseat(caller: SignedIn<Text>, request: Request, orchestra_id: Str, name: Str) -> Response {
   database.write(request, caller, (state, tx) => {
     viewer = state.writer(tx, orchestra_id)
-    person = error.found(tx.members.by_name(name))
-    state.unseat(viewer, person.id)
-    tx.withhold_stored_responses(person.id)
+    person_id = error.found(id_of_self_or_other(tx.members, viewer.person_id, name))
+    state.unseat(viewer, person_id)
+    tx.withhold_stored_responses(person_id)
     http.empty(204)
   })
 }

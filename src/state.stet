@@ -101,9 +101,15 @@ pub State is saved_state.Stored {
       tx.keeps_rule("only a librarian changes an orchestra", librarians_keep_orchestras)
     proved require kept_orchestras
 
-    librarians_seat_people = seats.all_changes(before.seats, ((orchestra_id, _), _, _) => {
-      before.is_librarian(tx.user_id, orchestra_id) or not before.orchestras.has(orchestra_id)
-    })
+    librarians_seat_people = seats.all_changes(
+      before.seats,
+      ((orchestra_id, person_id), _, now) => {
+        is_leaving = person_id == tx.user_id and now is none
+        is_leaving
+          or before.is_librarian(tx.user_id, orchestra_id)
+          or not before.orchestras.has(orchestra_id)
+      },
+    )
 
     kept_seats = tx.keeps_rule("only a librarian seats people", librarians_seat_people)
     proved require kept_seats

@@ -54,14 +54,19 @@ test "only a librarian changes an orchestra, and nobody founds one in another's 
   expect is_allowed(person, state => state.orchestras.insert("new", renamed)) == allowed
 }
 
-test "only a librarian seats people" {
+test "only a librarian seats people, or removes anyone but themselves" {
   person = each("librarian", "violist", "helper", "outsider")
   expect is_allowed(person, state => state.seats.put(("o", person), Seat {
     is_librarian: true,
     leads: :bass,
   })) == (person == "librarian")
 
-  expect is_allowed(person, state => state.seats.remove(("o", "helper"))) == (person == "librarian")
+  expect is_allowed(person, state => state.seats.remove(("o", "helper")))
+    == (person is "librarian" | "helper")
+  expect is_allowed(person, state => {
+    state.seats.remove(("o", "helper"))
+    state.seats.remove(("o", "violist"))
+  }) == (person == "librarian")
 }
 
 test "an orchestra has up to 500 people" {

@@ -1,5 +1,5 @@
 #!/usr/bin/env python3
-"""Has helpers claim all that they can in the largest library, and then lists and removes them."""
+"""Has helpers claim all that they can in the largest library, and then be removed or leave."""
 from concurrent.futures import ThreadPoolExecutor
 
 from client import call, even_pages, join, send, start
@@ -59,5 +59,11 @@ try:
     call(hoarder, "POST", f"{copy}/pages/2/done", {"revision": 1})
     call(hoarder, "POST", f"{copy}/pages/3/claim")
     call(lib, "DELETE", f"{orchestra}/people/hoarder", status=204)
+
+    # Leaving takes more checks than a removal, since it isn't a librarian who ends the claims.
+    call(lib, "PUT", f"{orchestra}/people/leaver", {})
+    assert claim_all(leaver, copies, [1]) == MAX_HELD
+    call(leaver, "DELETE", f"{orchestra}/people/leaver", status=204)
+    call(leaver, "GET", f"{orchestra}/queue", status=404)
 finally:
     server.kill()
