@@ -16,8 +16,18 @@ erasing jobs.
 It listens on `HOST` (127.0.0.1) and `PORT` (8080), and keeps its data in the folder `DATA` (data).
 It upgrades an earlier version's data by itself, and going back after that takes a backup.
 
-Anyone who can reach it can sign up, and all of its data is in memory, which one account can fill
-within its quotas. So let only people whom you trust reach it (see NOTES.md).
+**Set `FOUNDING_KEY` if anyone whom you don't trust can reach the server,** as when helpers use it from
+home. All of its data is in memory, which one account can fill by founding orchestras, and then
+everyone's writes get 507. While the key is set and isn't empty, founding takes the same text as
+`founding_key`, or gets 403 `not_invited`. Existing orchestras and their helpers need no key.
+
+The key doesn't guard against:
+- Someone who has it, or who already has an orchestra, even one that they founded before it was set.
+  Any librarian can fill their orchestra up to its quotas, and make others librarians.
+- Signing up, which stays open. Each account takes a little memory, and a stranger can still flood
+  the server with requests.
+- Guessing or eavesdropping. Wrong tries aren't limited, so choose a long random key, and put the
+  server behind HTTPS. To change the key, restart with another.
 
 In this example, Ann is the librarian, the concertmaster and the helper. It needs curl.
 
@@ -55,7 +65,7 @@ is optional. Anyone in an orchestra may read all of it, and may help.
 
 | Route | Who | What it takes or gives |
 |-|-|-|
-| `POST`, `GET /orchestras` | anyone signed in | `{name}`. The founder is its librarian. The list goes on with `?from=` its `next` |
+| `POST`, `GET /orchestras` | anyone signed in | `{name, founding_key?}`. The founder is its librarian. The list goes on with `?from=` its `next` |
 | `GET O/people` | | Each person's roles |
 | `PUT O/people/:name` | librarian | `{is_librarian?, leads?}`, which replaces their roles. `{}` is a helper |
 | `DELETE O/people/:name` | that person, or a librarian | Takes away their seat, and ends their claims. The last librarian gets 409 |

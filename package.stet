@@ -8,3 +8,5 @@ limits src/main.stet
   may edit ($DATA or data) including $MORE_DATA
   // So the proofs of `State.rules` cover every route.
   nobody may use saved_state.Tx.skip_proof
+  // So no other module can put the founding key in a reply or the log.
+  only src/founding may use settings.Secret.expose

@@ -51,7 +51,7 @@ pub spec fn State.saved_copy(self, viewer: Viewer, piece_id: Str, copy_id: Str) 
 // ## Orchestras and their people
 
 // The founder becomes the first librarian. Returns the new orchestra's id.
-pub fn State.found_orchestra(edit self, edit tx: Tx, name: Name) -> Text {
+pub fn State.found_orchestra(edit self, edit tx: Tx, _: Invitation, name: Name) -> Text {
   id = tx.new_id()
   @orchestras.insert(id, Orchestra { name, founder_id: tx.user_id })
   @seats.insert((id, tx.user_id), Seat { is_librarian: true })

@@ -13,6 +13,7 @@ import ./accounts
 import ./bowings
 import ./copies
 import ./editions
+import ./founding
 import ./jobs
 import ./orchestras
 import ./pieces
@@ -35,16 +36,18 @@ fn sign_in(request: http.SignInRequest) -> auth.SignIn<Text> {
   members.identify_caller(request, database.members())
 }
 
-// HOSTS lists the names that the server answers to, and DATA is the folder for its data.
+// HOSTS lists the names that the server answers to, and DATA is the folder for its data. If
+// FOUNDING_KEY is set, it takes that to found an orchestra.
 fn main() {
   system.private_file_modes()  // so that this machine's other users can't read what it saves
   host = settings.host("HOST") else "127.0.0.1"
   port = settings.port("PORT") else 8080
+  founding_key = founding.read_key()
   http_config = http.Config { max_body: 65_536 }
 
   // Check the settings first, since opening the data may upgrade it, and that can't be undone.
   http_config.validate(host)
-  with saved_state.Store = database.open() {
+  with saved_state.Store = database.open(), settings.Given = settings.give(founding_key) {
     cores.each(config.core_count(port), _ => {
       http.serve(
         host,

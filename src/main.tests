@@ -3,7 +3,10 @@ import json
 import tasks
 import server/access_test { Customer }
 import server/request_search
-import server/scenarios { Reply, TestClient, anonymous, as_user, kill, start, stored_rows }
+import server/scenarios {
+  Reply, TestClient, anonymous, as_user, checkpoint, count_writes_containing, kill, start,
+  stored_rows,
+}
 import ./clients { claim_page, decide, finish_page, new_band, refusal, send_back, sign_up }
 import ./score { Section }
 
@@ -23,6 +26,73 @@ test "a member founds up to ten orchestras, which outlast a crash" {
     kill()
     start([])
     expect lib.post("/orchestras", `{"name":"Sinfonia"}`).status() == 409
+  })
+}
+
+const founding_key = "rosin-and-horsehair-2027"
+
+fn found_with(founder: TestClient, key: Str) -> Reply {
+  founder.post(
+    "/orchestras",
+    json.object().put("name", "Camerata").put("founding_key", key).finish(),
+  )
+}
+
+test "while a founding key is set, it takes that key to found an orchestra, and for nothing else" {
+  with_server(() => {
+    band = new_band("a")
+    since = checkpoint()
+    start(["FOUNDING_KEY={founding_key}"])
+    ann = sign_up("ann")
+    wrong_keys: List<Text> = [
+      "",
+      "Rosin-and-horsehair-2027",
+      "rosin-and-horsehair-202",
+      "{founding_key}7",
+      "{founding_key} ",
+    ]
+    var replies = wrong_keys.map(key => found_with(ann, key))
+    replies.push(ann.post("/orchestras", `{"name":"Camerata"}`))
+    replies.push(ann.post("/orchestras", `{"name":"Camerata","founding_key":null}`))
+    replies.push(band.librarian.post("/orchestras", `{"name":"Camerata"}`))
+    for reply in replies { expect refusal(reply) == "403 not_invited" }
+    expect ann.get("/orchestras").int_at("orchestras.size") == 0
+    expect stored_rows("orchestras").size == 1
+
+    // A retry gets the first reply, as it does without a key.
+    retrying = ann.with_header("idempotency-key", "her-first-orchestra")
+    founded = found_with(retrying, founding_key)
+    expect founded.status() == 201
+    expect found_with(retrying, founding_key).body == founded.body
+    piece = `{"title":"Suite","first_rehearsal":"2027-03-10","measures":8}`
+    expect band.librarian.post("{band.path}/pieces", piece).status() == 201
+
+    // Nor does the key come back out of a request that can't be read.
+    unreadable = [
+      "\{\"name\":\" \",\"founding_key\":\"{founding_key}\"}",
+      "\{\"name\":\"Camerata\",\"founding_key\":[\"{founding_key}\"]}",
+      "\{\"name\":\"Camerata\",\"foundingKey\":\"{founding_key}\"}",
+      "\{\"name\":\"Camerata\",\"founding_key\":{founding_key}}",
+    ].map(body => ann.post("/orchestras", body))
+    for reply in unreadable { expect reply.status() == 400 }
+    for reply in replies + unreadable + [founded] { expect not reply.contains(founding_key) }
+    expect since.places_reached(founding_key) == []
+    expect count_writes_containing(founding_key) == 0
+  })
+}
+
+test "without a founding key, or with an empty one, the field is ignored" {
+  with_server(() => {
+    ann = sign_up("ann")
+    is_emptied = each(false, true)
+    if is_emptied {
+      start(["FOUNDING_KEY={founding_key}"])
+      expect refusal(found_with(ann, "anything")) == "403 not_invited"
+      start(["FOUNDING_KEY="])
+    }
+
+    for key in ["", "anything", founding_key] { expect found_with(ann, key).status() == 201 }
+    expect ann.post("/orchestras", `{"name":"Camerata"}`).status() == 201
   })
 }
 

@@ -5,6 +5,7 @@ import server/http { Created, Reply, Request, Response, SignedIn }
 import server/members { Members }
 import server/verbs { Verbs }
 import ./accounts { id_of_self_or_other, name_of }
+import ./founding
 import ./name { Name }
 import ./score { Section }
 import ./state { database, Seat }
@@ -17,12 +18,13 @@ pub fn add_routes(edit router: http.Router<Text>) {
   router.write("DELETE /orchestras/:orchestra_id/people/:name", unseat)
 }
 
-data NewOrchestra is Json { name: Name }
+data NewOrchestra is Json { name: Name, founding_key: Text? }
 data OrchestraView is Json { id: Text, name: Text }
 
 fn found(caller: SignedIn<Text>, request: Request, new: NewOrchestra) -> Response {
+  invitation = founding.invitation_for(new.founding_key)
   database.write(request, caller, (state, tx) => {
-    id = state.found_orchestra(edit tx, new.name)
+    id = state.found_orchestra(edit tx, invitation, new.name)
     Created(OrchestraView { id, name: new.name }).respond()
   })
 }

@@ -10,6 +10,7 @@ import server/saved_state { Tx }
 import server/store
 import ./booklet { Booklet }
 import ./edition { Edition }
+import ./founding { Invitation }
 import ./name { Name }
 import ./score { Mark, Measure, Revision, Score, Section }
 import ./sheet { Sheet }
