@@ -308,6 +308,35 @@ test "a copy has a label of its own, and goes with its piece" {
   })
 }
 
+test "a label is taken if it differs from another only in spaces or invisible characters" {
+  with_server(() => {
+    band = new_band("a")
+    piece = band.add_piece("Suite")
+    id = band.add_edition(piece, "violin_1", [12]).text_at("id")
+    labels: List<(Str, Bool)> = [
+      ("Desk 1", true),
+      ("Desk  1", false),
+      ("desk\u{a0}1", false),
+      ("Desk 1\u{200b}", false),
+      ("Desk1", true),
+      ("Desk 1 1", true),
+      ("Desk 11", true),
+      ("\u{feff}Desk \u{a0}2", true),
+      ("Desk 2", false),
+    ]
+    for (label, is_new) in labels {
+      new_copy = json.object().put("edition_id", id).put("label", label).finish()
+      reply = band.librarian.post("{piece}/copies", new_copy)
+      expect reply.status() == if is_new { 201 } else { 409 }
+      if is_new {
+        expect band.helper.get("{piece}/copies/{reply.text_at("id")}").text_at("label") == label
+      } else {
+        expect refusal(reply) == "409 label_taken"
+      }
+    }
+  })
+}
+
 test "a copy is ready once its pages are copied, and stale from a change until it's erased" {
   with_server(() => {
     band = new_band("a")
