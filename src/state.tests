@@ -1,5 +1,6 @@
 // These tests break each rule in `State.rules` on purpose. The routes never do, so nothing else
 // would notice if a rule were weakened.
+import sim
 import ./edition { Page }
 
 fn piece_of(measures: Measure) -> Piece {
@@ -433,4 +434,70 @@ test "no page is ahead of its score" {
   expect verdict(sample, "helper", state => state.edit_copy(booklet => {
     if is_finished { booklet.finish(1, "helper", 2) } else { booklet.release(_ => true) }
   })) == "no page is ahead of its score"
+}
+
+// ## Labels
+
+// Few enough that two labels often read the same, or differ only in where their words break.
+type Word = desk | one | eleven | accented
+
+// Unicode's White_Space characters, and the invisible ones that labels ignore.
+const spaces =
+  "\t\n\u{b}\u{c}\r \u{85}\u{a0}\u{1680}\u{2000}\u{2001}\u{2002}\u{2003}\u{2004}\u{2005}"
+    + "\u{2006}\u{2007}\u{2008}\u{2009}\u{200a}\u{2028}\u{2029}\u{202f}\u{205f}\u{3000}"
+
+const invisibles = "\u{200b}\u{200c}\u{200d}\u{2060}\u{feff}"
+
+// One of the ways to type these words, with a gap between each two.
+fn typed(words: [Word]) -> Name {
+  var label = gap(least: 0)
+  for at, word in words {
+    if at > 0 { label.add(gap(least: 1)) }
+    spellings: List<Str> = match word {
+      :desk => ["Desk", "desk", "DESK"]
+      :one => ["1"]
+      :eleven => ["11"]
+      :accented => ["\u{e9}", "e\u{301}", "\u{c9}"]
+    }
+
+    for letter in sim.one_of(spellings).chars { label.add("{letter}{some_of(invisibles, 0)}") }
+  }
+
+  Name(label + gap(least: 0))
+}
+
+fn gap(least: Size) -> Text {
+  some_of(invisibles, 0) + some_of(spaces, least) + some_of(invisibles, 0) + some_of(spaces, 0)
+}
+
+// `least` of these characters, or one more.
+fn some_of(characters: Str, least: Size) -> Text {
+  List.filled_by(least + Sim.below(2), _ => "{sim.one_of(characters.char_list())}").join("")
+}
+
+test "a section's copies can't share a label's words, however they're typed" (
+  one: (Word, Word?),
+  other: (Word, Word?),
+) {
+  // With "1" and "11", different words may have the same letters.
+  first: List<Word> = [:desk, one.0] + [one.1].filter_map(it => it)
+  second: List<Word> = each(first, [:desk, other.0] + [other.1].filter_map(it => it))
+  var sample = sample_state()
+  sample.booklets.put(("o", "p", "c"), booklet_called(typed(first)))
+  added = booklet_called(typed(second))
+
+  // No code can save it.
+  can_be_saved = not sample.booklets.has_conflict(("o", "p", "new"), added)
+    and verdict(sample, "librarian", state => state.booklets.put(("o", "p", "new"), added))
+      == "allowed"
+  expect can_be_saved == (first != second)
+
+  // A librarian is told why.
+  librarian = sample.viewer("librarian", "o")
+  id = CopyId { piece_id: "p", copy_id: "new" }
+  if first == second {
+    expect sample.add_booklet(librarian, id, added) fails error.Error { status: 409, .. }
+  } else {
+    sample.add_booklet(librarian, id, added)
+  }
 }
