@@ -72,7 +72,9 @@
   and add its copies again with `has_old_marks`. An edition can be removed once it has no copies.
 - Removing a piece removes its bowings, editions and copies, even those that are claimed or at home.
   Such a copy can also be removed by itself.
-- Within a piece and a section, each copy has its own label, ignoring case.
+- Within a piece and a section, each copy has its own label. Comparing them ignores case, white space
+  at either end, and U+200B to U+200D, U+2060 and U+FEFF, and takes any run of white space for one
+  space. A label is shown as it was typed. Copies that match in older data stay, and go on working.
 - Quotas: a member founds up to 10 orchestras. Each has up to 500 people, 5,000 copies, and 500 pieces
   of 200,000 measures in all. A piece has up to 10,000 measures, 25 editions and 100 copies, and an
   edition up to 300 pages. A name has up to 120 characters, and a request up to 64 KiB.

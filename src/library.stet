@@ -356,7 +356,7 @@ pub fn State.change_booklet<R: Owned>(
 
 pub fn State.add_booklet(edit self, viewer: Viewer, id: CopyId, take booklet: Booklet) {
   viewer.must_be_librarian()
-  if @booklets.has_conflict(viewer.key_of(id), booklet) {
+  if @copies_labeled_like(viewer.key_of(id), booklet) > 0 {
     fail error.conflict("That section already has a copy with that label.", code: "label_taken")
   }
 

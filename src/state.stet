@@ -4,14 +4,13 @@ part library, piece_rules, privacy, work_rules
 
 import error
 import time
-import unicode
 import server/http { SignedIn }
 import server/saved_state { Tx }
 import server/store
 import ./booklet { Booklet }
 import ./edition { Edition }
 import ./founding { Invitation }
-import ./name { Name }
+import ./name { label_key, Name }
 import ./score { Mark, Measure, Revision, Score, Section }
 import ./sheet { Sheet }
 
@@ -59,16 +58,23 @@ pub BookletIndexes is store.Indexes<InPiece, Booklet> {
         == ((old @helper).has(entry) or (entry.0 == key.0 and booklet.is_held_by(entry.1)))
     }
 
+    claim every entry: (Text, Text, Text, Text) {
+      @label.has(entry) == ((old @label).has(entry) or entry == label_in_section(key, booklet))
+    }
+
     (orchestra_id, piece_id, _) = key
     @edition.add((orchestra_id, piece_id, booklet.edition_id))
     for sheet in booklet.sheets {
       if sheet.hold is some(held) { @helper.add_amount((orchestra_id, held.helper_id), 1) }
     }
 
-    // A helper finds a copy on the shelf by its label, so two alike would get each other's jobs.
-    label = unicode.name_key(booklet.label)
-    @label.add_unique((orchestra_id, piece_id, booklet.section.name, label))
+    // Older data may have two copies under one key, and wouldn't open if this were unique.
+    @label.add(label_in_section(key, booklet))
   }
+}
+
+fn label_in_section(key: InPiece, booklet: Booklet) -> (Text, Text, Text, Text) {
+  (key.0, key.1, booklet.section.name, label_key(booklet.label))
 }
 
 // Every key begins with an orchestra's id.
@@ -148,6 +154,15 @@ pub State is saved_state.Stored {
     kept_copies = tx.keeps_rule("only an orchestra's people work on its copies", members_work)
     proved require kept_copies
 
+    // A helper finds a copy on the shelf by its label, so two alike would get each other's jobs.
+    labels_differ = booklets.all_changes(before.booklets, (key, old_copy, new_copy) => {
+      booklet = new_copy else return true
+      old_copy?.label == booklet.label or after.copies_labeled_like(key, booklet) == 1
+    })
+
+    kept_labels = tx.keeps_rule("a copy is given a label of its own", labels_differ)
+    proved require kept_labels
+
     keep_work_rules(before, after, edit tx)
     keep_piece_rules(before, after, edit tx)
     guard_limits(before, after, edit tx)
@@ -219,6 +234,10 @@ fn guard_limits(before: State, after: State, edit tx: Tx) {
 
 fn State.pages_held_by(self, person_id: Str, orchestra_id: Str) -> Size {
   @booklets.sum_by(it => it.helper, (orchestra_id, person_id))
+}
+
+fn State.copies_labeled_like(self, key: InPiece, booklet: Booklet) -> Int {
+  @booklets.count_by(it => it.label, label_in_section(key, booklet))
 }
 
 fn State.is_librarian(self, person_id: Str, orchestra_id: Str) -> Bool {

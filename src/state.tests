@@ -438,6 +438,8 @@ test "no page is ahead of its score" {
 
 // ## Labels
 
+const label_rule = "a copy is given a label of its own"
+
 // Few enough that two labels often read the same, or differ only in where their words break.
 type Word = desk | one | eleven | accented
 
@@ -487,10 +489,8 @@ test "a section's copies can't share a label's words, however they're typed" (
   added = booklet_called(typed(second))
 
   // No code can save it.
-  can_be_saved = not sample.booklets.has_conflict(("o", "p", "new"), added)
-    and verdict(sample, "librarian", state => state.booklets.put(("o", "p", "new"), added))
-      == "allowed"
-  expect can_be_saved == (first != second)
+  expect verdict(sample, "librarian", state => state.booklets.put(("o", "p", "new"), added))
+    == if first == second { label_rule } else { "allowed" }
 
   // A librarian is told why.
   librarian = sample.viewer("librarian", "o")
@@ -500,4 +500,36 @@ test "a section's copies can't share a label's words, however they're typed" (
   } else {
     sample.add_booklet(librarian, id, added)
   }
+}
+
+test "two copies that older data has under one label go on working, and no third joins them" {
+  var sample = sample_state()
+  twin = booklet_called("Desk  1")
+
+  // The store would refuse to open.
+  expect not sample.booklets.has_conflict(("o", "p", "twin"), twin)
+  sample.booklets.insert(("o", "p", "twin"), twin)
+
+  bowings = sample.sample_score()
+  key: InPiece = ("o", "p", each("c", "twin"))
+  expect verdict(sample, "helper", state => _ = state.booklets.update(key, booklet => {
+    _ = booklet.start(1, bowings, "helper", Moment.epoch())
+  })) == "allowed"
+
+  expect verdict(
+    sample,
+    "librarian",
+    state => _ = state.booklets.update(key, it => it.lend("Ines")),
+  ) == "allowed"
+  expect verdict(sample, "librarian", state => state.booklets.remove(key)) == "allowed"
+
+  // Another copy can't be added with that label, or be given it later.
+  is_relabeled = each(false, true)
+  if is_relabeled {
+    sample.booklets.insert(("o", "p", "third"), booklet_called("Desk 3"))
+  }
+
+  third = booklet_called("Desk   1")
+  expect verdict(sample, "librarian", state => state.booklets.put(("o", "p", "third"), third))
+    == label_rule
 }
