@@ -80,9 +80,10 @@ pub type Event =
   | start(helper_id: Text, now: Moment)
   | finish(helper_id: Text, revision: Revision)
   | give_up
+  | send_back
 
 // What a helper has done, as the replies to them would tell it.
-type Work = claimed(Job) | finished | neither
+type Work = claimed(Job) | finished | sent_back | neither
 
 fn play(edit sheet: Sheet, section: Section, edit bowings: Score, event: Event) -> Work {
   match event {
@@ -96,6 +97,10 @@ fn play(edit sheet: Sheet, section: Section, edit bowings: Score, event: Event) 
       return :finished
     }
     :give_up => sheet.release()
+    :send_back => {
+      sheet.send_back() catch _ { return :neither }
+      return :sent_back
+    }
   }
 
   :neither
@@ -140,15 +145,43 @@ pub fn old_marks_are_stale_until_erased(
   require page.first <= page.last
   claim result
 
-  var sheet = Sheet(page, has_old_marks: true), job_erases_all = false
+  is_stale_until_erased(Sheet(page, has_old_marks: true), section, bowings, events)
+}
+
+// So is a page that's sent back, whatever had happened to it before.
+pub fn sent_back_page_is_stale_until_erased(
+  take sheet: Sheet,
+  section: Section,
+  take bowings: Score,
+  events: [Event],
+) -> ProofOnly<Bool> {
+  require sheet.page.first <= sheet.page.last
+  claim if succeeds { result }
+
+  sheet.send_back()
+  is_stale_until_erased(sheet, section, bowings, events)
+}
+
+fn is_stale_until_erased(
+  take sheet: Sheet,
+  section: Section,
+  take bowings: Score,
+  events: [Event],
+) -> ProofOnly<Bool> {
+  proved require sheet.page.first <= sheet.page.last
+  proved require sheet.has_unknown_marks() and sheet.hold is none
+  claim result
+
+  page = copy sheet.page
+  var job_erases_all = false
   for event in events {
-    invariant sheet.page == page and sheet.pencil is :old_marks | :begun(0)
+    invariant sheet.page == page and sheet.has_unknown_marks()
     invariant job_erases_all or sheet.hold is none
 
     match play(edit sheet, section, edit bowings, event) {
       :claimed(job) => job_erases_all = page.measures().all(measure => job.erase.has(measure))
       :finished => return proof_only(job_erases_all)
-      :neither => {}
+      :sent_back | :neither => {}
     }
   }
 
@@ -189,10 +222,12 @@ spec fn Spot.shows(self, mark: Str?) -> Bool {
 }
 
 // Whoever holds the page may use the eraser or the pencil at any time, as their job tells them.
-pub type Act = event(Event) | erase | write
+// Anyone may `spoil` it at any time, by a slip or by pencilling in an old job.
+pub type Act = event(Event) | erase | write | spoil
 
 // If a page is called done, each of its measures has the leader's present mark on paper, and no
 // other. Helpers may stop anywhere in a job, but one who reports it as done has done all of it.
+// A page that's been spoiled is only right again if it's sent back afterward.
 pub fn done_page_has_the_right_marks(
   page: Page,
   has_old_marks: Bool,
@@ -204,25 +239,31 @@ pub fn done_page_has_the_right_marks(
   require page.first <= measure <= page.last
   claim result
 
-  var sheet = Sheet(page, has_old_marks), strokes = Strokes {}
+  var sheet = Sheet(page, has_old_marks), strokes = Strokes {}, is_spoiled = false
   var spot: Spot = if has_old_marks { :illegible } else { :blank }
   for act in acts {
-    invariant is_on_paper(sheet, bowings, section, measure, spot)
-    invariant is_in_hand(sheet, bowings, section, measure, strokes)
+    invariant sheet.page == page
+    invariant is_spoiled or is_on_paper(sheet, bowings, section, measure, spot)
+    invariant is_spoiled or is_in_hand(sheet, bowings, section, measure, strokes)
 
     match act {
       :event(event) => match play(edit sheet, section, edit bowings, event) {
         :claimed(job) => strokes = strokes_at(measure, job)
         :finished => spot = spot.erased(strokes).written(strokes)
+        :sent_back => is_spoiled = false
         :neither => {}
       }
       :erase => if sheet.hold is not none { spot = spot.erased(strokes) }
       :write => if sheet.hold is not none { spot = spot.written(strokes) }
+      :spoil => {
+        spot = :illegible
+        is_spoiled = true
+      }
     }
   }
 
   is_done = sheet.status(bowings, section) is :done
-  proof_only(not is_done or spot.shows(bowings.mark(section, measure)))
+  proof_only(not is_done or is_spoiled or spot.shows(bowings.mark(section, measure)))
 }
 
 // What a page's pencil says about the paper.
@@ -236,7 +277,7 @@ spec fn is_on_paper(
   is_right = spot.shows(bowings.mark(section, measure))
   match sheet.pencil {
     :clean => spot is :blank
-    :old_marks => true
+    :old_marks | :begun(0) => true
     :begun(source) => source <= bowings.revision
       and (bowings.has_changed(section, measure, source) or is_right or spot is :blank)
     :copied(source) =>
