@@ -113,14 +113,17 @@ is optional. Anyone in an orchestra may read all of it, and may help.
   that was copied before, every mark that has changed, and nothing else.
 - If helpers do as their jobs say, then on paper each measure of a done page has the leader's present
   mark and no other. That holds with old marks or without, however helpers give up partway and
-  changes overtake them, as long as a helper only touches a page while they hold it.
+  changes overtake them, as long as a helper only touches a page while they hold it. If a slip or an
+  old job has spoiled a page, it holds again once that page has been sent back.
 - A done page is reopened by a decision exactly when that changes a mark on one of its measures, in
   its own section or in the concertmaster's.
-- Whatever has happened to a page since its copy was added, with old marks or without, a decision's
-  `reopened` names it exactly when a helper has claimed it at some time and the decision changes a
-  mark on one of its measures, in its own section or in the concertmaster's. It lists no other copy.
-- A page that came with old marks is stale, and isn't done, until a helper has finished a job that
-  erases all of it. So until then its copy isn't ready.
+- Whatever has happened to a page since its copy was added, with old marks or without, and sent back
+  or not, a decision's `reopened` names it exactly when a helper has claimed it at some time and the
+  decision changes a mark on one of its measures, in its own section or in the concertmaster's. It
+  lists no other copy.
+- A page that came with old marks, or is sent back, is stale and isn't done until a helper has
+  finished a job that erases all of it. So until then its copy isn't ready.
+- A page can be sent back exactly when nobody holds it. Sending it back again changes nothing.
 - Upgrading a page that an earlier version saved changes neither its status, nor whether it's stale,
   nor the measures to erase.
 - A leader can settle only measures that the concertmaster has settled, and hasn't changed since the
@@ -131,10 +134,10 @@ is optional. Anyone in an orchestra may read all of it, and may help.
   done. It accepts a claim on just those pages, or a repeat from the helper who holds a page that's
   still settled. That helper can always finish it. No page of a copy that's at home is held. The
   quota on a helper's claims comes on top of this, and may still refuse a new one.
-- Claiming or finishing a page changes no other page. Lending a copy, taking it back and giving up a
-  claim leave every page's pencil alone.
-- Removing someone from the orchestra takes away their seat and ends all their claims there, and
-  nobody else's.
+- Claiming, finishing or sending back a page changes no other page of its copy. Lending a copy, taking
+  it back and giving up a claim leave every page's pencil alone.
+- When someone leaves the orchestra or is removed, that takes away their seat and ends all their
+  claims there, and nobody else's.
 - The queue is exactly the first `limit` of the pages on offer that were asked for, each once. They
   go by first rehearsal, and then by the piece's id, the copy's id and the page's number. `has_more`
   is true exactly when some are left out.
@@ -145,17 +148,24 @@ is optional. Anyone in an orchestra may read all of it, and may help.
 - A new piece has nothing decided, and only a section's leader changes its bowings, short of removing
   the piece. A mark that changes always counts as changed for the pages that were copied before.
 - Only a librarian changes an existing orchestra, or its people, pieces or editions, or adds,
-  removes, lends or takes back a copy. No outsider changes a copy, and nobody founds an orchestra in
-  another's name.
+  removes, lends or takes back a copy, except that anyone may give up their own seat. No outsider
+  changes a copy, and nobody founds an orchestra in another's name.
+- No copy is given a label that matches another's in its piece and section. Which labels match is
+  only tested.
 - A copy starts with its edition's pages, unclaimed and uncopied, and keeps those pages.
 - A helper claims a page only for themselves, at the latest revision, while it's settled and nobody
   else holds it. Only they or a librarian end the claim.
 - A page counts as begun only by its first claim, and as copied only when its helper finishes it, at
-  the revision that they held. Nothing else changes its pencil.
+  the revision that they held. Nothing else changes its pencil, except sending it back while nobody
+  holds it, which marks all of it for erasing and doesn't change whether it counts as claimed.
 - No page is at a revision that its piece's bowings haven't reached.
 
 It's also proved, but not checked as the server runs, that every piece has bowings of its own length,
 and that each of its editions and copies has every one of its measures on a page.
+
+**Founding**
+- Founding an orchestra takes a permission. If the server has a key, that's given exactly when the
+  text that was sent is the same, byte for byte, and otherwise it's always given.
 
 **Privacy**
 - Reading or changing an orchestra's library takes a permission that only someone with a seat in it
@@ -171,21 +181,24 @@ and that each of its editions and copies has every one of its measures on a page
   that starts empty. Nothing reads through the data of an earlier version to confirm them.
 - The privacy proof covers the functions that src/privacy.stet lists, which today are all that read
   the tables for a `GET`. It says nothing of timing, or of what the reply to a member's write shows.
-- The service can't see the paper. It believes a helper who says that a page is done, and takes it
-  that one whose claim a librarian has ended stops work.
+- The service can't see the paper. It believes a helper who says that a page is done, even by a late
+  repeat of an earlier report at the same revision (see NOTES.md). It learns of a slip, or of a helper
+  who carried on after their claim had ended, only when someone sends the page back.
 
 ## What's only tested
 
 - That each route passes on what the request says, accepts a valid request, and sends out what was
   worked out. That includes the job in a claim's reply, and one copy's status and pages.
+- That the founding key is read from `FOUNDING_KEY`, and reaches no reply, log or file.
 - That ids sort in the order that things were added, which is what breaks the queue's ties.
 - That a copy saved by an earlier version loads, and which of its pages then count as claimed.
 - That no route, reading or writing, shows an outsider anything. One test finds each route by itself,
   and another compares the refusals of those that it lists.
-- Requests that overlap, crashes and disk failures, the largest piece, and removing a helper who
-  holds all that they may in the largest library.
+- Requests that overlap, crashes and disk failures, the largest piece, and that a helper who holds
+  all that they may in the largest library can leave or be removed.
 
 The quotas, and that an orchestra keeps a librarian, are checked on every write and tested.
 
 A model with real paper also tests the pages and the jobs, with helpers who give up halfway, changes
-that overtake them, and a leader who follows an old reading of the concertmaster's marks.
+that overtake them, slips that are sent back, and a leader who follows an old reading of the
+concertmaster's marks.
