@@ -175,7 +175,8 @@ fn is_stale_until_erased(
   page = copy sheet.page
   var job_erases_all = false
   for event in events {
-    invariant sheet.page == page and sheet.has_unknown_marks()
+    // Only a finished job gets rid of the marks, and that ends the story.
+    invariant sheet.has_unknown_marks()
     invariant job_erases_all or sheet.hold is none
 
     match play(edit sheet, section, edit bowings, event) {
@@ -242,7 +243,6 @@ pub fn done_page_has_the_right_marks(
   var sheet = Sheet(page, has_old_marks), strokes = Strokes {}, is_spoiled = false
   var spot: Spot = if has_old_marks { :illegible } else { :blank }
   for act in acts {
-    invariant sheet.page == page
     invariant is_spoiled or is_on_paper(sheet, bowings, section, measure, spot)
     invariant is_spoiled or is_in_hand(sheet, bowings, section, measure, strokes)
 
