@@ -1,12 +1,7 @@
 # Notes
 
 ## Open questions about the spec
-- **Should a report of done name its claim, and not just its revision?** Sending a page back changes
-  no revision. So if the helper who last finished the page claims it again before the next decision,
-  a late repeat of their earlier report looks just like the new one, and finishes the erasing job. We
-  believe it, as we do any report from the page's helper. A client avoids this by sending an
-  `idempotency-key` with each report. The alternative is an id for each claim, which every client
-  would have to send back.
+None.
 
 ## Rules that must always hold
 1. No copy is called ready while it carries an outdated mark, or lacks a current one.
@@ -24,6 +19,10 @@
 11. Sending a page back changes no other page.
 12. While a founding key is set, nobody founds an orchestra without it.
 13. The founding key never appears in a reply or the log.
+14. Following never alters a measure that the section has settled, and `keep` changes no mark.
+15. A section's list shows exactly its pending measures, up to its limit, and `was` is the mark that
+    the section last followed.
+16. A preview changes nothing, and names exactly the pages that the request itself would.
 
 ## Other rules
 - Anyone can sign up. Without a founding key, anyone who has can found an orchestra. With one, they
@@ -46,6 +45,13 @@
   changes the marks. If the leader keeps the same marks, the pages are done again with no erasing.
 - A mark that's changed and then changed back still reopens its pages, since a helper may have been
   at them in between.
+- Such a measure is pending too, with the same `was` and `now`. One that was already `changed` in data
+  from before the list has no `was` until its section settles it again, however often it changes.
+- Following without `seen` counts as having seen nothing, as a decision does. It gets `lead_not_seen`
+  for any pending measure of the passage, even one that its `how` would have left pending.
+- Anyone but the concertmaster who follows for `violin_1` gets `not_leader`.
+- A preview doesn't use up its `idempotency-key`, so the request itself can have the same one. It
+  reserves nothing either: the request is judged afresh when it comes.
 - A page with no marks on it is still a job, so that someone has looked at it.
 - An erasing job also pencils in the new marks. Like any job, it waits until the page is settled.
 - A page that's finished after a change comes straight back as an erasing job. So does one that was
@@ -63,6 +69,9 @@
   isn't a decision: no revision changes, and the page counts as claimed exactly if it did before.
 - A report of done from someone who doesn't hold the page changes nothing. It's up to them to send
   the page back if they pencilled on it, and its refusal says so.
+- A report of done names its revision, and not its claim. So if a page is sent back, and its last
+  helper claims it again before the next decision, a late repeat of their earlier report finishes the
+  erasing job, unless that report had an `idempotency-key`.
 - A page with old marks counts as never claimed if it was saved before Sheet's version 2, and wasn't
   held or finished then. That data doesn't say whether a helper had given it up.
 - Rehearsals that are past stay at the front of the queue. Ties go by the order in which the pieces
