@@ -97,6 +97,9 @@ is optional. Anyone in an orchestra may read all of it, and may help.
   Until then its copy may be `ready`. Send a page back if you find a slip on it, or if you pencilled
   on it without holding it. If someone holds it, that gets 409 `in_use`, so try again once they've
   finished or their claim has ended.
+- **Send an `idempotency-key` header with each report of done:** a new one for each report, and the
+  same one when you retry it. Sending a page back changes no revision, so without a key a late repeat
+  of your earlier report could finish the erasing job that you've claimed since.
 - A decision's `reopened` names a page if a helper has ever claimed it, whether they hold it,
   finished it or gave it up, and the decision changes a mark on one of its measures, in its own
   section or in the concertmaster's. Old marks make no difference, and nor does being sent back. A
