@@ -48,3 +48,31 @@ test "a page saved at version 1 with old marks counts as claimed if it was held 
   expect booklet.sheets.map(sheet => sheet.is_reopened(bowings, :violin_1, since: 1))
     == [false, false, true, true]
 }
+
+// The row of a score of 12 measures, from before a decision had `was`. The concertmaster and then
+// the violas settled all of it, with "down" at 2 and at 4, and the concertmaster changed 2 to "up".
+const changed_row: List<Text> = [
+  "828eb93be2036c6583da23c8311490400101e083da23c8311490400202e0e06583da23c83114904275700303",
+  "e083da23c831149044646f776e0202e0e06583da23c8311490400101e083da23c8311490400202e0e06583da",
+  "23c831149044646f776e0101e083da23c831149044646f776e0202e0e06583da23c8311490400101e083da23",
+  "c8311490400202e0e06583da23c8311490400101e083da23c8311490400202e0e06583da23c8311490400101",
+  "e083da23c8311490400202e0e06583da23c8311490400101e083da23c8311490400202e0e06583da23c83114",
+  "90400101e083da23c8311490400202e0e06583da23c8311490400101e083da23c8311490400202e0e06583da",
+  "23c8311490400101e083da23c8311490400202e0e06583da23c8311490400101e083da23c8311490400202e0",
+  "e0",
+]
+
+fn changed_score() -> Score {
+  row = codec.from_hex(changed_row.join("")) else panic("it's hex")
+  bytes.read_row<Score>(row) else panic("an older score has to load")
+}
+
+test "an older score has lost the followed mark only where that had already been changed" {
+  var bowings = changed_score()
+  bowings.decide(:violin_1, 2, ["tied", "", "up"], seen: 0)
+  expect bowings.followed(:viola, 2) is none and bowings.followed(:viola, 4) == "down"
+
+  bowings.decide(:viola, 2, ["down"], seen: 4)
+  bowings.decide(:violin_1, 2, ["up"], seen: 0)
+  expect bowings.followed(:viola, 2) == "tied"
+}

@@ -18,7 +18,14 @@ pub type Mark = Text where it.size <= 120
 pub type Revision = Size
 
 // A leader who confirms a mark moves `decided_at`, and leaves `changed_at` as it was.
-data Decision { mark: Mark, changed_at: Revision, decided_at: Revision }
+data Decision {
+  mark: Mark,
+  changed_at: Revision,
+  decided_at: Revision,
+  // The concertmaster's mark that it followed, which is only kept here once that has been replaced.
+  // Older data doesn't have it.
+  was: Mark? = none,
+}
 
 // Each measure has a place for each section, in the order of Section's cases.
 pub type Score { pub readonly revision: Revision = 0, measures: List<[Decision?; 5]> }
@@ -75,6 +82,13 @@ pub fn Score.is_settled(self, section: Section, measure: Int) -> Bool {
   @has_lead(measure, as_of: own.decided_at)
 }
 
+// The concertmaster's mark when the section last settled the measure. It's none if they never have,
+// or if older data has lost it.
+pub fn Score.followed(self, section: Section, measure: Int) -> Str? {
+  if @is_settled(section, measure) { return @mark(:violin_1, measure) }
+  (try @decision(section, measure)).was
+}
+
 pub fn Score.has_changed(self, section: Section, measure: Int, since: Revision) -> Bool {
   @decision(section, measure) is some(own) and own.changed_at > since
 }
@@ -84,7 +98,8 @@ fn Score.has_lead(self, measure: Int, as_of: Revision) -> Bool {
   @decision(:violin_1, measure) is some(lead) and lead.changed_at <= as_of
 }
 
-// Whether the other sections' decisions are the same in both scores.
+// Whether the other sections' decisions, and the marks that they followed, are the same in both
+// scores.
 pub fn Score.differs_only_in(self, section: Section, earlier: Score) -> Bool {
   claim if result {
     every other: Section, measure: Int {
@@ -98,7 +113,15 @@ pub fn Score.differs_only_in(self, section: Section, earlier: Score) -> Bool {
 
 fn Score.has_same_part(self, section: Section, earlier: Score) -> Bool {
   for measure in 1..=@size() {
-    if @decision(section, measure) != earlier.decision(section, measure) { return false }
+    is_same = match (@decision(section, measure), earlier.decision(section, measure)) {
+      (some(now), some(before)) => now.mark == before.mark
+        and now.changed_at == before.changed_at
+        and now.decided_at == before.decided_at
+        and @followed(section, measure) == earlier.followed(section, measure)
+      (now, before) => now is none and before is none
+    }
+
+    if not is_same { return false }
   }
 
   true
@@ -198,9 +221,21 @@ pub fn Score.decide(edit self, section: Section, first: Measure, marks: [Mark], 
   @check_passage(section, first, marks.size, seen)
   @revision += 1
   for offset, mark in marks {
-    edit place = @measures[first + offset - 1][Int(section)]
-    place = decided(place, mark, @revision)
+    settle(edit @measures[first + offset - 1], section, mark, @revision)
   }
+}
+
+fn settle(edit places: [Decision?; 5], section: Section, mark: Mark, now: Revision) {
+  earlier = copy places[Int(section)]
+
+  // Those who followed the mark that's being replaced keep a note of it.
+  if section is :violin_1 and earlier is some(lead) and lead.mark != mark {
+    for edit place in places {
+      if edit place is some(own) and own.decided_at >= lead.changed_at { own.was = lead.mark }
+    }
+  }
+
+  places[Int(section)] = decided(earlier, mark, now)
 }
 
 fn decided(earlier: Decision?, mark: Mark, now: Revision) -> Decision {

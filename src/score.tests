@@ -39,3 +39,38 @@ test "the concertmaster's change unsettles just that measure, until the leader d
   score.decide(:viola, 2, [""], seen: 3)
   expect score.settled(:viola) == [1, 2, 3] and not score.has_changed(:viola, 2, since: 2)
 }
+
+test "a section remembers the mark that it followed, however many changes come after" {
+  var score = led_score()
+  score.decide(:viola, 1, ["hooked"], seen: 1)
+  expect score.followed(:viola, 1) == "down" and score.followed(:cello, 1) is none
+
+  score.decide(:violin_1, 1, [""], seen: 0)
+  score.decide(:cello, 1, ["up"], seen: 3)
+  for mark in ["tied", "tied", "down", "up"] {
+    score.decide(:violin_1, 1, [Mark(mark)], seen: 0)
+    expect score.followed(:viola, 1) == "down" and score.followed(:cello, 1) == ""
+  }
+
+  score.decide(:viola, 1, ["hooked"], seen: score.revision)
+  expect score.followed(:viola, 1) == "up" and score.followed(:cello, 1) == ""
+}
+
+test "one section's decision can't alter which mark another followed" {
+  var earlier = led_score()
+  earlier.decide(:viola, 1, ["down"], seen: 1)
+  var later = copy earlier
+  later.decide(:violin_1, 1, ["up"], seen: 0)
+  expect later.differs_only_in(:violin_1, earlier)
+
+  edit place = later.measures[0][Int(Section.viola)]
+  own = place else panic("the violas have decided it")
+  place = each(
+    Decision { ..own, was: none },
+    Decision { ..own, was: "up" },
+    Decision { ..own, mark: "up" },
+    Decision { ..own, changed_at: 1 },
+    Decision { ..own, decided_at: 3 },
+  )
+  expect not later.differs_only_in(:violin_1, earlier)
+}
