@@ -76,6 +76,7 @@ is optional. Anyone in an orchestra may read all of it, and may help.
 | `PUT`, `DELETE C/loan` | librarian | `{borrower}`. The copy goes home, or comes back |
 | `GET P/bowings/:section` | | The `revision`, the `marks`, and the passages that are `unsettled` |
 | `POST P/bowings/:section` | its leader | `{first, last, marks?: [{measure, mark}], seen?}`. Gives the pages that it `reopened` |
+| `GET O/pending/:section` | | `{items, has_more}`, in the queue's order of pieces and then by measure. It takes `?piece_id=` and `limit=`, as the queue does |
 | `GET O/queue` | | The first jobs. It takes `?piece_id=`, `section=` and `limit=` (50, up to 1,000) |
 | `POST C/pages/:number/claim` | | Gives a `revision`, the measures to `erase`, and then the marks to `write` |
 | `POST C/pages/:number/done` | its helper | `{revision}`, from the claim |
@@ -89,6 +90,12 @@ is optional. Anyone in an orchestra may read all of it, and may help.
 - A passage settles every measure from `first` through `last`, and those that it doesn't list have
   no mark. Any leader but the concertmaster has to read `P/bowings/violin_1` first, and send its
   `revision` as `seen`. That way they can't follow a change that they haven't seen.
+- A measure is *pending* for a section when it isn't settled, and its leader could settle it now. An
+  item of the list has `piece_id`, `title`, `first_rehearsal`, the piece's `revision`, `kind`, `first`
+  and `last`. A `new` item is a whole run of measures that the section has never decided. A `changed`
+  one is one measure, with three marks, where "" is none: the concertmaster's when the section last
+  settled it (`was`), theirs `now`, and the section's `own`. It has no `was` if it had already changed
+  in an earlier version's data.
 - A page is `waiting`, `to_copy`, `to_erase`, `claimed` or `done`. A copy is `ready` when all its
   pages are done. It's `stale` when a page still has the marks that it came with or was sent back
   with, or has been worked on and one of its measures has since been changed or unsettled. Otherwise

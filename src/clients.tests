@@ -146,3 +146,18 @@ pub fn Band.queue(self, query: Str = "") -> List<Text> {
     "{words} p{shown.int_at("jobs.{i}.page.number")}"
   })
 }
+
+// A section's pending list, with each item as in "Suite 1-10" or "Suite 4 (up, down, hooked)".
+pub fn Band.pending(self, section: Str, query: Str = "") -> List<Text> {
+  shown = @helper.get("{@path}/pending/{section}{query}")
+  List.filled_by(shown.int_at("items.size"), i => {
+    [title, kind, first, last] = ["title", "kind", "first", "last"].map(
+      field => shown.text_at("items.{i}.{field}")
+    ) else panic("there are four")
+    if kind == "new" { return "{title} {first}-{last}" }
+
+    expect kind == "changed" and last == first
+    marks = ["was", "now", "own"].map(field => shown.text_at("items.{i}.{field}"))
+    "{title} {first} ({marks.join(", ")})"
+  })
+}

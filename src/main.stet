@@ -16,6 +16,7 @@ import ./editions
 import ./founding
 import ./jobs
 import ./orchestras
+import ./pending
 import ./pieces
 import ./queue
 import ./state { database }
@@ -25,6 +26,7 @@ fn add_routes(edit router: http.Router<Text>) {
   orchestras.add_routes(edit router)
   pieces.add_routes(edit router)
   bowings.add_routes(edit router)
+  pending.add_routes(edit router)
   editions.add_routes(edit router)
   copies.add_routes(edit router)
   jobs.add_routes(edit router)

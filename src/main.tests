@@ -739,6 +739,57 @@ test "a report that's retried under its key doesn't finish the job of a page tha
   })
 }
 
+test "a section's list has whole runs of new measures, and each changed one with its marks" {
+  with_server(() => {
+    band = new_band("a")
+    piece = band.add_piece("Suite")
+    expect band.pending("violin_1") == ["Suite 1-12"] and band.pending("viola") == []
+
+    _ = decide(band.concertmaster, piece, "violin_1", 1, 8, [(3, "down")])
+    _ = decide(band.concertmaster, piece, "violin_1", 10, 10)
+    _ = decide(band.violist, piece, "viola", 3, 5, [(4, "hooked")])
+    _ = decide(band.concertmaster, piece, "violin_1", 2, 4, [(2, "slur"), (4, "up")])
+    expect band.pending("violin_1") == ["Suite 9-9", "Suite 11-12"]
+    expect band.pending("cello") == ["Suite 1-8", "Suite 10-10"]
+    expect band.pending("viola")
+      == ["Suite 1-2", "Suite 3 (down, , )", "Suite 4 (, up, hooked)", "Suite 6-8", "Suite 10-10"]
+
+    of_piece = "\"piece_id\":\"{id_of(piece)}\","
+      + `"title":"Suite","first_rehearsal":"2027-03-10","revision":4`
+    expect band.librarian.get("{band.path}/pending/viola?limit=2").body
+      == `{"items":[{`
+        + of_piece
+        + `,"kind":"new","first":1,"last":2},{`
+        + of_piece
+        + `,"kind":"changed","first":3,"last":3,"was":"down","now":"","own":""}],"has_more":true}`
+  })
+}
+
+fn id_of(path: Str) -> Str { path.cut_last('/').1 else panic("a path has a slash") }
+
+test "a section's list goes in the queue's order, and takes a piece and a limit as that does" {
+  with_server(() => {
+    band = new_band("a")
+    dates = [("Tie", "2027-03-10"), ("Past", "2020-01-01"), ("Also", "2027-03-10")]
+    pieces = dates.map(((title, date)) => band.add_piece(title, date))
+    _ = decide(band.concertmaster, pieces[0], "violin_1", 5, 5)
+
+    list = "{band.path}/pending/violin_1"
+    whole: List<Text> = ["Past 1-12", "Tie 1-4", "Tie 6-12", "Also 1-12"]
+    for limit in 1..=5 {
+      expect band.pending("violin_1", "?limit={limit}") == whole.first_items(limit)
+      expect band.helper.get("{list}?limit={limit}").json_at("has_more") == "{limit < 4}"
+    }
+
+    expect band.pending("violin_1", "?piece_id={id_of(pieces[2])}") == ["Also 1-12"]
+    expect band.helper.get("{list}?piece_id=unknown").status() == 404
+    expect band.helper.get("{band.path}/pending/oboe").status() == 404
+    for limit in [0, 1_001] {
+      expect band.helper.get("{list}?limit={limit}").status() == 400
+    }
+  })
+}
+
 // What a client is told by each route about a piece, or about its edition or its copy.
 fn told_of_piece(client: TestClient, piece: Str, edition_id: Str, copy_id: Str) -> List<Text> {
   (pieces, piece_id) = piece.cut_last('/')
@@ -748,6 +799,7 @@ fn told_of_piece(client: TestClient, piece: Str, edition_id: Str, copy_id: Str) 
   replies = [
     client.get("{orchestra}/queue?piece_id={piece_id else ""}"),
     client.get("{orchestra}/copies?piece_id={piece_id else ""}"),
+    client.get("{orchestra}/pending/viola?piece_id={piece_id else ""}"),
     client.patch(piece, `{"title":"Mine"}`),
     client.get("{piece}/bowings/violin_1"),
     client.post("{piece}/bowings/violin_1", `{"first":1,"last":99}`),
@@ -775,8 +827,9 @@ fn told_of_piece(client: TestClient, piece: Str, edition_id: Str, copy_id: Str) 
 }
 
 fn told_of_orchestra(client: TestClient, orchestra: Str) -> List<Text> {
-  reads =
-    ["people", "pieces", "copies", "queue", "claims"].map(list => client.get("{orchestra}/{list}"))
+  reads = ["people", "pieces", "copies", "queue", "claims", "pending/viola"].map(
+    list => client.get("{orchestra}/{list}")
+  )
   writes = [
     client.put("{orchestra}/people/a-helper", `{"leads":"viola"}`),
     client.delete("{orchestra}/people/a-librarian"),

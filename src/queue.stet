@@ -12,7 +12,7 @@ pub fn add_routes(edit router: http.Router<Text>) {
   router.read("GET /orchestras/:orchestra_id/queue", show)
 }
 
-type Limit = Int where 1 <= it <= 1_000
+pub type Limit = Int where 1 <= it <= 1_000
 data Wanted is http.Query { piece_id: Text?, section: Section?, limit: Limit = 50 }
 
 data Entry is Json {

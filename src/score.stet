@@ -89,6 +89,16 @@ pub fn Score.followed(self, section: Section, measure: Int) -> Str? {
   (try @decision(section, measure)).was
 }
 
+pub type Pending = new | changed
+pub Pending is Json
+
+// A measure is pending if it isn't settled, and the section's leader could settle it now.
+pub fn Score.pending(self, section: Section, measure: Int) -> Pending? {
+  if not (1 <= measure <= @size()) or @is_settled(section, measure) { return none }
+  if section is not :violin_1 and not @is_settled(:violin_1, measure) { return none }
+  if @decision(section, measure) is none { :new } else { :changed }
+}
+
 pub fn Score.has_changed(self, section: Section, measure: Int, since: Revision) -> Bool {
   @decision(section, measure) is some(own) and own.changed_at > since
 }
