@@ -1,6 +1,6 @@
 // Compares the score and the copies with a model that keeps flags where they keep revisions. The
 // model also has real paper, on which the helpers do just what their jobs tell them.
-import ./score { Mark, Measure }
+import ./score { How, Mark, Measure, Pending }
 import ./sheet { Status }
 
 // Six measures, two sections and two marks, so that steps often meet.
@@ -16,6 +16,7 @@ type Step =
   | confirm_all(is_concertmaster: Bool)
   | read_lead
   | follow_from_memory(first: Bar, strokes: List<Stroke>)
+  | follow(one_end: Bar, other_end: Bar, how: How, is_from_memory: Bool)
   | start(PageIndex, Helper)
   | finish(PageIndex)
   | give_up(PageIndex, strokes_made: u8)
@@ -44,6 +45,7 @@ type World {
   // The model.
   marks: Map<(Section, Int), Text> = Map(),
   settled: Set<(Section, Int)> = Set(),
+  followed: Map<Int, Text> = Map(),  // the concertmaster's mark when the violas last settled a bar
   pages: List<ModelPage> = [],
   at_home: Set<Size> = Set(),
   last_read: Reading = Reading {},
@@ -110,7 +112,21 @@ fn World.has_right_marks(self, model: ModelPage) -> Bool {
   model.bars().all(bar => @marks.get((model.section, bar)) == (model.paper.get(bar) else ""))
 }
 
+fn World.pending(self, section: Section, bar: Int) -> Pending? {
+  could_settle = section is :violin_1 or @settled.has((:violin_1, bar))
+  if @settled.has((section, bar)) or not could_settle { return none }
+  if @marks.has((section, bar)) { :changed } else { :new }
+}
+
 fn World.check(self) {
+  for bar in 1..=measure_count {
+    expect @bowings.followed(:viola, bar) == @followed.get(bar)
+    for section in [Section.violin_1, :viola] {
+      expect @bowings.mark(section, bar) == @marks.get((section, bar))
+      expect @bowings.pending(section, bar) == @pending(section, bar)
+    }
+  }
+
   for at, booklet in @booklets {
     models = @pages.filter(model => model.booklet_at == at)
     statuses = booklet.sheets.map(sheet => sheet.status(@bowings, booklet.section))
@@ -153,15 +169,49 @@ fn World.decide(edit self, section: Section, first: Bar, marks: [Mark], reading:
   }
 
   expect is_accepted == is_allowed
-  if not is_allowed { return }
+  if is_allowed {
+    @settle(section, bars.map(bar => (bar, Text(marks[bar - first]))))
+  }
+}
 
-  changed = bars.filter(bar => @marks.get((section, bar)) != marks[bar - first])
-  @check_reopened(section, changed)
+fn World.follow(edit self, first: Bar, last: Bar, how: How, reading: Reading) {
+  bars =
+    [1, 2, 3, 4, 5, 6].filter(bar => first <= bar <= last and @pending(:viola, bar) is not none)
+  before = copy @bowings
+  if bars.any(bar => reading.missed.has(bar)) {
+    expect @bowings.follow(:viola, first, last, how, reading.revision) fails :lead_not_seen
+    expect @bowings == before
+    return
+  }
 
-  for i, bar in bars {
+  changed = bars.filter(bar => @pending(:viola, bar) == :changed)
+  (chosen, source) = match how {
+    :take_lead => (bars, Section.violin_1)
+    :keep_own => (changed, Section.viola)
+    :match_lead =>
+      (changed.filter(bar => @marks.get((:viola, bar)) == @followed.get(bar)), Section.violin_1)
+  }
+
+  expect @bowings.follow(:viola, first, last, how, reading.revision) == chosen.size
+  if chosen.is_empty() {
+    expect @bowings == before
+    return
+  }
+
+  expect @bowings.revision == before.revision + 1
+  @settle(:viola, chosen.map(bar => (bar, copy @marks[(source, bar)])))
+}
+
+// The score has just accepted these marks, in one decision.
+fn World.settle(edit self, section: Section, marks: [(Int, Text)]) {
+  changed = marks.filter(((bar, mark)) => @marks.get((section, bar)) != mark)
+  @check_reopened(section, changed.map(((bar, _)) => bar))
+
+  for (bar, mark) in marks {
     @settled.add((section, bar))
-    if @marks.get((section, bar)) == marks[i] { continue }
-    @marks[(section, bar)] = marks[i]
+    if section is :viola { @followed[bar] = @marks[(:violin_1, bar)] }
+    if @marks.get((section, bar)) == mark { continue }
+    @marks[(section, bar)] = mark
     if section is :violin_1 {
       _ = @settled.swap_remove((:viola, bar))
       @last_read.missed.add(bar)
@@ -269,6 +319,10 @@ fn World.take_step(edit self, step: Step) {
     }
     :read_lead => @last_read = @read_lead()
     :follow_from_memory(first, strokes) => @decide(:viola, first, marks_of(strokes), @last_read)
+    :follow(one_end, other_end, how, is_from_memory) => {
+      reading = if is_from_memory { copy @last_read } else { @read_lead() }
+      @follow(min(one_end, other_end), max(one_end, other_end), how, reading)
+    }
     :confirm_all(is_concertmaster) => {
       section: Section = if is_concertmaster { :violin_1 } else { :viola }
       @decide(

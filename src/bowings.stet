@@ -234,5 +234,7 @@ fn explained(refusal: Refusal) -> error.Error {
       "Read the concertmaster's latest marks, and send their revision as `seen`.",
       code: "lead_not_seen",
     )
+    :nobody_to_follow =>
+      error.bad_request("The concertmaster has nobody to follow.", code: "nobody_to_follow")
   }
 }

@@ -1,8 +1,12 @@
 // Reads what earlier versions of the server saved.
 import bytes
 import codec
+import json
+import time
 import ./booklet { Booklet }
+import ./pending
 import ./score { MarkedMeasure, Score }
+import ./state { Piece }
 
 // The row that the server wrote for a copy with old marks, when Sheet was at version 1. It has two
 // measures to a page. At revision 1, nobody has claimed page 1, and a helper has given up page 2,
@@ -75,4 +79,22 @@ test "an older score has lost the followed mark only where that had already been
   bowings.decide(:viola, 2, ["down"], seen: 4)
   bowings.decide(:violin_1, 2, ["up"], seen: 0)
   expect bowings.followed(:viola, 2) == "tied"
+}
+
+// The violas' items as they're sent, from `kind` on.
+fn viola_items(bowings: Score) -> List<Text> {
+  piece = Piece { title: "Suite", first_rehearsal: time.date(Moment.epoch()), measures: 12 }
+  pending.items_for("p", piece, bowings, :viola)
+    .map(item => Text(json.encode(item).cut_text(`"kind":`).1 else panic("each has a kind")))
+}
+
+test "a measure that had changed in an older score is listed with no `was`, and doesn't match" {
+  var bowings = changed_score()
+  bowings.decide(:violin_1, 4, ["up"], seen: 0)
+  unknown = `"changed","first":2,"last":2,"now":"up","own":"down"}`
+  expect viola_items(bowings)
+    == [unknown, `"changed","first":4,"last":4,"was":"down","now":"up","own":"down"}`]
+
+  expect bowings.follow(:viola, 1, 12, :match_lead, seen: 4) == 1
+  expect viola_items(bowings) == [unknown]
 }

@@ -167,13 +167,22 @@ pub proof fn later_score_hides_no_change(earlier: Score, later: Score, since: Re
   }
 }
 
-pub type Refusal = past_the_end | unknown_revision | concertmaster_first | lead_not_seen
+pub type Refusal =
+  | past_the_end
+  | unknown_revision
+  | concertmaster_first
+  | lead_not_seen
+  | nobody_to_follow
+
+fn Score.check_bounds(self, last: Int, seen: Revision) {
+  if last > @size() { fail Refusal.past_the_end }
+  if seen > @revision { fail Refusal.unknown_revision }
+}
 
 // `seen` is the revision at which the leader last read the concertmaster's marks. Without it, a
 // change made while they were deciding would count as one that they had followed.
 fn Score.check_passage(self, section: Section, first: Measure, size: Size, seen: Revision) {
-  if first + size - 1 > @size() { fail Refusal.past_the_end }
-  if seen > @revision { fail Refusal.unknown_revision }
+  @check_bounds(first + size - 1, seen)
   if section is :violin_1 { return }
   for measure in first..first + size {
     if not @is_settled(:violin_1, measure) { fail Refusal.concertmaster_first }
@@ -251,4 +260,58 @@ fn settle(edit places: [Decision?; 5], section: Section, mark: Mark, now: Revisi
 fn decided(earlier: Decision?, mark: Mark, now: Revision) -> Decision {
   changed_at = if earlier is some(made) and made.mark == mark { made.changed_at } else { now }
   Decision { mark, changed_at, decided_at: now }
+}
+
+// ## Following the concertmaster without typing the marks
+
+pub type How = take_lead | keep_own | match_lead
+
+pub How is Json {
+  take_lead as "take"
+  keep_own as "keep"
+  match_lead as "match"
+}
+
+// The mark with which following would settle the measure. It's none if it would leave it alone.
+fn Score.answer(self, section: Section, measure: Int, how: How) -> Str? {
+  kind = try @pending(section, measure)
+  (lead, own) = (@mark(:violin_1, measure), @mark(section, measure))
+  match how {
+    :take_lead => lead
+    :keep_own if kind is :changed => own
+    :match_lead if kind is :changed and own == @followed(section, measure) => lead
+    :keep_own | :match_lead => none
+  }
+}
+
+// Settles some of a passage's pending measures in one decision, and returns how many.
+pub fn Score.follow(
+  edit self,
+  section: Section,
+  first: Measure,
+  last: Measure,
+  how: How,
+  seen: Revision,
+) -> Size {
+  if section is :violin_1 { fail Refusal.nobody_to_follow }
+  @check_bounds(last, seen)
+
+  var answers = List<MarkedMeasure>()
+  for measure in first..last + 1 {
+    if @pending(section, measure) is not none and @has_changed(:violin_1, measure, seen) {
+      fail Refusal.lead_not_seen
+    }
+
+    if @answer(section, measure, how) is some(mark) {
+      answers.push(MarkedMeasure { measure, mark })
+    }
+  }
+
+  if answers.is_empty() { return 0 }
+  @revision += 1
+  for item in answers {
+    settle(edit @measures[item.measure - 1], section, item.mark, @revision)
+  }
+
+  answers.size
 }

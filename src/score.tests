@@ -74,3 +74,22 @@ test "one section's decision can't alter which mark another followed" {
   )
   expect not later.differs_only_in(:violin_1, earlier)
 }
+
+test "following is refused whole for an unseen pending measure, even one that it would skip" {
+  var score = led_score()
+  score.decide(:viola, 1, ["down"], seen: 1)
+  score.decide(:violin_1, 1, ["up"], seen: 0)
+  score.decide(:violin_1, 4, [""], seen: 0)
+  before = copy score
+  how = each(How.all)
+  expect score.follow(:viola, 1, 4, how, seen: 3) fails :lead_not_seen
+  expect score.follow(:viola, 1, 5, how, seen: 4) fails :past_the_end
+  expect score.follow(:viola, 1, 4, how, seen: 5) fails :unknown_revision
+  expect score.follow(:violin_1, 1, 4, how, seen: 4) fails :nobody_to_follow
+  expect score == before
+
+  // A measure that the section has settled needn't have been seen.
+  score.decide(:viola, 4, ["hooked"], seen: 4)
+  expect score.follow(:viola, 1, 4, how, seen: 3) == if how is :take_lead { 3 } else { 1 }
+  expect score.mark(:viola, 4) == "hooked"
+}
