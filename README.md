@@ -76,6 +76,7 @@ is optional. Anyone in an orchestra may read all of it, and may help.
 | `PUT`, `DELETE C/loan` | librarian | `{borrower}`. The copy goes home, or comes back |
 | `GET P/bowings/:section` | | The `revision`, the `marks`, and the passages that are `unsettled` |
 | `POST P/bowings/:section` | its leader | `{first, last, marks?: [{measure, mark}], seen?}`. Gives the pages that it `reopened` |
+| `POST P/bowings/:section/follow` | its leader | `{first, last, seen, how}`. Gives the `revision`, the pages that it `reopened`, and how many measures it `settled` |
 | `GET O/pending/:section` | | `{items, has_more}`, in the queue's order of pieces and then by measure. It takes `?piece_id=` and `limit=`, as the queue does |
 | `GET O/queue` | | The first jobs. It takes `?piece_id=`, `section=` and `limit=` (50, up to 1,000) |
 | `POST C/pages/:number/claim` | | Gives a `revision`, the measures to `erase`, and then the marks to `write` |
@@ -96,6 +97,13 @@ is optional. Anyone in an orchestra may read all of it, and may help.
   one is one measure, with three marks, where "" is none: the concertmaster's when the section last
   settled it (`was`), theirs `now`, and the section's `own`. It has no `was` if it had already changed
   in an earlier version's data.
+- Following is one decision on a passage's pending measures, and skips the rest. With `how`, `take`
+  settles each with the concertmaster's mark, `keep` settles each changed one with the section's own,
+  and `match` takes the concertmaster's for each changed one whose `own` equals its `was`. If it
+  settles nothing, nothing changes, not even the revision. Send the list's `revision` as `seen`: if
+  the concertmaster has first settled or changed a pending measure of the passage since, it gets 409
+  `lead_not_seen`. Their next change makes a measure pending again. They get 400 `nobody_to_follow`
+  themselves.
 - A page is `waiting`, `to_copy`, `to_erase`, `claimed` or `done`. A copy is `ready` when all its
   pages are done. It's `stale` when a page still has the marks that it came with or was sent back
   with, or has been worked on and one of its measures has since been changed or unsettled. Otherwise

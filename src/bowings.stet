@@ -4,12 +4,13 @@ import json { Json }
 import server/http { Request, Response, SignedIn }
 import server/verbs { Verbs }
 import ./booklet { Booklet }
-import ./score { Mark, MarkedMeasure, Measure, Refusal, Revision, Score, Section }
+import ./score { Choice, How, Mark, MarkedMeasure, Measure, Refusal, Revision, Score, Section }
 import ./state { CopyId, database, State, Viewer }
 
 pub fn add_routes(edit router: http.Router<Text>) {
   router.read("GET /orchestras/:orchestra_id/pieces/:piece_id/bowings/:section", show)
   router.write("POST /orchestras/:orchestra_id/pieces/:piece_id/bowings/:section", decide)
+  router.write("POST /orchestras/:orchestra_id/pieces/:piece_id/bowings/:section/follow", follow)
 }
 
 data Span is Json { first: Int, last: Int }
@@ -54,6 +55,12 @@ data Passage is Json {
   seen: Revision = 0,
 }
 
+fn check_order(first: Measure, last: Measure) {
+  if last < first {
+    fail error.bad_request("A passage can't end before it begins.")
+  }
+}
+
 // A mark for each of the passage's measures, which is "" for those that it doesn't list.
 fn Passage.mark_by_measure(self) -> List<Mark> {
   claim if succeeds {
@@ -66,10 +73,7 @@ fn Passage.mark_by_measure(self) -> List<Mark> {
       }
   }
 
-  if @last < @first {
-    fail error.bad_request("A passage can't end before it begins.")
-  }
-
+  check_order(@first, @last)
   var marks = List<Mark>.filled(@last - @first + 1, "")
   for MarkedMeasure { measure, mark } in @marks {
     if not (@first <= measure <= @last) { fail error.bad_request("A mark is outside the passage.") }
@@ -92,7 +96,8 @@ data Reopened is Json {
   pages: List<Int>,
 }
 
-data Decided is Json { revision: Int, reopened: List<Reopened> }
+// Only following says how many measures it `settled`.
+data Decided is Json { revision: Int, reopened: List<Reopened>, settled: Int? }
 
 // Whether the entry is for that copy, and has just the pages that were reopened after that
 // revision.
@@ -165,8 +170,7 @@ fn decide_and_report(
   viewer: Viewer,
   piece_id: Str,
   section: Section,
-  first: Measure,
-  marks: [Mark],
+  choice: Choice,
   seen: Revision,
 ) -> Decided {
   // The reply names a page exactly when a helper has worked on it, and the decision has changed a
@@ -190,19 +194,24 @@ fn decide_and_report(
 
   // It names no other copy or page.
   claim if succeeds {
-    state.saved_score(viewer, piece_id) is some(after) and every entry in result.reopened {
-      state.saved_copy(viewer, piece_id, entry.copy_id) is some(booklet)
-        and entry.describes(booklet, after, since: after.revision - 1)
-    }
+    (old state).saved_score(viewer, piece_id) is some(before)
+      and state.saved_score(viewer, piece_id) is some(after)
+      and every entry in result.reopened {
+        state.saved_copy(viewer, piece_id, entry.copy_id) is some(booklet)
+          and entry.describes(booklet, after, since: before.revision)
+      }
   }
 
-  state.decide(viewer, piece_id, section, first, marks, seen) catch Refusal(why) {
+  applied = state.decide(viewer, piece_id, section, choice, seen) catch Refusal(why) {
     fail explained(why)
   }
 
   bowings = state.score(viewer, piece_id)
-  reopened = reopened_copies(state, viewer, piece_id, bowings, since: bowings.revision - 1)
-  Decided { revision: bowings.revision, reopened }
+  Decided {
+    revision: bowings.revision,
+    reopened: reopened_copies(state, viewer, piece_id, bowings, applied.since),
+    settled: if choice is :follow(..) { applied.settled } else { none },
+  }
 }
 
 fn decide(
@@ -213,12 +222,37 @@ fn decide(
   section: Section,
   passage: Passage,
 ) -> Response {
-  marks = passage.mark_by_measure()
+  choice = Choice.typed(passage.first, passage.mark_by_measure())
+  respond(caller, request, orchestra_id, piece_id, section, choice, passage.seen)
+}
+
+data Following is Json { first: Measure, last: Measure, how: How, seen: Revision = 0 }
+
+fn follow(
+  caller: SignedIn<Text>,
+  request: Request,
+  orchestra_id: Str,
+  piece_id: Str,
+  section: Section,
+  following: Following,
+) -> Response {
+  check_order(following.first, following.last)
+  choice = Choice.follow(following.first, following.last, following.how)
+  respond(caller, request, orchestra_id, piece_id, section, choice, following.seen)
+}
+
+fn respond(
+  caller: SignedIn<Text>,
+  request: Request,
+  orchestra_id: Str,
+  piece_id: Str,
+  section: Section,
+  choice: Choice,
+  seen: Revision,
+) -> Response {
   database.write(request, caller, (state, tx) => {
     viewer = state.writer(tx, orchestra_id)
-    decided =
-      decide_and_report(edit state, viewer, piece_id, section, passage.first, marks, passage.seen)
-    http.json_of(200, decided)
+    http.json_of(200, decide_and_report(edit state, viewer, piece_id, section, choice, seen))
   })
 }
 

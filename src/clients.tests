@@ -118,6 +118,16 @@ pub fn decide(
 
 data SentMark is json.Json { measure: Int, mark: Text }
 
+// Follows measures 1 to 12, having just read the concertmaster's marks.
+pub fn follow(leader: TestClient, piece: Str, section: Str, how: Str) -> Reply {
+  seen = leader.get("{piece}/bowings/violin_1").int_at("revision")
+  leader.post("{piece}/bowings/{section}/follow", following(how, seen))
+}
+
+pub fn following(how: Str, seen: Int) -> Text {
+  json.object().put("first", 1).put("last", 12).put("seen", seen).put("how", how).finish()
+}
+
 pub fn claim_page(helper: TestClient, copy_path: Str, page: Int) -> Reply {
   helper.post("{copy_path}/pages/{page}/claim", "")
 }

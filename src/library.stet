@@ -217,20 +217,24 @@ pub fn State.score(self, viewer: Viewer, piece_id: Str) -> Score {
   error.found(@scores.get(viewer.key(piece_id)))
 }
 
+// The revision that a decision began from, and how many measures it settled.
+pub data Applied { since: Revision, settled: Size }
+
 pub fn State.decide(
   edit self,
   viewer: Viewer,
   piece_id: Str,
   section: Section,
-  first: Measure,
-  marks: [Mark],
+  choice: Choice,
   seen: Revision,
-) {
+) -> Applied {
   // What's news since the revision before is just the marks that this decision changed.
   claim if succeeds {
     (old self).saved_score(viewer, piece_id) is some(before)
       and @saved_score(viewer, piece_id) is some(after)
-      and after.revision == before.revision + 1
+      and result.since == before.revision
+      and after.revision
+        == before.revision + if choice is :typed(..) or result.settled > 0 { 1 } else { 0 }
       and every other: Section, measure: Int {
         after.has_changed(other, measure, before.revision)
           == (after.mark(other, measure) != before.mark(other, measure))
@@ -242,8 +246,10 @@ pub fn State.decide(
   }
 
   var bowings = @score(viewer, piece_id)
-  bowings.decide(section, first, marks, seen)
-  @scores.put(viewer.key(piece_id), bowings)
+  since = bowings.revision
+  settled = bowings.apply(section, choice, seen)
+  if bowings.revision > since { @scores.put(viewer.key(piece_id), bowings) }
+  Applied { since, settled }
 }
 
 // ## Editions

@@ -7,7 +7,9 @@ import server/scenarios {
   Reply, TestClient, anonymous, as_user, checkpoint, count_writes_containing, kill, start,
   stored_rows,
 }
-import ./clients { claim_page, decide, finish_page, new_band, refusal, send_back, sign_up }
+import ./clients {
+  claim_page, decide, finish_page, follow, following, new_band, refusal, send_back, sign_up,
+}
 import ./score { Section }
 
 with scenarios
@@ -790,6 +792,142 @@ test "a section's list goes in the queue's order, and takes a piece and a limit 
   })
 }
 
+// The reply to following, as in "revision 2, settled 10, reopened A [1,2]".
+fn outcome(reply: Reply) -> Text {
+  counts = "revision {reply.int_at("revision")}, settled {reply.int_at("settled")}"
+  ([counts] + reopened(reply).map(pages => "reopened {pages}")).join(", ")
+}
+
+test "a leader sees what's left to follow, and answers without retyping" {
+  with_server(() => {
+    band = new_band("a")
+    (lead, violist, ann) = (band.concertmaster, band.violist, band.helper)
+    suite = band.add_piece("Suite")
+    desk = band.add_copy(suite, "viola", "Viola 1", [6, 12])
+    (list, route) = ("{band.path}/pending/viola", "{suite}/bowings/viola/follow")
+    first = decide(lead, suite, "violin_1", 1, 10, [(2, "down"), (4, "up"), (8, "slur")])
+    expect first.body == `{"revision":1,"reopened":[]}`
+
+    // New measures can be taken, but not kept.
+    expect band.pending("viola") == ["Suite 1-10"] and band.pending("violin_1") == ["Suite 11-12"]
+    expect ann.get(list).int_at("items.0.revision") == 1
+    expect follow(violist, suite, "viola", "keep").body
+      == `{"revision":1,"reopened":[],"settled":0}`
+    expect outcome(follow(violist, suite, "viola", "take")) == "revision 2, settled 10"
+    expect ann.get("{suite}/bowings/viola").json_at("marks")
+      == `[{"measure":2,"mark":"down"},{"measure":4,"mark":"up"},{"measure":8,"mark":"slur"}]`
+    expect band.pending("viola") == [] and band.queue() == ["copying Suite Viola 1 p1"]
+
+    // Late changes come after the copy is ready.
+    _ = decide(lead, suite, "violin_1", 11, 12)
+    expect outcome(follow(violist, suite, "viola", "take")) == "revision 4, settled 2"
+    _ = decide(violist, suite, "viola", 4, 4, [(4, "hooked")])
+    band.copy_pages(desk, [1, 2])
+    changes: List<(Int, Str)> = [(2, "up"), (2, "tied"), (4, "down")]
+    for (at, mark) in changes { _ = decide(lead, suite, "violin_1", at, at, [(at, mark)]) }
+    _ = decide(lead, suite, "violin_1", 8, 8)
+    kill()
+    start([])
+    changed: List<Text> = [
+      "Suite 2 (down, tied, down)",
+      "Suite 4 (up, down, hooked)",
+      "Suite 8 (slur, , slur)",
+    ]
+    expect band.pending("viola") == changed and ann.get(list).int_at("items.2.revision") == 9
+    expect band.pending("viola", "?limit=2") == changed[..2]
+    expect ann.get("{list}?limit=2").json_at("has_more") == "true"
+
+    // The violas go with the concertmaster where they did before.
+    expect refusal(violist.post(route, following("match", seen: 8))) == "409 lead_not_seen"
+    expect outcome(follow(violist, suite, "viola", "match"))
+      == "revision 10, settled 2, reopened Viola 1 [1,2]"
+    expect band.pending("viola") == [changed[1]]
+    expect band.statuses(desk) == "stale: waiting to_erase"
+    expect outcome(follow(violist, suite, "viola", "match")) == "revision 10, settled 0"
+    expect claim_page(ann, desk, 2).body == `{"revision":10,"erase":[8],"write":[]}`
+    expect finish_page(ann, desk, 2, 10).status() == 200
+
+    // They keep their own mark elsewhere, and taking doesn't then replace it.
+    expect outcome(follow(violist, suite, "viola", "keep")) == "revision 11, settled 1"
+    expect claim_page(ann, desk, 1).body
+      == `{"revision":11,"erase":[2],"write":[{"measure":2,"mark":"tied"}]}`
+    expect finish_page(ann, desk, 1, 11).text_at("copy_status") == "ready"
+    expect outcome(follow(violist, suite, "viola", "take")) == "revision 11, settled 0"
+    expect ann.get("{suite}/bowings/viola").json_at("marks.1") == `{"measure":4,"mark":"hooked"}`
+
+    // A change that's undone is still pending, and keeping it takes no erasing.
+    _ = decide(lead, suite, "violin_1", 9, 9, [(9, "up")])
+    _ = decide(lead, suite, "violin_1", 9, 9)
+    expect band.stale_copies() == ["Viola 1"] and band.pending("viola") == ["Suite 9 (, , )"]
+    expect outcome(follow(violist, suite, "viola", "keep")) == "revision 14, settled 1"
+    expect band.statuses(desk) == "ready: done done" and band.queue() == []
+
+    // The cellos have no copies, and have followed nothing.
+    _ = decide(lead, band.add_piece("Air", "2027-03-09", measures: 4), "violin_1", 1, 4)
+    expect band.pending("cello") == ["Air 1-4", "Suite 1-12"]
+    expect band.pending("cello", "?piece_id={id_of(suite)}") == ["Suite 1-12"]
+  })
+}
+
+test "only a section's leader follows, and only a passage that makes sense" {
+  with_server(() => {
+    band = new_band("a")
+    piece = band.add_piece("Suite")
+    _ = decide(band.concertmaster, piece, "violin_1", 1, 12)
+    saved = stored_rows("scores")
+    cases: List<(TestClient, Str, Str, Str)> = [
+      (band.librarian, "viola", `{"first":1,"last":12,"seen":1,"how":"take"}`, "403 not_leader"),
+      (band.violist, "violin_1", `{"first":1,"last":12,"seen":1,"how":"take"}`, "403 not_leader"),
+      (band.violist, "viola", `{"first":1,"last":13,"seen":1,"how":"take"}`, "400 past_the_end"),
+      (band.violist, "viola", `{"first":1,"last":9,"seen":2,"how":"take"}`, "400 unknown_revision"),
+      (band.violist, "viola", `{"first":1,"last":12,"how":"keep"}`, "409 lead_not_seen"),
+      (
+        band.concertmaster,
+        "violin_1",
+        `{"first":1,"last":12,"seen":1,"how":"take"}`,
+        "400 nobody_to_follow",
+      ),
+    ]
+    for (client, section, body, expected) in cases {
+      expect refusal(client.post("{piece}/bowings/{section}/follow", body)) == expected
+    }
+
+    nonsense = [
+      `{"first":1,"last":12,"seen":1}`,
+      `{"first":1,"last":12,"seen":1,"how":"copy"}`,
+      `{"first":5,"last":4,"seen":1,"how":"take"}`,
+    ]
+    for body in nonsense {
+      expect band.violist.post("{piece}/bowings/viola/follow", body).status() == 400
+    }
+
+    (outsider, route) = (sign_up("outsider"), "{piece}/bowings/viola/follow")
+    told = outsider.post(route, following("take", seen: 1))
+    of_none =
+      outsider.post(route.replace(band.path, "/orchestras/none"), following("take", seen: 1))
+    expect told.status() == 404 and told.body == of_none.body
+    expect stored_rows("scores") == saved
+  })
+}
+
+test "a leader never takes a change that they haven't seen, however the two requests overlap" {
+  with_server(() => {
+    band = new_band("a")
+    piece = band.add_piece("Suite")
+    _ = decide(band.concertmaster, piece, "violin_1", 1, 12, [(3, "down")])
+
+    change = `{"first":3,"last":3,"marks":[{"measure":3,"mark":"up"}]}`
+    calls = [
+      band.concertmaster.new_request("POST", "{piece}/bowings/violin_1", change),
+      band.violist.new_request("POST", "{piece}/bowings/viola/follow", following("take", seen: 1)),
+    ]
+    statuses = simulate(only: [], () => tasks.map_index(2, i => calls[i].send().status()))
+    expect statuses == [200, 200] or statuses == [200, 409]
+    expect band.pending("viola")
+      == [if statuses[1] == 200 { "Suite 3 (down, up, down)" } else { "Suite 1-12" }]
+  })
+}
+
 // What a client is told by each route about a piece, or about its edition or its copy.
 fn told_of_piece(client: TestClient, piece: Str, edition_id: Str, copy_id: Str) -> List<Text> {
   (pieces, piece_id) = piece.cut_last('/')
@@ -803,6 +941,7 @@ fn told_of_piece(client: TestClient, piece: Str, edition_id: Str, copy_id: Str) 
     client.patch(piece, `{"title":"Mine"}`),
     client.get("{piece}/bowings/violin_1"),
     client.post("{piece}/bowings/violin_1", `{"first":1,"last":99}`),
+    client.post("{piece}/bowings/violin_1/follow", following("take", seen: 1)),
     client.get("{piece}/editions"),
     client.post(
       "{piece}/editions",
@@ -891,6 +1030,11 @@ fn set_up_customer(name: Str) -> Customer {
     expect decide(leader, piece, section, 1, 8, [(2, "{name} {section}")]).status() == 200
     leader
   })
+
+  _ = decide(band.concertmaster, piece, "violin_1", 7, 7, [(7, "{name} slur")])
+  for how in ["match", "keep", "take"] {
+    expect follow(band.violist, piece, "viola", how).status() == 200
+  }
 
   desks = Section.all.map(section => band.add_copy(piece, section.name, "{name} desk", [4, 8, 12]))
   unused = band.add_edition(piece, "viola", [12]).text_at("id")

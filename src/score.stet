@@ -315,3 +315,20 @@ pub fn Score.follow(
 
   answers.size
 }
+
+// ## Either kind of decision
+
+pub type Choice =
+  | typed(first: Measure, marks: List<Mark>)
+  | follow(first: Measure, last: Measure, how: How)
+
+// Returns how many measures it settled.
+pub fn Score.apply(edit self, section: Section, choice: Choice, seen: Revision) -> Size {
+  match choice {
+    :typed(first, marks) => {
+      @decide(section, first, marks, seen)
+      marks.size
+    }
+    :follow(first, last, how) => @follow(section, first, last, how, seen)
+  }
+}

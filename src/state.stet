@@ -11,7 +11,7 @@ import ./booklet { Booklet }
 import ./edition { Edition }
 import ./founding { Invitation }
 import ./name { label_key, Name }
-import ./score { Mark, Measure, Revision, Score, Section }
+import ./score { Choice, Measure, Revision, Score, Section }
 import ./sheet { Sheet }
 
 pub data Orchestra { name: Name, founder_id: Text }
