@@ -75,8 +75,8 @@ is optional. Anyone in an orchestra may read all of it, and may help.
 | `POST P/copies`, `DELETE C` | librarian | `{edition_id, label, has_old_marks?}` |
 | `PUT`, `DELETE C/loan` | librarian | `{borrower}`. The copy goes home, or comes back |
 | `GET P/bowings/:section` | | The `revision`, the `marks`, and the passages that are `unsettled` |
-| `POST P/bowings/:section` | its leader | `{first, last, marks?: [{measure, mark}], seen?}`. Gives the pages that it `reopened` |
-| `POST P/bowings/:section/follow` | its leader | `{first, last, seen, how}`. Gives the `revision`, the pages that it `reopened`, and how many measures it `settled` |
+| `POST P/bowings/:section` | its leader | `{first, last, marks?: [{measure, mark}], seen?, preview?}`. Gives the pages that it `reopened` |
+| `POST P/bowings/:section/follow` | its leader | `{first, last, seen, how, preview?}`. Gives the `revision`, the pages that it `reopened`, and how many measures it `settled` |
 | `GET O/pending/:section` | | `{items, has_more}`, in the queue's order of pieces and then by measure. It takes `?piece_id=` and `limit=`, as the queue does |
 | `GET O/queue` | | The first jobs. It takes `?piece_id=`, `section=` and `limit=` (50, up to 1,000) |
 | `POST C/pages/:number/claim` | | Gives a `revision`, the measures to `erase`, and then the marks to `write` |
@@ -104,6 +104,8 @@ is optional. Anyone in an orchestra may read all of it, and may help.
   the concertmaster has first settled or changed a pending measure of the passage since, it gets 409
   `lead_not_seen`. Their next change makes a measure pending again. They get 400 `nobody_to_follow`
   themselves.
+- With `preview: true`, a decision or following changes nothing. It gets the reply or the refusal that
+  it would have got, except that `revision` is the present one.
 - A page is `waiting`, `to_copy`, `to_erase`, `claimed` or `done`. A copy is `ready` when all its
   pages are done. It's `stale` when a page still has the marks that it came with or was sent back
   with, or has been worked on and one of its measures has since been changed or unsettled. Otherwise

@@ -53,6 +53,7 @@ data Passage is Json {
   last: Measure,
   marks: List<MarkedMeasure> = [],
   seen: Revision = 0,
+  preview: Bool = false,
 }
 
 fn check_order(first: Measure, last: Measure) {
@@ -214,6 +215,22 @@ fn decide_and_report(
   }
 }
 
+// Makes the decision on a copy of the state, which shares its rows and is then dropped.
+fn preview(
+  state: State,
+  viewer: Viewer,
+  piece_id: Str,
+  section: Section,
+  choice: Choice,
+  seen: Revision,
+) -> Decided {
+  var trial = copy state
+
+  // allow(lost-edit): a preview isn't saved
+  reply = decide_and_report(edit trial, viewer, piece_id, section, choice, seen)
+  Decided { ..reply, revision: state.score(viewer, piece_id).revision }
+}
+
 fn decide(
   caller: SignedIn<Text>,
   request: Request,
@@ -223,10 +240,16 @@ fn decide(
   passage: Passage,
 ) -> Response {
   choice = Choice.typed(passage.first, passage.mark_by_measure())
-  respond(caller, request, orchestra_id, piece_id, section, choice, passage.seen)
+  respond(caller, request, orchestra_id, piece_id, section, choice, passage.seen, passage.preview)
 }
 
-data Following is Json { first: Measure, last: Measure, how: How, seen: Revision = 0 }
+data Following is Json {
+  first: Measure,
+  last: Measure,
+  how: How,
+  seen: Revision = 0,
+  preview: Bool = false,
+}
 
 fn follow(
   caller: SignedIn<Text>,
@@ -238,7 +261,9 @@ fn follow(
 ) -> Response {
   check_order(following.first, following.last)
   choice = Choice.follow(following.first, following.last, following.how)
-  respond(caller, request, orchestra_id, piece_id, section, choice, following.seen)
+  respond(
+    caller, request, orchestra_id, piece_id, section, choice, following.seen, following.preview,
+  )
 }
 
 fn respond(
@@ -249,9 +274,15 @@ fn respond(
   section: Section,
   choice: Choice,
   seen: Revision,
+  is_preview: Bool,
 ) -> Response {
   database.write(request, caller, (state, tx) => {
     viewer = state.writer(tx, orchestra_id)
+    if is_preview {
+      tx.rollback()  // This leaves its idempotency key free for the request itself.
+      return http.json_of(200, preview(state, viewer, piece_id, section, choice, seen))
+    }
+
     http.json_of(200, decide_and_report(edit state, viewer, piece_id, section, choice, seen))
   })
 }

@@ -128,6 +128,9 @@ pub fn following(how: Str, seen: Int) -> Text {
   json.object().put("first", 1).put("last", 12).put("seen", seen).put("how", how).finish()
 }
 
+// The same request's body, as a preview.
+pub fn previewed(body: Str) -> Text { body.trim_suffix("}") + `,"preview":true}` }
+
 pub fn claim_page(helper: TestClient, copy_path: Str, page: Int) -> Reply {
   helper.post("{copy_path}/pages/{page}/claim", "")
 }

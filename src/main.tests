@@ -8,7 +8,8 @@ import server/scenarios {
   stored_rows,
 }
 import ./clients {
-  claim_page, decide, finish_page, follow, following, new_band, refusal, send_back, sign_up,
+  claim_page, decide, finish_page, follow, following, new_band, previewed, refusal, send_back,
+  sign_up,
 }
 import ./score { Section }
 
@@ -838,7 +839,13 @@ test "a leader sees what's left to follow, and answers without retyping" {
     expect ann.get("{list}?limit=2").json_at("has_more") == "true"
 
     // The violas go with the concertmaster where they did before.
-    expect refusal(violist.post(route, following("match", seen: 8))) == "409 lead_not_seen"
+    for body in [following("match", seen: 8), previewed(following("match", seen: 8))] {
+      expect refusal(violist.post(route, body)) == "409 lead_not_seen"
+    }
+
+    expect outcome(violist.post(route, previewed(following("match", seen: 9))))
+      == "revision 9, settled 2, reopened Viola 1 [1,2]"
+    expect band.pending("viola") == changed
     expect outcome(follow(violist, suite, "viola", "match"))
       == "revision 10, settled 2, reopened Viola 1 [1,2]"
     expect band.pending("viola") == [changed[1]]
@@ -854,6 +861,12 @@ test "a leader sees what's left to follow, and answers without retyping" {
     expect finish_page(ann, desk, 1, 11).text_at("copy_status") == "ready"
     expect outcome(follow(violist, suite, "viola", "take")) == "revision 11, settled 0"
     expect ann.get("{suite}/bowings/viola").json_at("marks.1") == `{"measure":4,"mark":"hooked"}`
+
+    // The concertmaster sees what a change would cost.
+    up_at_9 = `{"first":9,"last":9,"marks":[{"measure":9,"mark":"up"}]}`
+    cost = lead.post("{suite}/bowings/violin_1", previewed(up_at_9))
+    expect cost.int_at("revision") == 11 and reopened(cost) == ["Viola 1 [2]"]
+    expect band.statuses(desk) == "ready: done done" and band.pending("viola") == []
 
     // A change that's undone is still pending, and keeping it takes no erasing.
     _ = decide(lead, suite, "violin_1", 9, 9, [(9, "up")])
@@ -889,7 +902,9 @@ test "only a section's leader follows, and only a passage that makes sense" {
       ),
     ]
     for (client, section, body, expected) in cases {
-      expect refusal(client.post("{piece}/bowings/{section}/follow", body)) == expected
+      for sent in [Text(body), previewed(body)] {
+        expect refusal(client.post("{piece}/bowings/{section}/follow", sent)) == expected
+      }
     }
 
     nonsense = [
@@ -907,6 +922,48 @@ test "only a section's leader follows, and only a passage that makes sense" {
       outsider.post(route.replace(band.path, "/orchestras/none"), following("take", seen: 1))
     expect told.status() == 404 and told.body == of_none.body
     expect stored_rows("scores") == saved
+  })
+}
+
+test "a preview gets the request's own reply, but for its revision, and changes nothing" {
+  with_server(() => {
+    band = new_band("a")
+    piece = band.add_piece("Suite")
+    desk = band.add_copy(piece, "viola", "Viola 1", [4, 8, 12])
+    _ = decide(band.concertmaster, piece, "violin_1", 1, 12, [(2, "down"), (6, "up")])
+    _ = follow(band.violist, piece, "viola", "take")
+    band.copy_pages(desk, [1, 2])
+    expect band.librarian.put("{desk}/loan", `{"borrower":"Ines"}`).status() == 204
+
+    // Each is previewed and then sent, under the same idempotency key.
+    requests: List<(TestClient, Str, Text, Int)> = [
+      (band.concertmaster, "violin_1", `{"first":6,"last":6}`, 200),
+      (band.violist, "viola/follow", following("take", seen: 3), 200),
+      (band.violist, "viola/follow", following("take", seen: 4), 200),
+      (band.violist, "viola", `{"first":1,"last":12,"seen":4}`, 200),
+      (band.violist, "viola", `{"first":1,"last":12,"seen":2}`, 409),
+      (band.violist, "viola", `{"first":1,"last":13,"seen":5}`, 400),
+      (band.violist, "viola", `{"first":5,"last":4,"seen":5}`, 400),
+      (band.helper, "viola", `{"first":1,"last":12,"seen":5}`, 403),
+      (sign_up("outsider"), "viola", `{"first":1,"last":12,"seen":5}`, 404),
+    ]
+    for at, (client, route, body, status) in requests {
+      keyed = client.with_header("idempotency-key", "the-request-number-{at}")
+      revision = band.helper.get("{piece}/bowings/viola").int_at("revision")
+      saved = stored_rows("scores") + stored_rows("booklets")
+      shown = keyed.post("{piece}/bowings/{route}", previewed(body))
+      expect stored_rows("scores") + stored_rows("booklets") == saved
+
+      done = keyed.post("{piece}/bowings/{route}", body)
+      expect shown.status() == status and done.status() == status
+      expect shown.body
+        == done.body.replace("\"revision\":{revision + 1},", "\"revision\":{revision},")
+    }
+
+    expect band.concertmaster.post(
+      "{piece}/bowings/violin_1",
+      `{"first":1,"last":1,"preview":false}`,
+    ).int_at("revision") == 6
   })
 }
 
@@ -1032,6 +1089,7 @@ fn set_up_customer(name: Str) -> Customer {
   })
 
   _ = decide(band.concertmaster, piece, "violin_1", 7, 7, [(7, "{name} slur")])
+  _ = band.violist.post("{piece}/bowings/viola/follow", previewed(following("take", seen: 7)))
   for how in ["match", "keep", "take"] {
     expect follow(band.violist, piece, "viola", how).status() == 200
   }
