@@ -1088,8 +1088,12 @@ fn set_up_customer(name: Str) -> Customer {
     leader
   })
 
+  for preview in [true, false] {
+    body = previewed(following("keep", seen: 6)).replace("true", "{preview}")
+    expect band.violist.post("{piece}/bowings/viola/follow", body).status() == 200
+  }
+
   _ = decide(band.concertmaster, piece, "violin_1", 7, 7, [(7, "{name} slur")])
-  _ = band.violist.post("{piece}/bowings/viola/follow", previewed(following("take", seen: 7)))
   for how in ["match", "keep", "take"] {
     expect follow(band.violist, piece, "viola", how).status() == 200
   }
