@@ -57,6 +57,29 @@ api GET "$orchestra/copies?status=stale"
 api POST $copy/pages/1/claim
 ```
 
+Bo leads the violas, and answers Ann's next change without typing any marks.
+
+```sh
+ann=$token
+bo=$(curl -s 127.0.0.1:8080/join --json '{"name":"bo","password":"a long password"}' | field token)
+api PUT $orchestra/people/bo '{"leads":"viola"}'
+
+# Measures 1 to 50 are new to the violas, at revision 2. Bo takes Ann's marks.
+token=$bo
+api GET $orchestra/pending/viola
+api POST $piece/bowings/viola/follow '{"first":1,"last":72,"seen":2,"how":"take"}'
+
+token=$ann
+api POST $piece/bowings/violin_1 '{"first":9,"last":9,"marks":[{"measure":9,"mark":"hooked"}]}'
+
+# Bo's list has measure 9, with "was":"up on 1","now":"hooked","own":"up on 1", at revision 4.
+# Bo asks which pages it would reopen to go along with Ann, and then does so.
+token=$bo
+api GET $orchestra/pending/viola
+api POST $piece/bowings/viola/follow '{"first":1,"last":72,"seen":4,"how":"match","preview":true}'
+api POST $piece/bowings/viola/follow '{"first":1,"last":72,"seen":4,"how":"match"}'
+```
+
 ## Routes
 
 `POST /join` and `POST /login` take `{name, password}` and return a `token`, which `POST /logout`
