@@ -231,6 +231,38 @@ fn preview(
   Decided { ..reply, revision: state.score(viewer, piece_id).revision }
 }
 
+// Nothing calls this. It proves that a preview gets the request's own refusal, or else its reply
+// with the present revision.
+pub fn preview_foretells_the_request(
+  edit state: State,
+  viewer: Viewer,
+  piece_id: Str,
+  section: Section,
+  choice: Choice,
+  seen: Revision,
+) -> ProofOnly<Bool> fails nothing {
+  claim result
+
+  before = copy state
+  reply = decide_and_report(edit state, viewer, piece_id, section, choice, seen) catch refusal {
+    _ = preview(before, viewer, piece_id, section, choice, seen) catch foretold {
+      return proof_only(identical(foretold, refusal))
+    }
+
+    return proof_only(false)
+  }
+
+  shown = preview(before, viewer, piece_id, section, choice, seen) catch _ {
+    return proof_only(false)
+  }
+
+  proof_only(
+    shown.reopened == reply.reopened
+      and shown.settled == reply.settled
+      and before.saved_score(viewer, piece_id)?.revision == shown.revision
+  )
+}
+
 fn decide(
   caller: SignedIn<Text>,
   request: Request,

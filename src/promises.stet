@@ -1,15 +1,15 @@
 // The promises that span a score and a page. Nothing calls these functions. Each acts out what can
 // happen to a page with the server's own code, so that its claim covers every such story.
 import ./edition { Page }
-import ./score { Mark, Measure, Revision, Score, Section }
+import ./score { Choice, Mark, Measure, Pending, Revision, Score, Section }
 import ./sheet { Job, Sheet }
 
-// What a leader sends.
-pub data Passage { section: Section, first: Measure, marks: List<Mark>, seen: Revision }
+// What a leader sends, whether they type the marks or follow the concertmaster's.
+pub data Passage { section: Section, choice: Choice, seen: Revision }
 
 // A passage that's refused changes nothing.
 fn try_to_decide(edit bowings: Score, passage: Passage) {
-  bowings.decide(passage.section, passage.first, passage.marks, passage.seen) catch _ {}
+  _ = bowings.apply(passage.section, passage.choice, passage.seen) catch _ {}
 }
 
 spec fn marks_agree(one: Score, other: Score, section: Section, sheet: Sheet) -> Bool {
@@ -73,6 +73,50 @@ pub fn change_reopens_exactly(
   proof_only(is_done == is_untouched and is_stale != is_done and is_reported != is_done)
 }
 
+// ## What a leader is told is left to do
+
+// A measure is pending exactly when it isn't settled, and a decision on it would be accepted.
+pub fn pending_is_what_can_be_settled(
+  take bowings: Score,
+  section: Section,
+  measure: Measure,
+  mark: Mark,
+) -> ProofOnly<Bool> {
+  claim result
+
+  kind = bowings.pending(section, measure)
+  if bowings.is_settled(section, measure) { return proof_only(kind is none) }
+  is_new = bowings.mark(section, measure) is none
+  bowings.decide(section, measure, [mark], seen: bowings.revision) catch _ {
+    return proof_only(kind is none)
+  }
+
+  proof_only(kind == if is_new { Pending.new } else { :changed })
+}
+
+// Whatever is decided, `followed` is the concertmaster's mark from the last moment at which the
+// section had the measure settled. Until there is one, it stays as it was, which may be unknown.
+pub fn followed_mark_is_remembered(
+  take bowings: Score,
+  section: Section,
+  measure: Measure,
+  passages: [Passage],
+) -> ProofOnly<Bool> {
+  claim result
+
+  var last_followed = bowings.followed(section, measure).map(mark => Text(mark))
+  for passage in passages {
+    invariant bowings.followed(section, measure) == last_followed
+
+    try_to_decide(edit bowings, passage)
+    if bowings.is_settled(section, measure) {
+      last_followed = bowings.mark(:violin_1, measure).map(mark => Text(mark))
+    }
+  }
+
+  proof_only(bowings.followed(section, measure) == last_followed)
+}
+
 // ## A page's whole life, from the day that its copy is added
 
 pub type Event =
@@ -127,10 +171,10 @@ pub fn only_claimed_pages_are_reopened(
   }
 
   var after = copy bowings
-  after.decide(passage.section, passage.first, passage.marks, passage.seen)
+  _ = after.apply(passage.section, passage.choice, passage.seen)
   spec is_untouched =
     marks_agree(bowings, after, section, sheet) and marks_agree(bowings, after, :violin_1, sheet)
-  is_reported = sheet.is_reopened(after, section, since: after.revision - 1)
+  is_reported = sheet.is_reopened(after, section, since: bowings.revision)
   proof_only(is_reported == (was_claimed and not is_untouched))
 }
 

@@ -237,6 +237,17 @@ pub fn Score.decide(edit self, section: Section, first: Measure, marks: [Mark], 
     }
   }
 
+  // The section has now followed the concertmaster's marks in the passage, and nothing else is
+  // forgotten.
+  claim every other: Section, measure: Int {
+    @followed(other, measure)
+      == if succeeds and other == section and first <= measure < first + marks.size {
+        @mark(:violin_1, measure)
+      } else {
+        (old self).followed(other, measure)
+      }
+  }
+
   @check_passage(section, first, marks.size, seen)
   @revision += 1
   for offset, mark in marks {
@@ -284,6 +295,16 @@ fn Score.answer(self, section: Section, measure: Int, how: How) -> Str? {
   }
 }
 
+// Whether following that way is meant to settle the measure.
+pub spec fn Score.is_chosen(self, section: Section, measure: Int, how: How) -> Bool {
+  match @pending(section, measure) {
+    none => false
+    some(:new) => how is :take_lead
+    some(:changed) => how is not :match_lead
+      or (@followed(section, measure) is some(was) and @mark(section, measure) == was)
+  }
+}
+
 // Settles some of a passage's pending measures in one decision, and returns how many.
 pub fn Score.follow(
   edit self,
@@ -293,27 +314,84 @@ pub fn Score.follow(
   how: How,
   seen: Revision,
 ) -> Size {
+  claim if fails or result == 0 { identical(self, old self) }
+  claim if succeeds and result > 0 { @revision == old @revision + 1 }
+  claim @differs_only_in(section, old self) and @carries_on_from(old self)
+
+  // Only the pending measures have to have been seen.
+  claim succeeds
+    == (section is not :violin_1
+      and last <= (old self).size()
+      and seen <= old @revision
+      and every measure in first..=last {
+        (old self).pending(section, measure) is none
+          or not (old self).has_changed(:violin_1, measure, seen)
+      })
+
+  // The chosen measures are counted and settled, and the rest are as they were.
+  claim if succeeds {
+    result == range_list(first, last + 1).count(at => (old self).is_chosen(section, at, how))
+  }
+
+  claim every other: Section, measure: Int {
+    if succeeds
+        and other == section
+        and first <= measure <= last
+        and (old self).is_chosen(section, measure, how) {
+      result > 0
+        and @is_settled(section, measure)
+        and @mark(section, measure)
+          == (old self).mark(if how is :keep_own { section } else { :violin_1 }, measure)
+    } else {
+      @decision(other, measure) == (old self).decision(other, measure)
+    }
+  }
+
+  // No leader loses a mark that they've settled, and one who keeps their marks loses none at all.
+  claim every other: Section, measure: Int {
+    if (old self).is_settled(other, measure) {
+      @is_settled(other, measure) and @mark(other, measure) == (old self).mark(other, measure)
+    }
+  }
+
+  claim if how is :keep_own {
+    every other: Section, measure: Int { @mark(other, measure) == (old self).mark(other, measure) }
+  }
+
   if section is :violin_1 { fail Refusal.nobody_to_follow }
   @check_bounds(last, seen)
 
-  var answers = List<MarkedMeasure>()
+  var count: Size = 0
   for measure in first..last + 1 {
     if @pending(section, measure) is not none and @has_changed(:violin_1, measure, seen) {
       fail Refusal.lead_not_seen
     }
 
-    if @answer(section, measure, how) is some(mark) {
-      answers.push(MarkedMeasure { measure, mark })
-    }
+    if @answer(section, measure, how) is not none { count += 1 }
   }
 
-  if answers.is_empty() { return 0 }
+  if count == 0 { return 0 }
   @revision += 1
-  for item in answers {
-    settle(edit @measures[item.measure - 1], section, item.mark, @revision)
+  for measure in first..last + 1 {
+    invariant @size() == (old self).size()
+    invariant every at in 0..@size() {
+      every i in 0..5 {
+        @measures[at][i]
+          == if i == Int(section)
+              and first <= at + 1 < measure
+              and (old self).answer(section, at + 1, how) is some(mark) {
+                decided(old @measures[at][i], mark, @revision)
+              } else {
+                old @measures[at][i]
+              }
+      }
+    }
+
+    mark = Mark(@answer(section, measure, how) else continue)
+    settle(edit @measures[measure - 1], section, mark, @revision)
   }
 
-  answers.size
+  count
 }
 
 // ## Either kind of decision
@@ -324,6 +402,33 @@ pub type Choice =
 
 // Returns how many measures it settled.
 pub fn Score.apply(edit self, section: Section, choice: Choice, seen: Revision) -> Size {
+  claim if fails { identical(self, old self) }
+  claim @differs_only_in(section, old self) and @carries_on_from(old self)
+  claim if succeeds {
+    if choice is :typed(..) or result > 0 {
+      @revision == old @revision + 1
+    } else {
+      identical(self, old self)
+    }
+  }
+
+  // Whichever revision a page was copied from, just the marks that differ become news to it.
+  claim every other: Section, measure: Int, since: Revision {
+    if since <= old @revision {
+      @has_changed(other, measure, since)
+        == ((old self).has_changed(other, measure, since)
+          or @mark(other, measure) != (old self).mark(other, measure))
+    }
+  }
+
+  // A measure stays settled unless the concertmaster's mark on it changes.
+  claim every other: Section, measure: Int {
+    if (old self).is_settled(other, measure) {
+      @is_settled(other, measure)
+        == (other is :violin_1 or @mark(:violin_1, measure) == (old self).mark(:violin_1, measure))
+    }
+  }
+
   match choice {
     :typed(first, marks) => {
       @decide(section, first, marks, seen)
