@@ -45,8 +45,9 @@ None.
   changes the marks. If the leader keeps the same marks, the pages are done again with no erasing.
 - A mark that's changed and then changed back still reopens its pages, since a helper may have been
   at them in between.
-- Such a measure is pending too, with the same `was` and `now`. One that was already `changed` in data
-  from before the list has no `was` until its section settles it again, however often it changes.
+- If the concertmaster changes a mark and changes it back, the measure is still pending, with the same
+  `was` and `now`. One that was already `changed` in older data has no `was` until its section settles
+  it again, however often it changes.
 - Following without `seen` counts as having seen nothing, as a decision does. It gets `lead_not_seen`
   for any pending measure of the passage, even one that its `how` would have left pending.
 - Anyone but the concertmaster who follows for `violin_1` gets `not_leader`.

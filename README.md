@@ -172,6 +172,21 @@ is optional. Anyone in an orchestra may read all of it, and may help.
 - A leader can settle only measures that the concertmaster has settled, and hasn't changed since the
   revision that the leader names.
 
+**Following, the pending list and previews.** Above, a decision may be typed or followed.
+- A measure is pending exactly when it isn't settled and a decision on it would be accepted.
+- A section's list has only pending measures, as whole runs of new ones and single changed ones with
+  their three marks, in the queue's order of pieces and then by measure. A pending measure that was
+  asked for is left out only if it comes after `limit` items, and `has_more` is true exactly then.
+- Whatever is decided, `was` is the concertmaster's mark from when the section last had the measure
+  settled. Where older data has lost it, it stays missing until they settle it again.
+- Following settles and counts just the pending measures of its passage that `how` picks, with the
+  marks that `how` says, in one revision. It never alters a measure that's settled, and `keep` changes
+  no mark. If it's refused or settles nothing, the bowings stay as they were.
+- The bowings refuse following exactly when it's for violin_1, goes past the end, names an unknown
+  revision, or has a pending measure that wasn't seen. Which code that gets is only tested.
+- A preview gets the refusal that the request would get on the same data, or else the same `reopened`
+  and `settled`, with the present revision. That its route saves nothing is only tested.
+
 **Copies and the queue**
 - A copy offers a page exactly when it's in the library, and the page is settled, unclaimed and not
   done. It accepts a claim on just those pages, or a repeat from the helper who holds a page that's
@@ -188,8 +203,9 @@ is optional. Anyone in an orchestra may read all of it, and may help.
   piece's bowings give it.
 
 **The saved data, whichever route changes it.** These are also checked on every write.
-- A new piece has nothing decided, and only a section's leader changes its bowings, short of removing
-  the piece. A mark that changes always counts as changed for the pages that were copied before.
+- A new piece has nothing decided, and only a section's leader changes its bowings or which marks it
+  last followed, short of removing the piece. A mark that changes always counts as changed for the
+  pages that were copied before.
 - Only a librarian changes an existing orchestra, or its people, pieces or editions, or adds,
   removes, lends or takes back a copy, except that anyone may give up their own seat. No outsider
   changes a copy, and nobody founds an orchestra in another's name.
@@ -225,8 +241,9 @@ and that each of its editions and copies has every one of its measures on a page
 - The privacy proof covers the functions that src/privacy.stet lists, which today are all that read
   the tables for a `GET`. It says nothing of timing, or of what the reply to a member's write shows.
 - The service can't see the paper. It believes a helper who says that a page is done, even by a late
-  repeat of an earlier report at the same revision (see NOTES.md). It learns of a slip, or of a helper
-  who carried on after their claim had ended, only when someone sends the page back.
+  repeat of an earlier report at the same revision, if that had no `idempotency-key`. It learns of a
+  slip, or of a helper who carried on after their claim had ended, only when someone sends the page
+  back.
 
 ## What's only tested
 
@@ -234,7 +251,8 @@ and that each of its editions and copies has every one of its measures on a page
   worked out. That includes the job in a claim's reply, and one copy's status and pages.
 - That the founding key is read from `FOUNDING_KEY`, and reaches no reply, log or file.
 - That ids sort in the order that things were added, which is what breaks the queue's ties.
-- That a copy saved by an earlier version loads, and which of its pages then count as claimed.
+- That a copy saved by an earlier version loads, and which of its pages then count as claimed. Also
+  that its bowings load, and which of their measures then have a `was`.
 - That no route, reading or writing, shows an outsider anything. One test finds each route by itself,
   and another compares the refusals of those that it lists.
 - Requests that overlap, crashes and disk failures, the largest piece, and that a helper who holds
@@ -243,5 +261,5 @@ and that each of its editions and copies has every one of its measures on a page
 The quotas, and that an orchestra keeps a librarian, are checked on every write and tested.
 
 A model with real paper also tests the pages and the jobs, with helpers who give up halfway, changes
-that overtake them, slips that are sent back, and a leader who follows an old reading of the
-concertmaster's marks.
+that overtake them, slips that are sent back, and a leader who types, takes, keeps or matches, even
+from an old reading of the concertmaster's marks.
