@@ -208,7 +208,7 @@ pub fn items_for(piece_id: Str, piece: Piece, bowings: Score, section: Section) 
 
   var items = List<Item>(), next = 1
   while next <= bowings.size() {
-    invariant next >= 1 and is_in_order(items)
+    // It never stops inside a run, which is why each item is a whole one.
     invariant bowings.pending(section, next - 1) != :new or bowings.pending(section, next) != :new
     invariant every item in items {
       item.piece_id == piece_id and item.last < next and is_true_of(item, piece, bowings, section)

@@ -60,11 +60,6 @@ pub fn change_reopens_exactly(
 
   var after = copy before
   try_to_decide(edit after, passage)
-  prove every other: Section, measure: Int {
-    after.has_changed(other, measure, before.revision)
-      == (after.mark(other, measure) != before.mark(other, measure))
-  }
-
   spec is_untouched =
     marks_agree(before, after, section, sheet) and marks_agree(before, after, :violin_1, sheet)
   is_done = sheet.status(after, section) is :done

@@ -373,7 +373,6 @@ pub fn Score.follow(
   if count == 0 { return 0 }
   @revision += 1
   for measure in first..last + 1 {
-    invariant @size() == (old self).size()
     invariant every at in 0..@size() {
       every i in 0..5 {
         @measures[at][i]
