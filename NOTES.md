@@ -1,7 +1,11 @@
 # Notes
 
 ## Open questions about the spec
-None.
+- **Should a correction ever reopen a page?** The ticket on correcting page breaks says that a page
+  keeps its pencil, and that one with a new number is still to be copied. Where a page gains measures,
+  that alone would break rules 1, 9 and 10: no job for that page has had them, so they may lack their
+  marks, or have old ones. The rules win, on just those measures (see "A page that gains measures"
+  below). If helpers can be trusted to follow a job onto the next page, less would need redoing.
 
 ## Rules that must always hold
 1. No copy is called ready while it carries an outdated mark, or lacks a current one.
@@ -23,6 +27,9 @@ None.
 15. A section's list shows exactly its pending measures, up to its limit, and `was` is the mark that
     the section last followed.
 16. A preview changes nothing, and names exactly the pages that the request itself would.
+17. Every copy has exactly its edition's pages. A correction reaches all of that edition's copies or
+    none, and no others.
+18. A correction leaves a page just as it was if its number and measures stay the same.
 
 ## Other rules
 - Anyone can sign up. Without a founding key, anyone who has can found an orchestra. With one, they
@@ -70,17 +77,28 @@ None.
   isn't a decision: no revision changes, and the page counts as claimed exactly if it did before.
 - A report of done from someone who doesn't hold the page changes nothing. It's up to them to send
   the page back if they pencilled on it, and its refusal says so.
-- A report of done names its revision, and not its claim. So if a page is sent back, and its last
-  helper claims it again before the next decision, a late repeat of their earlier report finishes the
-  erasing job, unless that report had an `idempotency-key`.
+- A report of done names its revision, and not its claim. So if a page is sent back or gains measures,
+  and its last helper claims it again before the next decision, a late repeat of their earlier report
+  finishes the new job, unless that report had an `idempotency-key`.
 - A page with old marks counts as never claimed if it was saved before Sheet's version 2, and wasn't
   held or finished then. That data doesn't say whether a helper had given it up.
 - Rehearsals that are past stay at the front of the queue. Ties go by the order in which the pieces
   and their copies were added, and then by page.
 - An edition's pages have to cover every measure, in order. Two pages may share a measure that's
   split between them, and a change to it reopens both.
-- A piece's length and an edition's pages can't be edited. To correct the pages, add a new edition,
-  and add its copies again with `has_old_marks`. An edition can be removed once it has no copies.
+- A piece's length can't be edited. An edition can be removed once it has no copies.
+- A page that gains measures in a correction keeps its work on the rest, but isn't done while one of
+  them has a mark to write or may have one to erase. A page with a new number has gained all of its own.
+- A gained measure is erased if it has changed since a helper first claimed its page, or any page that
+  it gained measures from. It's always erased if one of those came with old marks, was ever sent back,
+  or was first finished under a version that had no corrections, which didn't record either.
+- A helper whose page gains measures can still report the job that they were given, and the page then
+  comes back for what it gained. If they claim it again first, they get a job with all of it. If a
+  correction leaves their page with nothing to do, claiming it again gives an empty job.
+- A measure that a correction takes off a page, and another puts back, counts as gained.
+- A page with a new number counts as never claimed, so `reopened` doesn't name it until it is.
+- A correction that can be read is refused for who sent it, then for an unknown edition, and then for
+  its pages.
 - Removing a piece removes its bowings, editions and copies, even those that are claimed or at home.
   Such a copy can also be removed by itself.
 - Within a piece and a section, each copy has its own label. Comparing them ignores case, white space
