@@ -22,10 +22,18 @@ const before_any_decision: Revision = 0
 // A helper's claim on a page. `revision` is that of the marks that they were given.
 pub data Hold { helper_id: Text, revision: Revision, since: Moment }
 
+// Corrections have given a page measures that none of its finished jobs had, so its pencil says
+// nothing of them. They're all but those from `kept_first` through `kept_last`, which may be none.
+// `is_in_job` says whether the page's latest job has them.
+pub data Gain { kept_first: Size, kept_last: Size, is_in_job: Bool = false }
+
 pub type Sheet {
   pub readonly page: Page,
   pub readonly pencil: Pencil,
   pub readonly hold: Hold? = none,
+  pub readonly gain: Gain? = none,
+  // What `oldest_marks` was when the page was last finished, or last gained measures.
+  pub readonly oldest: Revision? = none,
 }
 
 pub Sheet is store.Row {
@@ -60,12 +68,41 @@ pub fn Sheet.new(page: Page, has_old_marks: Bool) -> Sheet {
 // Whether the page's pencil and its hold date from that revision or before. A page that was ahead
 // of its score would take the next changes for ones that it already had.
 pub fn Sheet.is_within(self, revision: Revision) -> Bool {
-  source = match @pencil {
-    :clean | :old_marks => before_any_decision
+  (@pencil.source() else 0) <= revision
+    and (@hold?.revision else 0) <= revision
+    and (@oldest else 0) <= revision
+}
+
+// ## What may be on the paper
+
+// The revision that its marks date from, or none if it has none.
+fn Pencil.source(self) -> Revision? {
+  match self {
+    :clean => none
+    :old_marks => before_any_decision
     :begun(made) | :copied(made) => made
   }
+}
 
-  source <= revision and (@hold?.revision else source) <= revision
+// The earliest revision whose marks may ever have been on the page, or on the measures listed for
+// it. If those were listed wrongly, nobody knows which of its jobs were done to them.
+pub fn Sheet.oldest_marks(self) -> Revision? {
+  // A page that was finished in older data may have come with old marks.
+  if @pencil is :copied(_) and @oldest is none { return before_any_decision }
+  earlier_of(@oldest, @pencil.source())
+}
+
+fn earlier_of(one: Revision?, other: Revision?) -> Revision? {
+  if one is some(a) and other is some(b) { min(a, b) } else { one else other }
+}
+
+pub fn Sheet.has_gained(self, measure: Int) -> Bool {
+  @gain is some(gain) and not (gain.kept_first <= measure <= gain.kept_last)
+}
+
+// The revision that any pencil over this measure dates from, or none if it's blank.
+pub fn Sheet.source_at(self, measure: Int) -> Revision? {
+  if @has_gained(measure) { @oldest_marks() } else { @pencil.source() }
 }
 
 // ## What a page needs
@@ -79,14 +116,15 @@ pub spec fn Sheet.all_settled(self, bowings: Score, section: Section) -> Bool {
 
 // Whether a measure on the page has changed since pencil was put to it.
 pub spec fn Sheet.any_changed(self, bowings: Score, section: Section) -> Bool {
-  match @pencil {
-    :clean => false
-    :old_marks => any measure in @page.first..=@page.last {
-      bowings.has_changed(section, measure, before_any_decision)
-    }
-    :begun(source) | :copied(source) => any measure in @page.first..=@page.last {
-      bowings.has_changed(section, measure, source)
-    }
+  any measure in @page.first..=@page.last {
+    @source_at(measure) is some(source) and bowings.has_changed(section, measure, source)
+  }
+}
+
+// Whether a helper has finished the page, and no measure that it has gained since has a mark.
+pub spec fn Sheet.all_copied(self, bowings: Score, section: Section) -> Bool {
+  @pencil is :copied(_) and every measure in @page.first..=@page.last {
+    not @has_gained(measure) or (bowings.mark(section, measure) else "") == ""
   }
 }
 
@@ -95,8 +133,9 @@ pub fn Sheet.status(self, bowings: Score, section: Section) -> Status {
   spec is_outdated = @any_changed(bowings, section)
   claim (result is :claimed) == (@hold is not none)
   claim (result is :to_erase) == (is_workable and is_outdated)
-  claim (result is :to_copy) == (is_workable and not is_outdated and @pencil is not :copied(_))
-  claim (result is :done) == (is_workable and not is_outdated and @pencil is :copied(_))
+  claim (result is :to_copy)
+    == (is_workable and not is_outdated and not @all_copied(bowings, section))
+  claim (result is :done) == (is_workable and not is_outdated and @all_copied(bowings, section))
 
   if @hold is not none { :claimed } else { @need(bowings, section) }
 }
@@ -105,16 +144,25 @@ pub fn Sheet.status(self, bowings: Score, section: Section) -> Status {
 fn Sheet.need(self, bowings: Score, section: Section) -> Status {
   if not @is_settled(bowings, section) { return :waiting }
   if @is_outdated(bowings, section) { return :to_erase }
-  if @pencil is :copied(_) { :done } else { :to_copy }
+  if @is_copied(bowings, section) { :done } else { :to_copy }
 }
 
 // Whether the page carries pencil that no longer stands, or that its leader has yet to confirm.
 pub fn Sheet.is_stale(self, bowings: Score, section: Section) -> Bool {
   claim result
-    == (@pencil is not :clean
-      and (@any_changed(bowings, section) or not @all_settled(bowings, section)))
+    == (@any_changed(bowings, section) or any measure in @page.first..=@page.last {
+      @source_at(measure) is not none and not bowings.is_settled(section, measure)
+    })
 
-  @pencil is not :clean and (@is_outdated(bowings, section) or not @is_settled(bowings, section))
+  if @oldest_marks() is none { return false }
+  for measure in @page.first..@page.last + 1 {
+    source = @source_at(measure) else continue
+    if bowings.has_changed(section, measure, source) or not bowings.is_settled(section, measure) {
+      return true
+    }
+  }
+
+  false
 }
 
 // Whether a helper has claimed the page at any time, whatever came of it.
@@ -160,11 +208,19 @@ fn Sheet.is_outdated(self, bowings: Score, section: Section) -> Bool {
 }
 
 fn Sheet.must_erase(self, bowings: Score, section: Section, measure: Int) -> Bool {
-  match @pencil {
-    :clean => false
-    :old_marks => bowings.has_changed(section, measure, before_any_decision)
-    :begun(source) | :copied(source) => bowings.has_changed(section, measure, source)
+  @source_at(measure) is some(source) and bowings.has_changed(section, measure, source)
+}
+
+fn Sheet.is_copied(self, bowings: Score, section: Section) -> Bool {
+  claim result == @all_copied(bowings, section)
+
+  if @pencil is not :copied(_) { return false }
+  if @gain is none { return true }
+  for measure in @page.first..@page.last + 1 {
+    if @has_gained(measure) and (bowings.mark(section, measure) else "") != "" { return false }
   }
+
+  true
 }
 
 // ## Working on a page
@@ -183,11 +239,11 @@ pub type Refusal =
   | other_revision
   | in_use
 
-// Whether the page is settled and needs work, and nobody else holds it.
+// Whether the page is settled, and either this helper holds it, or it's free and needs work.
 pub spec fn Sheet.is_open_to(self, helper_id: Str, bowings: Score, section: Section) -> Bool {
   (@hold?.helper_id else helper_id) == helper_id
     and @all_settled(bowings, section)
-    and (@pencil is not :copied(_) or @any_changed(bowings, section))
+    and (@hold is not none or not @all_copied(bowings, section) or @any_changed(bowings, section))
 }
 
 // Claims the page. A helper who already holds it gets the job again, with the latest marks.
@@ -204,7 +260,11 @@ pub fn Sheet.start(
     @hold == Hold { helper_id, revision: bowings.revision, since: now }
   }
 
-  claim @page == old @page
+  claim @page == old @page and @oldest == old @oldest
+  claim if succeeds {
+    @gain == (old @gain).map(gain => Gain { ..gain, is_in_job: true })
+  }
+
   claim if succeeds {
     @pencil == match old @pencil {
       :clean => :begun(bowings.revision)
@@ -226,32 +286,37 @@ pub fn Sheet.start(
     every item in result.write { bowings.mark(section, item.measure) == item.mark }
   }
 
-  // They're given every mark on the page, or if it was copied before, every one that has changed.
+  // They're given every mark on the page, or if it was copied before, every one that has changed
+  // or that it has gained.
   claim if succeeds {
     every measure: Measure {
       result.write.any(item => item.measure == measure)
         == (@page.first <= measure <= @page.last
           and bowings.mark(section, measure) != ""
-          and (old @pencil is not :copied(_) or result.erase.has(measure)))
+          and (old @pencil is not :copied(_) or result.erase.has(measure) or @has_gained(measure)))
     }
   }
 
   if @hold is some(held) and held.helper_id != helper_id { fail Refusal.held_by_another }
   match @need(bowings, section) {
     :waiting => fail Refusal.not_settled
-    :done => fail Refusal.already_done
+    // A correction may take away all the work on a page that's held.
+    :done if @hold is none => fail Refusal.already_done
     else => {}
   }
 
   measures = @page.measures()
   erase = measures.filter(measure => @must_erase(bowings, section, measure))
-  write = bowings.marks_on(section, if @pencil is :copied(_) { erase } else { measures })
+  write = bowings.marks_on(section, measures.filter(measure => {
+    @pencil is not :copied(_) or @has_gained(measure) or @must_erase(bowings, section, measure)
+  }))
 
   // The helper may give up halfway, so from here on the page can't be taken for clean, and any
   // old marks may still be there.
   if @pencil is :clean { @pencil = :begun(bowings.revision) }
   if @pencil is :old_marks { @pencil = :begun(before_any_decision) }
   @hold = Hold { helper_id, revision: bowings.revision, since: now }
+  if edit @gain is some(gain) { gain.is_in_job = true }
   Job { erase, write }
 }
 
@@ -266,9 +331,16 @@ pub fn Sheet.finish(edit self, helper_id: Str, revision: Revision) {
     @pencil == :copied(revision) and @hold is none and @page == old @page
   }
 
+  // The helper gets no credit for measures that the page gained after they were given their job.
+  claim if succeeds {
+    @gain == if (old @gain)?.is_in_job == true { none } else { old @gain }
+  }
+
   held = @hold else fail Refusal.not_held
   if held.helper_id != helper_id { fail Refusal.held_by_another }
   if held.revision != revision { fail Refusal.other_revision }
+  if @gain?.is_in_job == true { @gain = none }
+  @oldest = @oldest_marks()
   @pencil = :copied(revision)
   @hold = none
 }
@@ -295,3 +367,45 @@ pub fn Sheet.send_back(edit self) {
 
 // Whether it's like a page that came with old marks, and that nobody has finished yet.
 pub spec fn Sheet.has_unknown_marks(self) -> Bool { @pencil is :old_marks | :begun(0) }
+
+// ## Correcting its measures
+//
+// `earlier` is all of the copy's pages, as they were before the correction.
+
+// A page whose number is new to the copy.
+pub fn Sheet.inserted(page: Page, earlier: [Sheet]) -> Sheet {
+  Sheet {
+    page,
+    pencil: :clean,
+    gain: Gain { kept_first: 1, kept_last: 0 },
+    oldest: oldest_among(earlier, page.first, page.last),
+  }
+}
+
+// The same page of the copy, with other measures.
+pub fn Sheet.corrected(self, page: Page, earlier: [Sheet]) -> Sheet {
+  if page == @page { return self }
+
+  kept_first = max(@gain?.kept_first else @page.first, page.first)
+  kept_last = min(@gain?.kept_last else @page.last, page.last)
+  if @page.first <= page.first and page.last <= @page.last {
+    return Sheet { ..self, page, gain: @gain.map(gain => Gain { ..gain, kept_first, kept_last }) }
+  }
+
+  at_start = oldest_among(earlier, page.first, min(page.last, @page.first - 1))
+  at_end = oldest_among(earlier, max(page.first, @page.last + 1), page.last)
+  oldest = earlier_of(@oldest_marks(), earlier_of(at_start, at_end))
+  Sheet { ..self, page, gain: Gain { kept_first, kept_last }, oldest }
+}
+
+// The oldest marks of the pages that have any of the measures from `first` through `last`.
+fn oldest_among(sheets: [Sheet], first: Int, last: Int) -> Revision? {
+  var oldest: Revision? = none
+  for sheet in sheets {
+    if max(first, sheet.page.first) <= min(last, sheet.page.last) {
+      oldest = earlier_of(oldest, sheet.oldest_marks())
+    }
+  }
+
+  oldest
+}

@@ -104,3 +104,81 @@ test "after the concertmaster's change, another section's page waits for its own
   bowings.decide(:viola, 1, [mark], seen: 3)
   expect sheet.status(bowings, :viola) == if mark == "up" { :done } else { :to_erase }
 }
+
+// ## Corrections
+
+fn Sheet.moved_to(self, first: Measure, last: Measure, others: [Sheet] = []) -> Sheet {
+  @corrected(Page { number: 1, first, last }, others)
+}
+
+test "a finished page stays done if it only loses measures, or gains blank ones" {
+  bowings = settled_score()
+  sheet = copied_sheet(bowings).moved_to(each(1, 3), each(3, 4, 5), [sheet_of(5, 6)])
+  expect sheet.status(bowings, :violin_1) == :done and not sheet.is_stale(bowings, :violin_1)
+}
+
+test "a finished page that gains a mark needs just that mark" {
+  bowings = settled_score()
+  var sheet = copied_sheet(bowings).moved_to(1, 6, [sheet_of(5, 6)])
+  expect sheet.status(bowings, :violin_1) == :to_copy and not sheet.is_stale(bowings, :violin_1)
+  expect sheet.moved_to(1, 4).status(bowings, :violin_1) == :done
+
+  expect sheet.start_as("bo", bowings) == "erase [], write 6 up"
+  sheet.finish("bo", 1)
+  expect sheet.status(bowings, :violin_1) == :done
+}
+
+test "a helper gets no credit for what their page has gained, unless they claim it again" {
+  bowings = settled_score()
+  var sheet = sheet_of(1, 4)
+  _ = sheet.start_as("ann", bowings)
+  sheet = sheet.moved_to(1, 6, [sheet_of(5, 6)])
+  if each(false, true) {
+    expect sheet.start_as("ann", bowings) == "erase [], write 2 down; 4 up; 6 up"
+  } else {
+    sheet.finish("ann", 1)
+    expect sheet.start_as("ann", bowings) == "erase [], write 6 up"
+  }
+
+  sheet.finish("ann", 1)
+  expect sheet.status(bowings, :violin_1) == :done
+}
+
+test "a helper whose work has moved to another page gets an empty job" {
+  var bowings = settled_score(), sheet = copied_sheet(bowings)
+  bowings.decide(:violin_1, 4, ["down"], seen: 0)
+  _ = sheet.start_as("ann", bowings)
+  sheet = sheet.moved_to(1, 3)
+  expect sheet.start_as("ann", bowings) == "erase [], write "
+}
+
+test "a mark that was pencilled for another page is erased once it changes" {
+  var bowings = settled_score()
+  others = [copied_sheet(bowings), sheet_of(5, 6)]
+  var sheet = each(
+    sheet_of(5, 6).moved_to(4, 6, others),
+    Sheet.inserted(Page { number: 2, first: 4, last: 6 }, others),
+  )
+  expect sheet.status(bowings, :violin_1) == :to_copy and not sheet.is_stale(bowings, :violin_1)
+
+  bowings.decide(:violin_1, 4, [""], seen: 0)
+  expect sheet.is_stale(bowings, :violin_1) and not sheet.was_claimed()
+  expect sheet.start_as("bo", bowings) == "erase [4], write 6 up"
+}
+
+test "measures from a page that had old marks, or was sent back, are erased even if it was finished" {
+  bowings = settled_score()
+  is_hired = each(false, true)
+  var other = sheet_of(5, 6, has_old_marks: is_hired)
+  if not is_hired { other.send_back() }
+  if each(false, true) {
+    _ = other.start_as("ann", bowings)
+    other.finish("ann", 1)
+  }
+
+  var grown = copied_sheet(bowings).moved_to(1, 6, [other])
+  var inserted = Sheet.inserted(Page { number: 2, first: 5, last: 6 }, [other])
+  expect grown.is_stale(bowings, :violin_1) and inserted.is_stale(Score(6), :violin_1)
+  expect grown.start_as("bo", bowings) == "erase [5, 6], write 6 up"
+  expect inserted.start_as("bo", bowings) == "erase [5, 6], write 6 up"
+}
