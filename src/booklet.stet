@@ -272,3 +272,17 @@ pub fn Booklet.take_back(edit self) {
 
   @borrower = none
 }
+
+// ## Correcting its pages
+
+// Gives the copy its edition's corrected pages. A page is known by its number.
+pub fn Booklet.correct(edit self, printed: Edition) {
+  @sheets = printed.pages.map(page => carried_over(page, @sheets))
+}
+
+fn carried_over(page: Page, earlier: [Sheet]) -> Sheet {
+  match earlier.first_where(it => it.page.number == page.number) {
+    some(sheet) => sheet.corrected(page, earlier)
+    none => Sheet.inserted(page, earlier)
+  }
+}

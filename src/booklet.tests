@@ -1,5 +1,6 @@
 // Compares the score and the copies with a model that keeps flags where they keep revisions. The
 // model also has real paper, on which the helpers do just what their jobs tell them.
+import ./edition { Pages }
 import ./score { How, Mark, Measure, Pending }
 import ./sheet { Status }
 
@@ -8,7 +9,7 @@ const measure_count = 6
 
 type Bar = Int where 1 <= it <= measure_count
 type Stroke = unmarked | down | up
-type PageIndex = Int where 0 <= it < 8  // Four copies have two pages each.
+type PageIndex = Int where 0 <= it < 16  // Four copies have up to four pages each. It wraps around.
 type Helper = ann | bo
 
 type Step =
@@ -23,6 +24,10 @@ type Step =
   | send_back(PageIndex, slip: Bar)
   | catch_up
   | lend_or_return(PageIndex)
+  | correct(PageIndex, breaks: List<Break>, did_work_stray: Bool)
+
+// A page ends with that measure. The next may begin with it too, and may skip a number.
+data Break { after: Bar, is_split: Bool, skips_number: Bool }
 
 data ModelPage {
   booklet_at: Size,
@@ -32,12 +37,30 @@ data ModelPage {
   is_touched: Bool = false,  // by anyone, including whoever had the copy before
   was_claimed: Bool = false,
   is_copied: Bool = false,
-  is_outdated: Bool = false,
+  outdated: Set<Int> = Set(),  // the measures that have changed under its pencil
+  gained: Set<Int> = Set(),    // by corrections, since the last job that was finished
+  // The piece's measures that have changed since anyone first touched this page, or one that it
+  // gained measures from. It's none if nobody has.
+  doubtful: Set<Int>? = none,
   is_sent_back: Bool = false,  // since it was last finished
   held: ModelClaim? = none,
 }
 
-data ModelClaim { helper: Helper, job: Job, revision: Revision, is_overtaken: Bool = false }
+data ModelClaim {
+  helper: Helper,
+  job: Job,
+  revision: Revision,
+  overtaken: Set<Int> = Set(),
+  is_outgrown: Bool = false,
+}
+
+fn all_bars() -> Set<Int> { Set.of([1, 2, 3, 4, 5, 6]) }
+
+fn ModelPage.distrust(edit self) {
+  @is_touched = true
+  @outdated = all_bars()
+  @doubtful = all_bars()
+}
 
 type World {
   bowings: Score = Score(measure_count),
@@ -48,6 +71,7 @@ type World {
   followed: Map<Int, Text> = Map(),  // the concertmaster's mark when the violas last settled a bar
   pages: List<ModelPage> = [],
   at_home: Set<Size> = Set(),
+  hired: Set<Size> = Set(),
   last_read: Reading = Reading {},
 }
 
@@ -77,8 +101,8 @@ fn World.add_copy(edit self, section: Section, end: Measure, next: Measure, has_
     var model = ModelPage { booklet_at: @booklets.size, section, page }
     if has_old_marks {
       model.paper[page.last] = "another orchestra's"
-      model.is_touched = true
-      model.is_outdated = true
+      model.distrust()
+      @hired.add(@booklets.size)
     }
 
     @pages.push(model)
@@ -99,9 +123,23 @@ fn World.is_settled(self, model: ModelPage) -> Bool {
   model.bars().all(bar => @settled.has((model.section, bar)))
 }
 
+fn ModelPage.is_outdated(self) -> Bool {
+  @bars()
+    .any(bar => if @gained.has(bar) { @doubtful?.has(bar) == true } else { @outdated.has(bar) })
+}
+
+fn World.is_stale(self, model: ModelPage) -> Bool {
+  model.is_outdated() or model.bars().any(bar => {
+    is_touched = if model.gained.has(bar) { model.doubtful is not none } else { model.is_touched }
+    is_touched and not @settled.has((model.section, bar))
+  })
+}
+
 fn World.need(self, model: ModelPage) -> Status {
   if not @is_settled(model) { return :waiting }
-  if model.is_outdated { :to_erase } else if model.is_copied { :done } else { :to_copy }
+  if model.is_outdated() { return :to_erase }
+  lacks_mark = model.gained.any(bar => @marks.get((model.section, bar)) != "")
+  if model.is_copied and not lacks_mark { :done } else { :to_copy }
 }
 
 fn World.status(self, model: ModelPage) -> Status {
@@ -131,16 +169,19 @@ fn World.check(self) {
     models = @pages.filter(model => model.booklet_at == at)
     statuses = booklet.sheets.map(sheet => sheet.status(@bowings, booklet.section))
     expect statuses == models.map(model => @status(model))
+    expect booklet.sheets.map(sheet => sheet.page) == models.map(model => model.page)
+    for model in models {
+      if @status(model) is :done { expect @has_right_marks(model) }
+    }
 
     standing = booklet.standing(@bowings)
     expect (standing is :ready) == statuses.all(status => status is :done)
-    expect (standing is :stale)
-      == models.any(model => model.is_outdated or (model.is_touched and not @is_settled(model)))
+    expect (standing is :stale) == models.any(model => @is_stale(model))
     if standing is :ready { expect models.all(model => @has_right_marks(model)) }
 
     open = models.filter(model => @status(model) is :to_copy | :to_erase and not @at_home.has(at))
     expect booklet.offers(@bowings).map(offer => (offer.page, offer.task is :erasing))
-      == open.map(model => (model.page, model.is_outdated))
+      == open.map(model => (model.page, model.is_outdated()))
   }
 }
 
@@ -149,7 +190,7 @@ fn World.check_reopened(self, section: Section, changed: [Int]) {
   for model in @pages {
     is_followed = section == model.section or section is :violin_1
     is_changed = is_followed and model.bars().any(bar => changed.has(bar))
-    sheet = @booklets[model.booklet_at].sheet(model.page.number) else panic("each has both pages")
+    sheet = @booklets[model.booklet_at].sheet(model.page.number) else panic("it has that page")
     expect sheet.is_reopened(@bowings, model.section, since: @bowings.revision - 1)
       == (model.was_claimed and is_changed)
   }
@@ -218,10 +259,10 @@ fn World.settle(edit self, section: Section, marks: [(Int, Text)]) {
     }
 
     for edit model in @pages {
-      if model.section == section and model.is_touched and model.bars().has(bar) {
-        model.is_outdated = true
-        if edit model.held is some(held) { held.is_overtaken = true }
-      }
+      if model.section != section { continue }
+      if model.is_touched { model.outdated.add(bar) }
+      if edit model.doubtful is some(bars) { bars.add(bar) }
+      if edit model.held is some(held) { held.overtaken.add(bar) }
     }
   }
 }
@@ -235,9 +276,11 @@ fn World.start(edit self, index: PageIndex, helper: Helper) {
   }
 
   is_free = (model.held?.helper else helper) == helper and not @at_home.has(model.booklet_at)
-  expect (job is not none) == (is_free and @need(model) is :to_copy | :to_erase)
+  has_job = @need(model) is :to_copy | :to_erase or (model.held is not none and @is_settled(model))
+  expect (job is not none) == (is_free and has_job)
 
   if job is some(given) {
+    expect given.write.all(item => model.bars().has(item.measure))
     if model.is_sent_back {
       expect given.erase.map(bar => Int(bar)) == model.bars()
       expect given.write.map(item => Int(item.measure))
@@ -247,6 +290,7 @@ fn World.start(edit self, index: PageIndex, helper: Helper) {
     @pages[index].held = ModelClaim { helper, job: given, revision: @bowings.revision }
     @pages[index].is_touched = true
     @pages[index].was_claimed = true
+    if model.doubtful is none { @pages[index].doubtful = Set() }
   }
 }
 
@@ -255,7 +299,6 @@ fn World.start(edit self, index: PageIndex, helper: Helper) {
 fn ModelPage.work(edit self, job: Job, strokes: Int) {
   for bar in job.erase.first_items(strokes) { _ = @paper.swap_remove(bar) }
   for item in job.write.first_items(max(strokes - job.erase.size, 0)) {
-    expect @bars().has(item.measure)
     is_clear = (@paper.get(item.measure) else item.mark) == item.mark
     @paper[item.measure] = if is_clear { item.mark } else { "illegible" }
   }
@@ -267,7 +310,8 @@ fn World.finish(edit self, index: PageIndex) {
   model.work(held.job, strokes: 2 * measure_count)
   model.is_copied = true
   model.is_sent_back = false
-  model.is_outdated = held.is_overtaken
+  model.outdated = held.overtaken
+  if not held.is_outgrown { model.gained = Set() }
   @booklets[model.booklet_at].finish(model.page.number, held.helper.name, held.revision)
 }
 
@@ -289,8 +333,7 @@ fn World.send_back(edit self, index: PageIndex, slip: Bar) {
   }
 
   if model.bars().has(slip) { model.paper[slip] = "a slip" }
-  model.is_touched = true
-  model.is_outdated = true
+  model.distrust()
   model.is_sent_back = true
   booklet.send_back(model.page.number)
 }
@@ -304,6 +347,55 @@ fn World.lend_or_return(edit self, at: Size) {
   } else {
     @at_home.add(at)
     @booklets[at].lend("Ines")
+  }
+}
+
+fn pages_with(breaks: [Break]) -> List<Page> {
+  var pages = List<Page>(), next = Page { number: 1, first: 1, last: measure_count }
+  for cut in breaks.first_items(3).sorted_by(it => it.after) {
+    if not (next.first <= cut.after < measure_count) { continue }
+    pages.push(Page { ..next, last: cut.after })
+    next.number += if cut.skips_number { 2 } else { 1 }
+    next.first = if cut.is_split { cut.after } else { cut.after + 1 }
+  }
+
+  pages + [next]
+}
+
+// A measure that was listed on the wrong page has what that page's helpers did to it, if their work
+// strayed onto the page where it really is. Otherwise it has what the copy came with.
+fn World.correct(edit self, at: Size, pages: Pages, did_work_stray: Bool) {
+  var earlier = @pages.filter(model => model.booklet_at == at)
+  for edit model in earlier {
+    if copy model.held is some(held) { model.work(held.job, strokes: 2) }
+  }
+
+  section = @booklets[at].section
+  @pages.retain(model => model.booklet_at != at)
+  for page in pages {
+    known = earlier.first_where(it => it.page.number == page.number)
+    var model = ModelPage { ..(known else ModelPage { booklet_at: at, section, page }), page }
+    bars = model.bars()
+    model.gained.retain(bar => bars.has(bar))
+    for bar in bars.filter(it => known?.bars().has(it) != true) {
+      model.gained.add(bar)
+      if edit model.held is some(held) { held.is_outgrown = true }
+      _ = model.paper.swap_remove(bar)
+      if @hired.has(at) { model.paper[bar] = "another orchestra's" }
+
+      for giver in earlier.filter(it => it.bars().has(bar)) {
+        if giver.doubtful is some(more) { model.doubtful = more.union(model.doubtful else Set()) }
+        if did_work_stray and giver.paper.get(bar) is some(mark) { model.paper[bar] = mark }
+      }
+    }
+
+    @pages.push(model)
+  }
+
+  before = copy @booklets[at]
+  @booklets[at].correct(Edition("Urtext", section, pages, measure_count))
+  for sheet in before.sheets {
+    if pages.has(sheet.page) { expect @booklets[at].sheets.has(sheet) }
   }
 }
 
@@ -332,16 +424,18 @@ fn World.take_step(edit self, step: Step) {
         @read_lead(),
       )
     }
-    :start(index, helper) => @start(index, helper)
-    :finish(index) => @finish(index)
-    :give_up(index, strokes_made) => @give_up(index, strokes_made % 6)
-    :send_back(index, slip) => @send_back(index, slip)
+    :start(index, helper) => @start(index % @pages.size, helper)
+    :finish(index) => @finish(index % @pages.size)
+    :give_up(index, strokes_made) => @give_up(index % @pages.size, strokes_made % 6)
+    :send_back(index, slip) => @send_back(index % @pages.size, slip)
     :catch_up => for index in 0..@pages.size {
       @finish(index)
       @start(index, :ann)
       @finish(index)
     }
-    :lend_or_return(index) => @lend_or_return(@pages[index].booklet_at)
+    :lend_or_return(index) => @lend_or_return(index % @booklets.size)
+    :correct(index, breaks, did_work_stray) =>
+      @correct(index % @booklets.size, pages_with(breaks), did_work_stray)
   }
 
   @check()
