@@ -290,6 +290,28 @@ pub fn State.add_edition(
   @editions.insert(viewer.key_in(piece_id, edition_id), printed)
 }
 
+// Gives the edition and each of its copies these pages, and returns the edition.
+pub fn State.correct_edition(
+  edit self,
+  viewer: Viewer,
+  piece_id: Str,
+  edition_id: Str,
+  pages: Pages,
+) -> Edition {
+  viewer.must_be_librarian()
+  was = @edition(viewer, piece_id, edition_id)
+  if pages == was.pages { return was }
+
+  printed = Edition(was.name, was.section, pages, @piece(viewer, piece_id).measures)
+  edition_key = viewer.key_in(piece_id, edition_id)
+  @editions.put(edition_key, printed)
+  for key in @booklets.all_with_key(it => it.edition, edition_key).keys() {
+    _ = @booklets.update(key, booklet => booklet.correct(printed))
+  }
+
+  printed
+}
+
 pub fn State.remove_edition(edit self, viewer: Viewer, piece_id: Str, edition_id: Str) {
   viewer.must_be_librarian()
   _ = @edition(viewer, piece_id, edition_id)

@@ -34,6 +34,30 @@ fn keep_piece_rules(before: State, after: State, edit tx: Tx) {
   kept_fresh = tx.keeps_rule("a new copy has its edition's pages, untouched", copies_start_fresh)
   proved require kept_fresh
 
+  // Either a copy or its edition could be changed without the other.
+  copies_match = after.booklets.all_changes(before.booklets, (key, old_copy, new_copy) => {
+    match (old_copy, new_copy) {
+      (some(was), some(now)) => all_pages(was, now, (earlier, later) => later.page == earlier.page)
+        or (after.editions.get((key.0, key.1, now.edition_id)) is some(printed)
+          and has_pages_of(now, printed))
+      else => true
+    }
+  })
+    and after.editions.all_changes(before.editions, (key, old_edition, new_edition) => {
+      match (old_edition, new_edition) {
+        (some(was), some(now)) => now.name == was.name
+          and now.section == was.section
+          and after.booklets
+            .all_with_key(it => it.edition, key)
+            .values()
+            .all(booklet => has_pages_of(booklet, now))
+        else => true
+      }
+    })
+
+  kept_match = tx.keeps_rule("an edition and its copies are corrected together", copies_match)
+  proved require kept_match
+
   scores_carry_on = after.scores.all_changes(before.scores, (key, old_score, new_score) => {
     match (old_score, new_score) {
       (some(earlier), some(later)) => later.carries_on_from(earlier)
@@ -59,10 +83,13 @@ fn keep_piece_rules(before: State, after: State, edit tx: Tx) {
   }
 }
 
+fn has_pages_of(booklet: Booklet, printed: Edition) -> Bool {
+  booklet.sheets.size == printed.pages.size
+    and every at, sheet in booklet.sheets { sheet.page == printed.pages[at] }
+}
+
 fn is_fresh_from(booklet: Booklet, printed: Edition) -> Bool {
   booklet.section == printed.section
-    and booklet.sheets.size == printed.pages.size
-    and every at, sheet in booklet.sheets {
-      sheet.page == printed.pages[at] and sheet.pencil is :clean | :old_marks and sheet.hold is none
-    }
+    and has_pages_of(booklet, printed)
+    and booklet.sheets.all(sheet => sheet.pencil is :clean | :old_marks and sheet.hold is none)
 }

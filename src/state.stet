@@ -8,11 +8,11 @@ import server/http { SignedIn }
 import server/saved_state { Tx }
 import server/store
 import ./booklet { Booklet }
-import ./edition { Edition }
+import ./edition { Edition, Pages }
 import ./founding { Invitation }
 import ./name { label_key, Name }
 import ./score { Choice, Measure, Revision, Score, Section }
-import ./sheet { Sheet }
+import ./sheet { Gain, Sheet }
 
 pub data Orchestra { name: Name, founder_id: Text }
 

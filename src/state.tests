@@ -179,20 +179,24 @@ fn held_by_helper() -> State {
   state
 }
 
-test "a copy keeps its pages" {
-  halves: List<Page> = [
-    Page { number: 1, first: 1, last: 1 },
-    Page { number: 2, first: 2, last: 2 },
-  ]
-  (edition_id, printed) = each(
-    ("other", one_page_edition()),
-    ("e", Edition("Urtext", :viola, [Page { number: 1, first: 1, last: 2 }], 2)),
-    ("e", Edition("Urtext", :violin_1, [Page { number: 1, first: 1, last: 1 }], 1)),
-    ("e", Edition("Urtext", :violin_1, halves, 2)),
+const pages_rule = "a copy keeps its pages, or its work through a correction"
+const together_rule = "an edition and its copies are corrected together"
+
+const halves: List<Page> = [
+  Page { number: 1, first: 1, last: 1 },
+  Page { number: 2, first: 2, last: 2 },
+]
+
+test "a copy keeps its pages while its edition does" {
+  (edition_id, printed, rule) = each(
+    ("other", one_page_edition(), pages_rule),
+    ("e", Edition("Urtext", :viola, [Page { number: 1, first: 1, last: 2 }], 2), pages_rule),
+    ("e", Edition("Urtext", :violin_1, [Page { number: 1, first: 1, last: 1 }], 1), together_rule),
+    ("e", Edition("Urtext", :violin_1, halves, 2), together_rule),
   )
   other = Booklet("Desk 1", edition_id, printed, has_old_marks: false)
   expect verdict(sample_state(), "librarian", state => state.booklets.put(("o", "p", "c"), other))
-    == "a copy keeps its pages"
+    == rule
 }
 
 test "only a librarian lends or labels a copy" {
@@ -316,6 +320,87 @@ test "a page that's sent back wasn't held, and counts as claimed exactly if it d
     state.claim_page(person, state.sample_score())
     state.edit_copy(it => it.release(_ => true))
     state.edit_copy(it => it.send_back(1))
+  }) == pencil_rule
+}
+
+// ## Corrections
+
+fn State.correct_to(edit self, pages: Pages, edition_id: Str = "e") {
+  _ = @correct_edition(@viewer("librarian", "o"), "p", edition_id, pages)
+}
+
+fn halved_edition() -> Edition { Edition("Urtext", :violin_1, halves, 2) }
+
+test "only a librarian corrects an edition, which reaches all of its copies and no others" {
+  var sample = held_by_helper()
+  twin: InPiece = ("o", "p", "twin")
+  other: InPiece = ("o", "p", "other")
+  sample.booklets.insert(twin, booklet_called("Desk 2"))
+  sample.editions.insert(("o", "p", "f"), one_page_edition())
+  sample.booklets.insert(other, Booklet("Spare", "f", one_page_edition(), has_old_marks: false))
+
+  person = each("librarian", "violist", "helper", "outsider")
+  expect (verdict(sample, person, state => state.correct_to(halves)) == "allowed")
+    == (person == "librarian")
+  expect verdict(sample, "librarian", state => {
+    state.correct_to(halves)
+    state.booklets.put(twin, booklet_called("Desk 2"))
+  }) == together_rule
+
+  expect verdict(sample, "librarian", state => {
+    state.correct_to(halves)
+    _ = state.booklets.update(other, booklet => booklet.correct(halved_edition()))
+  }) == together_rule
+}
+
+test "an edition keeps its name and its section" {
+  pages = one_page_edition().pages
+  other = each(Edition("Peters", :violin_1, pages, 2), Edition("Urtext", :viola, pages, 2))
+  expect verdict(sample_state(), "librarian", state => state.editions.put(("o", "p", "e"), other))
+    == together_rule
+}
+
+test "a correction neither does any work nor undoes it" {
+  bowings = sample_state().sample_score()
+  slip = each("ends a claim", "finishes a page", "claims a new page", "starts afresh")
+  expect verdict(held_by_helper(), "librarian", state => {
+    state.correct_to(halves)
+    state.edit_copy(booklet => match slip {
+      "ends a claim" => booklet.release(_ => true)
+      "finishes a page" => booklet.finish(1, "helper", 1)
+      "claims a new page" => { _ = booklet.start(2, bowings, "librarian", Moment.epoch()) }
+      else => booklet = Booklet("Desk 1", "e", halved_edition(), has_old_marks: false)
+    })
+  }) == pages_rule
+}
+
+test "a correction leaves a page alone if its number and measures stay the same" {
+  var sample = sample_state()
+  sample.correct_to(halves)
+  renumbered: Pages = [halves[0], Page { number: 3, first: 2, last: 2 }]
+  expect verdict(sample, "librarian", state => state.correct_to(renumbered)) == "allowed"
+
+  // Page 1 ends up as it was listed, but having lost its measure and gained it again.
+  expect verdict(sample, "librarian", state => {
+    state.correct_to([Page { number: 3, first: 1, last: 2 }])
+    state.correct_to(renumbered)
+  }) == pages_rule
+}
+
+test "what a page has gained is forgotten only when a job that has it is finished" {
+  var sample = sample_state()
+  bowings = sample.sample_score()
+  sample.correct_to(halves)
+  sample.claim_page("helper", bowings)
+  sample.correct_to(one_page_edition().pages)
+  expect verdict(sample, "helper", state => state.claim_page("helper", bowings)) == "allowed"
+  expect verdict(sample, "helper", state => state.edit_copy(it => it.finish(1, "helper", 1)))
+    == "allowed"
+
+  is_finished = each(false, true)
+  expect verdict(sample, if is_finished { "helper" } else { "violist" }, state => {
+    state.claim_page("helper", bowings)
+    if is_finished { state.edit_copy(it => it.finish(1, "helper", 1)) }
   }) == pencil_rule
 }
 

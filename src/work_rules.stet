@@ -10,7 +10,8 @@ fn keep_work_rules(before: State, after: State, edit tx: Tx) {
   all_hold = edits_keep(WorkRule.all, before, after, tx.user_id)
 
   keeps_pages = all_hold or edits_keep([:pages], before, after, tx.user_id)
-  kept_pages = tx.keeps_rule("a copy keeps its pages", keeps_pages)
+  kept_pages =
+    tx.keeps_rule("a copy keeps its pages, or its work through a correction", keeps_pages)
   proved require kept_pages
 
   librarians_lend = all_hold or edits_keep([:loans], before, after, tx.user_id)
@@ -34,7 +35,10 @@ fn keep_work_rules(before: State, after: State, edit tx: Tx) {
 fn edits_keep(rules: [WorkRule], before: State, after: State, person_id: Str) -> Bool {
   after.booklets.all_changes(before.booklets, (key, old_copy, new_copy) => {
     match (old_copy, new_copy) {
-      (some(was), some(now)) => rules.all(rule => rule.allows(before, person_id, key, was, now))
+      (some(was), some(now)) => {
+        is_corrected = not all_pages(was, now, (earlier, later) => later.page == earlier.page)
+        rules.all(rule => rule.allows(before, person_id, key, was, now, is_corrected))
+      }
       else => true
     }
   })
@@ -48,11 +52,17 @@ fn WorkRule.allows(
   key: InPiece,
   was: Booklet,
   now: Booklet,
+  is_corrected: Bool,
 ) -> Bool {
   match self {
-    :pages => has_same_pages(was, now)
+    :pages => now.edition_id == was.edition_id
+      and now.section == was.section
+      and (not is_corrected
+        or (before.is_librarian(person_id, key.0) and carries_work_over(was, now)))
     :loans => (now.borrower == was.borrower and now.label == was.label)
       or before.is_librarian(person_id, key.0)
+    // A correction does no work, as the rule on pages has tested.
+    :claims | :holds | :pencil if is_corrected => true
     :claims => all_pages(was, now, (earlier, later) => {
       if later.hold is none or later.hold == earlier.hold { return true }
       before.scores.read(
@@ -67,7 +77,8 @@ fn WorkRule.allows(
         (earlier, later) => later.hold == earlier.hold or is_free_for(earlier, person_id),
       )
     :pencil => all_pages(was, now, (earlier, later) => {
-      is_pencil_earned(earlier, later, person_id) or is_sent_back(earlier, later)
+      (is_pencil_earned(earlier, later, person_id) or is_sent_back(earlier, later))
+        and is_gain_earned(earlier, later, person_id)
     })
   }
 }
@@ -78,10 +89,15 @@ fn all_pages(was: Booklet, now: Booklet, rule: fn(Sheet, Sheet) -> Bool) -> Bool
     and every at, sheet in now.sheets { rule(was.sheets[at], sheet) }
 }
 
-fn has_same_pages(was: Booklet, now: Booklet) -> Bool {
-  now.edition_id == was.edition_id
-    and now.section == was.section
-    and all_pages(was, now, (earlier, later) => later.page == earlier.page)
+// A page keeps its pencil and its claim, and a new one has neither.
+fn carries_work_over(was: Booklet, now: Booklet) -> Bool {
+  now.sheets.all(later => {
+    match was.sheets.first_where(it => it.page.number == later.page.number) {
+      some(earlier) if earlier.page == later.page => later == earlier
+      some(earlier) => later.pencil == earlier.pencil and later.hold == earlier.hold
+      none => later.pencil is :clean and later.hold is none
+    }
+  })
 }
 
 fn is_free_for(sheet: Sheet, person_id: Str) -> Bool {
@@ -110,6 +126,20 @@ fn is_pencil_earned(was: Sheet, now: Sheet, person_id: Str) -> Bool {
       and now.hold is none
     else => false
   }
+}
+
+// What a page has gained goes into a job when it's claimed, and is its own once that's finished.
+fn is_gain_earned(was: Sheet, now: Sheet, person_id: Str) -> Bool {
+  if now.gain == was.gain { return true }
+  gain = was.gain else return false
+  if now.gain is some(given) {
+    return given == Gain { ..gain, is_in_job: true } and now.hold?.helper_id == person_id
+  }
+
+  gain.is_in_job
+    and was.hold?.helper_id == person_id
+    and now.hold is none
+    and now.pencil is :copied(_)
 }
 
 // A page that nobody holds can be marked for erasing throughout. It counts as claimed if it did.
