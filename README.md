@@ -95,6 +95,7 @@ is optional. Anyone in an orchestra may read all of it, and may help.
 | `POST`, `GET O/pieces` | librarian adds | `{title, first_rehearsal, measures}` |
 | `PATCH`, `DELETE P` | librarian | `{title?, first_rehearsal?}` |
 | `POST`, `GET P/editions`, `DELETE P/editions/:id` | librarian changes | `{name, section, pages: [{number, first, last}]}` |
+| `PATCH P/editions/:id` | librarian | `{pages}`, the whole corrected list. Every copy of the edition gets them at once |
 | `POST P/copies`, `DELETE C` | librarian | `{edition_id, label, has_old_marks?}` |
 | `PUT`, `DELETE C/loan` | librarian | `{borrower}`. The copy goes home, or comes back |
 | `GET P/bowings/:section` | | The `revision`, the `marks`, and the passages that are `unsettled` |

@@ -70,6 +70,15 @@ pub fn Band.add_edition(self, piece: Str, section: Str, page_ends: [Int]) -> Rep
 
 data SentPage is json.Json { number: Int, first: Int, last: Int }
 
+// Each page is its number, first measure and last measure.
+pub fn page_list(pages: [(Int, Int, Int)]) -> Text {
+  json.encode(pages.map(((number, first, last)) => SentPage { number, first, last }))
+}
+
+pub fn correct(person: TestClient, piece: Str, edition_id: Str, pages: [(Int, Int, Int)]) -> Reply {
+  person.patch("{piece}/editions/{edition_id}", "\{\"pages\":{page_list(pages)}}")
+}
+
 // Adds a copy, in an edition of its own, and returns its path.
 pub fn Band.add_copy(
   self,
@@ -80,6 +89,16 @@ pub fn Band.add_copy(
   has_old_marks: Bool = false,
 ) -> Text {
   edition_id = @add_edition(piece, section, page_ends).text_at("id")
+  @add_copy_of(piece, edition_id, label, has_old_marks)
+}
+
+pub fn Band.add_copy_of(
+  self,
+  piece: Str,
+  edition_id: Str,
+  label: Str,
+  has_old_marks: Bool = false,
+) -> Text {
   body = json.object()
     .put("edition_id", edition_id)
     .put("label", label)
@@ -93,6 +112,15 @@ pub fn Band.statuses(self, copy_path: Str) -> Text {
   shown = @librarian.get(copy_path)
   pages = List.filled_by(shown.int_at("pages.size"), i => shown.text_at("pages.{i}.status"))
   "{shown.text_at("status")}: {pages.join(" ")}"
+}
+
+// Each of a copy's pages, as its number, first measure and last measure.
+pub fn Band.pages(self, copy_path: Str) -> List<(Int, Int, Int)> {
+  shown = @helper.get(copy_path)
+  List.filled_by(shown.int_at("pages.size"), i => {
+    page = "pages.{i}"
+    (shown.int_at("{page}.number"), shown.int_at("{page}.first"), shown.int_at("{page}.last"))
+  })
 }
 
 // The labels of the copies that are stale.

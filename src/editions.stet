@@ -11,6 +11,7 @@ import ./state { database }
 pub fn add_routes(edit router: http.Router<Text>) {
   router.write("POST /orchestras/:orchestra_id/pieces/:piece_id/editions", add)
   router.read("GET /orchestras/:orchestra_id/pieces/:piece_id/editions", list)
+  router.write("PATCH /orchestras/:orchestra_id/pieces/:piece_id/editions/:edition_id", correct)
   router.write("DELETE /orchestras/:orchestra_id/pieces/:piece_id/editions/:edition_id", remove)
 }
 
@@ -39,6 +40,28 @@ fn add(
     id = tx.new_id()
     state.add_edition(viewer, piece_id, id, printed)
     Created(edition_view(id, printed)).respond()
+  })
+}
+
+data Correction is Json { pages: Pages }
+
+fn correct(
+  caller: SignedIn<Text>,
+  request: Request,
+  orchestra_id: Str,
+  piece_id: Str,
+  edition_id: Str,
+  correction: Correction,
+) -> Response {
+  database.write(request, caller, (state, tx) => {
+    viewer = state.writer(tx, orchestra_id)
+    printed = state.correct_edition(
+      viewer, piece_id, edition_id, correction.pages,
+    ) catch Flaw(flaw) {
+      fail explained(flaw)
+    }
+
+    http.json_of(200, edition_view(edition_id, printed))
   })
 }
 

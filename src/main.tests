@@ -8,8 +8,8 @@ import server/scenarios {
   stored_rows,
 }
 import ./clients {
-  claim_page, decide, finish_page, follow, following, new_band, previewed, refusal, send_back,
-  sign_up,
+  claim_page, correct, decide, finish_page, follow, following, new_band, page_list, previewed,
+  refusal, send_back, sign_up,
 }
 import ./score { Section }
 
@@ -985,6 +985,164 @@ test "a leader never takes a change that they haven't seen, however the two requ
   })
 }
 
+test "a librarian corrects an edition's pages, and the helpers' work carries over" {
+  with_server(() => {
+    band = new_band("a")
+    (lib, lead, ann, bo) = (band.librarian, band.concertmaster, band.helper, band.new_helper("bo"))
+    suite = band.add_piece("Suite", measures: 30)
+    [peters, other] = ["Peters", "Other"].map(name => {
+      pages = page_list([(1, 1, 10), (2, 11, 22), (3, 23, 30)])
+      body = "\{\"name\":\"{name}\",\"section\":\"violin_1\",\"pages\":{pages}}"
+      lib.post("{suite}/editions", body).text_at("id")
+    }) else panic("there are two")
+
+    desk_1 = band.add_copy_of(suite, peters, "Desk 1")
+    desk_2 = band.add_copy_of(suite, peters, "Desk 2")
+    spare = band.add_copy_of(suite, other, "Spare")
+    _ = decide(lead, suite, "violin_1", 1, 20, [(2, "down"), (15, "up")])
+    band.copy_pages(desk_1, [1])
+    expect lib.put("{desk_1}/loan", `{"borrower":"Ines"}`).status() == 204
+    expect claim_page(bo, desk_2, 1).status() == 200
+
+    // A break moves between two untouched pages.
+    tens: List<(Int, Int, Int)> = [(1, 1, 10), (2, 11, 20), (3, 21, 30)]
+    corrected = correct(lib, suite, peters, tens)
+    expect corrected.status() == 200
+    expect corrected.body
+      == "\{\"id\":\"{peters}\",\"name\":\"Peters\",\"section\":\"violin_1\",\"pages\":{page_list(tens)}}"
+    kill()
+    start([])
+    expect ann.get("{suite}/editions").json_at("editions.0") == corrected.body
+    expect band.pages(desk_1) == tens and band.pages(desk_2) == tens
+    expect band.statuses(desk_1) == "unfinished: done to_copy waiting"
+    expect ann.get(desk_1).text_at("borrower") == "Ines"
+    expect band.statuses(desk_2) == "unfinished: claimed to_copy waiting"
+    expect ann.get(desk_2).text_at("pages.0.claimed_by") == "bo"
+    expect band.pages(spare)[1] == (2, 11, 22)
+    expect band.statuses(spare) == "unfinished: to_copy waiting waiting"
+    expect band.queue() == ["copying Suite Desk 2 p2", "copying Suite Spare p1"]
+    expect ann.get("{suite}/bowings/violin_1").int_at("revision") == 1
+
+    // The jobs and the decisions go by the corrected pages.
+    expect finish_page(bo, desk_2, 1, 1).text_at("page_status") == "done"
+    expect claim_page(bo, desk_2, 2).body
+      == `{"revision":1,"erase":[],"write":[{"measure":15,"mark":"up"}]}`
+    expect finish_page(bo, desk_2, 2, 1).status() == 200
+    expect reopened(decide(lead, suite, "violin_1", 21, 30, [(21, "slur")])) == []
+    expect reopened(decide(lead, suite, "violin_1", 21, 21, [(21, "tied")])) == []
+    expect band.statuses(desk_2) == "unfinished: done done to_copy"
+
+    // A page is split, and joined again.
+    split = tens[..2] + [(3, 21, 25), (5, 26, 30)]
+    expect correct(lib, suite, peters, split).status() == 200
+    expect band.statuses(desk_2) == "unfinished: done done to_copy to_copy"
+    expect band.pages(band.add_copy_of(suite, peters, "Desk 3")) == split
+    expect correct(lib, suite, peters, tens).status() == 200
+    expect claim_page(ann, desk_2, 5).status() == 404
+    tied = `[{"measure":21,"mark":"tied"}]`
+    job = claim_page(ann, desk_2, 3)
+    expect job.json_at("erase") == "[]" and job.json_at("write") == tied
+    expect finish_page(ann, desk_2, 3, 3).text_at("copy_status") == "ready"
+    unchanged = stored_rows("editions") + stored_rows("booklets") + stored_rows("scores")
+    expect correct(lib, suite, peters, tens).body == corrected.body
+    expect stored_rows("editions") + stored_rows("booklets") + stored_rows("scores") == unchanged
+    expect ann.get("{suite}/bowings/violin_1").int_at("revision") == 3
+
+    // Old marks are erased from the measures that a page gains.
+    hired = band.add_copy_of(suite, other, "Hired", has_old_marks: true)
+    expect correct(lib, suite, other, tens).status() == 200
+    expect band.stale_copies() == ["Hired"]
+    erasing = claim_page(ann, hired, 3)
+    expect erasing.json_at("erase") == "[21,22,23,24,25,26,27,28,29,30]"
+    expect erasing.json_at("write") == tied
+
+    // A refusal changes nothing.
+    saved = stored_rows("editions") + stored_rows("booklets")
+    expect refusal(correct(lib, suite, peters, [(1, 1, 10), (2, 12, 30)])) == "400 broken_run"
+    expect refusal(correct(lib, suite, peters, [(1, 1, 29)])) == "400 wrong_end"
+    expect refusal(correct(lib, suite, peters, [(2, 1, 10), (1, 11, 30)])) == "400 out_of_order"
+    for body in [
+      Text(`{}`),
+      `{"pages":[]}`,
+      "\{\"section\":\"viola\",\"pages\":{page_list(split)}}",
+    ] {
+      expect lib.patch("{suite}/editions/{peters}", body).status() == 400
+    }
+
+    for pages in [split, tens] {
+      expect refusal(correct(lead, suite, peters, pages)) == "403 not_librarian"
+    }
+
+    expect correct(lib, suite, "unknown", split).status() == 404
+    outsider = sign_up("outsider")
+    told = correct(outsider, suite, peters, split)
+    of_none = correct(outsider, suite.replace(band.path, "/orchestras/none"), peters, split)
+    expect told.status() == 404 and told.body == of_none.body
+    expect stored_rows("editions") + stored_rows("booklets") == saved
+    expect band.pages(desk_2) == tens and band.statuses(desk_2) == "ready: done done done"
+  })
+}
+
+test "a ready copy isn't ready while a page has gained a mark, and a dropped page's claim ends" {
+  with_server(() => {
+    band = new_band("a")
+    piece = band.add_piece("Suite")
+    id = band.add_edition(piece, "violin_1", [4, 8, 12]).text_at("id")
+    (desk_1, desk_2) =
+      (band.add_copy_of(piece, id, "Desk 1"), band.add_copy_of(piece, id, "Desk 2"))
+    _ = decide(band.concertmaster, piece, "violin_1", 1, 12, [(2, "down"), (5, "up")])
+    band.copy_pages(desk_1, [1, 2, 3])
+    _ = claim_page(band.helper, desk_2, 3)
+
+    // Page 1 gains a mark, and page 2 gains only measures that have none.
+    expect correct(band.librarian, piece, id, [(1, 1, 5), (2, 6, 12)]).status() == 200
+    kill()
+    start([])
+    expect band.statuses(desk_1) == "unfinished: to_copy done"
+    expect claim_page(band.helper, desk_1, 1).body
+      == `{"revision":1,"erase":[],"write":[{"measure":5,"mark":"up"}]}`
+    expect finish_page(band.helper, desk_1, 1, 1).text_at("copy_status") == "ready"
+    expect band.helper.get("{band.path}/claims").int_at("claims.size") == 0
+    expect finish_page(band.helper, desk_2, 3, 1).status() == 404
+    expect reopened(decide(band.concertmaster, piece, "violin_1", 5, 5)) == ["Desk 1 [1]"]
+  })
+}
+
+test "whatever fails while a correction overlaps other work, it reaches every copy or none" {
+  set_time_limit(5m)
+  with_server(() => {
+    band = new_band("a")
+    piece = band.add_piece("Suite")
+    id = band.add_edition(piece, "violin_1", [4, 12]).text_at("id")
+    desk = band.add_copy_of(piece, id, "Desk 1")
+    _ = decide(band.concertmaster, piece, "violin_1", 1, 12, [(5, "up")])
+    _ = claim_page(band.helper, desk, 1)
+
+    new_copy = json.object().put("edition_id", id).put("label", "Desk 2").finish()
+    replies = simulate(() => tasks.map_index(3, i => match i {
+      0 => correct(band.librarian, piece, id, [(1, 1, 6), (2, 7, 12)])
+      1 => finish_page(band.helper, desk, 1, 1)
+      else => band.librarian.post("{piece}/copies", new_copy)
+    }))
+
+    // A request that got no reply may have been saved, or may not.
+    pages = band.helper.get("{piece}/editions").json_at("editions.0.pages")
+    is_corrected = pages != page_list([(1, 1, 4), (2, 5, 12)])
+    is_finished = band.helper.get("{band.path}/claims").int_at("claims.size") == 0
+    if replies[0].end is :status(200) { expect is_corrected }
+    if replies[1].end is :status(200) { expect is_finished }
+
+    copies = band.helper.get("{band.path}/copies")
+    for i in 0..copies.int_at("copies.size") {
+      expect page_list(band.pages("{piece}/copies/{copies.text_at("copies.{i}.id")}")) == pages
+    }
+
+    // The helper's job didn't have the mark at 5.
+    first = if not is_finished { "claimed" } else if is_corrected { "to_copy" } else { "done" }
+    expect band.statuses(desk) == "unfinished: {first} to_copy"
+  })
+}
+
 // What a client is told by each route about a piece, or about its edition or its copy.
 fn told_of_piece(client: TestClient, piece: Str, edition_id: Str, copy_id: Str) -> List<Text> {
   (pieces, piece_id) = piece.cut_last('/')
@@ -1004,6 +1162,7 @@ fn told_of_piece(client: TestClient, piece: Str, edition_id: Str, copy_id: Str) 
       "{piece}/editions",
       "\{\"name\":\"Urtext\",\"section\":\"bass\",\"pages\":{pages}}",
     ),
+    correct(client, piece, edition_id, [(1, 1, 3)]),
     client.delete("{piece}/editions/{edition_id}"),
     client.post(
       "{piece}/copies",
@@ -1106,6 +1265,9 @@ fn set_up_customer(name: Str) -> Customer {
   _ = band.helper.delete("{desks[0]}/pages/2/claim")
   _ = claim_page(band.librarian, desks[0], 2)
   _ = claim_page(spare, desks[0], 3)
+  edition_id = band.helper.get(desks[0]).text_at("edition_id")
+  expect correct(band.librarian, piece, edition_id, [(1, 1, 3), (2, 4, 9), (3, 10, 12)]).status()
+    == 200
   _ = band.librarian.put("{desks[1]}/loan", json.object().put("borrower", name).finish())
 
   Customer {

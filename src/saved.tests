@@ -4,6 +4,7 @@ import codec
 import json
 import time
 import ./booklet { Booklet }
+import ./edition { Edition, Page, Pages }
 import ./pending
 import ./score { MarkedMeasure, Score }
 import ./state { Piece }
@@ -51,6 +52,18 @@ test "a page saved at version 1 with old marks counts as claimed if it was held 
   bowings.decide(:violin_1, 1, List.filled(8, "up"), seen: 0)
   expect booklet.sheets.map(sheet => sheet.is_reopened(bowings, :violin_1, since: 1))
     == [false, false, true, true]
+}
+
+// Page 4 was finished, and that row doesn't say what the copy came with.
+test "an older copy keeps its work through a correction, and erases what its pages gain" {
+  bowings = saved_score()
+  var booklet = hired_copy()
+  kept = booklet.sheets[..3].map(sheet => sheet.page)
+  split: List<Page> = [Page { number: 4, first: 7, last: 7 }, Page { number: 5, first: 8, last: 8 }]
+  booklet.correct(Edition("Urtext", :violin_1, Pages(kept + split), 8))
+  expect booklet.sheets.map(sheet => sheet.status(bowings, :violin_1))
+    == [:to_erase, :to_erase, :claimed, :done, :to_erase]
+  expect booklet.start(5, bowings, "ann", Moment.epoch()).erase == [8]
 }
 
 // The row of a score of 12 measures, from before a decision had `was`. The concertmaster and then
