@@ -232,6 +232,8 @@ pub spec fn Booklet.has_only_lost_claims(self, earlier: Booklet) -> Bool {
   @differs_only_in_work(earlier) and every at, was in earlier.sheets {
     @sheets[at].page == was.page
       and @sheets[at].pencil == was.pencil
+      and @sheets[at].gain == was.gain
+      and @sheets[at].oldest == was.oldest
       and (@sheets[at].hold is none or @sheets[at].hold == was.hold)
   }
 }
@@ -275,12 +277,35 @@ pub fn Booklet.take_back(edit self) {
 
 // ## Correcting its pages
 
+// Whether it's the same copy, in the same place, with that edition's pages and the work that it
+// had.
+pub spec fn Booklet.is_correction_of(self, earlier: Booklet, printed: Edition) -> Bool {
+  @label == earlier.label
+    and @edition_id == earlier.edition_id
+    and @section == earlier.section
+    and @borrower == earlier.borrower
+    and @sheets.size == printed.pages.size
+    and every at, sheet in @sheets {
+      sheet.page == printed.pages[at] and sheet.carries_on_from(earlier.sheets)
+    }
+}
+
 // Gives the copy its edition's corrected pages. A page is known by its number.
 pub fn Booklet.correct(edit self, printed: Edition) {
+  claim @is_correction_of(old self, printed)
+  claim every at, page in printed.pages { @sheets[at] == carried_over(page, old @sheets) }
+
+  proof numbers_rise(self)
   @sheets = printed.pages.map(page => carried_over(page, @sheets))
 }
 
 fn carried_over(page: Page, earlier: [Sheet]) -> Sheet {
+  proved require every later in 0..earlier.size {
+    every i in 0..later { earlier[i].page.number < earlier[later].page.number }
+  }
+
+  claim result.page == page and result.carries_on_from(earlier)
+
   match earlier.first_where(it => it.page.number == page.number) {
     some(sheet) => sheet.corrected(page, earlier)
     none => Sheet.inserted(page, earlier)

@@ -298,14 +298,53 @@ pub fn State.correct_edition(
   edition_id: Str,
   pages: Pages,
 ) -> Edition {
-  viewer.must_be_librarian()
-  was = @edition(viewer, piece_id, edition_id)
-  if pages == was.pages { return was }
+  spec target = viewer.key_in(piece_id, edition_id)
+  claim if succeeds {
+    (old @editions).row(target) is some(before)
+      and result.name == before.name
+      and result.section == before.section
+      and result.pages == pages
+      and @editions.row(target) == result
+  }
 
-  printed = Edition(was.name, was.section, pages, @piece(viewer, piece_id).measures)
-  edition_key = viewer.key_in(piece_id, edition_id)
-  @editions.put(edition_key, printed)
-  for key in @booklets.all_with_key(it => it.edition, edition_key).keys() {
+  claim @editions.differs_only_at(old @editions, target)
+  claim identical(self, State { ..old self, editions: @editions, booklets: @booklets })
+
+  // It reaches all of that edition's copies and no others, or else it changes nothing.
+  spec is_change = succeeds and (old @editions).row(target)?.pages != pages
+  claim is_change or identical(self, old self)
+  claim if succeeds {
+    every key: InPiece {
+      match ((old @booklets).row(key), @booklets.row(key)) {
+        (some(was), some(now)) => if is_change and edition_key(key, was) == target {
+          now.is_correction_of(was, result)
+        } else {
+          now == was
+        }
+        (was, now) => was is none and now is none
+      }
+    }
+  }
+
+  viewer.must_be_librarian()
+  listed = @edition(viewer, piece_id, edition_id)
+  if pages == listed.pages { return listed }
+
+  printed = Edition(listed.name, listed.section, pages, @piece(viewer, piece_id).measures)
+  @editions.put(viewer.key_in(piece_id, edition_id), printed)
+  keys = @booklets.all_with_key(it => it.edition, viewer.key_in(piece_id, edition_id)).keys()
+  for at, key in keys {
+    invariant every other: InPiece {
+      match ((old @booklets).row(other), @booklets.row(other)) {
+        (some(was), some(now)) => if any i in 0..at { keys[i] == other } {
+          now.is_correction_of(was, printed)
+        } else {
+          now == was
+        }
+        (was, now) => was is none and now is none
+      }
+    }
+
     _ = @booklets.update(key, booklet => booklet.correct(printed))
   }
 

@@ -20,7 +20,18 @@ pub spec fn State.is_valid(self) -> Bool {
     }
 }
 
-pub proof fn new_state_is_valid() { claim State {}.is_valid() }
+// Whether every copy has exactly its edition's pages.
+pub spec fn State.copies_match_editions(self) -> Bool {
+  every key: InPiece {
+    if @booklets.row(key) is some(booklet) {
+      @editions.row(edition_key(key, booklet)) is some(printed) and has_pages_of(booklet, printed)
+    }
+  }
+}
+
+pub proof fn new_state_is_valid() {
+  claim State {}.is_valid() and State {}.copies_match_editions()
+}
 
 fn keep_piece_rules(before: State, after: State, edit tx: Tx) {
   copies_start_fresh = after.booklets.all_changes(before.booklets, (key, old_copy, new_copy) => {
@@ -80,6 +91,7 @@ fn keep_piece_rules(before: State, after: State, edit tx: Tx) {
   if not tx.skips_proof {
     proved require if before.is_valid() { after.is_valid() }
     proved require if before.is_valid() { none_is_ahead }
+    proved require if before.copies_match_editions() { after.copies_match_editions() }
   }
 }
 

@@ -2,7 +2,7 @@
 // happen to a page with the server's own code, so that its claim covers every such story.
 import ./edition { Page }
 import ./score { Choice, Mark, Measure, Pending, Revision, Score, Section }
-import ./sheet { Job, Sheet }
+import ./sheet { Job, reaches_back_to, Sheet }
 
 // What a leader sends, whether they type the marks or follow the concertmaster's.
 pub data Passage { section: Section, choice: Choice, seen: Revision }
@@ -10,6 +10,10 @@ pub data Passage { section: Section, choice: Choice, seen: Revision }
 // A passage that's refused changes nothing.
 fn try_to_decide(edit bowings: Score, passage: Passage) {
   _ = bowings.apply(passage.section, passage.choice, passage.seen) catch _ {}
+}
+
+fn has_measure(sheet: Sheet, measure: Int) -> Bool {
+  sheet.page.first <= measure <= sheet.page.last
 }
 
 spec fn marks_agree(one: Score, other: Score, section: Section, sheet: Sheet) -> Bool {
@@ -68,6 +72,31 @@ pub fn change_reopens_exactly(
   proof_only(is_done == is_untouched and is_stale != is_done and is_reported != is_done)
 }
 
+// A correction reopens a done page only for a measure that it gains, and which has a mark, isn't
+// settled, or may have pencil on it that has to go.
+pub fn correction_keeps_finished_work(
+  sheet: Sheet,
+  section: Section,
+  bowings: Score,
+  page: Page,
+  earlier: [Sheet],
+) -> ProofOnly<Bool> {
+  require sheet.status(bowings, section) is :done
+  claim result
+
+  after = sheet.corrected(page, earlier)
+  spec gains_no_work = every measure in page.first..=page.last {
+    (has_measure(sheet, measure) and not sheet.has_gained(measure))
+      or (bowings.is_settled(section, measure)
+        and bowings.mark(section, measure) == ""
+        and not bowings.has_changed(section, measure, after.oldest_marks() else 0))
+  }
+
+  spec only_loses = sheet.page.first <= page.first and page.last <= sheet.page.last
+  is_done = after.status(bowings, section) is :done
+  proof_only(is_done == gains_no_work and (is_done or not only_loses))
+}
+
 // ## What a leader is told is left to do
 
 // A measure is pending exactly when it isn't settled, and a decision on it would be accepted.
@@ -120,6 +149,12 @@ pub type Event =
   | finish(helper_id: Text, revision: Revision)
   | give_up
   | send_back
+  | correct(page: Page, earlier: List<Sheet>)
+
+// Whether a saved copy could have had these pages, and an edition could have that one.
+fn is_possible(page: Page, earlier: [Sheet], bowings: Score) -> Bool {
+  page.first <= page.last and earlier.all(it => it.is_within(bowings.revision))
+}
 
 // What a helper has done, as the replies to them would tell it.
 type Work = claimed(Job) | finished | sent_back | neither
@@ -139,6 +174,9 @@ fn play(edit sheet: Sheet, section: Section, edit bowings: Score, event: Event) 
     :send_back => {
       sheet.send_back() catch _ { return :neither }
       return :sent_back
+    }
+    :correct(page, earlier) => if is_possible(page, earlier, bowings) {
+      sheet = sheet.corrected(page, earlier)
     }
   }
 
@@ -211,15 +249,14 @@ fn is_stale_until_erased(
   proved require sheet.has_unknown_marks() and sheet.hold is none
   claim result
 
-  page = copy sheet.page
   var job_erases_all = false
   for event in events {
     // Only a finished job gets rid of the marks, and that ends the story.
-    invariant sheet.has_unknown_marks()
+    invariant sheet.has_unknown_marks() and sheet.page.first <= sheet.page.last
     invariant job_erases_all or sheet.hold is none
 
     match play(edit sheet, section, edit bowings, event) {
-      :claimed(job) => job_erases_all = page.measures().all(measure => job.erase.has(measure))
+      :claimed(job) => job_erases_all = sheet.page.measures().all(measure => job.erase.has(measure))
       :finished => return proof_only(job_erases_all)
       :sent_back | :neither => {}
     }
@@ -263,11 +300,44 @@ spec fn Spot.shows(self, mark: Str?) -> Bool {
 
 // Whoever holds the page may use the eraser or the pencil at any time, as their job tells them.
 // Anyone may `spoil` it at any time, by a slip or by pencilling in an old job.
-pub type Act = event(Event) | erase | write | spoil
+//
+// With `move`, a correction finds that the measure is on another page, and the story goes on with
+// that one. It has a `receiver` unless its number is new. The measure has what this page's helpers
+// did to it if their work strayed there, and otherwise what the copy came with.
+pub type Act =
+  | event(Event)
+  | erase
+  | write
+  | spoil
+  | move(receiver: Sheet?, page: Page, earlier: List<Sheet>, did_work_stray: Bool)
+
+fn moved(
+  giver: Sheet,
+  measure: Measure,
+  bowings: Score,
+  receiver: Sheet?,
+  page: Page,
+  earlier: [Sheet],
+) -> Sheet? {
+  claim if result is some(taker) {
+    taker.is_within(bowings.revision)
+      and has_measure(taker, measure)
+      and taker.has_gained(measure)
+      and taker.gain?.is_in_job == false
+      and reaches_back_to(taker.oldest_marks(), giver.oldest_marks())
+  }
+
+  if not (is_possible(page, earlier, bowings) and earlier.has(giver)) { return none }
+  if not (has_measure(giver, measure) and page.first <= measure <= page.last) { return none }
+  known = receiver else return Sheet.inserted(page, earlier)
+  if not earlier.has(known) or has_measure(known, measure) { return none }
+  known.corrected(page, earlier)
+}
 
 // If a page is called done, each of its measures has the leader's present mark on paper, and no
 // other. Helpers may stop anywhere in a job, but one who reports it as done has done all of it.
-// A page that's been spoiled is only right again if it's sent back afterward.
+// A page that's been spoiled is only right again if it's sent back afterward. The measure may be
+// listed on its page from the start, or only after a correction.
 pub fn done_page_has_the_right_marks(
   page: Page,
   has_old_marks: Bool,
@@ -276,12 +346,15 @@ pub fn done_page_has_the_right_marks(
   take bowings: Score,
   acts: [Act],
 ) -> ProofOnly<Bool> {
-  require page.first <= measure <= page.last
   claim result
 
   var sheet = Sheet(page, has_old_marks), strokes = Strokes {}, is_spoiled = false
-  var spot: Spot = if has_old_marks { :illegible } else { :blank }
+  untouched: Spot = if has_old_marks { :illegible } else { :blank }
+  var spot = copy untouched
   for act in acts {
+    invariant sheet.is_within(bowings.revision)
+    invariant not has_old_marks or sheet.oldest_marks() == 0
+    invariant is_spoiled or is_no_older(sheet, bowings, section, measure, spot)
     invariant is_spoiled or is_on_paper(sheet, bowings, section, measure, spot)
     invariant is_spoiled or is_in_hand(sheet, bowings, section, measure, strokes)
 
@@ -298,11 +371,31 @@ pub fn done_page_has_the_right_marks(
         spot = :illegible
         is_spoiled = true
       }
+      :move(receiver, corrected, earlier, did_work_stray) => {
+        sheet = moved(sheet, measure, bowings, receiver, corrected, earlier) else continue
+        strokes = Strokes {}
+        if not did_work_stray { spot = untouched }
+      }
     }
   }
 
-  is_done = sheet.status(bowings, section) is :done
+  is_done = has_measure(sheet, measure) and sheet.status(bowings, section) is :done
   proof_only(not is_done or is_spoiled or spot.shows(bowings.mark(section, measure)))
+}
+
+// What a page's oldest marks say about the paper, whether or not it lists the measure.
+spec fn is_no_older(
+  sheet: Sheet,
+  bowings: Score,
+  section: Section,
+  measure: Measure,
+  spot: Spot,
+) -> Bool {
+  oldest = sheet.oldest_marks() else return spot is :blank
+  oldest == 0
+    or spot is :blank
+    or spot.shows(bowings.mark(section, measure))
+    or bowings.has_changed(section, measure, oldest)
 }
 
 // What a page's pencil says about the paper.
@@ -313,6 +406,7 @@ spec fn is_on_paper(
   measure: Measure,
   spot: Spot,
 ) -> Bool {
+  if not has_measure(sheet, measure) or sheet.has_gained(measure) { return true }
   is_right = spot.shows(bowings.mark(section, measure))
   match sheet.pencil {
     :clean => spot is :blank
@@ -333,14 +427,20 @@ spec fn is_in_hand(
   strokes: Strokes,
 ) -> Bool {
   held = sheet.hold else return true
-  source = match sheet.pencil {
-    :clean | :old_marks => return false
-    :begun(revision) | :copied(revision) => revision
+  mark = bowings.mark(section, measure)
+  is_gained = sheet.has_gained(measure)
+
+  // The job isn't known to have the measure, but writes nothing wrong there.
+  if not has_measure(sheet, measure) or (is_gained and sheet.gain?.is_in_job == false) {
+    return strokes.writes is none
+      or (reaches_back_to(sheet.oldest_marks(), held.revision)
+        and (strokes.writes == mark or bowings.has_changed(section, measure, held.revision)))
   }
 
-  mark = bowings.mark(section, measure)
+  if sheet.pencil is :clean | :old_marks { return false }
+  source = sheet.source_at(measure) else return false
   is_changed = bowings.has_changed(section, measure, source)
-  must_write = mark != "" and (is_changed or sheet.pencil is :begun(_))
+  must_write = mark != "" and (is_changed or is_gained or sheet.pencil is :begun(_))
   source <= held.revision <= bowings.revision
     and (bowings.has_changed(section, measure, held.revision)
       or (mark is not none

@@ -372,8 +372,32 @@ pub spec fn Sheet.has_unknown_marks(self) -> Bool { @pencil is :old_marks | :beg
 //
 // `earlier` is all of the copy's pages, as they were before the correction.
 
+// Whether the page has the pencil and the claim of the earlier one with its number, or neither if
+// there's none. If its measures are the same too, so is everything else.
+pub spec fn Sheet.carries_on_from(self, earlier: [Sheet]) -> Bool {
+  (every was in earlier {
+    if was.page.number == @page.number {
+      @pencil == was.pencil and @hold == was.hold and (@page != was.page or self == was)
+    }
+  })
+    and ((any was in earlier { was.page.number == @page.number })
+      or (@pencil is :clean and @hold is none))
+    and (@oldest is none or any was in earlier { (@oldest else 0) <= was.latest() })
+}
+
+// The latest revision that its pencil names.
+pub spec fn Sheet.latest(self) -> Int { max(@oldest else 0, @pencil.source() else 0) }
+
+// Whether pencil that dates from `source` allows for marks as old as `oldest`. None means no marks.
+pub spec fn reaches_back_to(source: Revision?, oldest: Revision?) -> Bool {
+  oldest is none or (source is some(own) and own <= (oldest else 0))
+}
+
 // A page whose number is new to the copy.
 pub fn Sheet.inserted(page: Page, earlier: [Sheet]) -> Sheet {
+  claim result.page == page and result.pencil is :clean and result.hold is none
+  claim every measure: Int { result.has_gained(measure) }
+
   Sheet {
     page,
     pencil: :clean,
@@ -384,10 +408,17 @@ pub fn Sheet.inserted(page: Page, earlier: [Sheet]) -> Sheet {
 
 // The same page of the copy, with other measures.
 pub fn Sheet.corrected(self, page: Page, earlier: [Sheet]) -> Sheet {
+  claim result.page == page and result.pencil == @pencil and result.hold == @hold
+  claim if page == @page { result == self }
+  claim every measure in page.first..=page.last {
+    result.has_gained(measure)
+      == (@has_gained(measure) or not (@page.first <= measure <= @page.last))
+  }
+
   if page == @page { return self }
 
-  kept_first = max(@gain?.kept_first else @page.first, page.first)
-  kept_last = min(@gain?.kept_last else @page.last, page.last)
+  kept_first = max(max(@page.first, page.first), @gain?.kept_first else page.first)
+  kept_last = min(min(@page.last, page.last), @gain?.kept_last else page.last)
   if @page.first <= page.first and page.last <= @page.last {
     return Sheet { ..self, page, gain: @gain.map(gain => Gain { ..gain, kept_first, kept_last }) }
   }
@@ -400,12 +431,22 @@ pub fn Sheet.corrected(self, page: Page, earlier: [Sheet]) -> Sheet {
 
 // The oldest marks of the pages that have any of the measures from `first` through `last`.
 fn oldest_among(sheets: [Sheet], first: Int, last: Int) -> Revision? {
+  claim every sheet in sheets {
+    not sheet.overlaps(first, last) or reaches_back_to(result, sheet.oldest_marks())
+  }
+
+  claim result is none or any sheet in sheets {
+    sheet.overlaps(first, last) and result == sheet.oldest_marks()
+  }
+
   var oldest: Revision? = none
   for sheet in sheets {
-    if max(first, sheet.page.first) <= min(last, sheet.page.last) {
-      oldest = earlier_of(oldest, sheet.oldest_marks())
-    }
+    if sheet.overlaps(first, last) { oldest = earlier_of(oldest, sheet.oldest_marks()) }
   }
 
   oldest
+}
+
+fn Sheet.overlaps(self, first: Int, last: Int) -> Bool {
+  max(first, @page.first) <= min(last, @page.last)
 }

@@ -58,6 +58,10 @@ pub BookletIndexes is store.Indexes<InPiece, Booklet> {
         == ((old @helper).has(entry) or (entry.0 == key.0 and booklet.is_held_by(entry.1)))
     }
 
+    claim every entry: InPiece {
+      @edition.has(entry) == ((old @edition).has(entry) or entry == edition_key(key, booklet))
+    }
+
     claim every entry: (Text, Text, Text, Text) {
       @label.has(entry) == ((old @label).has(entry) or entry == label_in_section(key, booklet))
     }
@@ -71,6 +75,10 @@ pub BookletIndexes is store.Indexes<InPiece, Booklet> {
     // Older data may have two copies under one key, and wouldn't open if this were unique.
     @label.add(label_in_section(key, booklet))
   }
+}
+
+spec fn edition_key(key: InPiece, booklet: Booklet) -> InPiece {
+  (key.0, key.1, booklet.edition_id)
 }
 
 fn label_in_section(key: InPiece, booklet: Booklet) -> (Text, Text, Text, Text) {
