@@ -89,9 +89,9 @@
 - A piece's length can't be edited. An edition can be removed once it has no copies.
 - A page that gains measures in a correction keeps its work on the rest, but isn't done while one of
   them has a mark to write or may have one to erase. A page with a new number has gained all of its own.
-- A gained measure is erased if it has changed since a helper first claimed its page, or any page that
-  it gained measures from. It's always erased if one of those came with old marks, was ever sent back,
-  or was first finished under a version that had no corrections, which didn't record either.
+- A gained measure is erased if it was decided or changed after a helper first claimed its page, or any
+  page that its page has gained measures from. It's always erased if one of those came with old marks or
+  was ever sent back, or was finished before the server had corrections, since older data doesn't say.
 - A helper whose page gains measures can still report the job that they were given, and the page then
   comes back for what it gained. If they claim it again first, they get a job with all of it. If a
   correction leaves their page with nothing to do, claiming it again gives an empty job.

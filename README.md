@@ -130,10 +130,18 @@ is optional. Anyone in an orchestra may read all of it, and may help.
   themselves.
 - With `preview: true`, a decision or following changes nothing. It gets the reply or the refusal that
   it would have got, except that `revision` is the present one.
+- A correction's pages are checked as a new edition's are. It isn't a decision, and changes no
+  revision. A page is known by its number, and keeps its pencil and its claim. One with a new number is
+  still to be copied, and one whose number is gone is dropped, with its claim.
+- **A correction can reopen a page that gains measures,** since no job for that page has had them. The
+  page comes back, with a job for just those, if one has a mark or may carry an outdated one, or if the
+  copy came with old marks. That goes for a page that's held too, once its helper has reported it.
+  NOTES.md says when a gained measure is erased.
 - A page is `waiting`, `to_copy`, `to_erase`, `claimed` or `done`. A copy is `ready` when all its
   pages are done. It's `stale` when a page still has the marks that it came with or was sent back
   with, or has been worked on and one of its measures has since been changed or unsettled. Otherwise
-  it's `unfinished`.
+  it's `unfinished`. A measure that a page has gained counts as worked on if the page that it came
+  from was.
 - The service can't see the paper, so **a wrong mark is found only when someone sends its page back.**
   Until then its copy may be `ready`. Send a page back if you find a slip on it, or if you pencilled
   on it without holding it. If someone holds it, that gets 409 `in_use`, so try again once they've
@@ -154,11 +162,14 @@ is optional. Anyone in an orchestra may read all of it, and may help.
   all its measures are settled. Whatever is decided after a page is claimed, it's done only while its
   marks are the ones that stood at the claim.
 - A job erases just the measures that have changed. It writes every mark on the page, or on a page
-  that was copied before, every mark that has changed, and nothing else.
+  that was copied before, every mark that has changed or that it has gained, and nothing else. A gained
+  measure counts as changed if that happened after the oldest marks that may be on it.
 - If helpers do as their jobs say, then on paper each measure of a done page has the leader's present
   mark and no other. That holds with old marks or without, however helpers give up partway and
   changes overtake them, as long as a helper only touches a page while they hold it. If a slip or an
-  old job has spoiled a page, it holds again once that page has been sent back.
+  old job has spoiled a page, it holds again once that page has been sent back. It also holds when
+  corrections move a measure from page to page, whether or not the jobs that listed it on the wrong
+  page were done to it.
 - A done page is reopened by a decision exactly when that changes a mark on one of its measures, in
   its own section or in the concertmaster's.
 - Whatever has happened to a page since its copy was added, with old marks or without, and sent back
@@ -166,7 +177,8 @@ is optional. Anyone in an orchestra may read all of it, and may help.
   decision changes a mark on one of its measures, in its own section or in the concertmaster's. It
   lists no other copy.
 - A page that came with old marks, or is sent back, is stale and isn't done until a helper has
-  finished a job that erases all of it. So until then its copy isn't ready.
+  finished a job that erases all of it, as it was listed at their claim. So until then its copy isn't
+  ready.
 - A page can be sent back exactly when nobody holds it. Sending it back again changes nothing.
 - Upgrading a page that an earlier version saved changes neither its status, nor whether it's stale,
   nor the measures to erase.
@@ -187,6 +199,16 @@ is optional. Anyone in an orchestra may read all of it, and may help.
   revision, or has a pending measure that wasn't seen. Which code that gets is only tested.
 - A preview gets the refusal that the request would get on the same data, or else the same `reopened`
   and `settled`, with the present revision. That its route saves nothing is only tested.
+
+**Corrections**
+- A correction gives the pages that were sent to that edition and to every copy of it, and changes no
+  other row. Each copy keeps its id, label, section and loan. Sending the same pages changes nothing.
+- A page keeps the pencil and the claim that its number had, and a new number has neither. A page whose
+  number and measures stay the same is left just as it was.
+- A done page that only loses measures stays done. One that gains some stays done exactly when they're
+  settled, have no mark, and haven't changed since the oldest marks that may be on them.
+- That a good list is accepted, which refusal a bad one gets, and that a gained measure isn't erased
+  more often than NOTES.md says, are only tested.
 
 **Copies and the queue**
 - A copy offers a page exactly when it's in the library, and the page is settled, unclaimed and not
@@ -212,7 +234,9 @@ is optional. Anyone in an orchestra may read all of it, and may help.
   changes a copy, and nobody founds an orchestra in another's name.
 - No copy is given a label that matches another's in its piece and section. Which labels match is
   only tested.
-- A copy starts with its edition's pages, unclaimed and uncopied, and keeps those pages.
+- A copy starts with its edition's pages, unclaimed and uncopied. They change only to its edition's, and
+  when an edition's change, so do all of its copies'. An edition keeps its name and section. A
+  correction leaves each remaining page's pencil and claim alone, and all of a page that's the same.
 - A helper claims a page only for themselves, at the latest revision, while it's settled and nobody
   else holds it. Only they or a librarian end the claim.
 - A page counts as begun only by its first claim, and as copied only when its helper finishes it, at
@@ -221,7 +245,8 @@ is optional. Anyone in an orchestra may read all of it, and may help.
 - No page is at a revision that its piece's bowings haven't reached.
 
 It's also proved, but not checked as the server runs, that every piece has bowings of its own length,
-and that each of its editions and copies has every one of its measures on a page.
+that each of its editions and copies has every one of its measures on a page, and that every copy has
+exactly its edition's pages.
 
 **Founding**
 - Founding an orchestra takes a permission. If the server has a key, that's given exactly when the
@@ -237,8 +262,11 @@ and that each of its editions and copies has every one of its measures on a page
 
 - They trust Stet's store and sign-in.
 - A reply is proved as far as the value that its handler is given, and not as far as its JSON.
-- That no page is ahead of its bowings, and that every measure is on a page, are proved of a server
-  that starts empty. Nothing reads through the data of an earlier version to confirm them.
+- That no page is ahead of its bowings, that every measure is on a page, and that every copy has its
+  edition's pages, are proved of a server that starts empty. Nothing reads through the data of an
+  earlier version to confirm them.
+- A correction can't help a page that already listed a measure. If two pages were wrongly said to share
+  one, and the other's helper pencilled it there, send the page back.
 - The privacy proof covers the functions that src/privacy.stet lists, which today are all that read
   the tables for a `GET`. It says nothing of timing, or of what the reply to a member's write shows.
 - The service can't see the paper. It believes a helper who says that a page is done, even by a late
@@ -252,8 +280,8 @@ and that each of its editions and copies has every one of its measures on a page
   worked out. That includes the job in a claim's reply, and one copy's status and pages.
 - That the founding key is read from `FOUNDING_KEY`, and reaches no reply, log or file.
 - That ids sort in the order that things were added, which is what breaks the queue's ties.
-- That a copy saved by an earlier version loads, and which of its pages then count as claimed. Also
-  that its bowings load, and which of their measures then have a `was`.
+- That a copy saved by an earlier version loads and can be corrected, and which of its pages then count
+  as claimed. Also that its bowings load, and which of their measures then have a `was`.
 - That no route, reading or writing, shows an outsider anything. One test finds each route by itself,
   and another compares the refusals of those that it lists.
 - Requests that overlap, crashes and disk failures, the largest piece, and that a helper who holds
@@ -262,5 +290,5 @@ and that each of its editions and copies has every one of its measures on a page
 The quotas, and that an orchestra keeps a librarian, are checked on every write and tested.
 
 A model with real paper also tests the pages and the jobs, with helpers who give up halfway, changes
-that overtake them, slips that are sent back, and a leader who types, takes, keeps or matches, even
-from an old reading of the concertmaster's marks.
+that overtake them, slips that are sent back, page breaks that are corrected, and a leader who types,
+takes, keeps or matches, even from an old reading of the concertmaster's marks.
