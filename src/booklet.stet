@@ -295,7 +295,6 @@ pub fn Booklet.correct(edit self, printed: Edition) {
   claim @is_correction_of(old self, printed)
   claim every at, page in printed.pages { @sheets[at] == carried_over(page, old @sheets) }
 
-  proof numbers_rise(self)
   @sheets = printed.pages.map(page => carried_over(page, @sheets))
 }
 

@@ -39,7 +39,9 @@ pub type Flaw = out_of_order | broken_run | wrong_end
 // A measure that was on no page would never be copied, so each page has to carry on from the one
 // before. It may begin with the measure that the other ended with, if the page break splits it.
 pub fn Edition.new(name: Name, section: Section, pages: Pages, measures: Measure) -> Edition {
-  claim if succeeds { result.section == section and result.pages == pages }
+  claim if succeeds {
+    result.name == name and result.section == section and result.pages == pages
+  }
 
   // Every measure of the piece is on a page, and no page has one that's beyond the piece.
   claim if succeeds {
