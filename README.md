@@ -161,29 +161,25 @@ is optional. Anyone in an orchestra may read all of it, and may help.
 - A copy is ready exactly when all its pages are done. A page is done only if it was finished and
   all its measures are settled. Whatever is decided after a page is claimed, it's done only while its
   marks are the ones that stood at the claim.
-- A job erases just the measures that have changed. It writes every mark on the page, or on a page
-  that was copied before, every mark that has changed or that it has gained, and nothing else. A gained
-  measure counts as changed if that happened after the oldest marks that may be on it.
-- If helpers do as their jobs say, then on paper each measure of a done page has the leader's present
-  mark and no other. That holds with old marks or without, however helpers give up partway and
-  changes overtake them, as long as a helper only touches a page while they hold it. If a slip or an
-  old job has spoiled a page, it holds again once that page has been sent back. It also holds when
-  corrections move a measure from page to page, whether or not the jobs that listed it on the wrong
-  page were done to it.
+- A job erases just the measures that have changed, or the whole page if it has old marks or was sent
+  back. It writes every mark on the page. If the page was copied before, it writes just the marks that
+  have changed or that the page has gained.
+- If helpers do as their jobs say, and touch a page only while they hold it, then on paper each measure
+  of a done page has the leader's present mark and no other. That holds with old marks or without, even
+  if helpers give up partway or a change overtakes them. If a slip or an old job spoils a page, it holds
+  again once that page has been sent back. For corrected pages, see "Corrections" below.
 - A done page is reopened by a decision exactly when that changes a mark on one of its measures, in
   its own section or in the concertmaster's.
-- Whatever has happened to a page since its copy was added, with old marks or without, and sent back
-  or not, a decision's `reopened` names it exactly when a helper has claimed it at some time and the
-  decision changes a mark on one of its measures, in its own section or in the concertmaster's. It
-  lists no other copy.
+- A decision's `reopened` names a page exactly when it makes such a change and a helper has ever claimed
+  that page, even if it came with old marks or was sent back. It lists no other copy.
 - A page that came with old marks, or is sent back, is stale and isn't done until a helper has
   finished a job that erases all of it, as it was listed at their claim. So until then its copy isn't
   ready.
 - A page can be sent back exactly when nobody holds it. Sending it back again changes nothing.
 - Upgrading a page that an earlier version saved changes neither its status, nor whether it's stale,
   nor the measures to erase.
-- A leader can settle only measures that the concertmaster has settled, and hasn't changed since the
-  revision that the leader names.
+- The other leaders can settle a measure only if the concertmaster has settled it, and hasn't changed
+  it since the revision that they send as `seen`.
 
 **Following, the pending list and previews.** Above, a decision may be typed or followed.
 - A measure is pending exactly when it isn't settled and a decision on it would be accepted.
@@ -201,12 +197,18 @@ is optional. Anyone in an orchestra may read all of it, and may help.
   and `settled`, with the present revision. That its route saves nothing is only tested.
 
 **Corrections**
-- A correction gives the pages that were sent to that edition and to every copy of it, and changes no
-  other row. Each copy keeps its id, label, section and loan. Sending the same pages changes nothing.
+- After a correction, the edition and every copy of it have the corrected pages, and nothing else has
+  changed. Each copy keeps its id, label, section and loan. Sending the same pages changes nothing.
 - A page keeps the pencil and the claim that its number had, and a new number has neither. A page whose
   number and measures stay the same is left just as it was.
 - A done page that only loses measures stays done. One that gains some stays done exactly when they're
-  settled, have no mark, and haven't changed since the oldest marks that may be on them.
+  settled, have no mark, and need no erasing. NOTES.md says when a gained measure is erased.
+- A done page is still right on paper after a measure has moved to it, even if the wrong page's helpers
+  pencilled that measure before the correction. **That doesn't cover a helper who holds the wrong page
+  and carries on after the correction.** They can leave a wrong mark on a copy that's called ready (bug
+  1 in REVIEWS.md), so have helpers finish or give up an edition's pages before you correct it.
+- Those two rules on done pages are proved of one page at a time. That correcting a whole copy keeps
+  track of what each page has gained, and from where, is only tested.
 - That a good list is accepted, which refusal a bad one gets, and that a gained measure isn't erased
   more often than NOTES.md says, are only tested.
 
@@ -263,8 +265,10 @@ exactly its edition's pages.
 - They trust Stet's store and sign-in.
 - A reply is proved as far as the value that its handler is given, and not as far as its JSON.
 - That no page is ahead of its bowings, that every measure is on a page, and that every copy has its
-  edition's pages, are proved of a server that starts empty. Nothing reads through the data of an
-  earlier version to confirm them.
+  edition's pages, are proved of a server that starts empty. So is what ends up on paper. Nothing reads
+  through the data of an earlier version to confirm them.
+- If a correction moves pencilled measures to a page that's new or was never claimed, a change to them
+  makes the copy stale, but `reopened` doesn't name that page.
 - A correction can't help a page that already listed a measure. If two pages were wrongly said to share
   one, and the other's helper pencilled it there, send the page back.
 - The privacy proof covers the functions that src/privacy.stet lists, which today are all that read
