@@ -81,3 +81,69 @@ README.md, NOTES.md or the ticket allows each of these, and each could hurt some
   needs no work, while the helper still holds the page.
 - **The founding key can be guessed quickly.** 2,000 wrong tries took 0.2 s, and none was held off.
 - **Removing a piece takes its claims and finished work with it,** with no warning.
+
+## 2027-01-08, second review, at 0aab286
+
+One more bug. The code is the same as above, so bugs 1 and 2 are still open.
+
+This looked where the first review didn't, on the built server:
+- 1,600 random runs of corrections, against paper on which each sheet has its own half of a split
+  measure. 24 ended with a wrong mark, all among the 400 that had both split measures and renumbering.
+- About 44,000 random steps against a model of five sections: following, previews, pending lists,
+  `reopened`, the queue, and leaders who swap sections. The data was upgraded partway from five earlier
+  builds, back to the first, sometimes after a crash. Nothing differed.
+- Full memory, and a limit on file size in place of a full disk. Writes got 507, and worked again once
+  there was room.
+- Each data file cut short, damaged or missing, the folder linked or replaced while in use, two servers
+  on one folder, and the previous build on new data. The server had the right status, or refused to start
+  or to save, except as noted below.
+- Odd account names and founding keys, logging out, retries of writes that changed nothing, a list of 210
+  orchestras, and the quotas on orchestras, people, pieces, editions and a piece's copies.
+- 200,000 fully marked measures in five sections, with 40 callers at once. With 300,000 pages held,
+  a helper could still leave or be removed, in 0.3 s.
+
+### Bug 3. A copy is called ready with an outdated mark, if pages that share a measure are renumbered
+It breaks the same rule as bug 1, but nobody holds a page during the correction. The piece has 30
+measures, and its violin_1 edition has 1 (1 to 10), 2 (10 to 22) and 3 (23 to 30). Measure 10 really is
+split between the first two sheets. The librarian's only slip is that the printed numbers are 2, 3 and 4.
+
+1. The concertmaster settles 1 to 30 with "down" at 10. Ann finishes all three pages of a clean copy, so
+   the first two sheets both have that mark.
+2. The concertmaster changes 10 to "up", which reopens pages 1 and 2.
+3. Ann does page 2's job. The copy is `stale`, and page 1 is `to_erase`, as they should be.
+4. The librarian corrects the pages to 2 (1 to 10), 3 (10 to 22) and 4 (23 to 30).
+5. Ann does all that's in the queue, which is pages 3 and 4.
+
+**Right answer:** the copy isn't `ready` until a job for the page with 1 to 10 has erased 10 and written
+"up". SPEC.md says "No copy is called ready while it carries an outdated mark". NOTES.md says that a
+change to a split measure reopens both pages, and that rules 1, 9 and 10 win over the ticket's "a page
+keeps its pencil". README.md warns about pages that were *wrongly* said to share a measure, as does the
+first review, but these pages' measures were right all along.
+
+**What it did:** after step 4, page 2 (1 to 10) is `done` and isn't stale. Ann is sent to redo the half
+that she has just done, and her last report gets `"copy_status":"ready"`. The first sheet still has
+"down" at 10.
+
+These also end with `ready`. Each settles the piece as in step 1, and has no late change:
+- **Old marks stay (rule 9).** On a copy with `has_old_marks`, finish only page 2, and go on from step 4.
+  The job for 1 to 10 erases just 1 to 9, and writes nothing.
+- **A page that's sent back isn't all erased (rule 10).** Finish all three pages, send page 1 back, and
+  go on from step 4. Its job is the same, so a slip at 10 stays.
+- **A mark is never copied (rule 1).** On a clean copy, finish only page 2, and go on from step 4. The
+  page with 1 to 10 is `done`, though nobody has touched that sheet.
+
+### For the owner to decide
+- **A preview that's asked for in the wrong place is carried out.** Unknown names in a query are ignored,
+  so `POST P/bowings/violin_1?preview=true` with a range and no marks wiped its marks. Routes that take no
+  body ignore one, so `{"preview":true}` didn't stop `DELETE P` from removing the piece, or `redo`.
+- **A leader can overwrite their own newer marks without warning,** as from a second device. `seen` guards
+  only the concertmaster's marks. Two viola decisions on 1 to 30 with the same `seen` both got 200, and
+  the second wiped the first's mark.
+- **A stranger can put someone in an orchestra that they can't leave.** They seat them as a librarian, and
+  then leave it themselves. The other person now gets 409, as its last librarian.
+- **A password can't be changed or reset,** and logging out ends only that token. Others last for 30 days.
+  If the only librarian forgets theirs, nobody can take the library over.
+- **A journal that's cut short after a crash still opens,** as a partial copy of a running server's folder
+  might. Losing the last 200 bytes of its data lost a late change, and a stale copy was `ready` again. The
+  only sign is a line in the log. After a clean stop, such a file is refused. That's how Stet's store
+  works, but README.md doesn't say how to take a safe backup.
