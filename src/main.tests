@@ -8,7 +8,7 @@ import server/scenarios {
   stored_rows,
 }
 import ./clients {
-  claim_page, correct, decide, finish_page, follow, following, new_band, page_list, previewed,
+  Band, claim_page, correct, decide, finish_page, follow, following, new_band, page_list, previewed,
   refusal, send_back, sign_up,
 }
 import ./score { Section }
@@ -1140,6 +1140,92 @@ test "whatever fails while a correction overlaps other work, it reaches every co
     // The helper's job didn't have the mark at 5.
     first = if not is_finished { "claimed" } else if is_corrected { "to_copy" } else { "done" }
     expect band.statuses(desk) == "unfinished: {first} to_copy"
+  })
+}
+
+// A piece of 30 measures, with one edition for the first violins and one copy of that.
+data Suite { band: Band, piece: Text, edition_id: Text, desk: Text }
+
+const three_pages: List<(Int, Int, Int)> = [(1, 1, 10), (2, 11, 22), (3, 23, 30)]
+
+fn new_suite(pages: [(Int, Int, Int)] = three_pages, has_old_marks: Bool = false) -> Suite {
+  band = new_band("a")
+  piece = band.add_piece("Suite", measures: 30)
+  body = "\{\"name\":\"Peters\",\"section\":\"violin_1\",\"pages\":{page_list(pages)}}"
+  edition_id = band.librarian.post("{piece}/editions", body).text_at("id")
+  Suite {
+    band,
+    piece,
+    edition_id,
+    desk: band.add_copy_of(piece, edition_id, "Desk 1", has_old_marks),
+  }
+}
+
+fn Suite.settle(self, first: Int, last: Int, marks: [(Int, Str)] = []) {
+  expect decide(@band.concertmaster, @piece, "violin_1", first, last, marks).status() == 200
+}
+
+fn Suite.correct(self, pages: [(Int, Int, Int)]) -> Reply {
+  correct(@band.librarian, @piece, @edition_id, pages)
+}
+
+fn Suite.statuses(self) -> Text { @band.statuses(@desk) }
+
+// Claims and finishes the page, and returns its job, as in "erase [1,2], write 2 up".
+fn Suite.do_job(self, page: Int) -> Text {
+  job = claim_page(@band.helper, @desk, page)
+  expect finish_page(@band.helper, @desk, page, job.int_at("revision")).status() == 200
+  marks = List.filled_by(job.int_at("write.size"), i => {
+    "{job.int_at("write.{i}.measure")} {job.text_at("write.{i}.mark")}"
+  })
+
+  "erase {job.json_at("erase")}, write {marks.join("; ")}"
+}
+
+test "a correction that would drop or change a held page is refused, and says who holds it" {
+  with_server(() => {
+    suite = new_suite()
+    (band, bo) = (suite.band, suite.band.new_helper("Bo"))
+    desk_2 = band.add_copy_of(suite.piece, suite.edition_id, "Desk 2")
+    suite.settle(1, 30, [(21, "down")])
+    expect claim_page(bo, desk_2, 2).status() == 200
+
+    saved = stored_rows("editions") + stored_rows("booklets")
+    moved: List<(Int, Int, Int)> = [(1, 1, 10), (2, 11, 20), (3, 21, 30)]
+    for pages in [moved, [(2, 1, 10), (3, 11, 22), (4, 23, 30)], [(1, 1, 10), (3, 11, 30)]] {
+      reply = suite.correct(pages)
+      expect refusal(reply) == "409 in_use"
+      expect reply.text_at("message")
+        == "Bo holds page 2 of Desk 2, which that would drop or change."
+    }
+
+    // The other refusals come first.
+    expect refusal(suite.correct([(1, 1, 10), (2, 12, 30)])) == "400 broken_run"
+    expect refusal(correct(bo, suite.piece, suite.edition_id, moved)) == "403 not_librarian"
+    expect stored_rows("editions") + stored_rows("booklets") == saved
+    expect band.pages(suite.desk) == three_pages and band.pages(desk_2) == three_pages
+
+    expect suite.correct(three_pages[..2] + [(3, 23, 25), (4, 26, 30)]).status() == 200
+    expect bo.get(desk_2).text_at("pages.1.claimed_by") == "Bo"
+  })
+}
+
+test "a measure moves once its page has been reported, and a change to it is then erased" {
+  with_server(() => {
+    suite = new_suite()
+    bo = suite.band.new_helper("Bo")
+    suite.settle(1, 30, [(21, "down")])
+    _ = suite.do_job(1)
+    expect claim_page(bo, suite.desk, 2).status() == 200
+
+    moved: List<(Int, Int, Int)> = [(1, 1, 10), (2, 11, 20), (3, 21, 30)]
+    expect suite.correct(moved).status() == 409
+    expect finish_page(bo, suite.desk, 2, 1).status() == 200
+    expect suite.correct(moved).status() == 200
+
+    suite.settle(21, 21, [(21, "up")])
+    expect suite.do_job(3) == "erase [21], write 21 up"
+    expect suite.statuses() == "ready: done done done"
   })
 }
 
