@@ -2,7 +2,7 @@
 // after, and call nothing that the routes use to edit a copy, so that one slip can't be in both.
 part of state
 
-type WorkRule = pages | loans | claims | holds | pencil
+type WorkRule = pages | jobs | loans | claims | holds | pencil
 
 fn keep_work_rules(before: State, after: State, edit tx: Tx) {
   // A helper who leaves may free pages in thousands of copies, so one pass tests all the rules. The
@@ -13,6 +13,10 @@ fn keep_work_rules(before: State, after: State, edit tx: Tx) {
   kept_pages =
     tx.keeps_rule("a copy keeps its pages, or its work through a correction", keeps_pages)
   proved require kept_pages
+
+  jobs_stay_true = all_hold or edits_keep([:jobs], before, after, tx.user_id)
+  kept_jobs = tx.keeps_rule("a correction leaves a held page alone", jobs_stay_true)
+  proved require kept_jobs
 
   librarians_lend = all_hold or edits_keep([:loans], before, after, tx.user_id)
   kept_loans = tx.keeps_rule("only a librarian lends or labels a copy", librarians_lend)
@@ -59,6 +63,8 @@ fn WorkRule.allows(
       and now.section == was.section
       and (not is_corrected
         or (before.is_librarian(person_id, key.0) and carries_work_over(was, now)))
+    // A helper may pencil at any time while they hold a page, so their job has to stay that page's.
+    :jobs => not is_corrected or was.sheets.all(it => it.hold is none or now.sheets.has(it))
     :loans => (now.borrower == was.borrower and now.label == was.label)
       or before.is_librarian(person_id, key.0)
     // A correction does no work, as the rule on pages has tested.
