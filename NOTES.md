@@ -1,11 +1,7 @@
 # Notes
 
 ## Open questions about the spec
-- **Should a correction ever reopen a page?** The ticket on correcting page breaks says that a page
-  keeps its pencil, and that one with a new number is still to be copied. Where a page gains measures,
-  that alone would break rules 1, 9 and 10: no job for that page has had them, so they may lack their
-  marks, or have old ones. The rules win, on just those measures (see "A page that gains measures"
-  below). If helpers can be trusted to follow a job onto the next page, less would need redoing.
+None.
 
 ## Rules that must always hold
 1. No copy is called ready while it carries an outdated mark, or lacks a current one.
@@ -30,6 +26,7 @@
 17. Every copy has exactly its edition's pages. A correction reaches all of that edition's copies or
     none, and no others.
 18. A correction leaves a page just as it was if its number and measures stay the same.
+19. A correction never drops or changes a page that a helper holds.
 
 ## Other rules
 - Anyone can sign up. Without a founding key, anyone who has can found an orchestra. With one, they
@@ -92,13 +89,13 @@
 - A gained measure is erased if it was decided or changed after a helper first claimed its page, or any
   page that its page has gained measures from. It's always erased if one of those came with old marks or
   was ever sent back, or was finished before the server had corrections, since older data doesn't say.
-- A helper whose page gains measures can still report the job that they were given, and the page then
-  comes back for what it gained. If they claim it again first, they get a job with all of it. If a
-  correction leaves their page with nothing to do, claiming it again gives an empty job.
+- In older data, a page may have been corrected while it was held. Its helper can still report the job
+  that they were given, and the page then comes back for what it gained. If they claim it again first,
+  they get a job with all of it, which may be empty.
 - A measure that a correction takes off a page, and another puts back, counts as gained.
 - A page with a new number counts as never claimed, so `reopened` doesn't name it until it is.
-- A correction that can be read is refused for who sent it, then for an unknown edition, and then for
-  its pages.
+- A correction that can be read is refused for who sent it, then for an unknown edition, then for
+  its pages, and then for a held page.
 - Removing a piece removes its bowings, editions and copies, even those that are claimed or at home.
   Such a copy can also be removed by itself.
 - Within a piece and a section, each copy has its own label. Comparing them ignores case, white space

@@ -131,12 +131,13 @@ is optional. Anyone in an orchestra may read all of it, and may help.
 - With `preview: true`, a decision or following changes nothing. It gets the reply or the refusal that
   it would have got, except that `revision` is the present one.
 - A correction's pages are checked as a new edition's are. It isn't a decision, and changes no
-  revision. A page is known by its number, and keeps its pencil and its claim. One with a new number is
-  still to be copied, and one whose number is gone is dropped, with its claim.
+  revision. A page is known by its number, and keeps its pencil. One with a new number is still to be
+  copied, and one whose number is gone is dropped.
+- A correction that would drop a held page or change its measures, in any copy, gets 409 `in_use` and
+  changes nothing. Its message names one such copy, page and helper. Other pages may stay held.
 - **A correction can reopen a page that gains measures,** since no job for that page has had them. The
   page comes back, with a job for just those, if one has a mark or may carry an outdated one, or if the
-  copy came with old marks. That goes for a page that's held too, once its helper has reported it.
-  NOTES.md says when a gained measure is erased.
+  copy came with old marks. NOTES.md says when a gained measure is erased.
 - A page is `waiting`, `to_copy`, `to_erase`, `claimed` or `done`. A copy is `ready` when all its
   pages are done. It's `stale` when a page still has the marks that it came with or was sent back
   with, or has been worked on and one of its measures has since been changed or unsettled. Otherwise

@@ -277,6 +277,40 @@ pub fn Booklet.take_back(edit self) {
 
 // ## Correcting its pages
 
+// A page that a helper holds, and the label of its copy.
+pub data HeldPage { label: Name, number: Int, helper_id: Text }
+
+// Whether it has that held page, and a correction to these pages would drop it or change it.
+pub spec fn Booklet.would_disturb(self, held: HeldPage, pages: [Page]) -> Bool {
+  @label == held.label and any sheet in @sheets {
+    sheet.page.number == held.number
+      and sheet.hold?.helper_id == held.helper_id
+      and not pages.has(sheet.page)
+  }
+}
+
+// Whether every page that's held is among these.
+pub spec fn Booklet.is_free_for(self, pages: [Page]) -> Bool {
+  every sheet in @sheets { sheet.hold is none or pages.has(sheet.page) }
+}
+
+pub spec fn Booklet.keeps_held_pages_of(self, earlier: Booklet) -> Bool {
+  every was in earlier.sheets { was.hold is none or @sheets.has(was) }
+}
+
+// Nobody can tell when a helper pencils, so a page has to stay as it is for as long as they hold
+// it.
+pub fn Booklet.check_correction(self, pages: [Page]) {
+  claim succeeds == @is_free_for(pages)
+  claim if fails HeldPage(held) { @would_disturb(held, pages) }
+
+  for sheet in @sheets {
+    if sheet.hold is some(held) and not pages.has(sheet.page) {
+      fail HeldPage { label: @label, number: sheet.page.number, helper_id: held.helper_id }
+    }
+  }
+}
+
 // Whether it's the same copy, in the same place, with that edition's pages and the work that it
 // had.
 pub spec fn Booklet.is_correction_of(self, earlier: Booklet, printed: Edition) -> Bool {
@@ -293,6 +327,7 @@ pub spec fn Booklet.is_correction_of(self, earlier: Booklet, printed: Edition) -
 // Gives the copy its edition's corrected pages. A page is known by its number.
 pub fn Booklet.correct(edit self, printed: Edition) {
   claim @is_correction_of(old self, printed)
+  claim if (old self).is_free_for(printed.pages) { @keeps_held_pages_of(old self) }
   claim every at, page in printed.pages { @sheets[at] == carried_over(page, old @sheets) }
 
   @sheets = printed.pages.map(page => carried_over(page, @sheets))

@@ -46,13 +46,7 @@ data ModelPage {
   held: ModelClaim? = none,
 }
 
-data ModelClaim {
-  helper: Helper,
-  job: Job,
-  revision: Revision,
-  overtaken: Set<Int> = Set(),
-  is_outgrown: Bool = false,
-}
+data ModelClaim { helper: Helper, job: Job, revision: Revision, overtaken: Set<Int> = Set() }
 
 fn all_bars() -> Set<Int> { Set.of([1, 2, 3, 4, 5, 6]) }
 
@@ -311,7 +305,7 @@ fn World.finish(edit self, index: PageIndex) {
   model.is_copied = true
   model.is_sent_back = false
   model.outdated = held.overtaken
-  if not held.is_outgrown { model.gained = Set() }
+  model.gained = Set()
   @booklets[model.booklet_at].finish(model.page.number, held.helper.name, held.revision)
 }
 
@@ -365,11 +359,13 @@ fn pages_with(breaks: [Break]) -> List<Page> {
 // A measure that was listed on the wrong page has what that page's helpers did to it, if their work
 // strayed onto the page where it really is. Otherwise it has what the copy came with.
 fn World.correct(edit self, at: Size, pages: Pages, did_work_stray: Bool) {
-  var earlier = @pages.filter(model => model.booklet_at == at)
-  for edit model in earlier {
-    if copy model.held is some(held) { model.work(held.job, strokes: 2) }
+  earlier = @pages.filter(model => model.booklet_at == at)
+  if earlier.any(model => model.held is not none and not pages.has(model.page)) {
+    expect @booklets[at].check_correction(pages) fails HeldPage { .. }
+    return
   }
 
+  @booklets[at].check_correction(pages)
   section = @booklets[at].section
   @pages.retain(model => model.booklet_at != at)
   for page in pages {
@@ -379,7 +375,6 @@ fn World.correct(edit self, at: Size, pages: Pages, did_work_stray: Bool) {
     model.gained.retain(bar => bars.has(bar))
     for bar in bars.filter(it => known?.bars().has(it) != true) {
       model.gained.add(bar)
-      if edit model.held is some(held) { held.is_outgrown = true }
       _ = model.paper.swap_remove(bar)
       if @hired.has(at) { model.paper[bar] = "another orchestra's" }
 

@@ -2,7 +2,10 @@
 import error
 import json { Json }
 import server/http { Created, Reply, Request, Response, SignedIn }
+import server/members { Members }
 import server/verbs { Verbs }
+import ./accounts { name_of }
+import ./booklet { HeldPage }
 import ./edition { Edition, Flaw, Page, Pages }
 import ./name { Name }
 import ./score { Section }
@@ -55,14 +58,23 @@ fn correct(
 ) -> Response {
   database.write(request, caller, (state, tx) => {
     viewer = state.writer(tx, orchestra_id)
-    printed = state.correct_edition(
-      viewer, piece_id, edition_id, correction.pages,
-    ) catch Flaw(flaw) {
-      fail explained(flaw)
+    printed = state.correct_edition(viewer, piece_id, edition_id, correction.pages) catch e {
+      match e {
+        Flaw(flaw) => fail explained(flaw)
+        HeldPage(held) => return in_use(held, tx.members)
+        error.Error(refusal) => fail refusal
+      }
     }
 
     http.json_of(200, edition_view(edition_id, printed))
   })
+}
+
+// An Error's message is logged, and so can't have a name or a label in it.
+fn in_use(held: HeldPage, accounts: Members) -> Response {
+  helper = name_of(accounts, held.helper_id)
+  message = "{helper} holds page {held.number} of {held.label}, which that would drop or change."
+  http.json(409, json.object().put("error", "in_use").put("message", message).finish())
 }
 
 fn explained(flaw: Flaw) -> error.Error {

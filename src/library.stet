@@ -317,7 +317,7 @@ pub fn State.correct_edition(
     every key: InPiece {
       match ((old @booklets).row(key), @booklets.row(key)) {
         (some(was), some(now)) => if is_change and edition_key(key, was) == target {
-          now.is_correction_of(was, result)
+          now.is_correction_of(was, result) and now.keeps_held_pages_of(was)
         } else {
           now == was
         }
@@ -326,18 +326,33 @@ pub fn State.correct_edition(
     }
   }
 
+  // It's held up only by a page that it would drop or change, in one of those copies.
+  claim if fails HeldPage(held) {
+    any key: InPiece {
+      @booklets.row(key) is some(booklet)
+        and edition_key(key, booklet) == target
+        and booklet.would_disturb(held, pages)
+    }
+  }
+
   viewer.must_be_librarian()
   listed = @edition(viewer, piece_id, edition_id)
   if pages == listed.pages { return listed }
 
   printed = Edition(listed.name, listed.section, pages, @piece(viewer, piece_id).measures)
-  @editions.put(viewer.key_in(piece_id, edition_id), printed)
   keys = @booklets.all_with_key(it => it.edition, viewer.key_in(piece_id, edition_id)).keys()
+  for at, key in keys {
+    invariant every i in 0..at { @booklets.row(keys[i]) is some(it) and it.is_free_for(pages) }
+
+    _ = @booklets.read(key, booklet => booklet.check_correction(pages))
+  }
+
+  @editions.put(viewer.key_in(piece_id, edition_id), printed)
   for at, key in keys {
     invariant every other: InPiece {
       match ((old @booklets).row(other), @booklets.row(other)) {
         (some(was), some(now)) => if any i in 0..at { keys[i] == other } {
-          now.is_correction_of(was, printed)
+          now.is_correction_of(was, printed) and now.keeps_held_pages_of(was)
         } else {
           now == was
         }

@@ -1083,7 +1083,7 @@ test "a librarian corrects an edition's pages, and the helpers' work carries ove
   })
 }
 
-test "a ready copy isn't ready while a page has gained a mark, and a dropped page's claim ends" {
+test "a ready copy isn't ready while a page has gained a mark, and a dropped page is gone" {
   with_server(() => {
     band = new_band("a")
     piece = band.add_piece("Suite")
@@ -1095,7 +1095,10 @@ test "a ready copy isn't ready while a page has gained a mark, and a dropped pag
     _ = claim_page(band.helper, desk_2, 3)
 
     // Page 1 gains a mark, and page 2 gains only measures that have none.
-    expect correct(band.librarian, piece, id, [(1, 1, 5), (2, 6, 12)]).status() == 200
+    pages: List<(Int, Int, Int)> = [(1, 1, 5), (2, 6, 12)]
+    expect refusal(correct(band.librarian, piece, id, pages)) == "409 in_use"
+    expect band.librarian.delete("{desk_2}/pages/3/claim").status() == 204
+    expect correct(band.librarian, piece, id, pages).status() == 200
     kill()
     start([])
     expect band.statuses(desk_1) == "unfinished: to_copy done"
@@ -1137,7 +1140,8 @@ test "whatever fails while a correction overlaps other work, it reaches every co
       expect page_list(band.pages("{piece}/copies/{copies.text_at("copies.{i}.id")}")) == pages
     }
 
-    // The helper's job didn't have the mark at 5.
+    // The correction can't come before the report, and the helper's job didn't have the mark at 5.
+    if is_corrected { expect is_finished }
     first = if not is_finished { "claimed" } else if is_corrected { "to_copy" } else { "done" }
     expect band.statuses(desk) == "unfinished: {first} to_copy"
   })
@@ -1207,6 +1211,19 @@ test "a correction that would drop or change a held page is refused, and says wh
 
     expect suite.correct(three_pages[..2] + [(3, 23, 25), (4, 26, 30)]).status() == 200
     expect bo.get(desk_2).text_at("pages.1.claimed_by") == "Bo"
+  })
+}
+
+test "a helper's job is for their page as it's listed, however a claim and a correction overlap" {
+  with_server(() => {
+    suite = new_suite()
+    suite.settle(1, 30, [(21, "down")])
+    replies = simulate(only: [], () => tasks.map_index(2, i => {
+      if i == 0 { return claim_page(suite.band.helper, suite.desk, 2) }
+      suite.correct([(1, 1, 10), (2, 11, 20), (3, 21, 30)])
+    }))
+
+    expect (replies[0].int_at("write.size"), replies[1].status()) is (1, 409) | (0, 200)
   })
 }
 
@@ -1349,11 +1366,11 @@ fn set_up_customer(name: Str) -> Customer {
   band.copy_pages(desks[0], [1])
   _ = claim_page(band.helper, desks[0], 2)
   _ = band.helper.delete("{desks[0]}/pages/2/claim")
-  _ = claim_page(band.librarian, desks[0], 2)
-  _ = claim_page(spare, desks[0], 3)
   edition_id = band.helper.get(desks[0]).text_at("edition_id")
   expect correct(band.librarian, piece, edition_id, [(1, 1, 3), (2, 4, 9), (3, 10, 12)]).status()
     == 200
+  _ = claim_page(band.librarian, desks[0], 2)
+  _ = claim_page(spare, desks[0], 3)
   _ = band.librarian.put("{desks[1]}/loan", json.object().put("borrower", name).finish())
 
   Customer {

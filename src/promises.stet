@@ -175,7 +175,8 @@ fn play(edit sheet: Sheet, section: Section, edit bowings: Score, event: Event) 
       sheet.send_back() catch _ { return :neither }
       return :sent_back
     }
-    :correct(page, earlier) => if is_possible(page, earlier, bowings) {
+    // `State.rules` says that a correction leaves a held page alone.
+    :correct(page, earlier) => if sheet.hold is none and is_possible(page, earlier, bowings) {
       sheet = sheet.corrected(page, earlier)
     }
   }
@@ -323,11 +324,12 @@ fn moved(
     taker.is_within(bowings.revision)
       and has_measure(taker, measure)
       and taker.has_gained(measure)
-      and taker.gain?.is_in_job == false
+      and taker.hold is none
       and reaches_back_to(taker.oldest_marks(), giver.oldest_marks())
   }
 
   if not (is_possible(page, earlier, bowings) and earlier.has(giver)) { return none }
+  if giver.hold is not none or receiver?.hold is not none { return none }
   if not (has_measure(giver, measure) and page.first <= measure <= page.last) { return none }
   known = receiver else return Sheet.inserted(page, earlier)
   if not earlier.has(known) or has_measure(known, measure) { return none }
@@ -373,7 +375,6 @@ pub fn done_page_has_the_right_marks(
       }
       :move(receiver, corrected, earlier, did_work_stray) => {
         sheet = moved(sheet, measure, bowings, receiver, corrected, earlier) else continue
-        strokes = Strokes {}
         if not did_work_stray { spot = untouched }
       }
     }
@@ -429,14 +430,8 @@ spec fn is_in_hand(
   held = sheet.hold else return true
   mark = bowings.mark(section, measure)
   is_gained = sheet.has_gained(measure)
-
-  // The job isn't known to have the measure, but writes nothing wrong there.
-  if not has_measure(sheet, measure) or (is_gained and sheet.gain?.is_in_job == false) {
-    return strokes.writes is none
-      or (reaches_back_to(sheet.oldest_marks(), held.revision)
-        and (strokes.writes == mark or bowings.has_changed(section, measure, held.revision)))
-  }
-
+  if not has_measure(sheet, measure) { return strokes.writes is none }
+  if is_gained and sheet.gain?.is_in_job == false { return false }
   if sheet.pencil is :clean | :old_marks { return false }
   source = sheet.source_at(measure) else return false
   is_changed = bowings.has_changed(section, measure, source)

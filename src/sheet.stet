@@ -24,7 +24,8 @@ pub data Hold { helper_id: Text, revision: Revision, since: Moment }
 
 // Corrections have given a page measures that none of its finished jobs had, so its pencil says
 // nothing of them. They're all but those from `kept_first` through `kept_last`, which may be none.
-// `is_in_job` says whether the page's latest job has them.
+// `is_in_job` says whether the page's latest job has them. Only in older data may a page be held
+// for a job that doesn't.
 pub data Gain { kept_first: Size, kept_last: Size, is_in_job: Bool = false }
 
 pub type Sheet {
@@ -300,7 +301,7 @@ pub fn Sheet.start(
   if @hold is some(held) and held.helper_id != helper_id { fail Refusal.held_by_another }
   match @need(bowings, section) {
     :waiting => fail Refusal.not_settled
-    // A correction may take away all the work on a page that's held.
+    // In older data, a correction may have taken away all the work on a page that's held.
     :done if @hold is none => fail Refusal.already_done
     else => {}
   }

@@ -128,6 +128,7 @@ test "a finished page that gains a mark needs just that mark" {
   expect sheet.status(bowings, :violin_1) == :done
 }
 
+// This test and the next are of pages that were corrected while held, as older data may have.
 test "a helper gets no credit for what their page has gained, unless they claim it again" {
   bowings = settled_score()
   var sheet = sheet_of(1, 4)

@@ -7,7 +7,7 @@ import time
 import server/http { SignedIn }
 import server/saved_state { Tx }
 import server/store
-import ./booklet { Booklet }
+import ./booklet { Booklet, HeldPage }
 import ./edition { Edition, Pages }
 import ./founding { Invitation }
 import ./name { label_key, Name }

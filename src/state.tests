@@ -329,10 +329,11 @@ fn State.correct_to(edit self, pages: Pages, edition_id: Str = "e") {
   _ = @correct_edition(@viewer("librarian", "o"), "p", edition_id, pages)
 }
 
-fn halved_edition() -> Edition { Edition("Urtext", :violin_1, halves, 2) }
+fn edition_with(pages: Pages) -> Edition { Edition("Urtext", :violin_1, pages, 2) }
 
 test "only a librarian corrects an edition, which reaches all of its copies and no others" {
   var sample = held_by_helper()
+  sample.edit_copy(it => it.finish(1, "helper", 1))
   twin: InPiece = ("o", "p", "twin")
   other: InPiece = ("o", "p", "other")
   sample.booklets.insert(twin, booklet_called("Desk 2"))
@@ -349,7 +350,7 @@ test "only a librarian corrects an edition, which reaches all of its copies and 
 
   expect verdict(sample, "librarian", state => {
     state.correct_to(halves)
-    _ = state.booklets.update(other, booklet => booklet.correct(halved_edition()))
+    _ = state.booklets.update(other, booklet => booklet.correct(edition_with(halves)))
   }) == together_rule
 }
 
@@ -360,24 +361,51 @@ test "an edition keeps its name and its section" {
     == together_rule
 }
 
+// The helper holds page 1 of two. With `renumbered`, only the other page changes.
+fn held_half() -> State {
+  var state = sample_state()
+  state.correct_to(halves)
+  state.claim_page("helper", state.sample_score())
+  state
+}
+
+const renumbered: Pages = [halves[0], Page { number: 3, first: 2, last: 2 }]
+
 test "a correction neither does any work nor undoes it" {
   bowings = sample_state().sample_score()
   slip = each("ends a claim", "finishes a page", "claims a new page", "starts afresh")
-  expect verdict(held_by_helper(), "librarian", state => {
-    state.correct_to(halves)
+  expect verdict(held_half(), "librarian", state => {
+    state.correct_to(renumbered)
     state.edit_copy(booklet => match slip {
       "ends a claim" => booklet.release(_ => true)
       "finishes a page" => booklet.finish(1, "helper", 1)
-      "claims a new page" => { _ = booklet.start(2, bowings, "librarian", Moment.epoch()) }
-      else => booklet = Booklet("Desk 1", "e", halved_edition(), has_old_marks: false)
+      "claims a new page" => { _ = booklet.start(3, bowings, "librarian", Moment.epoch()) }
+      else => booklet = Booklet("Desk 1", "e", edition_with(renumbered), has_old_marks: false)
     })
   }) == pages_rule
+
+  // Nor does it undo the work on a page that it changes.
+  var finished = held_by_helper()
+  finished.edit_copy(it => it.finish(1, "helper", 1))
+  expect verdict(finished, "librarian", state => {
+    state.correct_to(halves)
+    state.edit_copy(it => it = Booklet("Desk 1", "e", edition_with(halves), has_old_marks: false))
+  }) == pages_rule
+}
+
+test "a correction leaves a held page alone" {
+  expect verdict(held_half(), "librarian", state => state.correct_to(renumbered)) == "allowed"
+
+  pages: Pages = each(one_page_edition().pages, [Page { number: 2, first: 1, last: 2 }])
+  expect verdict(held_half(), "librarian", state => {
+    state.editions.put(("o", "p", "e"), edition_with(pages))
+    state.edit_copy(it => it.correct(edition_with(pages)))
+  }) == "a correction leaves a held page alone"
 }
 
 test "a correction leaves a page alone if its number and measures stay the same" {
   var sample = sample_state()
   sample.correct_to(halves)
-  renumbered: Pages = [halves[0], Page { number: 3, first: 2, last: 2 }]
   expect verdict(sample, "librarian", state => state.correct_to(renumbered)) == "allowed"
 
   // Page 1 ends up as it was listed, but having lost its measure and gained it again.
@@ -392,7 +420,10 @@ test "what a page has gained is forgotten only when a job that has it is finishe
   bowings = sample.sample_score()
   sample.correct_to(halves)
   sample.claim_page("helper", bowings)
-  sample.correct_to(one_page_edition().pages)
+
+  // Older data may have a page that gained measures while it was held.
+  sample.editions.put(("o", "p", "e"), one_page_edition())
+  sample.edit_copy(it => it.correct(one_page_edition()))
   expect verdict(sample, "helper", state => state.claim_page("helper", bowings)) == "allowed"
   expect verdict(sample, "helper", state => state.edit_copy(it => it.finish(1, "helper", 1)))
     == "allowed"
