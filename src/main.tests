@@ -1246,6 +1246,67 @@ test "a measure moves once its page has been reported, and a change to it is the
   })
 }
 
+const split_at_10: List<(Int, Int, Int)> = [(1, 1, 10), (2, 10, 22), (3, 23, 30)]
+const renumbered_from_2: List<(Int, Int, Int)> = [(2, 1, 10), (3, 10, 22), (4, 23, 30)]
+
+test "renumbering gives a page no credit for the other half of a split measure" {
+  with_server(() => {
+    suite = new_suite(split_at_10)
+    suite.settle(1, 30, [(10, "down")])
+    suite.band.copy_pages(suite.desk, [1, 2, 3])
+    suite.settle(10, 10, [(10, "up")])
+    suite.band.copy_pages(suite.desk, [2])
+
+    expect suite.correct(renumbered_from_2).status() == 200
+    kill()
+    start([])
+    expect suite.statuses() == "stale: to_erase to_erase to_copy"
+    suite.band.copy_pages(suite.desk, [3, 4])
+    expect suite.statuses() == "stale: to_erase done done"
+    expect suite.do_job(2) == "erase [10], write 10 up"
+    expect suite.statuses() == "ready: done done done"
+  })
+}
+
+test "a renumbered page's half of a split measure is erased if it had old marks or was sent back" {
+  with_server(() => {
+    is_hired = each(true, false)
+    suite = new_suite(split_at_10, has_old_marks: is_hired)
+    suite.settle(1, 30, [(10, "down")])
+    suite.band.copy_pages(suite.desk, [2])
+    if not is_hired {
+      expect send_back(suite.band.helper, suite.desk, 1).status() == 200
+    }
+
+    expect suite.correct(renumbered_from_2).status() == 200
+    expect suite.do_job(2) == "erase [1,2,3,4,5,6,7,8,9,10], write 10 down"
+  })
+}
+
+test "a page whose measures change copies its split measure again, and the other is left alone" {
+  with_server(() => {
+    suite = new_suite(split_at_10)
+    suite.settle(1, 30, [(10, "down")])
+    suite.band.copy_pages(suite.desk, [1, 2, 3])
+
+    expect suite.correct([(1, 1, 10), (2, 10, 20), (3, 21, 30)]).status() == 200
+    expect suite.statuses() == "unfinished: done to_copy done"
+    expect suite.do_job(2) == "erase [], write 10 down"
+  })
+}
+
+test "a page gets no credit for a measure that's split only after the correction" {
+  with_server(() => {
+    suite = new_suite([(1, 1, 9), (2, 10, 22), (3, 23, 30)])
+    suite.settle(1, 30, [(10, "down")])
+    suite.band.copy_pages(suite.desk, [2])
+
+    expect suite.correct(renumbered_from_2).status() == 200
+    expect suite.statuses() == "unfinished: to_copy to_copy to_copy"
+    expect suite.do_job(2) == "erase [], write 10 down"
+  })
+}
+
 // What a client is told by each route about a piece, or about its edition or its copy.
 fn told_of_piece(client: TestClient, piece: Str, edition_id: Str, copy_id: Str) -> List<Text> {
   (pieces, piece_id) = piece.cut_last('/')
