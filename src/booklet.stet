@@ -1,7 +1,7 @@
 // One physical copy of a section's part. The API calls it a copy, which is a reserved word here.
 import json { Json }
 import server/store
-import ./edition { Edition, Page }
+import ./edition { Edition, is_on_another, Page }
 import ./name { Name }
 import ./score { Revision, Score, Section }
 import ./sheet { Job, Refusal, Sheet }
@@ -329,6 +329,16 @@ pub fn Booklet.correct(edit self, printed: Edition) {
   claim @is_correction_of(old self, printed)
   claim if (old self).is_free_for(printed.pages) { @keeps_held_pages_of(old self) }
   claim every at, page in printed.pages { @sheets[at] == carried_over(page, old @sheets) }
+
+  // A page that changes keeps the credit for a measure only if no other page had it, or has it now.
+  spec listed = (old @sheets).map(it => it.page)
+  claim every sheet in @sheets {
+    listed.has(sheet.page) or every measure in sheet.page.first..=sheet.page.last {
+      sheet.has_gained(measure)
+        or not (is_on_another(listed, sheet.page.number, measure)
+          or is_on_another(printed.pages, sheet.page.number, measure))
+    }
+  }
 
   @sheets = printed.pages.map(page => carried_over(page, @sheets))
 }

@@ -24,7 +24,7 @@ type Step =
   | send_back(PageIndex, slip: Bar)
   | catch_up
   | lend_or_return(PageIndex)
-  | correct(PageIndex, breaks: List<Break>, did_work_stray: Bool)
+  | correct(PageIndex, breaks: List<Break>, whose_work: u8)
 
 // A page ends with that measure. The next may begin with it too, and may skip a number.
 data Break { after: Bar, is_split: Bool, skips_number: Bool }
@@ -357,8 +357,10 @@ fn pages_with(breaks: [Break]) -> List<Page> {
 }
 
 // A measure that was listed on the wrong page has what that page's helpers did to it, if their work
-// strayed onto the page where it really is. Otherwise it has what the copy came with.
-fn World.correct(edit self, at: Size, pages: Pages, did_work_stray: Bool) {
+// strayed onto the page where it really is. Otherwise it has what the copy came with. Each half of
+// a split measure has its own paper, and a page that changes may turn out to have either, or one
+// that wasn't listed.
+fn World.correct(edit self, at: Size, pages: Pages, whose_work: Int) {
   earlier = @pages.filter(model => model.booklet_at == at)
   if earlier.any(model => model.held is not none and not pages.has(model.page)) {
     expect @booklets[at].check_correction(pages) fails HeldPage { .. }
@@ -373,14 +375,20 @@ fn World.correct(edit self, at: Size, pages: Pages, did_work_stray: Bool) {
     var model = ModelPage { ..(known else ModelPage { booklet_at: at, section, page }), page }
     bars = model.bars()
     model.gained.retain(bar => bars.has(bar))
-    for bar in bars.filter(it => known?.bars().has(it) != true) {
-      model.gained.add(bar)
+    for bar in bars {
+      givers = earlier.filter(it => it.bars().has(bar))
+      is_new = known?.bars().has(bar) != true
+      is_split = givers.size > 1 or pages.count(it => it.first <= bar <= it.last) > 1
+      if known?.page == page or not (is_new or is_split) { continue }
+
       _ = model.paper.swap_remove(bar)
       if @hired.has(at) { model.paper[bar] = "another orchestra's" }
+      if givers.get(whose_work % 3)?.paper.get(bar) is some(mark) { model.paper[bar] = mark }
 
-      for giver in earlier.filter(it => it.bars().has(bar)) {
+      if not is_new { continue }
+      model.gained.add(bar)
+      for giver in givers {
         if giver.doubtful is some(more) { model.doubtful = more.union(model.doubtful else Set()) }
-        if did_work_stray and giver.paper.get(bar) is some(mark) { model.paper[bar] = mark }
       }
     }
 
@@ -429,8 +437,8 @@ fn World.take_step(edit self, step: Step) {
       @finish(index)
     }
     :lend_or_return(index) => @lend_or_return(index % @booklets.size)
-    :correct(index, breaks, did_work_stray) =>
-      @correct(index % @booklets.size, pages_with(breaks), did_work_stray)
+    :correct(index, breaks, whose_work) =>
+      @correct(index % @booklets.size, pages_with(breaks), whose_work)
   }
 
   @check()

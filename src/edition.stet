@@ -16,6 +16,11 @@ pub fn Page.measures(self) -> List<Measure> {
   List.filled_by(@last - @first + 1, i => Measure(@first + i))
 }
 
+// Whether any of these pages, apart from the one with that number, has the measure.
+pub spec fn is_on_another(pages: [Page], number: Int, measure: Int) -> Bool {
+  any page in pages { page.number != number and page.first <= measure <= page.last }
+}
+
 pub type Pages = List<Page> where 1 <= it.size <= 300, "must have 1 to 300 pages"
 
 pub type Edition {
