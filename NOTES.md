@@ -27,6 +27,7 @@ None.
     none, and no others.
 18. A correction leaves a page just as it was if its number and measures stay the same.
 19. A correction never drops or changes a page that a helper holds.
+20. A page that a correction changes gets no credit for a measure that's split, before or after.
 
 ## Other rules
 - Anyone can sign up. Without a founding key, anyone who has can found an orchestra. With one, they

@@ -138,6 +138,11 @@ is optional. Anyone in an orchestra may read all of it, and may help.
 - **A correction can reopen a page that gains measures,** since no job for that page has had them. The
   page comes back, with a job for just those, if one has a mark or may carry an outdated one, or if the
   copy came with old marks. NOTES.md says when a gained measure is erased.
+- **When a correction changes a page's measures, any of them that two pages share, before or after,
+  counts as gained.** A list can't say which half of a split measure was copied, so the page may come
+  back for a half that was right. A page whose number and measures stay the same is left alone, even if
+  it starts or stops sharing a measure. If its half may be wrong, as when the other page's helper
+  pencilled there, send it back.
 - A page is `waiting`, `to_copy`, `to_erase`, `claimed` or `done`. A copy is `ready` when all its
   pages are done. It's `stale` when a page still has the marks that it came with or was sent back
   with, or has been worked on and one of its measures has since been changed or unsettled. Otherwise

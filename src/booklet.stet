@@ -328,7 +328,9 @@ pub spec fn Booklet.is_correction_of(self, earlier: Booklet, printed: Edition) -
 pub fn Booklet.correct(edit self, printed: Edition) {
   claim @is_correction_of(old self, printed)
   claim if (old self).is_free_for(printed.pages) { @keeps_held_pages_of(old self) }
-  claim every at, page in printed.pages { @sheets[at] == carried_over(page, old @sheets) }
+  claim every at, page in printed.pages {
+    @sheets[at] == carried_over(page, old @sheets, printed.pages)
+  }
 
   // A page that changes keeps the credit for a measure only if no other page had it, or has it now.
   spec listed = (old @sheets).map(it => it.page)
@@ -340,18 +342,18 @@ pub fn Booklet.correct(edit self, printed: Edition) {
     }
   }
 
-  @sheets = printed.pages.map(page => carried_over(page, @sheets))
+  @sheets = printed.pages.map(page => carried_over(page, @sheets, printed.pages))
 }
 
-fn carried_over(page: Page, earlier: [Sheet]) -> Sheet {
-  proved require every later in 0..earlier.size {
-    every i in 0..later { earlier[i].page.number < earlier[later].page.number }
+fn carried_over(page: Page, earlier: [Sheet], later: [Page]) -> Sheet {
+  proved require every at in 0..earlier.size {
+    every i in 0..at { earlier[i].page.number < earlier[at].page.number }
   }
 
   claim result.page == page and result.carries_on_from(earlier)
 
   match earlier.first_where(it => it.page.number == page.number) {
-    some(sheet) => sheet.corrected(page, earlier)
+    some(sheet) => sheet.corrected(page, earlier, later)
     none => Sheet.inserted(page, earlier)
   }
 }

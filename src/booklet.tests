@@ -385,7 +385,6 @@ fn World.correct(edit self, at: Size, pages: Pages, whose_work: Int) {
       if @hired.has(at) { model.paper[bar] = "another orchestra's" }
       if givers.get(whose_work % 3)?.paper.get(bar) is some(mark) { model.paper[bar] = mark }
 
-      if not is_new { continue }
       model.gained.add(bar)
       for giver in givers {
         if giver.doubtful is some(more) { model.doubtful = more.union(model.doubtful else Set()) }

@@ -21,6 +21,37 @@ pub spec fn is_on_another(pages: [Page], number: Int, measure: Int) -> Bool {
   any page in pages { page.number != number and page.first <= measure <= page.last }
 }
 
+// Whether the others that have lower numbers end by its first measure, and the rest begin no sooner
+// than its last, as they do in an edition.
+pub spec fn Page.fits_among(self, pages: [Page]) -> Bool {
+  every other in pages {
+    other.first <= other.last
+      and (other.number >= @number or other.last <= @first)
+      and (other.number <= @number or other.first >= @last)
+  }
+}
+
+// The first and last of the measures that it shares with none of the others. There may be none.
+pub fn Page.unshared(self, pages: [Page]) -> (Size, Size) {
+  claim every measure in result.0..=result.1 {
+    @first <= measure <= @last and not is_on_another(pages, @number, measure)
+  }
+
+  claim if @fits_among(pages) {
+    every measure in @first..=@last {
+      result.0 <= measure <= result.1 or is_on_another(pages, @number, measure)
+    }
+  }
+
+  var first: Size = @first, last: Size = @last
+  for other in pages {
+    if other.number < @number { first = max(first, other.last + 1) }
+    if other.number > @number { last = min(last, other.first - 1) }
+  }
+
+  (first, last)
+}
+
 pub type Pages = List<Page> where 1 <= it.size <= 300, "must have 1 to 300 pages"
 
 pub type Edition {

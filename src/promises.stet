@@ -73,26 +73,29 @@ pub fn change_reopens_exactly(
 }
 
 // A correction reopens a done page only for a measure that it gains, and which has a mark, isn't
-// settled, or may have pencil on it that has to go.
+// settled, or may have pencil on it that has to go. A split measure counts as gained.
 pub fn correction_keeps_finished_work(
   sheet: Sheet,
   section: Section,
   bowings: Score,
   page: Page,
   earlier: [Sheet],
+  later: [Page],
 ) -> ProofOnly<Bool> {
   require sheet.status(bowings, section) is :done
+  require page.number == sheet.page.number and page != sheet.page
+  proved require sheet.page.fits_among(earlier.map(it => it.page)) and page.fits_among(later)
   claim result
 
-  after = sheet.corrected(page, earlier)
+  after = sheet.corrected(page, earlier, later)
   spec gains_no_work = every measure in page.first..=page.last {
-    (has_measure(sheet, measure) and not sheet.has_gained(measure))
+    (sheet.keeps(measure, earlier, later) and not sheet.has_gained(measure))
       or (bowings.is_settled(section, measure)
         and bowings.mark(section, measure) == ""
         and not bowings.has_changed(section, measure, after.oldest_marks() else 0))
   }
 
-  spec only_loses = sheet.page.first <= page.first and page.last <= sheet.page.last
+  spec only_loses = every measure in page.first..=page.last { sheet.keeps(measure, earlier, later) }
   is_done = after.status(bowings, section) is :done
   proof_only(is_done == gains_no_work and (is_done or not only_loses))
 }
@@ -149,7 +152,7 @@ pub type Event =
   | finish(helper_id: Text, revision: Revision)
   | give_up
   | send_back
-  | correct(page: Page, earlier: List<Sheet>)
+  | correct(page: Page, earlier: List<Sheet>, later: List<Page>)
 
 // Whether a saved copy could have had these pages, and an edition could have that one.
 fn is_possible(page: Page, earlier: [Sheet], bowings: Score) -> Bool {
@@ -176,8 +179,10 @@ fn play(edit sheet: Sheet, section: Section, edit bowings: Score, event: Event) 
       return :sent_back
     }
     // `State.rules` says that a correction leaves a held page alone.
-    :correct(page, earlier) => if sheet.hold is none and is_possible(page, earlier, bowings) {
-      sheet = sheet.corrected(page, earlier)
+    :correct(page, earlier, later) => if sheet.hold is none
+        and page.number == sheet.page.number
+        and is_possible(page, earlier, bowings) {
+      sheet = sheet.corrected(page, earlier, later)
     }
   }
 
@@ -304,13 +309,20 @@ spec fn Spot.shows(self, mark: Str?) -> Bool {
 //
 // With `move`, a correction finds that the measure is on another page, and the story goes on with
 // that one. It has a `receiver` unless its number is new. The measure has what this page's helpers
-// did to it if their work strayed there, and otherwise what the copy came with.
+// did to it if their work strayed there, and otherwise what the copy came with. The story may be
+// about one half of a split measure, which can turn out to be on any page whose measures change.
 pub type Act =
   | event(Event)
   | erase
   | write
   | spoil
-  | move(receiver: Sheet?, page: Page, earlier: List<Sheet>, did_work_stray: Bool)
+  | move(
+    receiver: Sheet?,
+    page: Page,
+    earlier: List<Sheet>,
+    later: List<Page>,
+    did_work_stray: Bool,
+  )
 
 fn moved(
   giver: Sheet,
@@ -319,6 +331,7 @@ fn moved(
   receiver: Sheet?,
   page: Page,
   earlier: [Sheet],
+  later: [Page],
 ) -> Sheet? {
   claim if result is some(taker) {
     taker.is_within(bowings.revision)
@@ -332,8 +345,15 @@ fn moved(
   if giver.hold is not none or receiver?.hold is not none { return none }
   if not (has_measure(giver, measure) and page.first <= measure <= page.last) { return none }
   known = receiver else return Sheet.inserted(page, earlier)
-  if not earlier.has(known) or has_measure(known, measure) { return none }
-  known.corrected(page, earlier)
+  if not earlier.has(known) or known.page.number != page.number or known.page == page {
+    return none
+  }
+
+  is_split = earlier.any(it => it.page.number != page.number and has_measure(it, measure))
+    or later.any(it => it.number != page.number and it.first <= measure <= it.last)
+  if has_measure(known, measure) and not is_split { return none }
+  prove not known.keeps(measure, earlier, later)
+  known.corrected(page, earlier, later)
 }
 
 // If a page is called done, each of its measures has the leader's present mark on paper, and no
@@ -373,8 +393,8 @@ pub fn done_page_has_the_right_marks(
         spot = :illegible
         is_spoiled = true
       }
-      :move(receiver, corrected, earlier, did_work_stray) => {
-        sheet = moved(sheet, measure, bowings, receiver, corrected, earlier) else continue
+      :move(receiver, corrected, earlier, later, did_work_stray) => {
+        sheet = moved(sheet, measure, bowings, receiver, corrected, earlier, later) else continue
         if not did_work_stray { spot = untouched }
       }
     }

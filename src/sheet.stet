@@ -4,7 +4,7 @@
 // pages to update, and can't miss one.
 import json { Json }
 import server/store
-import ./edition { Page }
+import ./edition { is_on_another, Page }
 import ./score { MarkedMeasure, Measure, Revision, Score, Section }
 
 // Until a helper first claims it, a page is `clean`, or has `old_marks` because it came with them
@@ -22,8 +22,9 @@ const before_any_decision: Revision = 0
 // A helper's claim on a page. `revision` is that of the marks that they were given.
 pub data Hold { helper_id: Text, revision: Revision, since: Moment }
 
-// Corrections have given a page measures that none of its finished jobs had, so its pencil says
-// nothing of them. They're all but those from `kept_first` through `kept_last`, which may be none.
+// Corrections have given a page measures that none of its finished jobs is known to have had, so
+// its pencil says nothing of them. They're all but those from `kept_first` through `kept_last`,
+// which may be none.
 // `is_in_job` says whether the page's latest job has them. Only in older data may a page be held
 // for a job that doesn't.
 pub data Gain { kept_first: Size, kept_last: Size, is_in_job: Bool = false }
@@ -33,7 +34,7 @@ pub type Sheet {
   pub readonly pencil: Pencil,
   pub readonly hold: Hold? = none,
   pub readonly gain: Gain? = none,
-  // What `oldest_marks` was when the page was last finished, or last gained measures.
+  // What `oldest_marks` was when the page was last finished or corrected.
   pub readonly oldest: Revision? = none,
 }
 
@@ -371,7 +372,8 @@ pub spec fn Sheet.has_unknown_marks(self) -> Bool { @pencil is :old_marks | :beg
 
 // ## Correcting its measures
 //
-// `earlier` is all of the copy's pages, as they were before the correction.
+// `earlier` is all of the copy's pages, as they were before the correction, and `later` is the
+// corrected list.
 
 // Whether the page has the pencil and the claim of the earlier one with its number, or neither if
 // there's none. If its measures are the same too, so is everything else.
@@ -407,27 +409,50 @@ pub fn Sheet.inserted(page: Page, earlier: [Sheet]) -> Sheet {
   }
 }
 
+// Whether the page alone had the measure, and alone has it once it's corrected. A list can't say
+// which half of a split measure was copied, so a page that changes keeps no other.
+pub spec fn Sheet.keeps(self, measure: Int, earlier: [Sheet], later: [Page]) -> Bool {
+  @page.first <= measure <= @page.last
+    and not is_on_another(earlier.map(it => it.page), @page.number, measure)
+    and not is_on_another(later, @page.number, measure)
+}
+
 // The same page of the copy, with other measures.
-pub fn Sheet.corrected(self, page: Page, earlier: [Sheet]) -> Sheet {
+pub fn Sheet.corrected(self, page: Page, earlier: [Sheet], later: [Page]) -> Sheet {
+  require page.number == @page.number
   claim result.page == page and result.pencil == @pencil and result.hold == @hold
   claim if page == @page { result == self }
-  claim every measure in page.first..=page.last {
-    result.has_gained(measure)
-      == (@has_gained(measure) or not (@page.first <= measure <= @page.last))
+  claim page == @page or every measure in page.first..=page.last {
+    result.has_gained(measure) or (@keeps(measure, earlier, later) and not @has_gained(measure))
+  }
+
+  claim if @page.fits_among(earlier.map(it => it.page)) and page.fits_among(later) {
+    every measure in page.first..=page.last {
+      not result.has_gained(measure) or @has_gained(measure) or not @keeps(measure, earlier, later)
+    }
+  }
+
+  // It allows for what any page's helpers may have pencilled over the measures that it doesn't
+  // keep.
+  claim page == @page or every measure in page.first..=page.last {
+    @keeps(measure, earlier, later) or every giver in earlier {
+      not giver.overlaps(measure, measure)
+        or reaches_back_to(result.oldest_marks(), giver.oldest_marks())
+    }
   }
 
   if page == @page { return self }
 
-  kept_first = max(max(@page.first, page.first), @gain?.kept_first else page.first)
-  kept_last = min(min(@page.last, page.last), @gain?.kept_last else page.last)
-  if @page.first <= page.first and page.last <= @page.last {
-    return Sheet { ..self, page, gain: @gain.map(gain => Gain { ..gain, kept_first, kept_last }) }
+  (before, after) = (@page.unshared(earlier.map(it => it.page)), page.unshared(later))
+  (first, last) = (max(before.0, after.0), min(before.1, after.1))
+  at_start = oldest_among(earlier, page.first, min(page.last, first - 1))
+  at_end = oldest_among(earlier, max(page.first, last + 1), page.last)
+  gain = Gain {
+    kept_first: max(first, @gain?.kept_first else first),
+    kept_last: min(last, @gain?.kept_last else last),
   }
 
-  at_start = oldest_among(earlier, page.first, min(page.last, @page.first - 1))
-  at_end = oldest_among(earlier, max(page.first, @page.last + 1), page.last)
-  oldest = earlier_of(@oldest_marks(), earlier_of(at_start, at_end))
-  Sheet { ..self, page, gain: Gain { kept_first, kept_last }, oldest }
+  Sheet { ..self, page, gain, oldest: earlier_of(@oldest_marks(), earlier_of(at_start, at_end)) }
 }
 
 // The oldest marks of the pages that have any of the measures from `first` through `last`.

@@ -108,7 +108,7 @@ test "after the concertmaster's change, another section's page waits for its own
 // ## Corrections
 
 fn Sheet.moved_to(self, first: Measure, last: Measure, others: [Sheet] = []) -> Sheet {
-  @corrected(Page { number: 1, first, last }, others)
+  @corrected(Page { number: 1, first, last }, others, later: [])
 }
 
 test "a finished page stays done if it only loses measures, or gains blank ones" {

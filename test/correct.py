@@ -40,7 +40,7 @@ try:
     for page in range(1, PAGES + 1):
         do_job(own, page)
 
-    # Each page gains the marked measure that begins the next.
+    # Each page gains the marked measure that begins the next, and the last page is left alone.
     shared = [{**page, "last": min(page["last"] + 1, MEASURES)} for page in pages]
     correct(shared)
     server.kill()
@@ -48,6 +48,7 @@ try:
     server = start()
     assert statuses(own, shared) == {"to_copy", "done"}
     assert do_job(own, 1) == {"revision": 1, "erase": [], "write": [marks[1]]}
+    assert do_job(own, 2) == {"revision": 1, "erase": [], "write": marks[1:3]}
 
     # No page keeps its number, and then one page takes every measure.
     for corrected in [
