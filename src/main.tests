@@ -1307,6 +1307,45 @@ test "a page gets no credit for a measure that's split only after the correction
   })
 }
 
+test "a preview that's asked for in the wrong place is refused" {
+  with_server(() => {
+    suite = new_suite()
+    (band, piece, desk) = (suite.band, suite.piece, suite.desk)
+    suite.settle(1, 30, [(2, "down")])
+    band.copy_pages(desk, [1, 2, 3])
+
+    edition = "{piece}/editions/{suite.edition_id}"
+    var requests: List<(TestClient, Str, Text, Text)> = [
+      (band.librarian, "DELETE", piece, `{"preview":true}`),
+      (band.helper, "POST", "{desk}/pages/3/redo", `{"preview":true}`),
+    ]
+    for query in ["?preview=true", "?x=1"] {
+      requests += [
+        (band.concertmaster, "POST", "{piece}/bowings/violin_1{query}", `{"first":1,"last":30}`),
+        (band.violist, "POST", "{piece}/bowings/viola/follow{query}", following("take", seen: 1)),
+        (band.librarian, "PATCH", "{edition}{query}", "\{\"pages\":{page_list([(1, 1, 30)])}}"),
+        (band.librarian, "DELETE", "{desk}{query}", ""),
+      ]
+    }
+
+    outsider = sign_up("outsider")
+    for (client, method, path, body) in requests {
+      expect client.new_request(method, path, body).send().status() == 400
+      told = outsider.new_request(method, path, body).send()
+      of_none =
+        outsider.new_request(method, path.replace(band.path, "/orchestras/none"), body).send()
+      expect told.status() == of_none.status() and told.body == of_none.body
+      expect anonymous().new_request(method, path, body).send().status() == 401
+    }
+
+    expect band.helper.get("{piece}/bowings/violin_1").int_at("revision") == 1
+    expect suite.statuses() == "ready: done done done"
+    expect band.helper.get("{band.path}/queue?x=1").status() == 200
+    expect band.helper.post("{desk}/pages/3/redo", `{}`).status() == 200
+    expect band.helper.post("{desk}/pages/3/claim", "").status() == 200
+  })
+}
+
 // What a client is told by each route about a piece, or about its edition or its copy.
 fn told_of_piece(client: TestClient, piece: Str, edition_id: Str, copy_id: Str) -> List<Text> {
   (pieces, piece_id) = piece.cut_last('/')
