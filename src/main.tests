@@ -4,8 +4,8 @@ import tasks
 import server/access_test { Customer }
 import server/request_search
 import server/scenarios {
-  Reply, TestClient, anonymous, as_user, checkpoint, count_writes_containing, kill, start,
-  stored_rows,
+  Reply, TestClient, anonymous, as_user, checkpoint, count_writes_containing, kill, served_routes,
+  start, stored_rows,
 }
 import ./clients {
   Band, claim_page, correct, decide, finish_page, follow, following, new_band, page_list, previewed,
@@ -1343,6 +1343,93 @@ test "a preview that's asked for in the wrong place is refused" {
     expect band.helper.get("{band.path}/queue?x=1").status() == 200
     expect band.helper.post("{desk}/pages/3/redo", `{}`).status() == 200
     expect band.helper.post("{desk}/pages/3/claim", "").status() == 200
+  })
+}
+
+fn library_rows() -> List<scenarios.StoredRow> {
+  ["orchestras", "seats", "pieces", "scores", "editions", "booklets"].flat_map(
+    it => stored_rows(it)
+  )
+}
+
+// It fails for a new route until that has a request here.
+test "no write changes a library if it's sent anything that it doesn't read" {
+  with_server(() => {
+    suite = new_suite()
+    (band, lib) = (suite.band, suite.band.librarian)
+    orchestra = "/orchestras/:orchestra_id"
+    piece = "{orchestra}/pieces/:piece_id"
+    (edition, desk) = ("{piece}/editions/:edition_id", "{piece}/copies/:copy_id")
+    pages = "\"pages\":{page_list([(1, 1, 30)])}"
+    ids = [
+      (":orchestra_id", id_of(band.path)),
+      (":piece_id", id_of(suite.piece)),
+      (":edition_id", suite.edition_id[..]),
+      (":copy_id", id_of(suite.desk)),
+      (":page", "1"),
+      (":name", "a-helper"),
+    ]
+    other_edition = band.add_edition(suite.piece, "viola", [30]).text_at("id")
+
+    // Each of these works, in this order.
+    requests: List<(TestClient, Str, Text, Text)> = [
+      (lib, "POST", "/orchestras", `{"name":"Camerata"}`),
+      (lib, "PUT", "{orchestra}/people/:name", `{"leads":"bass"}`),
+      (lib, "DELETE", "{orchestra}/people/:name", ""),
+      (
+        lib,
+        "POST",
+        "{orchestra}/pieces",
+        `{"title":"Air","first_rehearsal":"2027-03-10","measures":4}`,
+      ),
+      (lib, "PATCH", piece, `{"title":"Partita"}`),
+      (band.concertmaster, "POST", "{piece}/bowings/:section", `{"first":1,"last":30}`),
+      (band.violist, "POST", "{piece}/bowings/:section/follow", following("take", seen: 1)),
+      (lib, "POST", "{piece}/editions", "\{\"name\":\"Urtext\",\"section\":\"bass\",{pages}}"),
+      (lib, "PATCH", edition, "\{{pages}}"),
+      (lib, "POST", "{piece}/copies", "\{\"edition_id\":\"{other_edition}\",\"label\":\"Desk 2\"}"),
+      (lib, "POST", "{desk}/pages/:page/claim", ""),
+      (lib, "DELETE", "{desk}/pages/:page/claim", ""),
+      (lib, "POST", "{desk}/pages/:page/claim", ""),
+      (lib, "POST", "{desk}/pages/:page/done", `{"revision":2}`),
+      (lib, "POST", "{desk}/pages/:page/redo", ""),
+      (lib, "PUT", "{desk}/loan", `{"borrower":"Ines"}`),
+      (lib, "DELETE", "{desk}/loan", ""),
+      (lib, "DELETE", desk, ""),
+      (lib, "DELETE", edition, ""),
+      (lib, "DELETE", piece, ""),
+    ]
+    writes = served_routes()
+      .filter(((method, route)) => { method != "GET" and route.starts_with("/orchestras") })
+    expect Set.of(writes)
+      == Set.of(requests.map(((_, method, route, _)) => (Text(method), copy route)))
+
+    nothing = each("", "\{}", "\{ }\n")
+    for (client, method, route, body) in requests {
+      var path =
+        route.replace(":section", if route.ends_with("follow") { "viola" } else { "violin_1" })
+      for (name, id) in ids { path = path.replace(name, id) }
+      sent = if body == "" { Text(nothing) } else { body }
+
+      saved = library_rows()
+      for query in ["preview=true", "preview=false", "preview", "%70review=true", "&x=", "=1"] {
+        expect client.new_request(method, "{path}?{query}", sent).send().status() == 400
+      }
+
+      with_preview = if body == "" { Text(`{"preview":true}`) } else { previewed(body) }
+      expect client.new_request(method, path, with_preview).send().status()
+        == if route.contains("bowings") { 200 } else { 400 }
+      for other in [`{"x":1}`, `{}{"preview":true}`, "preview=true", "[]", "null", " "] {
+        expect client.new_request(method, path, other).send().status() == 400
+      }
+
+      expect client.new_request(method, path, "preview=true", :form).send().status() == 400
+      expect library_rows() == saved
+
+      // A bare ? has no parameter.
+      expect client.new_request(method, "{path}?", sent).send().status() is 200 | 201 | 204
+      expect library_rows() != saved
+    }
   })
 }
 
