@@ -28,6 +28,7 @@ None.
 18. A correction leaves a page just as it was if its number and measures stay the same.
 19. A correction never drops or changes a page that a helper holds.
 20. A page that a correction changes gets no credit for a measure that's split, before or after.
+21. A request that asks for a preview, in its query or its body, never changes a library.
 
 ## Other rules
 - Anyone can sign up. Without a founding key, anyone who has can found an orchestra. With one, they
@@ -58,6 +59,8 @@ None.
 - Anyone but the concertmaster who follows for `violin_1` gets `not_leader`.
 - A preview doesn't use up its `idempotency-key`, so the request itself can have the same one. It
   reserves nothing either: the request is judged afresh when it comes.
+- A write's query is refused after 401, and like a body that can't be read, before the orchestra is
+  looked up. That goes for founding one too. A bare `?` has no parameter, and `{}` may have white space.
 - A page with no marks on it is still a job, so that someone has looked at it.
 - An erasing job also pencils in the new marks. Like any job, it waits until the page is settled.
 - A page that's finished after a change comes straight back as an erasing job. So does one that was

@@ -129,7 +129,11 @@ is optional. Anyone in an orchestra may read all of it, and may help.
   `lead_not_seen`. Their next change makes a measure pending again. They get 400 `nobody_to_follow`
   themselves.
 - With `preview: true`, a decision or following changes nothing. It gets the reply or the refusal that
-  it would have got, except that `revision` is the present one.
+  it would have got, except that `revision` is the present one. That goes in the body, and no other
+  route has a preview.
+- Every write under `/orchestras` gets 400 if its query has any parameter, or its body has a field that
+  it doesn't take. One that takes no body accepts only an empty one or `{}`. Reads ignore the
+  parameters that they don't know.
 - A correction's pages are checked as a new edition's are. It isn't a decision, and changes no
   revision. A page is known by its number, and keeps its pencil. One with a new number is still to be
   copied, and one whose number is gone is dropped.
@@ -288,6 +292,7 @@ exactly its edition's pages.
 
 - That each route passes on what the request says, accepts a valid request, and sends out what was
   worked out. That includes the job in a claim's reply, and one copy's status and pages.
+- That each write refuses a query, and a body that it doesn't read. The test lists the routes itself.
 - That the founding key is read from `FOUNDING_KEY`, and reaches no reply, log or file.
 - That ids sort in the order that things were added, which is what breaks the queue's ties.
 - That a copy saved by an earlier version loads and can be corrected, and which of its pages then count

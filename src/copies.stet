@@ -10,6 +10,7 @@ import ./name { Name }
 import ./score { Score, Section }
 import ./sheet { Sheet, Status }
 import ./state { CopyId, database, State, Viewer }
+import ./strict { NoBody }
 
 pub fn add_routes(edit router: http.Router<Text>) {
   router.read("GET /orchestras/:orchestra_id/copies", list)
@@ -181,6 +182,7 @@ fn remove(
   orchestra_id: Str,
   piece_id: Str,
   copy_id: Str,
+  _: NoBody,
 ) -> Response {
   database.write(request, caller, (state, tx) => {
     state.remove_booklet(state.writer(tx, orchestra_id), CopyId { piece_id, copy_id })
@@ -217,6 +219,7 @@ fn take_back(
   orchestra_id: Str,
   piece_id: Str,
   copy_id: Str,
+  _: NoBody,
 ) -> Response {
   database.write(request, caller, (state, tx) => {
     viewer = state.writer(tx, orchestra_id)

@@ -10,6 +10,7 @@ import ./edition { Edition, Flaw, Page, Pages }
 import ./name { Name }
 import ./score { Section }
 import ./state { database }
+import ./strict { NoBody }
 
 pub fn add_routes(edit router: http.Router<Text>) {
   router.write("POST /orchestras/:orchestra_id/pieces/:piece_id/editions", add)
@@ -103,6 +104,7 @@ fn remove(
   orchestra_id: Str,
   piece_id: Str,
   edition_id: Str,
+  _: NoBody,
 ) -> Response {
   database.write(request, caller, (state, tx) => {
     state.remove_edition(state.writer(tx, orchestra_id), piece_id, edition_id)

@@ -7,6 +7,7 @@ import ./booklet { Booklet, Standing }
 import ./score { MarkedMeasure, Measure, Revision, Score }
 import ./sheet { Refusal, Status }
 import ./state { CopyId, database }
+import ./strict { NoBody }
 
 pub fn add_routes(edit router: http.Router<Text>) {
   router.write(
@@ -37,6 +38,7 @@ fn start(
   piece_id: Str,
   copy_id: Str,
   page: Int,
+  _: NoBody,
 ) -> Response {
   database.write(request, caller, (state, tx) => {
     viewer = state.writer(tx, orchestra_id)
@@ -87,6 +89,7 @@ fn release(
   piece_id: Str,
   copy_id: Str,
   page: Int,
+  _: NoBody,
 ) -> Response {
   database.write(request, caller, (state, tx) => {
     viewer = state.writer(tx, orchestra_id)
@@ -107,6 +110,7 @@ fn send_back(
   piece_id: Str,
   copy_id: Str,
   page: Int,
+  _: NoBody,
 ) -> Response {
   database.write(request, caller, (state, tx) => {
     viewer = state.writer(tx, orchestra_id)

@@ -20,6 +20,7 @@ import ./pending
 import ./pieces
 import ./queue
 import ./state { database }
+import ./strict
 
 fn add_routes(edit router: http.Router<Text>) {
   accounts.add_routes(edit router)
@@ -59,6 +60,7 @@ fn main() {
         http.coded_errors,
         add_routes,
         store: database.upkeep(),
+        order: strict.NoQueryOnWrites {},
       )
     })
   }

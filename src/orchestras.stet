@@ -9,6 +9,7 @@ import ./founding
 import ./name { Name }
 import ./score { Section }
 import ./state { database, Seat }
+import ./strict { NoBody }
 
 pub fn add_routes(edit router: http.Router<Text>) {
   router.write("POST /orchestras", found)
@@ -74,7 +75,13 @@ fn seat(
   })
 }
 
-fn unseat(caller: SignedIn<Text>, request: Request, orchestra_id: Str, name: Str) -> Response {
+fn unseat(
+  caller: SignedIn<Text>,
+  request: Request,
+  orchestra_id: Str,
+  name: Str,
+  _: NoBody,
+) -> Response {
   database.write(request, caller, (state, tx) => {
     viewer = state.writer(tx, orchestra_id)
     person_id = error.found(id_of_self_or_other(tx.members, viewer.person_id, name))

@@ -6,6 +6,7 @@ import server/verbs { Verbs }
 import ./name { Name }
 import ./score { Measure }
 import ./state { database, Piece }
+import ./strict { NoBody }
 
 pub fn add_routes(edit router: http.Router<Text>) {
   router.write("POST /orchestras/:orchestra_id/pieces", add)
@@ -61,7 +62,13 @@ fn amend(
   })
 }
 
-fn remove(caller: SignedIn<Text>, request: Request, orchestra_id: Str, piece_id: Str) -> Response {
+fn remove(
+  caller: SignedIn<Text>,
+  request: Request,
+  orchestra_id: Str,
+  piece_id: Str,
+  _: NoBody,
+) -> Response {
   database.write(request, caller, (state, tx) => {
     state.remove_piece(state.writer(tx, orchestra_id), piece_id)
     http.empty(204)
