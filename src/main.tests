@@ -7,6 +7,7 @@ import server/scenarios {
   Reply, TestClient, anonymous, as_user, checkpoint, count_writes_containing, kill, served_routes,
   start, stored_rows,
 }
+import server/verbs { Verbs }
 import ./clients {
   Band, claim_page, correct, decide, finish_page, follow, following, new_band, page_list, previewed,
   refusal, send_back, sign_up,
@@ -158,10 +159,87 @@ test "anyone may leave, which ends just their own claims" {
   })
 }
 
+fn account(name: Str) -> Text {
+  json.object().put("name", name).put("password", "a long password").finish()
+}
+
+// The server, or if IS_OLDER is set, just the sign-up of an earlier version, which allowed an @.
+fn either_version() -> u8 {
+  if Env.get("IS_OLDER") != "1" { return main() }
+  serve_older_sign_up() catch _ { return 1 }
+  0
+}
+
+fn serve_older_sign_up() {
+  with saved_state.Store = database.open() {
+    http.serve("127.0.0.1", 8090, http.Config {}, sign_in, http.coded_errors, router => {
+      router.with(
+        members.slow,
+        group => group.write(
+          "POST /join",
+          (_: http.Anyone<http.NoLimit>, request: http.Request) => {
+            members.sign_up_by_name(request, database)
+          },
+        ),
+      )
+    }, store: database.upkeep())
+  }
+}
+
+fn with_older_accounts(names: [Str], scene: fn()) {
+  scenarios.run(either_version, settings: ["IS_OLDER=1"], () => {
+    for name in names {
+      expect anonymous().post("/join", account(name)).status() == 200
+    }
+
+    start(["IS_OLDER=0"])
+    scene()
+  })
+}
+
+fn log_in(name: Str) -> TestClient {
+  as_user("older").with_login(anonymous().post("/login", account(name)))
+}
+
+test "a name with an @ can't be signed up, and the refusal says why" {
+  with_older_accounts(["taken@example.org"], () => {
+    for name in ["eva@example.org", "@eva", "taken@example.org"] {
+      reply = anonymous().post("/join", account(name))
+      expect refusal(reply) == "400 bad_name" and reply.contains("can't have an @")
+    }
+
+    by_form = anonymous().post("/join", "name=eva%40example.org&password=a+long+password", :form)
+    expect refusal(by_form) == "400 bad_name"
+    for name in ["eva@example.org", "@eva"] {
+      expect anonymous().post("/login", account(name)).status() == 401
+    }
+  })
+}
+
+test "a librarian can change or remove someone who is named like an email address, but not seat them" {
+  with_older_accounts(["eva@example.org"], () => {
+    (eva, ann) = (log_in("eva@example.org"), sign_up("ann"))
+    people = "/orchestras/{eva.post("/orchestras", `{"name":"Sinfonia"}`).text_at("id")}/people"
+    expect eva.put("{people}/ann", `{"is_librarian":true}`).status() == 200
+
+    seat = "{people}/eva@example.org"
+    expect ann.put(seat, `{"leads":"violin_1"}`).body
+      == `{"name":"eva@example.org","is_librarian":false,"leads":"violin_1"}`
+    expect refusal(eva.put(seat, `{"is_librarian":true}`)) == "403 not_librarian"
+
+    // Her seat here doesn't let another orchestra give her one.
+    other = ann.post("/orchestras", `{"name":"Camerata"}`).text_at("id")
+    expect ann.put("/orchestras/{other}/people/eva@example.org", `{}`).status() == 404
+
+    expect ann.delete(seat).status() == 204
+    expect eva.get(people).status() == 404
+    expect ann.put(seat, `{}`).status() == 404 and ann.delete(seat).status() == 404
+  })
+}
+
 test "a founder who is named like an email address can leave too" {
-  with_server(() => {
-    account = `{"name":"ann@example.com","password":"a long password"}`
-    ann = as_user("ann").with_login(anonymous().post("/join", account))
+  with_older_accounts(["ann@example.com"], () => {
+    ann = log_in("ann@example.com")
     people = "/orchestras/{ann.post("/orchestras", `{"name":"Sinfonia"}`).text_at("id")}/people"
     expect ann.delete("{people}/ann@example.com").status() == 409
 
