@@ -237,6 +237,54 @@ test "a librarian can change or remove someone who is named like an email addres
   })
 }
 
+// Two of these make a name. Some names differ only in ways that are easily ignored.
+const name_starts: List<Text> = [
+  "",
+  "Eva",
+  "stra\u{df}e",
+  "strasse",
+  "a b",
+  "a%2Fb",
+  "a?b#c;d",
+  "a\\b",
+]
+
+const name_ends: List<Text> = ["x", "@", "@x", "@example.org", "\u{ff20}example.org"]
+
+test "whoever signs up can be seated, and whoever is listed can be changed and removed, by that name" {
+  end = each(name_ends)
+  names = name_starts.map(it => it + end)
+  is_older = each(false, true)
+  with_older_accounts(if is_older { names } else { [] }, () => {
+    ann = sign_up("ann")
+    for name in names {
+      if not is_older and anonymous().post("/join", account(name)).status() == 400 {
+        expect name.has('@')
+        continue
+      }
+
+      // An older account may only have been able to get a seat by founding an orchestra.
+      (founder, joiner) = if is_older { (log_in(name), "ann") } else { (copy ann, name[..]) }
+      people =
+        "/orchestras/{founder.post("/orchestras", `{"name":"Sinfonia"}`).text_at("id")}/people"
+      expect founder.put("{people}/{joiner.percent_encode()}", `{"is_librarian":true}`).status()
+        == 200
+
+      listed = ann.get(people)
+      shown = ["0", "1"].map(at => listed.text_at("people.{at}.name")).filter(it => it != "ann")
+      expect shown == [name]
+      for other in names.filter(it => it != name) {
+        expect ann.delete("{people}/{other.percent_encode()}").status() == 404
+      }
+
+      seat = "{people}/{name.percent_encode()}"
+      expect ann.put(seat, `{"leads":"bass"}`).text_at("name") == name
+      expect ann.delete(seat).status() == 204
+      expect ann.get(people).json_at("people") == `[{"name":"ann","is_librarian":true}]`
+    }
+  })
+}
+
 test "a founder who is named like an email address can leave too" {
   with_older_accounts(["ann@example.com"], () => {
     ann = log_in("ann@example.com")
