@@ -34,9 +34,10 @@ None.
 - Anyone can sign up. Without a founding key, anyone who has can found an orchestra. With one, they
   have to send exactly that text, in the same case and with the same spaces, even in a retry. Either
   way, a `founding_key` that's neither text nor null gets 400, as any field of the wrong type does.
-- A librarian seats people by their account's name, without asking them. An account that's named like
-  an email address can't be seated or removed, since nothing confirms the address, but it can leave
-  an orchestra that it founded. Accounts and orchestras can't be deleted.
+- A librarian seats people by their account's name, without asking them. An older account that's named
+  like an email address can't be given a new seat, since nothing confirms the address. It can still
+  found an orchestra, and a seat that it has is like any other. Accounts and orchestras can't be deleted.
+- A name with an @ gets `bad_name` even if an older account has it.
 - Anyone but the last librarian can leave an orchestra, just as if a librarian had removed them. Only
   a librarian removes anyone else. An orchestra still counts toward its founder's ten once they've left.
 - After a change to someone's seat, a retry of their earlier writes, in any orchestra, gets 409

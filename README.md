@@ -83,7 +83,9 @@ api POST $piece/bowings/viola/follow '{"first":1,"last":72,"seen":4,"how":"match
 ## Routes
 
 `POST /join` and `POST /login` take `{name, password}` and return a `token`, which `POST /logout`
-ends. Below, O is `/orchestras/:id`, P is `O/pieces/:id` and C is `P/copies/:id`. A field marked `?`
+ends. Joining with an @ in the name gets 400 `bad_name`, but an older account that has one can log in.
+
+Below, O is `/orchestras/:id`, P is `O/pieces/:id` and C is `P/copies/:id`. A field marked `?`
 is optional. Anyone in an orchestra may read all of it, and may help.
 
 | Route | Who | What it takes or gives |
@@ -293,6 +295,7 @@ exactly its edition's pages.
 - That each route passes on what the request says, accepts a valid request, and sends out what was
   worked out. That includes the job in a claim's reply, and one copy's status and pages.
 - That each write refuses a query, and a body that it doesn't read. The test lists the routes itself.
+- That whoever signs up can be seated, and whoever has a seat can be changed or removed, by their name.
 - That the founding key is read from `FOUNDING_KEY`, and reaches no reply, log or file.
 - That ids sort in the order that things were added, which is what breaks the queue's ties.
 - That a copy saved by an earlier version loads and can be corrected, and which of its pages then count

@@ -10,3 +10,5 @@ limits src/main.stet
   nobody may use saved_state.Tx.skip_proof
   // So no other module can put the founding key in a reply or the log.
   only src/founding may use settings.Secret.expose
+  // So only it decides when an account that's named like an email address is found.
+  only src/accounts may use members.Members.any_by_name

@@ -1,5 +1,5 @@
 // Signing up, logging in and logging out.
-import unicode
+import error
 import server/http { Anyone, NoLimit, Request, Response, SignedIn }
 import server/members { Members }
 import server/verbs { Verbs }
@@ -19,17 +19,23 @@ pub fn name_of(accounts: Members, person_id: Str) -> Text {
   accounts.get(person_id)?.name else panic("accounts are never removed")
 }
 
-// The id of the account with that name. `by_name` doesn't find one that's named like an email
-// address, since nothing confirms that. But its owner may have founded an orchestra, and may leave
-// it.
-pub fn id_of_self_or_other(accounts: Members, caller_id: Str, name: Str) -> Text? {
+// The id of the account with that name. An older one may be named like an email address, which
+// nothing confirms is its owner's, so it's found only if it already has a seat.
+pub fn id_by_name(accounts: Members, name: Str, is_seated: fn(Str) -> Bool) -> Text? {
   if accounts.by_name(name) is some(person) { return person.id }
-  is_own = unicode.name_key(name) == unicode.name_key(name_of(accounts, caller_id))
-  if is_own { caller_id } else { none }
+  unconfirmed = try accounts.any_by_name(name)
+  if is_seated(unconfirmed.id) { unconfirmed.id } else { none }
 }
 
 // server/members limits the rate of these two itself.
 fn join(_: Anyone<NoLimit>, request: Request) -> Response {
+  if members.login_in(request, "name").name.has('@') {
+    fail error.bad_request(
+      "A name can't have an @. It could pass for an email address, which this server can't confirm.",
+      code: "bad_name",
+    )
+  }
+
   members.sign_up_by_name(request, database)
 }
 

@@ -4,11 +4,11 @@ import json { Json }
 import server/http { Created, Reply, Request, Response, SignedIn }
 import server/members { Members }
 import server/verbs { Verbs }
-import ./accounts { id_of_self_or_other, name_of }
+import ./accounts { id_by_name, name_of }
 import ./founding
 import ./name { Name }
 import ./score { Section }
-import ./state { database, Seat }
+import ./state { database, Seat, State, Viewer }
 import ./strict { NoBody }
 
 pub fn add_routes(edit router: http.Router<Text>) {
@@ -56,6 +56,10 @@ fn list_people(caller: SignedIn<Text>, request: Request, orchestra_id: Str) -> P
   PersonList { people: people.map(((id, seat)) => person_view(accounts, id, seat)) }
 }
 
+fn person_named(state: State, viewer: Viewer, accounts: Members, name: Str) -> Text {
+  error.found(id_by_name(accounts, name, id => state.people(viewer).any(it => it.0 == id)))
+}
+
 data NewSeat is Json { is_librarian: Bool = false, leads: Section? }
 
 fn seat(
@@ -67,11 +71,11 @@ fn seat(
 ) -> Response {
   database.write(request, caller, (state, tx) => {
     viewer = state.writer(tx, orchestra_id)
-    person = error.found(tx.members.by_name(name))
+    person_id = person_named(state, viewer, tx.members, name)
     given = Seat { is_librarian: new.is_librarian, leads: new.leads }
-    state.seat(viewer, person.id, given)
-    tx.withhold_stored_responses(person.id)  // They may have lost a right.
-    http.json_of(200, person_view(tx.members, person.id, given))
+    state.seat(viewer, person_id, given)
+    tx.withhold_stored_responses(person_id)  // They may have lost a right.
+    http.json_of(200, person_view(tx.members, person_id, given))
   })
 }
 
@@ -84,7 +88,7 @@ fn unseat(
 ) -> Response {
   database.write(request, caller, (state, tx) => {
     viewer = state.writer(tx, orchestra_id)
-    person_id = error.found(id_of_self_or_other(tx.members, viewer.person_id, name))
+    person_id = person_named(state, viewer, tx.members, name)
     state.unseat(viewer, person_id)
     tx.withhold_stored_responses(person_id)
     http.empty(204)
