@@ -1433,6 +1433,84 @@ test "a page gets no credit for a measure that's split only after the correction
   })
 }
 
+// Only 1 to 10 are settled, and page 1 is finished.
+fn begun_suite(has_old_marks: Bool = false) -> Suite {
+  suite = new_suite(three_pages, has_old_marks)
+  suite.settle(1, 10, [(2, "down")])
+  _ = suite.do_job(1)
+  suite
+}
+
+test "a finished page that gains untouched measures isn't stale, and doesn't erase them" {
+  with_server(() => {
+    suite = begun_suite()
+    expect suite.correct([(1, 1, 12), (2, 13, 22), (3, 23, 30)]).status() == 200
+    expect suite.statuses() == "unfinished: waiting waiting waiting"
+    expect not suite.band.helper.get(suite.desk).contains(`"is_stale":true`)
+
+    suite.settle(11, 30, [(11, "up")])
+    expect suite.statuses() == "unfinished: to_copy to_copy to_copy"
+    expect suite.do_job(1) == "erase [], write 11 up"
+
+    suite.settle(11, 11, [(11, "tied")])
+    expect suite.statuses() == "stale: to_erase to_copy to_copy"
+    expect suite.do_job(1) == "erase [11], write 11 tied"
+  })
+}
+
+test "of the measures that a page gains, it erases only those whose page was worked on" {
+  with_server(() => {
+    is_hired = each(false, true)
+    suite = begun_suite(has_old_marks: is_hired)
+    expect suite.correct([(1, 1, 9), (2, 10, 24), (3, 25, 30)]).status() == 200
+    expect suite.statuses()
+      == "{if is_hired { "stale" } else { "unfinished" }}: done waiting waiting"
+    expect suite.band.helper.get(suite.desk).contains(`"is_stale":true`) == is_hired
+
+    kill()
+    start([])
+    suite.settle(11, 30)
+    suite.settle(10, 10, [(10, "up")])
+    expect suite.band.helper.get(suite.desk).text_at("pages.1.status") == "to_erase"
+    erased = if is_hired { "10,11,12,13,14,15,16,17,18,19,20,21,22,23,24" } else { "10" }
+    expect suite.do_job(2) == "erase [{erased}], write 10 up"
+  })
+}
+
+test "a measure that has only been listed on a finished page is still untouched when it moves on" {
+  with_server(() => {
+    suite = begun_suite()
+    expect suite.correct([(1, 1, 12), (2, 13, 22), (3, 23, 30)]).status() == 200
+    expect suite.correct(three_pages).status() == 200
+    suite.settle(11, 30, [(11, "up")])
+    expect suite.statuses() == "unfinished: done to_copy to_copy"
+    expect suite.do_job(2) == "erase [], write 11 up"
+  })
+}
+
+test "a measure that was settled after its new page was finished hasn't changed" {
+  with_server(() => {
+    suite = begun_suite()
+    suite.settle(11, 30)
+    suite.band.copy_pages(suite.desk, [2, 3])
+    expect suite.correct([(1, 1, 12), (2, 13, 22), (3, 23, 30)]).status() == 200
+    expect suite.statuses() == "ready: done done done"
+  })
+}
+
+// The only page that listed it in between was never worked on.
+test "a page that loses its half of a split measure, and gains it again, erases its old mark" {
+  with_server(() => {
+    suite = new_suite(split_at_10)
+    suite.settle(1, 30, [(10, "down")])
+    _ = suite.do_job(2)
+    expect suite.correct(three_pages).status() == 200
+    suite.settle(10, 10, [(10, "up")])
+    expect suite.correct(split_at_10).status() == 200
+    expect suite.do_job(2) == "erase [10], write 10 up"
+  })
+}
+
 test "a preview that's asked for in the wrong place is refused" {
   with_server(() => {
     suite = new_suite()
