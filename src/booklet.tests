@@ -66,6 +66,9 @@ type World {
   pages: List<ModelPage> = [],
   at_home: Set<Size> = Set(),
   hired: Set<Size> = Set(),
+  had_slips: Set<Size> = Set(),  // the copies in which a page was ever sent back
+  // Each copy's measures that a helper has ever been given, and whether they've changed since.
+  given: Map<(Size, Int), Bool> = Map(),
   last_read: Reading = Reading {},
 }
 
@@ -150,6 +153,14 @@ fn World.pending(self, section: Section, bar: Int) -> Pending? {
   if @marks.has((section, bar)) { :changed } else { :new }
 }
 
+fn World.is_clean(self, at: Size) -> Bool { not @hired.has(at) and not @had_slips.has(at) }
+
+// Whether a helper was given the measure, on any page, and it has since been changed or unsettled.
+fn World.may_be_outdated(self, model: ModelPage, bar: Int) -> Bool {
+  @given.get((model.booklet_at, bar)) is some(has_changed)
+    and (has_changed or not @settled.has((model.section, bar)))
+}
+
 fn World.check(self) {
   for bar in 1..=measure_count {
     expect @bowings.followed(:viola, bar) == @followed.get(bar)
@@ -166,6 +177,12 @@ fn World.check(self) {
     expect booklet.sheets.map(sheet => sheet.page) == models.map(model => model.page)
     for model in models {
       if @status(model) is :done { expect @has_right_marks(model) }
+    }
+
+    for i, model in models {
+      if @is_clean(at) and booklet.sheets[i].is_stale(@bowings, booklet.section) {
+        expect model.bars().any(bar => @may_be_outdated(model, bar))
+      }
     }
 
     standing = booklet.standing(@bowings)
@@ -252,6 +269,10 @@ fn World.settle(edit self, section: Section, marks: [(Int, Text)]) {
       @last_read.missed.add(bar)
     }
 
+    for at, booklet in @booklets {
+      if booklet.section == section and @given.has((at, bar)) { @given[(at, bar)] = true }
+    }
+
     for edit model in @pages {
       if model.section != section { continue }
       if model.is_touched { model.outdated.add(bar) }
@@ -280,6 +301,9 @@ fn World.start(edit self, index: PageIndex, helper: Helper) {
       expect given.write.map(item => Int(item.measure))
         == model.bars().filter(bar => @marks.get((model.section, bar)) != "")
     }
+
+    if @is_clean(model.booklet_at) { expect given.erase.all(bar => @may_be_outdated(model, bar)) }
+    for bar in model.bars() { _ = @given.get_or_insert((model.booklet_at, bar), false) }
 
     @pages[index].held = ModelClaim { helper, job: given, revision: @bowings.revision }
     @pages[index].is_touched = true
@@ -329,6 +353,7 @@ fn World.send_back(edit self, index: PageIndex, slip: Bar) {
   if model.bars().has(slip) { model.paper[slip] = "a slip" }
   model.distrust()
   model.is_sent_back = true
+  @had_slips.add(model.booklet_at)
   booklet.send_back(model.page.number)
 }
 
@@ -449,17 +474,18 @@ test "the copies agree with the model, and a ready one has the right marks on pa
   var world = new_world()
 
   // Random steps seldom settle a whole page, so most runs begin with marks to copy, or with them
-  // already copied.
-  stage = each(0..3)
+  // already copied, perhaps on just the first pages.
+  stage = each(0..4)
   if stage >= 1 {
+    marks: List<Mark> = ["down", "", "up", "down", "", "up"]
     for section in [Section.violin_1, :viola] {
-      world.decide(section, 1, ["down", "", "up", "down", "", "up"], world.read_lead())
+      world.decide(section, 1, if stage == 3 { marks[..3] } else { marks }, world.read_lead())
     }
 
     world.take_step(:read_lead)
   }
 
-  if stage == 2 { world.take_step(:catch_up) }
+  if stage >= 2 { world.take_step(:catch_up) }
 
   for step in steps { world.take_step(step) }
 
