@@ -29,6 +29,8 @@ None.
 19. A correction never drops or changes a page that a helper holds.
 20. A page that a correction changes gets no credit for a measure that's split, before or after.
 21. A request that asks for a preview, in its query or its body, never changes a library.
+22. On a clean copy with no page sent back, a measure that no helper was ever given is never erased, and
+    makes nothing stale.
 
 ## Other rules
 - Anyone can sign up. Without a founding key, anyone who has can found an orchestra. With one, they
@@ -51,7 +53,7 @@ None.
 - The concertmaster's change reopens the other sections' pages, until their own leader confirms or
   changes the marks. If the leader keeps the same marks, the pages are done again with no erasing.
 - A mark that's changed and then changed back still reopens its pages, since a helper may have been
-  at them in between.
+  at them in between. A gained measure that no helper has been given needs only its present mark.
 - If the concertmaster changes a mark and changes it back, the measure is still pending, with the same
   `was` and `now`. One that was already `changed` in older data has no `was` until its section settles
   it again, however often it changes.
@@ -91,9 +93,12 @@ None.
 - A piece's length can't be edited. An edition can be removed once it has no copies.
 - A page that gains measures in a correction keeps its work on the rest, but isn't done while one of
   them has a mark to write or may have one to erase. A page with a new number has gained all of its own.
-- A gained measure is erased if it was decided or changed after a helper first claimed its page, or any
-  page that its page has gained measures from. It's always erased if one of those came with old marks or
-  was ever sent back, or was finished before the server had corrections, since older data doesn't say.
+- A helper is given a measure when they claim a page that lists it. A gained measure is erased if it has
+  changed since a helper was first given it, on any page of that copy. It's always erased if its page, or
+  any page that its page has gained measures from, came with old marks or was ever sent back.
+- Older data doesn't say which measures a page's helpers were given. So a page that had been claimed, or
+  had gained measures from one that had, counts as having been given all that it ever gains, since then.
+  One that was finished before the server had corrections counts as having come with old marks.
 - In older data, a page may have been corrected while it was held. Its helper can still report the job
   that they were given, and the page then comes back for what it gained. If they claim it again first,
   they get a job with all of it, which may be empty.

@@ -2,16 +2,18 @@
 import json { Json }
 import server/store
 import ./edition { Edition, is_on_another, Page }
+import ./history { History }
 import ./name { Name }
 import ./score { Revision, Score, Section }
-import ./sheet { Job, Refusal, Sheet }
+import ./sheet { Correction, Job, Refusal, Sheet }
 
 pub type Booklet {
   pub readonly label: Name,
   pub readonly edition_id: Text,
   pub readonly section: Section,
   pub readonly sheets: List<Sheet>,
-  pub readonly borrower: Name? = none,  // the player who has taken it home
+  pub readonly borrower: Name? = none,              // the player who has taken it home
+  pub readonly history: History = History.empty(),  // as of its last correction
 }
   // Nobody holds a page of a copy that isn't in the library.
   claim if @borrower is not none {
@@ -37,6 +39,11 @@ pub spec fn Booklet.covers(self, measures: Int) -> Bool {
   every measure in 1..=measures {
     any sheet in @sheets { sheet.page.first <= measure <= sheet.page.last }
   }
+}
+
+// Whether all that it records dates from that revision or before.
+pub fn Booklet.is_within(self, revision: Revision) -> Bool {
+  @history.is_within(revision) and @sheets.all(sheet => sheet.is_within(revision))
 }
 
 pub proof fn numbers_rise(booklet: Booklet) {
@@ -124,6 +131,7 @@ spec fn Booklet.differs_only_in_work(self, earlier: Booklet) -> Bool {
     and @edition_id == earlier.edition_id
     and @section == earlier.section
     and @borrower == earlier.borrower
+    and @history == earlier.history
     and @sheets.size == earlier.sheets.size
 }
 
@@ -233,7 +241,8 @@ pub spec fn Booklet.has_only_lost_claims(self, earlier: Booklet) -> Bool {
     @sheets[at].page == was.page
       and @sheets[at].pencil == was.pencil
       and @sheets[at].gain == was.gain
-      and @sheets[at].oldest == was.oldest
+      and @sheets[at].first_given == was.first_given
+      and @sheets[at].stray == was.stray
       and (@sheets[at].hold is none or @sheets[at].hold == was.hold)
   }
 }
@@ -318,6 +327,7 @@ pub spec fn Booklet.is_correction_of(self, earlier: Booklet, printed: Edition) -
     and @edition_id == earlier.edition_id
     and @section == earlier.section
     and @borrower == earlier.borrower
+    and (every revision: Revision { not earlier.is_within(revision) or @is_within(revision) })
     and @sheets.size == printed.pages.size
     and every at, sheet in @sheets {
       sheet.page == printed.pages[at] and sheet.carries_on_from(earlier.sheets)
@@ -328,9 +338,9 @@ pub spec fn Booklet.is_correction_of(self, earlier: Booklet, printed: Edition) -
 pub fn Booklet.correct(edit self, printed: Edition) {
   claim @is_correction_of(old self, printed)
   claim if (old self).is_free_for(printed.pages) { @keeps_held_pages_of(old self) }
-  claim every at, page in printed.pages {
-    @sheets[at] == carried_over(page, old @sheets, printed.pages)
-  }
+  spec made = Correction(old @sheets, old @history, printed.pages)
+  claim @history == made.history
+  claim every at, page in printed.pages { @sheets[at] == carried_over(page, old @sheets, made) }
 
   // A page that changes keeps the credit for a measure only if no other page had it, or has it now.
   spec listed = (old @sheets).map(it => it.page)
@@ -342,10 +352,12 @@ pub fn Booklet.correct(edit self, printed: Edition) {
     }
   }
 
-  @sheets = printed.pages.map(page => carried_over(page, @sheets, printed.pages))
+  correction = Correction(@sheets, @history, printed.pages)
+  @sheets = printed.pages.map(page => carried_over(page, @sheets, correction))
+  @history = correction.history
 }
 
-fn carried_over(page: Page, earlier: [Sheet], later: [Page]) -> Sheet {
+fn carried_over(page: Page, earlier: [Sheet], correction: Correction) -> Sheet {
   proved require every at in 0..earlier.size {
     every i in 0..at { earlier[i].page.number < earlier[at].page.number }
   }
@@ -353,7 +365,7 @@ fn carried_over(page: Page, earlier: [Sheet], later: [Page]) -> Sheet {
   claim result.page == page and result.carries_on_from(earlier)
 
   match earlier.first_where(it => it.page.number == page.number) {
-    some(sheet) => sheet.corrected(page, earlier, later)
-    none => Sheet.inserted(page, earlier)
+    some(sheet) => sheet.corrected(page, correction)
+    none => Sheet.inserted(page, correction)
   }
 }

@@ -29,6 +29,9 @@ type Step =
 // A page ends with that measure. The next may begin with it too, and may skip a number.
 data Break { after: Bar, is_split: Bool, skips_number: Bool }
 
+// Whether there may be pencil over a measure, and if so whether that may have to be erased.
+type Wear = untouched | touched | outdated
+
 data ModelPage {
   booklet_at: Size,
   section: Section,
@@ -38,11 +41,10 @@ data ModelPage {
   was_claimed: Bool = false,
   is_copied: Bool = false,
   outdated: Set<Int> = Set(),  // the measures that have changed under its pencil
-  gained: Set<Int> = Set(),    // by corrections, since the last job that was finished
-  // The piece's measures that have changed since anyone first touched this page, or one that it
-  // gained measures from. It's none if nobody has.
-  doubtful: Set<Int>? = none,
-  is_sent_back: Bool = false,  // since it was last finished
+  // The measures that it has gained since the last job that was finished.
+  gained: Map<Int, Wear> = Map(),
+  had_unknown_marks: Bool = false,  // or has gained a measure from a page that had
+  is_sent_back: Bool = false,       // since it was last finished
   held: ModelClaim? = none,
 }
 
@@ -53,7 +55,7 @@ fn all_bars() -> Set<Int> { Set.of([1, 2, 3, 4, 5, 6]) }
 fn ModelPage.distrust(edit self) {
   @is_touched = true
   @outdated = all_bars()
-  @doubtful = all_bars()
+  @had_unknown_marks = true
 }
 
 type World {
@@ -66,6 +68,8 @@ type World {
   pages: List<ModelPage> = [],
   at_home: Set<Size> = Set(),
   hired: Set<Size> = Set(),
+  // each copy's measures that a page with unknown marks listed
+  distrusted: Set<(Size, Int)> = Set(),
   had_slips: Set<Size> = Set(),  // the copies in which a page was ever sent back
   // Each copy's measures that a helper has ever been given, and whether they've changed since.
   given: Map<(Size, Int), Bool> = Map(),
@@ -120,22 +124,26 @@ fn World.is_settled(self, model: ModelPage) -> Bool {
   model.bars().all(bar => @settled.has((model.section, bar)))
 }
 
-fn ModelPage.is_outdated(self) -> Bool {
-  @bars()
-    .any(bar => if @gained.has(bar) { @doubtful?.has(bar) == true } else { @outdated.has(bar) })
+fn ModelPage.wear(self, bar: Int) -> Wear {
+  if @gained.get(bar) is some(wear) {
+    return if @had_unknown_marks { :outdated } else { wear }
+  }
+
+  if @outdated.has(bar) { :outdated } else if @is_touched { :touched } else { :untouched }
 }
+
+fn ModelPage.is_outdated(self) -> Bool { @bars().any(bar => @wear(bar) is :outdated) }
 
 fn World.is_stale(self, model: ModelPage) -> Bool {
   model.is_outdated() or model.bars().any(bar => {
-    is_touched = if model.gained.has(bar) { model.doubtful is not none } else { model.is_touched }
-    is_touched and not @settled.has((model.section, bar))
+    model.wear(bar) is :touched and not @settled.has((model.section, bar))
   })
 }
 
 fn World.need(self, model: ModelPage) -> Status {
   if not @is_settled(model) { return :waiting }
   if model.is_outdated() { return :to_erase }
-  lacks_mark = model.gained.any(bar => @marks.get((model.section, bar)) != "")
+  lacks_mark = model.gained.any((bar, _) => @marks.get((model.section, bar)) != "")
   if model.is_copied and not lacks_mark { :done } else { :to_copy }
 }
 
@@ -276,7 +284,7 @@ fn World.settle(edit self, section: Section, marks: [(Int, Text)]) {
     for edit model in @pages {
       if model.section != section { continue }
       if model.is_touched { model.outdated.add(bar) }
-      if edit model.doubtful is some(bars) { bars.add(bar) }
+      if model.gained.get(bar) == :touched { model.gained[bar] = :outdated }
       if edit model.held is some(held) { held.overtaken.add(bar) }
     }
   }
@@ -296,6 +304,8 @@ fn World.start(edit self, index: PageIndex, helper: Helper) {
 
   if job is some(given) {
     expect given.write.all(item => model.bars().has(item.measure))
+    expect given.erase.map(bar => Int(bar))
+      == model.bars().filter(bar => model.wear(bar) is :outdated)
     if model.is_sent_back {
       expect given.erase.map(bar => Int(bar)) == model.bars()
       expect given.write.map(item => Int(item.measure))
@@ -308,7 +318,9 @@ fn World.start(edit self, index: PageIndex, helper: Helper) {
     @pages[index].held = ModelClaim { helper, job: given, revision: @bowings.revision }
     @pages[index].is_touched = true
     @pages[index].was_claimed = true
-    if model.doubtful is none { @pages[index].doubtful = Set() }
+    for bar, wear in model.gained {
+      if wear is :untouched { @pages[index].gained[bar] = :touched }
+    }
   }
 }
 
@@ -329,7 +341,7 @@ fn World.finish(edit self, index: PageIndex) {
   model.is_copied = true
   model.is_sent_back = false
   model.outdated = held.overtaken
-  model.gained = Set()
+  model.gained = Map()
   @booklets[model.booklet_at].finish(model.page.number, held.helper.name, held.revision)
 }
 
@@ -381,6 +393,12 @@ fn pages_with(breaks: [Break]) -> List<Page> {
   pages + [next]
 }
 
+// What may be over the measure, on whichever page of that copy it is.
+fn World.wear(self, at: Size, bar: Int) -> Wear {
+  if @distrusted.has((at, bar)) or @given.get((at, bar)) == true { return :outdated }
+  if @given.has((at, bar)) { :touched } else { :untouched }
+}
+
 // A measure that was listed on the wrong page has what that page's helpers did to it, if their work
 // strayed onto the page where it really is. Otherwise it has what the copy came with. Each half of
 // a split measure has its own paper, and a page that changes may turn out to have either, or one
@@ -393,27 +411,29 @@ fn World.correct(edit self, at: Size, pages: Pages, whose_work: Int) {
   }
 
   @booklets[at].check_correction(pages)
+  for model in earlier.filter(it => it.had_unknown_marks) {
+    for bar in model.bars() { @distrusted.add((at, bar)) }
+  }
+
   section = @booklets[at].section
   @pages.retain(model => model.booklet_at != at)
   for page in pages {
     known = earlier.first_where(it => it.page.number == page.number)
     var model = ModelPage { ..(known else ModelPage { booklet_at: at, section, page }), page }
     bars = model.bars()
-    model.gained.retain(bar => bars.has(bar))
+    model.gained.retain((bar, _) => bars.has(bar))
     for bar in bars {
       givers = earlier.filter(it => it.bars().has(bar))
       is_new = known?.bars().has(bar) != true
       is_split = givers.size > 1 or pages.count(it => it.first <= bar <= it.last) > 1
-      if known?.page == page or not (is_new or is_split) { continue }
+      if known?.page == page { continue }
+      if is_new or is_split or model.gained.has(bar) { model.gained[bar] = @wear(at, bar) }
 
+      if not (is_new or is_split) { continue }
+      if givers.any(it => it.had_unknown_marks) { model.had_unknown_marks = true }
       _ = model.paper.swap_remove(bar)
       if @hired.has(at) { model.paper[bar] = "another orchestra's" }
       if givers.get(whose_work % 3)?.paper.get(bar) is some(mark) { model.paper[bar] = mark }
-
-      model.gained.add(bar)
-      for giver in givers {
-        if giver.doubtful is some(more) { model.doubtful = more.union(model.doubtful else Set()) }
-      }
     }
 
     @pages.push(model)

@@ -2,6 +2,7 @@
 //
 // It gives each measure the earliest revision whose marks may ever have been there, or none if no
 // marks can have been.
+import server/store
 import ./edition { Page }
 import ./score { Measure, Revision }
 
@@ -10,6 +11,8 @@ data Run { last: Measure, oldest: Revision? }
 
 pub type History { runs: List<Run> = [] }
   claim every at in 1..@runs.size { @runs[at - 1].last < @runs[at].last }
+
+pub History is store.Row
 
 pub fn History.empty() -> History { History {} }
 
@@ -34,6 +37,14 @@ fn History.position_of(self, measure: Int) -> Size {
   claim every at, run in @runs { (run.last < measure) == (at < result) }
 
   @runs.partition_point(run => run.last < measure)
+}
+
+pub fn History.is_blank(self) -> Bool {
+  claim if result {
+    every measure: Int { @oldest_at(measure) is none }
+  }
+
+  @runs.all(run => run.oldest is none)
 }
 
 // Whether it names no later revision than that.

@@ -1498,6 +1498,21 @@ test "a measure that was settled after its new page was finished hasn't changed"
   })
 }
 
+test "a page that was sent back erases the untouched measures that it gains, under any number" {
+  with_server(() => {
+    suite = new_suite()
+    suite.settle(1, 30)
+    expect send_back(suite.band.helper, suite.desk, 3).status() == 200
+    is_finished = each(false, true)
+    if is_finished { _ = suite.do_job(3) }
+
+    number = each(3, 4)
+    expect suite.correct([(1, 1, 10), (2, 11, 20), (number, 21, 30)]).status() == 200
+    erased = if is_finished and number == 3 { "21,22" } else { "21,22,23,24,25,26,27,28,29,30" }
+    expect suite.do_job(number) == "erase [{erased}], write "
+  })
+}
+
 // The only page that listed it in between was never worked on.
 test "a page that loses its half of a split measure, and gains it again, erases its old mark" {
   with_server(() => {

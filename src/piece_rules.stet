@@ -15,7 +15,7 @@ pub spec fn State.is_valid(self) -> Bool {
       if @booklets.row(key) is some(booklet) {
         @scores.row((key.0, key.1)) is some(bowings)
           and booklet.covers(bowings.size())
-          and every sheet in booklet.sheets { sheet.is_within(bowings.revision) }
+          and booklet.is_within(bowings.revision)
       }
     }
 }
@@ -83,7 +83,7 @@ fn keep_piece_rules(before: State, after: State, edit tx: Tx) {
   none_is_ahead = after.booklets.all_changes(before.booklets, (key, _, new_copy) => {
     booklet = new_copy else return true
     revision = after.scores.read((key.0, key.1), bowings => bowings.revision) else return false
-    booklet.sheets.all(sheet => sheet.is_within(revision))
+    booklet.is_within(revision)
   })
 
   tx.guard_rule("no page is ahead of its score", none_is_ahead)

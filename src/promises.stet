@@ -1,8 +1,9 @@
 // The promises that span a score and a page. Nothing calls these functions. Each acts out what can
 // happen to a page with the server's own code, so that its claim covers every such story.
 import ./edition { Page }
+import ./history { earlier_of, History, reaches_back_to }
 import ./score { Choice, Mark, Measure, Pending, Revision, Score, Section }
-import ./sheet { Job, reaches_back_to, Sheet }
+import ./sheet { Correction, Job, Sheet }
 
 // What a leader sends, whether they type the marks or follow the concertmaster's.
 pub data Passage { section: Section, choice: Choice, seen: Revision }
@@ -50,8 +51,8 @@ pub fn no_done_page_is_outdated(
 }
 
 // A page that's done stays done unless the decision changes a mark on one of its measures, in its
-// own section or in the concertmaster's. If it does, the page is stale, and is reported as
-// reopened.
+// own section or in the concertmaster's. If it does, the page is reported as reopened, and is stale
+// unless the change is only to gained measures that can have no pencil on them.
 pub fn change_reopens_exactly(
   sheet: Sheet,
   section: Section,
@@ -69,7 +70,13 @@ pub fn change_reopens_exactly(
   is_done = sheet.status(after, section) is :done
   is_stale = sheet.is_stale(after, section)
   is_reported = sheet.is_reopened(after, section, since: before.revision)
-  proof_only(is_done == is_untouched and is_stale != is_done and is_reported != is_done)
+  spec is_under_pencil = any measure in sheet.page.first..=sheet.page.last {
+    (not sheet.has_gained(measure) or sheet.source_at(measure) is not none)
+      and (before.mark(section, measure) != after.mark(section, measure)
+        or before.mark(:violin_1, measure) != after.mark(:violin_1, measure))
+  }
+
+  proof_only(is_done == is_untouched and is_stale == is_under_pencil and is_reported != is_done)
 }
 
 // A correction reopens a done page only for a measure that it gains, and which has a mark, isn't
@@ -79,23 +86,29 @@ pub fn correction_keeps_finished_work(
   section: Section,
   bowings: Score,
   page: Page,
-  earlier: [Sheet],
-  later: [Page],
+  correction: Correction,
 ) -> ProofOnly<Bool> {
   require sheet.status(bowings, section) is :done
   require page.number == sheet.page.number and page != sheet.page
-  proved require sheet.page.fits_among(earlier.map(it => it.page)) and page.fits_among(later)
+  proved require sheet.page.fits_among(correction.earlier) and page.fits_among(correction.later)
   claim result
 
-  after = sheet.corrected(page, earlier, later)
+  after = sheet.corrected(page, correction)
   spec gains_no_work = every measure in page.first..=page.last {
-    (sheet.keeps(measure, earlier, later) and not sheet.has_gained(measure))
+    (sheet.keeps(measure, correction) and not sheet.has_gained(measure))
       or (bowings.is_settled(section, measure)
         and bowings.mark(section, measure) == ""
-        and not bowings.has_changed(section, measure, after.oldest_marks() else 0))
+        and not (after.source_at(measure) is some(source)
+          and bowings.has_changed(section, measure, source)))
   }
 
-  spec only_loses = every measure in page.first..=page.last { sheet.keeps(measure, earlier, later) }
+  // A measure that it gained before may since have been split, and worked on for another page.
+  spec only_loses = every measure in page.first..=page.last {
+    sheet.keeps(measure, correction)
+      and (not sheet.has_gained(measure)
+        or reaches_back_to(sheet.source_at(measure), correction.history.oldest_at(measure)))
+  }
+
   is_done = after.status(bowings, section) is :done
   proof_only(is_done == gains_no_work and (is_done or not only_loses))
 }
@@ -162,7 +175,14 @@ fn is_possible(page: Page, earlier: [Sheet], bowings: Score) -> Bool {
 // What a helper has done, as the replies to them would tell it.
 type Work = claimed(Job) | finished | sent_back | neither
 
-fn play(edit sheet: Sheet, section: Section, edit bowings: Score, event: Event) -> Work {
+// `past` is the history of the page's copy.
+fn play(
+  edit sheet: Sheet,
+  edit past: History,
+  section: Section,
+  edit bowings: Score,
+  event: Event,
+) -> Work {
   match event {
     :decide(passage) => try_to_decide(edit bowings, passage)
     :start(helper_id, now) => {
@@ -178,11 +198,15 @@ fn play(edit sheet: Sheet, section: Section, edit bowings: Score, event: Event) 
       sheet.send_back() catch _ { return :neither }
       return :sent_back
     }
-    // `State.rules` says that a correction leaves a held page alone.
-    :correct(page, earlier, later) => if sheet.hold is none
-        and page.number == sheet.page.number
-        and is_possible(page, earlier, bowings) {
-      sheet = sheet.corrected(page, earlier, later)
+    :correct(page, earlier, later) => {
+      if page.number != sheet.page.number or not earlier.has(sheet) { return :neither }
+      if not is_possible(page, earlier, bowings) { return :neither }
+
+      // `State.rules` says that a correction leaves a held page alone.
+      if sheet.hold is not none and page != sheet.page { return :neither }
+      correction = Correction(earlier, past, later)
+      sheet = sheet.corrected(page, correction)
+      past = correction.history
     }
   }
 
@@ -201,12 +225,14 @@ pub fn only_claimed_pages_are_reopened(
 ) -> ProofOnly<Bool> {
   claim if succeeds { result }
 
-  var sheet = Sheet(page, has_old_marks), was_claimed = false
+  var sheet = Sheet(page, has_old_marks), past = History.empty(), was_claimed = false
   for event in events {
     invariant sheet.was_claimed() == was_claimed
     invariant was_claimed or sheet.hold is none
 
-    if play(edit sheet, section, edit bowings, event) is :claimed(_) { was_claimed = true }
+    if play(edit sheet, edit past, section, edit bowings, event) is :claimed(_) {
+      was_claimed = true
+    }
   }
 
   var after = copy bowings
@@ -228,12 +254,13 @@ pub fn old_marks_are_stale_until_erased(
   require page.first <= page.last
   claim result
 
-  is_stale_until_erased(Sheet(page, has_old_marks: true), section, bowings, events)
+  is_stale_until_erased(Sheet(page, has_old_marks: true), History.empty(), section, bowings, events)
 }
 
 // So is a page that's sent back, whatever had happened to it before.
 pub fn sent_back_page_is_stale_until_erased(
   take sheet: Sheet,
+  take past: History,
   section: Section,
   take bowings: Score,
   events: [Event],
@@ -242,11 +269,12 @@ pub fn sent_back_page_is_stale_until_erased(
   claim if succeeds { result }
 
   sheet.send_back()
-  is_stale_until_erased(sheet, section, bowings, events)
+  is_stale_until_erased(sheet, past, section, bowings, events)
 }
 
 fn is_stale_until_erased(
   take sheet: Sheet,
+  take past: History,
   section: Section,
   take bowings: Score,
   events: [Event],
@@ -261,7 +289,7 @@ fn is_stale_until_erased(
     invariant sheet.has_unknown_marks() and sheet.page.first <= sheet.page.last
     invariant job_erases_all or sheet.hold is none
 
-    match play(edit sheet, section, edit bowings, event) {
+    match play(edit sheet, edit past, section, edit bowings, event) {
       :claimed(job) => job_erases_all = sheet.page.measures().all(measure => job.erase.has(measure))
       :finished => return proof_only(job_erases_all)
       :sent_back | :neither => {}
@@ -327,33 +355,35 @@ pub type Act =
 fn moved(
   giver: Sheet,
   measure: Measure,
-  bowings: Score,
   receiver: Sheet?,
   page: Page,
-  earlier: [Sheet],
-  later: [Page],
+  correction: Correction,
 ) -> Sheet? {
   claim if result is some(taker) {
-    taker.is_within(bowings.revision)
+    has_measure(giver, measure)
       and has_measure(taker, measure)
       and taker.has_gained(measure)
       and taker.hold is none
-      and reaches_back_to(taker.oldest_marks(), giver.oldest_marks())
+      and reaches_back_to(taker.source_at(measure), correction.history.oldest_at(measure))
   }
 
-  if not (is_possible(page, earlier, bowings) and earlier.has(giver)) { return none }
+  claim every revision: Revision {
+    if correction.history.is_within(revision) and receiver?.is_within(revision) != false {
+      result?.is_within(revision) != false
+    }
+  }
+
   if giver.hold is not none or receiver?.hold is not none { return none }
   if not (has_measure(giver, measure) and page.first <= measure <= page.last) { return none }
-  known = receiver else return Sheet.inserted(page, earlier)
-  if not earlier.has(known) or known.page.number != page.number or known.page == page {
-    return none
-  }
+  known = receiver else return Sheet.inserted(page, correction)
+  if known.page.number != page.number or known.page == page { return none }
 
-  is_split = earlier.any(it => it.page.number != page.number and has_measure(it, measure))
-    or later.any(it => it.number != page.number and it.first <= measure <= it.last)
+  is_split = [correction.earlier, correction.later].any(pages => {
+    pages.any(it => it.number != page.number and it.first <= measure <= it.last)
+  })
+
   if has_measure(known, measure) and not is_split { return none }
-  prove not known.keeps(measure, earlier, later)
-  known.corrected(page, earlier, later)
+  known.corrected(page, correction)
 }
 
 // If a page is called done, each of its measures has the leader's present mark on paper, and no
@@ -372,16 +402,17 @@ pub fn done_page_has_the_right_marks(
 
   var sheet = Sheet(page, has_old_marks), strokes = Strokes {}, is_spoiled = false
   untouched: Spot = if has_old_marks { :illegible } else { :blank }
-  var spot = copy untouched
+  var spot = copy untouched, past = History.empty()
   for act in acts {
-    invariant sheet.is_within(bowings.revision)
-    invariant not has_old_marks or sheet.oldest_marks() == 0
-    invariant is_spoiled or is_no_older(sheet, bowings, section, measure, spot)
+    invariant sheet.is_within(bowings.revision) and past.is_within(bowings.revision)
+    invariant is_spoiled
+      or is_no_older(oldest_known(sheet, past, measure), bowings, section, measure, spot)
+    invariant not has_old_marks or oldest_known(sheet, past, measure) == 0
     invariant is_spoiled or is_on_paper(sheet, bowings, section, measure, spot)
     invariant is_spoiled or is_in_hand(sheet, bowings, section, measure, strokes)
 
     match act {
-      :event(event) => match play(edit sheet, section, edit bowings, event) {
+      :event(event) => match play(edit sheet, edit past, section, edit bowings, event) {
         :claimed(job) => strokes = strokes_at(measure, job)
         :finished => spot = spot.erased(strokes).written(strokes)
         :sent_back => is_spoiled = false
@@ -394,7 +425,11 @@ pub fn done_page_has_the_right_marks(
         is_spoiled = true
       }
       :move(receiver, corrected, earlier, later, did_work_stray) => {
-        sheet = moved(sheet, measure, bowings, receiver, corrected, earlier, later) else continue
+        if not (is_possible(corrected, earlier, bowings) and earlier.has(sheet)) { continue }
+        if receiver is some(known) and not earlier.has(known) { continue }
+        correction = Correction(earlier, past, later)
+        sheet = moved(sheet, measure, receiver, corrected, correction) else continue
+        past = correction.history
         if not did_work_stray { spot = untouched }
       }
     }
@@ -404,19 +439,25 @@ pub fn done_page_has_the_right_marks(
   proof_only(not is_done or is_spoiled or spot.shows(bowings.mark(section, measure)))
 }
 
-// What a page's oldest marks say about the paper, whether or not it lists the measure.
+// How old the marks over the measure may be, by all that its copy records.
+spec fn oldest_known(sheet: Sheet, past: History, measure: Measure) -> Revision? {
+  own = if has_measure(sheet, measure) { sheet.oldest_marks() } else { sheet.stray_marks() }
+  earlier_of(past.oldest_at(measure), own)
+}
+
+// What it says about the paper that no marks are older than that.
 spec fn is_no_older(
-  sheet: Sheet,
+  oldest: Revision?,
   bowings: Score,
   section: Section,
   measure: Measure,
   spot: Spot,
 ) -> Bool {
-  oldest = sheet.oldest_marks() else return spot is :blank
-  oldest == 0
+  since = oldest else return spot is :blank
+  since == 0
     or spot is :blank
     or spot.shows(bowings.mark(section, measure))
-    or bowings.has_changed(section, measure, oldest)
+    or bowings.has_changed(section, measure, since)
 }
 
 // What a page's pencil says about the paper.
@@ -427,7 +468,11 @@ spec fn is_on_paper(
   measure: Measure,
   spot: Spot,
 ) -> Bool {
-  if not has_measure(sheet, measure) or sheet.has_gained(measure) { return true }
+  if not has_measure(sheet, measure) { return true }
+  if sheet.has_gained(measure) {
+    return is_no_older(sheet.source_at(measure), bowings, section, measure, spot)
+  }
+
   is_right = spot.shows(bowings.mark(section, measure))
   match sheet.pencil {
     :clean => spot is :blank
@@ -451,6 +496,7 @@ spec fn is_in_hand(
   mark = bowings.mark(section, measure)
   is_gained = sheet.has_gained(measure)
   if not has_measure(sheet, measure) { return strokes.writes is none }
+  if not reaches_back_to(sheet.first_given, held.revision) { return false }
   if is_gained and sheet.gain?.is_in_job == false { return false }
   if sheet.pencil is :clean | :old_marks { return false }
   source = sheet.source_at(measure) else return false

@@ -66,6 +66,38 @@ test "an older copy keeps its work through a correction, and erases what its pag
   expect booklet.start(5, bowings, "ann", Moment.epoch()).erase == [8]
 }
 
+// The row of a clean copy, when Sheet was at version 2. It had two measures to a page. At revision
+// 1, pages 1 and 3 were finished and Bo held page 2, and then measure 2 went to his page and 6 to
+// page 4.
+const corrected_row: List<Text> = [
+  "85fc7bcfaf6ae111f097f0e04165464465736b2031c0e689a40600006602aa3d2b7b9fa27ee402c1d16a01e0",
+  "83766bc090f8bb01010101e002c1073f01833d36af8122eb00040383766bc090f8bb0202040183ab1c8eb99f",
+  "f5000142626f02c1d16a01e083766bc090f8bb03050501e002c053af833d36af8122eb00080783766bc090f8",
+  "bb04060801e0",
+]
+
+fn corrected_copy() -> Booklet {
+  row = codec.from_hex(corrected_row.join("")) else panic("it's hex")
+  bytes.read_row<Booklet>(row) else panic("a row of version 2 has to load")
+}
+
+test "a copy saved at version 2 still has to copy what its pages gained, and erase it if it changes" {
+  var bowings = saved_score(), booklet = corrected_copy()
+  booklet.finish(2, "bo", 1)
+  expect booklet.sheets.map(sheet => sheet.status(bowings, :violin_1))
+    == [:done, :to_copy, :done, :to_copy]
+
+  bowings.decide(:violin_1, 2, ["up", "", "down", "", "up"], seen: 0)
+  if each(false, true) {
+    // Its pages still know how old those marks are when they move on.
+    booklet.correct(Edition("Urtext", :violin_1, [Page { number: 5, first: 1, last: 8 }], 8))
+    expect booklet.start(5, bowings, "ann", Moment.epoch()).erase == [2, 6]
+  } else {
+    expect booklet.start(2, bowings, "ann", Moment.epoch()).erase == [2]
+    expect booklet.start(4, bowings, "ann", Moment.epoch()).erase == [6]
+  }
+}
+
 // The row of a score of 12 measures, from before a decision had `was`. The concertmaster and then
 // the violas settled all of it, with "down" at 2 and at 4, and the concertmaster changed 2 to "up".
 const changed_row: List<Text> = [

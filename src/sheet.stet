@@ -5,6 +5,7 @@
 import json { Json }
 import server/store
 import ./edition { is_on_another, Page }
+import ./history { earlier_of, History, reaches_back_to, Work }
 import ./score { MarkedMeasure, Measure, Revision, Score, Section }
 
 // Until a helper first claims it, a page is `clean`, or has `old_marks` because it came with them
@@ -25,22 +26,50 @@ pub data Hold { helper_id: Text, revision: Revision, since: Moment }
 // Corrections have given a page measures that none of its finished jobs is known to have had, so
 // its pencil says nothing of them. They're all but those from `kept_first` through `kept_last`,
 // which may be none.
-// `is_in_job` says whether the page's latest job has them. Only in older data may a page be held
-// for a job that doesn't.
-pub data Gain { kept_first: Size, kept_last: Size, is_in_job: Bool = false }
+pub data Gain {
+  kept_first: Size,
+  kept_last: Size,
+  // Whether its latest job has them. Only in older data may it be held for a job that doesn't.
+  is_in_job: Bool = false,
+  history: History = History.empty(),  // the copy's, as of the page's last correction
+}
 
 pub type Sheet {
   pub readonly page: Page,
   pub readonly pencil: Pencil,
   pub readonly hold: Hold? = none,
   pub readonly gain: Gain? = none,
-  // What `oldest_marks` was when the page was last finished or corrected.
-  pub readonly oldest: Revision? = none,
+  // The revision of its first claim since it has had these measures.
+  pub readonly first_given: Revision? = none,
+  // Marks this old may be anywhere on the paper, even over measures that it has yet to gain. That's
+  // so once it has had marks that no job put there, or if older data doesn't say where they are.
+  pub readonly stray: Revision? = none,
 }
 
 pub Sheet is store.Row {
+  version = 3
+  fn upgrade(take old: SheetV2) -> Sheet { old.upgraded() }
+}
+
+// Version 2 had one revision, `oldest`, for all of the measures that a page had or would gain.
+data SheetV2 {
+  page: Page,
+  pencil: Pencil,
+  hold: Hold? = none,
+  gain: Gain? = none,
+  oldest: Revision? = none,
+}
+
+pub SheetV2 is store.Row {
   version = 2
-  fn upgrade(take old: SheetV1) -> Sheet { old.upgraded() }
+  fn upgrade(take old: SheetV1) -> SheetV2 { old.upgraded() }
+}
+
+fn SheetV2.upgraded(self) -> Sheet {
+  // A page that was finished before there were corrections may have come with old marks.
+  is_unknown = @pencil is :copied(_) and @oldest is none
+  stray = if is_unknown { before_any_decision } else { earlier_of(@oldest, @pencil.source()) }
+  Sheet { page: @page, pencil: @pencil, hold: @hold, gain: @gain, stray }
 }
 
 // Version 1 saved a page with old marks as `begun(0)`, both before and after it was claimed.
@@ -48,19 +77,19 @@ data SheetV1 { page: Page, pencil: Pencil, hold: Hold? = none }
 pub SheetV1 is store.Row
 
 // Only a hold shows that such a page was claimed, so one without a hold counts as never claimed.
-fn SheetV1.upgraded(self) -> Sheet {
+fn SheetV1.upgraded(self) -> SheetV2 {
   // Its status and its job are what they were.
   spec as_saved = Sheet { page: @page, pencil: @pencil, hold: @hold }
-  claim result.page == as_saved.page and result.hold == as_saved.hold
+  claim result.upgraded().page == as_saved.page and result.upgraded().hold == as_saved.hold
   claim every bowings: Score, section: Section, measure: Int {
-    result.status(bowings, section) == as_saved.status(bowings, section)
-      and result.is_stale(bowings, section) == as_saved.is_stale(bowings, section)
-      and result.must_erase(bowings, section, measure)
+    result.upgraded().status(bowings, section) == as_saved.status(bowings, section)
+      and result.upgraded().is_stale(bowings, section) == as_saved.is_stale(bowings, section)
+      and result.upgraded().must_erase(bowings, section, measure)
         == as_saved.must_erase(bowings, section, measure)
   }
 
   is_unclaimed = @pencil == :begun(0) and @hold is none
-  Sheet { page: @page, pencil: if is_unclaimed { :old_marks } else { @pencil }, hold: @hold }
+  SheetV2 { page: @page, pencil: if is_unclaimed { :old_marks } else { @pencil }, hold: @hold }
 }
 
 pub fn Sheet.new(page: Page, has_old_marks: Bool) -> Sheet {
@@ -72,7 +101,9 @@ pub fn Sheet.new(page: Page, has_old_marks: Bool) -> Sheet {
 pub fn Sheet.is_within(self, revision: Revision) -> Bool {
   (@pencil.source() else 0) <= revision
     and (@hold?.revision else 0) <= revision
-    and (@oldest else 0) <= revision
+    and (@first_given else 0) <= revision
+    and (@stray else 0) <= revision
+    and @gain?.history.is_within(revision) != false
 }
 
 // ## What may be on the paper
@@ -86,16 +117,13 @@ fn Pencil.source(self) -> Revision? {
   }
 }
 
-// The earliest revision whose marks may ever have been on the page, or on the measures listed for
-// it. If those were listed wrongly, nobody knows which of its jobs were done to them.
-pub fn Sheet.oldest_marks(self) -> Revision? {
-  // A page that was finished in older data may have come with old marks.
-  if @pencil is :copied(_) and @oldest is none { return before_any_decision }
-  earlier_of(@oldest, @pencil.source())
-}
+// The earliest revision whose marks the page may have brought to its present measures, apart from
+// what's in the copy's history. If they're listed wrongly, nobody knows which jobs were done to
+// them.
+pub fn Sheet.oldest_marks(self) -> Revision? { earlier_of(@stray_marks(), @first_given) }
 
-fn earlier_of(one: Revision?, other: Revision?) -> Revision? {
-  if one is some(a) and other is some(b) { min(a, b) } else { one else other }
+pub fn Sheet.stray_marks(self) -> Revision? {
+  if @pencil.source() == before_any_decision { before_any_decision } else { @stray }
 }
 
 pub fn Sheet.has_gained(self, measure: Int) -> Bool {
@@ -104,7 +132,8 @@ pub fn Sheet.has_gained(self, measure: Int) -> Bool {
 
 // The revision that any pencil over this measure dates from, or none if it's blank.
 pub fn Sheet.source_at(self, measure: Int) -> Revision? {
-  if @has_gained(measure) { @oldest_marks() } else { @pencil.source() }
+  if not @has_gained(measure) { return @pencil.source() }
+  earlier_of(@oldest_marks(), @gain?.history.oldest_at(measure))
 }
 
 // ## What a page needs
@@ -156,7 +185,8 @@ pub fn Sheet.is_stale(self, bowings: Score, section: Section) -> Bool {
       @source_at(measure) is not none and not bowings.is_settled(section, measure)
     })
 
-  if @oldest_marks() is none { return false }
+  is_blank = @pencil is :clean and @oldest_marks() is none and @gain?.history.is_blank() != false
+  if is_blank { return false }
   for measure in @page.first..@page.last + 1 {
     source = @source_at(measure) else continue
     if bowings.has_changed(section, measure, source) or not bowings.is_settled(section, measure) {
@@ -262,7 +292,8 @@ pub fn Sheet.start(
     @hold == Hold { helper_id, revision: bowings.revision, since: now }
   }
 
-  claim @page == old @page and @oldest == old @oldest
+  claim @page == old @page and @stray == old @stray
+  claim if succeeds { @first_given == (old @first_given else bowings.revision) }
   claim if succeeds {
     @gain == (old @gain).map(gain => Gain { ..gain, is_in_job: true })
   }
@@ -317,6 +348,7 @@ pub fn Sheet.start(
   // old marks may still be there.
   if @pencil is :clean { @pencil = :begun(bowings.revision) }
   if @pencil is :old_marks { @pencil = :begun(before_any_decision) }
+  if @first_given is none { @first_given = bowings.revision }
   @hold = Hold { helper_id, revision: bowings.revision, since: now }
   if edit @gain is some(gain) { gain.is_in_job = true }
   Job { erase, write }
@@ -342,7 +374,7 @@ pub fn Sheet.finish(edit self, helper_id: Str, revision: Revision) {
   if held.helper_id != helper_id { fail Refusal.held_by_another }
   if held.revision != revision { fail Refusal.other_revision }
   if @gain?.is_in_job == true { @gain = none }
-  @oldest = @oldest_marks()
+  @stray = @stray_marks()
   @pencil = :copied(revision)
   @hold = none
 }
@@ -371,9 +403,55 @@ pub fn Sheet.send_back(edit self) {
 pub spec fn Sheet.has_unknown_marks(self) -> Bool { @pencil is :old_marks | :begun(0) }
 
 // ## Correcting its measures
-//
-// `earlier` is all of the copy's pages, as they were before the correction, and `later` is the
-// corrected list.
+
+// A copy's pages before a correction and after it, and its history up to then.
+pub data Correction {
+  earlier: List<Page>,
+  later: List<Page>,
+  history: History,
+  distrusted: List<Page>,  // the earlier pages that have had marks which no job put there
+}
+
+// `past` is the copy's history as of its last correction.
+pub fn Correction.new(sheets: [Sheet], past: History, later: [Page]) -> Correction {
+  claim result.earlier == sheets.map(it => it.page) and result.later == later
+
+  // The history forgets no marks, and makes none up.
+  claim every measure: Measure {
+    reaches_back_to(result.history.oldest_at(measure), past.oldest_at(measure))
+      and every sheet in sheets {
+        not (sheet.page.first <= measure <= sheet.page.last)
+          or reaches_back_to(result.history.oldest_at(measure), sheet.oldest_marks())
+      }
+  }
+
+  claim every measure: Measure {
+    result.history.oldest_at(measure) == past.oldest_at(measure) or any sheet in sheets {
+      sheet.page.first <= measure <= sheet.page.last
+        and result.history.oldest_at(measure) == sheet.oldest_marks()
+    }
+  }
+
+  claim every revision: Revision {
+    if past.is_within(revision) and every sheet in sheets { sheet.is_within(revision) } {
+      result.history.is_within(revision)
+    }
+  }
+
+  works = sheets.filter_map(sheet => Work { page: sheet.page, oldest: try sheet.oldest_marks() })
+  Correction {
+    earlier: sheets.map(it => it.page),
+    later: copy later,
+    history: past.after(works),
+    distrusted: sheets.filter(it => it.stray_marks() == before_any_decision).map(it => it.page),
+  }
+}
+
+// A page that gains any of these measures from a distrusted page may be the same piece of paper.
+fn Correction.stray_from(self, first: Int, last: Int) -> Revision? {
+  is_distrusted = @distrusted.any(page => max(first, page.first) <= min(last, page.last))
+  if is_distrusted { before_any_decision } else { none }
+}
 
 // Whether the page has the pencil and the claim of the earlier one with its number, or neither if
 // there's none. If its measures are the same too, so is everything else.
@@ -385,94 +463,53 @@ pub spec fn Sheet.carries_on_from(self, earlier: [Sheet]) -> Bool {
   })
     and ((any was in earlier { was.page.number == @page.number })
       or (@pencil is :clean and @hold is none))
-    and (@oldest is none or any was in earlier { (@oldest else 0) <= was.latest() })
-}
-
-// The latest revision that its pencil names.
-pub spec fn Sheet.latest(self) -> Int { max(@oldest else 0, @pencil.source() else 0) }
-
-// Whether pencil that dates from `source` allows for marks as old as `oldest`. None means no marks.
-pub spec fn reaches_back_to(source: Revision?, oldest: Revision?) -> Bool {
-  oldest is none or (source is some(own) and own <= (oldest else 0))
 }
 
 // A page whose number is new to the copy.
-pub fn Sheet.inserted(page: Page, earlier: [Sheet]) -> Sheet {
+pub fn Sheet.inserted(page: Page, correction: Correction) -> Sheet {
   claim result.page == page and result.pencil is :clean and result.hold is none
   claim every measure: Int { result.has_gained(measure) }
 
-  Sheet {
-    page,
-    pencil: :clean,
-    gain: Gain { kept_first: 1, kept_last: 0 },
-    oldest: oldest_among(earlier, page.first, page.last),
-  }
+  gain = Gain { kept_first: 1, kept_last: 0, history: correction.history.of_page(page) }
+  Sheet { page, pencil: :clean, gain, stray: correction.stray_from(page.first, page.last) }
 }
 
-// Whether the page alone had the measure, and alone has it once it's corrected. A list can't say
+// Whether the page alone had the measure, and no other has it once it's corrected. A list can't say
 // which half of a split measure was copied, so a page that changes keeps no other.
-pub spec fn Sheet.keeps(self, measure: Int, earlier: [Sheet], later: [Page]) -> Bool {
+pub spec fn Sheet.keeps(self, measure: Int, correction: Correction) -> Bool {
   @page.first <= measure <= @page.last
-    and not is_on_another(earlier.map(it => it.page), @page.number, measure)
-    and not is_on_another(later, @page.number, measure)
+    and not is_on_another(correction.earlier, @page.number, measure)
+    and not is_on_another(correction.later, @page.number, measure)
 }
 
 // The same page of the copy, with other measures.
-pub fn Sheet.corrected(self, page: Page, earlier: [Sheet], later: [Page]) -> Sheet {
+pub fn Sheet.corrected(self, page: Page, correction: Correction) -> Sheet {
   require page.number == @page.number
   claim result.page == page and result.pencil == @pencil and result.hold == @hold
   claim if page == @page { result == self }
   claim page == @page or every measure in page.first..=page.last {
-    result.has_gained(measure) or (@keeps(measure, earlier, later) and not @has_gained(measure))
+    result.has_gained(measure) or (@keeps(measure, correction) and not @has_gained(measure))
   }
 
-  claim if @page.fits_among(earlier.map(it => it.page)) and page.fits_among(later) {
+  claim if @page.fits_among(correction.earlier) and page.fits_among(correction.later) {
     every measure in page.first..=page.last {
-      not result.has_gained(measure) or @has_gained(measure) or not @keeps(measure, earlier, later)
-    }
-  }
-
-  // It allows for what any page's helpers may have pencilled over the measures that it doesn't
-  // keep.
-  claim page == @page or every measure in page.first..=page.last {
-    @keeps(measure, earlier, later) or every giver in earlier {
-      not giver.overlaps(measure, measure)
-        or reaches_back_to(result.oldest_marks(), giver.oldest_marks())
+      not result.has_gained(measure) or @has_gained(measure) or not @keeps(measure, correction)
     }
   }
 
   if page == @page { return self }
 
-  (before, after) = (@page.unshared(earlier.map(it => it.page)), page.unshared(later))
+  (before, after) = (@page.unshared(correction.earlier), page.unshared(correction.later))
   (first, last) = (max(before.0, after.0), min(before.1, after.1))
-  at_start = oldest_among(earlier, page.first, min(page.last, first - 1))
-  at_end = oldest_among(earlier, max(page.first, last + 1), page.last)
   gain = Gain {
     kept_first: max(first, @gain?.kept_first else first),
     kept_last: min(last, @gain?.kept_last else last),
+    history: correction.history.of_page(page),
   }
 
-  Sheet { ..self, page, gain, oldest: earlier_of(@oldest_marks(), earlier_of(at_start, at_end)) }
-}
+  at_start = correction.stray_from(page.first, min(page.last, first - 1))
+  at_end = correction.stray_from(max(page.first, last + 1), page.last)
 
-// The oldest marks of the pages that have any of the measures from `first` through `last`.
-fn oldest_among(sheets: [Sheet], first: Int, last: Int) -> Revision? {
-  claim every sheet in sheets {
-    not sheet.overlaps(first, last) or reaches_back_to(result, sheet.oldest_marks())
-  }
-
-  claim result is none or any sheet in sheets {
-    sheet.overlaps(first, last) and result == sheet.oldest_marks()
-  }
-
-  var oldest: Revision? = none
-  for sheet in sheets {
-    if sheet.overlaps(first, last) { oldest = earlier_of(oldest, sheet.oldest_marks()) }
-  }
-
-  oldest
-}
-
-fn Sheet.overlaps(self, first: Int, last: Int) -> Bool {
-  max(first, @page.first) <= min(last, @page.last)
+  // The history now has its claims, which weren't for the measures that it gains.
+  Sheet { ..self, page, gain, first_given: none, stray: at_start else at_end else @stray }
 }

@@ -107,8 +107,11 @@ test "after the concertmaster's change, another section's page waits for its own
 
 // ## Corrections
 
+// These pages all have the same number, so none counts as sharing a measure with another.
+fn correction_of(sheets: [Sheet]) -> Correction { Correction(sheets, History.empty(), later: []) }
+
 fn Sheet.moved_to(self, first: Measure, last: Measure, others: [Sheet] = []) -> Sheet {
-  @corrected(Page { number: 1, first, last }, others, later: [])
+  @corrected(Page { number: 1, first, last }, correction_of([self] + others))
 }
 
 test "a finished page stays done if it only loses measures, or gains blank ones" {
@@ -158,7 +161,7 @@ test "a mark that was pencilled for another page is erased once it changes" {
   others = [copied_sheet(bowings), sheet_of(5, 6)]
   var sheet = each(
     sheet_of(5, 6).moved_to(4, 6, others),
-    Sheet.inserted(Page { number: 2, first: 4, last: 6 }, others),
+    Sheet.inserted(Page { number: 2, first: 4, last: 6 }, correction_of(others)),
   )
   expect sheet.status(bowings, :violin_1) == :to_copy and not sheet.is_stale(bowings, :violin_1)
 
@@ -178,7 +181,7 @@ test "measures from a page that had old marks, or was sent back, are erased even
   }
 
   var grown = copied_sheet(bowings).moved_to(1, 6, [other])
-  var inserted = Sheet.inserted(Page { number: 2, first: 5, last: 6 }, [other])
+  var inserted = Sheet.inserted(Page { number: 2, first: 5, last: 6 }, correction_of([other]))
   expect grown.is_stale(bowings, :violin_1) and inserted.is_stale(Score(6), :violin_1)
   expect grown.start_as("bo", bowings) == "erase [5, 6], write 6 up"
   expect inserted.start_as("bo", bowings) == "erase [5, 6], write 6 up"
