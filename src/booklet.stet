@@ -2,9 +2,9 @@
 import json { Json }
 import server/store
 import ./edition { Edition, is_on_another, Page }
-import ./history { History }
+import ./history { History, reaches_back_to }
 import ./name { Name }
-import ./score { Revision, Score, Section }
+import ./score { Measure, Revision, Score, Section }
 import ./sheet { Correction, Job, Refusal, Sheet }
 
 pub type Booklet {
@@ -334,6 +334,14 @@ pub spec fn Booklet.is_correction_of(self, earlier: Booklet, printed: Edition) -
     }
 }
 
+// Whether the measure can have no marks that are older than `source`, on any page.
+spec fn Booklet.has_none_older(self, measure: Measure, source: Revision?) -> Bool {
+  reaches_back_to(source, @history.oldest_at(measure)) and every sheet in @sheets {
+    not (sheet.page.first <= measure <= sheet.page.last)
+      or reaches_back_to(source, sheet.oldest_marks())
+  }
+}
+
 // Gives the copy its edition's corrected pages. A page is known by its number.
 pub fn Booklet.correct(edit self, printed: Edition) {
   claim @is_correction_of(old self, printed)
@@ -352,6 +360,26 @@ pub fn Booklet.correct(edit self, printed: Edition) {
     }
   }
 
+  // It has gained any other, and allows for whatever any page's helpers may have pencilled there.
+  claim every sheet in @sheets {
+    listed.has(sheet.page) or every measure in sheet.page.first..=sheet.page.last {
+      if sheet.has_gained(measure) {
+        (old self).has_none_older(measure, sheet.source_at(measure))
+      } else {
+        any was in old @sheets {
+          was.page.number == sheet.page.number
+            and was.page.first <= measure <= was.page.last
+            and not was.has_gained(measure)
+        }
+      }
+    }
+  }
+
+  // It invents no marks.
+  claim if every was in old @sheets { was.stray_marks() is none } {
+    every sheet in @sheets { (old @sheets).has(sheet) or sheet.knows_only(@history) }
+  }
+
   correction = Correction(@sheets, @history, printed.pages)
   @sheets = printed.pages.map(page => carried_over(page, @sheets, correction))
   @history = correction.history
@@ -363,6 +391,9 @@ fn carried_over(page: Page, earlier: [Sheet], correction: Correction) -> Sheet {
   }
 
   claim result.page == page and result.carries_on_from(earlier)
+  claim if correction.distrusted.is_empty() and every was in earlier { was.stray_marks() is none } {
+    earlier.has(result) or result.knows_only(correction.history)
+  }
 
   match earlier.first_where(it => it.page.number == page.number) {
     some(sheet) => sheet.corrected(page, correction)

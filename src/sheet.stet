@@ -415,6 +415,7 @@ pub data Correction {
 // `past` is the copy's history as of its last correction.
 pub fn Correction.new(sheets: [Sheet], past: History, later: [Page]) -> Correction {
   claim result.earlier == sheets.map(it => it.page) and result.later == later
+  claim result.distrusted.is_empty() or any sheet in sheets { sheet.stray_marks() is not none }
 
   // The history forgets no marks, and makes none up.
   claim every measure: Measure {
@@ -463,6 +464,13 @@ pub spec fn Sheet.carries_on_from(self, earlier: [Sheet]) -> Bool {
   })
     and ((any was in earlier { was.page.number == @page.number })
       or (@pencil is :clean and @hold is none))
+}
+
+// Whether it allows for no marks on the measures that it has gained but those in that history.
+pub spec fn Sheet.knows_only(self, history: History) -> Bool {
+  @oldest_marks() is none and every measure in @page.first..=@page.last {
+    not @has_gained(measure) or @source_at(measure) == history.oldest_at(measure)
+  }
 }
 
 // A page whose number is new to the copy.
