@@ -31,14 +31,22 @@ try:
     piece = f"{orchestra}/pieces/" + call(lib, "POST", f"{orchestra}/pieces", opera, 201)["id"]
     pages = even_pages(MEASURES, PAGES)
     marks = [{"measure": page["first"], "mark": "down"} for page in pages]
-    call(lib, "POST", f"{piece}/bowings/violin_1", {"first": 1, "last": MEASURES, "marks": marks})
     printed = {"name": "Urtext", "section": "violin_1", "pages": pages}
     edition_id = call(lib, "POST", f"{piece}/editions", printed, 201)["id"]
     edition = f"{piece}/editions/{edition_id}"
     desks = [{"edition_id": edition_id, "label": f"Desk {i + 1}", "has_old_marks": i > 0} for i in range(COPIES)]
     own, *hired = [f"{piece}/copies/" + call(lib, "POST", f"{piece}/copies", desk, 201)["id"] for desk in desks]
-    for page in range(1, PAGES + 1):
-        do_job(own, page)
+
+    # Each page is settled and copied at a revision of its own, so the copy's history is a long one.
+    for page, mark in zip(pages, marks):
+        call(lib, "POST", f"{piece}/bowings/violin_1", {"first": page["first"], "last": page["last"], "marks": [mark]})
+        do_job(own, page["number"])
+
+    # The last page of the last copy is held.
+    call(lib, "POST", f"{hired[-1]}/pages/{PAGES}/claim")
+    refusal = call(lib, "PATCH", edition, {"pages": even_pages(MEASURES, PAGES - 1)}, 409)
+    assert refusal["message"].startswith(f"lib holds page {PAGES} of Desk {COPIES},"), refusal
+    call(lib, "DELETE", f"{hired[-1]}/pages/{PAGES}/claim", status=204)
 
     # Each page gains the marked measure that begins the next, and the last page is left alone.
     shared = [{**page, "last": min(page["last"] + 1, MEASURES)} for page in pages]
@@ -47,8 +55,8 @@ try:
     server.wait()
     server = start()
     assert statuses(own, shared) == {"to_copy", "done"}
-    assert do_job(own, 1) == {"revision": 1, "erase": [], "write": [marks[1]]}
-    assert do_job(own, 2) == {"revision": 1, "erase": [], "write": marks[1:3]}
+    assert do_job(own, 1) == {"revision": PAGES, "erase": [], "write": [marks[1]]}
+    assert do_job(own, 2) == {"revision": PAGES, "erase": [], "write": marks[1:3]}
 
     # No page keeps its number, and then one page takes every measure.
     for corrected in [
@@ -59,7 +67,7 @@ try:
         assert statuses(own, corrected) == {"to_copy"}
         assert all(statuses(copy, corrected) == {"to_erase"} for copy in hired)
 
-    assert do_job(own, PAGES + 1) == {"revision": 1, "erase": [], "write": marks}
+    assert do_job(own, PAGES + 1) == {"revision": PAGES, "erase": [], "write": marks}
     assert len(do_job(hired[-1], PAGES + 1)["erase"]) == MEASURES
     assert len(call(lib, "GET", f"{orchestra}/copies?status=ready")["copies"]) == 2
 finally:
