@@ -152,8 +152,8 @@ is optional. Anyone in an orchestra may read all of it, and may help.
 - A page is `waiting`, `to_copy`, `to_erase`, `claimed` or `done`. A copy is `ready` when all its
   pages are done. It's `stale` when a page still has the marks that it came with or was sent back
   with, or has been worked on and one of its measures has since been changed or unsettled. Otherwise
-  it's `unfinished`. A measure that a page has gained counts as worked on if the page that it came
-  from was.
+  it's `unfinished`. A measure that a page has gained counts as worked on only if the page that it came
+  from was, while that had it, or once a helper has claimed its new page.
 - The service can't see the paper, so **a wrong mark is found only when someone sends its page back.**
   Until then its copy may be `ready`. Send a page back if you find a slip on it, or if you pencilled
   on it without holding it. If someone holds it, that gets 409 `in_use`, so try again once they've
@@ -188,8 +188,8 @@ is optional. Anyone in an orchestra may read all of it, and may help.
   finished a job that erases all of it, as it was listed at their claim. So until then its copy isn't
   ready.
 - A page can be sent back exactly when nobody holds it. Sending it back again changes nothing.
-- Upgrading a page that an earlier version saved changes neither its status, nor whether it's stale,
-  nor the measures to erase.
+- Upgrading a page that was saved in the first format changes neither its status, nor whether it's
+  stale, nor the measures to erase. For the second, which has corrected pages, that's only tested.
 - The other leaders can settle a measure only if the concertmaster has settled it, and hasn't changed
   it since the revision that they send as `seen`.
 
@@ -211,18 +211,23 @@ is optional. Anyone in an orchestra may read all of it, and may help.
 **Corrections**
 - After a correction, the edition and every copy of it have the corrected pages, and nothing else has
   changed. Each copy keeps its id, label, section and loan. Sending the same pages changes nothing.
-- A page keeps the pencil and the claim that its number had, and a new number has neither. A page whose
-  number and measures stay the same is left just as it was.
-- A done page that only loses measures stays done. One that gains some stays done exactly when they're
-  settled, have no mark, and need no erasing. NOTES.md says when a gained measure is erased.
+- A correction that goes through leaves every held page just as it was. One that's refused for a held
+  page changes nothing, and that page really is one that it would drop or change, in one of that
+  edition's copies. The wording of the message is only tested.
+- A page keeps the pencil that its number had, and a new number has none. A page whose number and
+  measures stay the same is left just as it was.
+- A page that changes keeps the credit for a measure only if it had that already, and no other page
+  lists the measure, before or after. It has gained the rest, and allows for what any page's helpers may
+  have pencilled on them.
+- A done page that changes stays done exactly when the measures that count as gained are settled, have
+  no mark, and need no erasing. That's proved of one page at a time, among pages that are in order.
 - A done page is still right on paper after a measure has moved to it, even if the wrong page's helpers
-  pencilled that measure before the correction. **That doesn't cover a helper who holds the wrong page
-  and carries on after the correction.** They can leave a wrong mark on a copy that's called ready (bug
-  1 in REVIEWS.md), so have helpers finish or give up an edition's pages before you correct it.
-- Those two rules on done pages are proved of one page at a time. That correcting a whole copy keeps
-  track of what each page has gained, and from where, is only tested.
-- That a good list is accepted, which refusal a bad one gets, and that a gained measure isn't erased
-  more often than NOTES.md says, are only tested.
+  pencilled that measure. So it is for either half of a split measure, whichever of the changed pages
+  turns out to have it. The proof follows one measure from page to page.
+- On a clean copy with no page sent back, a measure that no helper was ever given is never erased, and
+  makes nothing stale, whatever is corrected.
+- That a good list is accepted, which refusal a bad one gets, and that any other gained measure isn't
+  erased more often than NOTES.md says, are only tested.
 
 **Copies and the queue**
 - A copy offers a page exactly when it's in the library, and the page is settled, unclaimed and not
@@ -250,7 +255,8 @@ is optional. Anyone in an orchestra may read all of it, and may help.
   only tested.
 - A copy starts with its edition's pages, unclaimed and uncopied. They change only to its edition's, and
   when an edition's change, so do all of its copies'. An edition keeps its name and section. A
-  correction leaves each remaining page's pencil and claim alone, and all of a page that's the same.
+  correction leaves each remaining page's pencil alone, and all of a page that's the same. It never
+  drops or changes a held page.
 - A helper claims a page only for themselves, at the latest revision, while it's settled and nobody
   else holds it. Only they or a librarian end the claim.
 - A page counts as begun only by its first claim, and as copied only when its helper finishes it, at
@@ -281,8 +287,10 @@ exactly its edition's pages.
   through the data of an earlier version to confirm them.
 - If a correction moves pencilled measures to a page that's new or was never claimed, a change to them
   makes the copy stale, but `reopened` doesn't name that page.
-- A correction can't help a page that already listed a measure. If two pages were wrongly said to share
-  one, and the other's helper pencilled it there, send the page back.
+- A correction can't help a page whose number and measures stay the same. If it shared a measure, and
+  the other page's helper pencilled that on its paper, send it back.
+- Corrections that an earlier version made aren't revisited. If one changed a held page, or renumbered
+  pages that share a measure, check those pages and send back any that are wrong.
 - The privacy proof covers the functions that src/privacy.stet lists, which today are all that read
   the tables for a `GET`. It says nothing of timing, or of what the reply to a member's write shows.
 - The service can't see the paper. It believes a helper who says that a page is done, even by a late
@@ -308,5 +316,6 @@ exactly its edition's pages.
 The quotas, and that an orchestra keeps a librarian, are checked on every write and tested.
 
 A model with real paper also tests the pages and the jobs, with helpers who give up halfway, changes
-that overtake them, slips that are sent back, page breaks that are corrected, and a leader who types,
+that overtake them, slips that are sent back, page breaks that are corrected, split measures whose
+halves are mixed up, and a leader who types,
 takes, keeps or matches, even from an old reading of the concertmaster's marks.

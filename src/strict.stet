@@ -26,7 +26,7 @@ fn has_parameter(request: Request) -> Bool {
 
 // An input for each write that takes no body. One that takes a record refuses unknown fields
 // itself.
-pub type NoBody = http.Body where says_nothing(it.bytes), "must be empty"
+pub type NoBody = http.Body where says_nothing(it.bytes)
 
 data Nothing is Json {}
 
