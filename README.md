@@ -317,5 +317,5 @@ The quotas, and that an orchestra keeps a librarian, are checked on every write 
 
 A model with real paper also tests the pages and the jobs, with helpers who give up halfway, changes
 that overtake them, slips that are sent back, page breaks that are corrected, split measures whose
-halves are mixed up, and a leader who types,
-takes, keeps or matches, even from an old reading of the concertmaster's marks.
+halves are mixed up, and a leader who types, takes, keeps or matches, even from an old reading of the
+concertmaster's marks.

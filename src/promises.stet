@@ -1,6 +1,6 @@
 // The promises that span a score and a page. Nothing calls these functions. Each acts out what can
 // happen to a page with the server's own code, so that its claim covers every such story.
-import ./booklet { Booklet }
+import ./booklet { Booklet, numbers_rise }
 import ./edition { Edition, Page }
 import ./history { earlier_of, History, reaches_back_to }
 import ./score { Choice, Mark, Measure, Pending, Revision, Score, Section }
@@ -370,6 +370,13 @@ fn try_to_correct(edit booklet: Booklet, printed: Edition, measure: Measure) {
   booklet.correct(printed)
   prove booklet.history.oldest_at(measure) is none
   prove every sheet in booklet.sheets { sheet.stray_marks() is none }
+  prove every sheet in booklet.sheets {
+    sheet.hold is none or any was in before.sheets {
+      was.page.number == sheet.page.number and was.hold is not none and booklet.sheets.has(was)
+    }
+  }
+
+  proof numbers_rise(booklet)
   prove every sheet in booklet.sheets { before.sheets.has(sheet) or sheet.hold is none }
   prove every sheet in booklet.sheets {
     not has_measure(sheet, measure) or sheet.source_at(measure) is none
