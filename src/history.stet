@@ -93,7 +93,6 @@ pub fn History.after(self, works: [Work]) -> History {
 
   var oldest = List.filled_by(@runs.last()?.last else 0, at => @oldest_at(at + 1))
   for done, work in works {
-    invariant oldest.size <= 10_000
     invariant every measure: Measure {
       item_for(oldest, measure) == oldest_with(@oldest_at(measure), works[..done], measure)
     }

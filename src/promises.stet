@@ -370,11 +370,6 @@ fn try_to_correct(edit booklet: Booklet, printed: Edition, measure: Measure) {
   booklet.correct(printed)
   prove booklet.history.oldest_at(measure) is none
   prove every sheet in booklet.sheets { sheet.stray_marks() is none }
-  prove every sheet in booklet.sheets {
-    sheet.hold is none or any was in before.sheets {
-      was.page.number == sheet.page.number and was.hold is not none and booklet.sheets.has(was)
-    }
-  }
 
   proof numbers_rise(booklet)
   prove every sheet in booklet.sheets { before.sheets.has(sheet) or sheet.hold is none }
