@@ -33,6 +33,40 @@ test "a member founds up to ten orchestras, which outlast a crash" {
   })
 }
 
+test "an orchestra still counts toward its founder's ten once they've left it" {
+  with_server(() => {
+    flo = sign_up("flo")
+    _ = sign_up("cy")
+    ids = List.filled_by(10, _ => flo.post("/orchestras", `{"name":"Sinfonia"}`).text_at("id"))
+    people = "/orchestras/{ids[0]}/people"
+    expect flo.put("{people}/cy", `{"is_librarian":true}`).status() == 200
+    expect flo.delete("{people}/flo").status() == 204
+
+    expect flo.get("/orchestras").int_at("orchestras.size") == 9
+    expect flo.post("/orchestras", `{"name":"Sinfonia"}`).status() == 409
+  })
+}
+
+test "a person's orchestras are listed a hundred at a time, in the order that they were founded" {
+  with_server(() => {
+    cy = sign_up("cy")
+    founders = List.filled_by(11, i => sign_up("founder-{i}"))
+    ids = List.filled_by(101, i => {
+      founder = founders[i % founders.size]
+      id = founder.post("/orchestras", `{"name":"Sinfonia"}`).text_at("id")
+      expect founder.put("/orchestras/{id}/people/cy", `{}`).status() == 200
+      id
+    })
+
+    first = cy.get("/orchestras")
+    expect first.int_at("orchestras.size") == 100
+    expect List.filled_by(100, i => first.text_at("orchestras.{i}.id")) == ids[..100]
+
+    rest = cy.get("/orchestras?from={first.text_at("next").percent_encode()}")
+    expect rest.body == "\{\"orchestras\":[\{\"id\":\"{ids[100]}\",\"name\":\"Sinfonia\"}]}"
+  })
+}
+
 const founding_key = "rosin-and-horsehair-2027"
 
 fn found_with(founder: TestClient, key: Str) -> Reply {
@@ -1310,6 +1344,128 @@ fn Suite.do_job(self, page: Int) -> Text {
   })
 
   "erase {job.json_at("erase")}, write {marks.join("; ")}"
+}
+
+// All 30 measures are settled, with "down" at 2 and at 25.
+fn settled_suite() -> Suite {
+  suite = new_suite()
+  suite.settle(1, 30, [(2, "down"), (25, "down")])
+  suite
+}
+
+// The helper has then finished all three pages.
+fn ready_suite() -> Suite {
+  suite = settled_suite()
+  suite.band.copy_pages(suite.desk, [1, 2, 3])
+  suite
+}
+
+test "logging out ends just that token, and leaves its person's claims" {
+  with_server(() => {
+    suite = settled_suite()
+    claims = "{suite.band.path}/claims"
+    first = suite.band.new_helper("ann")
+    second = as_user("ann again")
+      .with_login(anonymous().post("/login", "name=ann&password=ann+password", :form))
+    expect claim_page(first, suite.desk, 1).status() == 200
+
+    expect first.post("/logout", "").status() == 204
+    expect first.get(claims).status() == 401
+    kill()
+    start([])
+    expect first.get(claims).status() == 401
+    expect second.get(claims).int_at("claims.0.page") == 1
+    expect finish_page(second, suite.desk, 1, 1).status() == 200
+  })
+}
+
+test "a wrong password is refused, and so is a name that's taken in another case" {
+  with_server(() => {
+    _ = sign_up("ann")
+    expect refusal(anonymous().post("/login", account("ann"))) == "401 bad_password"
+    expect refusal(anonymous().post("/join", account("ANN"))) == "409 taken"
+  })
+}
+
+test "lending a copy again replaces its borrower, and taking it back again changes nothing" {
+  with_server(() => {
+    suite = ready_suite()
+    (band, loan) = (suite.band, "{suite.desk}/loan")
+    expect band.librarian.put(loan, `{"borrower":"Ines"}`).status() == 204
+    expect band.librarian.put(loan, `{"borrower":"Jo"}`).status() == 204
+    shown = band.helper.get(suite.desk)
+    expect shown.text_at("status") == "ready" and shown.text_at("borrower") == "Jo"
+
+    change = decide(band.concertmaster, suite.piece, "violin_1", 2, 2, [(2, "Down")])
+    expect reopened(change) == ["Desk 1 [1]"] and change.text_at("reopened.0.borrower") == "Jo"
+    for _ in 0..2 { expect band.librarian.delete(loan).status() == 204 }
+    expect suite.do_job(1) == "erase [2], write 2 Down"
+  })
+}
+
+test "removing a piece removes its copies, even those that are claimed or at home" {
+  with_server(() => {
+    suite = settled_suite()
+    (band, bo) = (suite.band, suite.band.new_helper("bo"))
+    desk_2 = band.add_copy_of(suite.piece, suite.edition_id, "Desk 2")
+    expect band.librarian.put("{desk_2}/loan", `{"borrower":"Ines"}`).status() == 204
+    expect claim_page(bo, suite.desk, 1).status() == 200
+
+    expect band.librarian.delete(suite.piece).status() == 204
+    expect bo.get("{band.path}/claims").int_at("claims.size") == 0
+    expect finish_page(bo, suite.desk, 1, 1).status() == 404
+    expect bo.get(desk_2).status() == 404
+  })
+}
+
+test "a mark has up to 120 bytes, a title up to 120 characters, and a request up to 64 KiB" {
+  with_server(() => {
+    suite = settled_suite()
+    (band, piece) = (suite.band, suite.piece)
+    mark = "\u{e9}".repeat(60)
+    expect decide(band.concertmaster, piece, "violin_1", 2, 2, [(2, mark)]).status() == 200
+    expect decide(band.concertmaster, piece, "violin_1", 2, 2, [(2, "{mark}x")]).status() == 400
+
+    for (size, status) in [(120, 200), (121, 400)] {
+      title = json.object().put("title", "\u{e9}".repeat(size)).finish()
+      expect band.librarian.patch(piece, title).status() == status
+    }
+
+    for (size, status) in [(65_536, 200), (65_537, 413)] {
+      padded = `{"first":1,"last":1}`.pad_end(size)
+      expect band.concertmaster.post("{piece}/bowings/violin_1", padded).status() == status
+    }
+  })
+}
+
+test "a leader's decisions stand after they've left, and the next leader can send the same ones" {
+  with_server(() => {
+    suite = ready_suite()
+    (band, bowings) = (suite.band, "{suite.piece}/bowings/violin_1")
+    expect band.librarian.delete("{band.path}/people/a-concertmaster").status() == 204
+    shown = band.helper.get(bowings)
+    expect shown.json_at("marks") == `[{"measure":2,"mark":"down"},{"measure":25,"mark":"down"}]`
+    expect shown.json_at("unsettled") == "[]" and suite.statuses() == "ready: done done done"
+
+    bo = band.new_leader("bo", "violin_1")
+    expect decide(bo, suite.piece, "violin_1", 1, 30, [(2, "down"), (25, "down")]).body
+      == `{"revision":2,"reopened":[]}`
+    expect suite.statuses() == "ready: done done done"
+  })
+}
+
+test "a page with a new number goes stale as any does, but isn't named until it has been claimed" {
+  with_server(() => {
+    suite = ready_suite()
+    lead = suite.band.concertmaster
+    expect suite.correct([(1, 1, 10), (2, 11, 22), (4, 23, 30)]).status() == 200
+    expect suite.statuses() == "unfinished: done done to_copy"
+
+    expect reopened(decide(lead, suite.piece, "violin_1", 25, 25, [(25, "up")])) == []
+    expect suite.statuses() == "stale: done done to_erase"
+    expect suite.do_job(4) == "erase [25], write 25 up"
+    expect reopened(decide(lead, suite.piece, "violin_1", 25, 25, [(25, "tied")])) == ["Desk 1 [4]"]
+  })
 }
 
 test "a correction that would drop or change a held page is refused, and says who holds it" {
