@@ -1,11 +1,12 @@
 // One physical copy of a section's part. The API calls it a copy, which is a reserved word here.
 import json { Json }
 import server/store
+import ./correction { Correction }
 import ./edition { Edition, is_on_another, Page }
 import ./history { History, reaches_back_to }
 import ./name { Name }
 import ./score { Measure, Revision, Score, Section }
-import ./sheet { Correction, Job, Refusal, Sheet }
+import ./sheet { Job, Refusal, Sheet }
 
 pub type Booklet {
   pub readonly label: Name,

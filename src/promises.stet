@@ -1,10 +1,11 @@
 // The promises that span a score and a page. Nothing calls these functions. Each acts out what can
 // happen to a page with the server's own code, so that its claim covers every such story.
 import ./booklet { Booklet, numbers_rise }
+import ./correction { Correction }
 import ./edition { Edition, Page }
 import ./history { earlier_of, History, reaches_back_to }
 import ./score { Choice, Mark, Measure, Pending, Revision, Score, Section }
-import ./sheet { Correction, Job, Sheet }
+import ./sheet { Job, Sheet }
 
 // What a leader sends, whether they type the marks or follow the concertmaster's.
 pub data Passage { section: Section, choice: Choice, seen: Revision }

@@ -6,8 +6,9 @@ part sheet_upgrades
 
 import json { Json }
 import server/store
+import ./correction { Correction }
 import ./edition { is_on_another, Page }
-import ./history { earlier_of, History, reaches_back_to, Work }
+import ./history { earlier_of, History }
 import ./score { MarkedMeasure, Measure, Revision, Score, Section }
 
 // Until a helper first claims it, a page is `clean`, or has `old_marks` because it came with them
@@ -20,7 +21,7 @@ pub type Pencil = clean | begun(Revision) | copied(Revision) | old_marks
 
 // Marks that a page came with, or had when it was sent back, count as older than any decision, so
 // they all get erased.
-const before_any_decision: Revision = 0
+pub const before_any_decision: Revision = 0
 
 // A helper's claim on a page. `revision` is that of the marks that they were given.
 pub data Hold { helper_id: Text, revision: Revision, since: Moment }
@@ -364,56 +365,6 @@ pub fn Sheet.send_back(edit self) {
 pub spec fn Sheet.has_unknown_marks(self) -> Bool { @pencil is :old_marks | :begun(0) }
 
 // ## Correcting its measures
-
-// A copy's pages before a correction and after it, and its history up to then.
-pub data Correction {
-  earlier: List<Page>,
-  later: List<Page>,
-  history: History,
-  distrusted: List<Page>,  // the earlier pages that have had marks which no job put there
-}
-
-// `past` is the copy's history as of its last correction.
-pub fn Correction.new(sheets: [Sheet], past: History, later: [Page]) -> Correction {
-  claim result.earlier == sheets.map(it => it.page) and result.later == later
-  claim result.distrusted.is_empty() or any sheet in sheets { sheet.stray_marks() is not none }
-
-  // The history forgets no marks, and makes none up.
-  claim every measure: Measure {
-    reaches_back_to(result.history.oldest_at(measure), past.oldest_at(measure))
-      and every sheet in sheets {
-        not (sheet.page.first <= measure <= sheet.page.last)
-          or reaches_back_to(result.history.oldest_at(measure), sheet.oldest_marks())
-      }
-  }
-
-  claim every measure: Measure {
-    result.history.oldest_at(measure) == past.oldest_at(measure) or any sheet in sheets {
-      sheet.page.first <= measure <= sheet.page.last
-        and result.history.oldest_at(measure) == sheet.oldest_marks()
-    }
-  }
-
-  claim every revision: Revision {
-    if past.is_within(revision) and every sheet in sheets { sheet.is_within(revision) } {
-      result.history.is_within(revision)
-    }
-  }
-
-  works = sheets.filter_map(sheet => Work { page: sheet.page, oldest: try sheet.oldest_marks() })
-  Correction {
-    earlier: sheets.map(it => it.page),
-    later: copy later,
-    history: past.after(works),
-    distrusted: sheets.filter(it => it.stray_marks() == before_any_decision).map(it => it.page),
-  }
-}
-
-// A page that gains any of these measures from a distrusted page may be the same piece of paper.
-fn Correction.stray_from(self, first: Int, last: Int) -> Revision? {
-  is_distrusted = @distrusted.any(page => max(first, page.first) <= min(last, page.last))
-  if is_distrusted { before_any_decision } else { none }
-}
 
 // Whether the page has the pencil and the claim of the earlier one with its number, or neither if
 // there's none. If its measures are the same too, so is everything else.
