@@ -335,11 +335,11 @@ pub spec fn Booklet.is_correction_of(self, earlier: Booklet, printed: Edition) -
     }
 }
 
-// Whether the measure can have no marks that are older than `source`, on any page.
-spec fn Booklet.has_none_older(self, measure: Measure, source: Revision?) -> Bool {
-  reaches_back_to(source, @history.oldest_at(measure)) and every sheet in @sheets {
+// Whether the measure can have no marks that are older than `since`, on any page.
+spec fn Booklet.has_none_older(self, measure: Measure, since: Revision?) -> Bool {
+  reaches_back_to(since, @history.oldest_at(measure)) and every sheet in @sheets {
     not (sheet.page.first <= measure <= sheet.page.last)
-      or reaches_back_to(source, sheet.oldest_marks())
+      or reaches_back_to(since, sheet.oldest_stray_or_given())
   }
 }
 
@@ -365,7 +365,7 @@ pub fn Booklet.correct(edit self, printed: Edition) {
   claim every sheet in @sheets {
     listed.has(sheet.page) or every measure in sheet.page.first..=sheet.page.last {
       if sheet.has_gained(measure) {
-        (old self).has_none_older(measure, sheet.source_at(measure))
+        (old self).has_none_older(measure, sheet.revision_at(measure))
       } else {
         any was in old @sheets {
           was.page.number == sheet.page.number
@@ -377,7 +377,7 @@ pub fn Booklet.correct(edit self, printed: Edition) {
   }
 
   // It invents no marks.
-  claim if every was in old @sheets { was.stray_marks() is none } {
+  claim if every was in old @sheets { was.oldest_stray() is none } {
     every sheet in @sheets { (old @sheets).has(sheet) or sheet.knows_only(@history) }
   }
 
@@ -392,7 +392,8 @@ fn carried_over(page: Page, earlier: [Sheet], correction: Correction) -> Sheet {
   }
 
   claim result.page == page and result.carries_on_from(earlier)
-  claim if correction.distrusted.is_empty() and every was in earlier { was.stray_marks() is none } {
+  claim if correction.distrusted.is_empty()
+      and every was in earlier { was.oldest_stray() is none } {
     earlier.has(result) or result.knows_only(correction.history)
   }
 

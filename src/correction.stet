@@ -16,21 +16,21 @@ pub data Correction {
 // `past` is the copy's history as of its last correction.
 pub fn Correction.new(sheets: [Sheet], past: History, later: [Page]) -> Correction {
   claim result.earlier == sheets.map(it => it.page) and result.later == later
-  claim result.distrusted.is_empty() or any sheet in sheets { sheet.stray_marks() is not none }
+  claim result.distrusted.is_empty() or any sheet in sheets { sheet.oldest_stray() is not none }
 
   // The history forgets no marks, and makes none up.
   claim every measure: Measure {
     reaches_back_to(result.history.oldest_at(measure), past.oldest_at(measure))
       and every sheet in sheets {
         not (sheet.page.first <= measure <= sheet.page.last)
-          or reaches_back_to(result.history.oldest_at(measure), sheet.oldest_marks())
+          or reaches_back_to(result.history.oldest_at(measure), sheet.oldest_stray_or_given())
       }
   }
 
   claim every measure: Measure {
     result.history.oldest_at(measure) == past.oldest_at(measure) or any sheet in sheets {
       sheet.page.first <= measure <= sheet.page.last
-        and result.history.oldest_at(measure) == sheet.oldest_marks()
+        and result.history.oldest_at(measure) == sheet.oldest_stray_or_given()
     }
   }
 
@@ -40,12 +40,13 @@ pub fn Correction.new(sheets: [Sheet], past: History, later: [Page]) -> Correcti
     }
   }
 
-  works = sheets.filter_map(sheet => Work { page: sheet.page, oldest: try sheet.oldest_marks() })
+  works =
+    sheets.filter_map(sheet => Work { page: sheet.page, oldest: try sheet.oldest_stray_or_given() })
   Correction {
     earlier: sheets.map(it => it.page),
     later: copy later,
     history: past.after(works),
-    distrusted: sheets.filter(it => it.stray_marks() == before_any_decision).map(it => it.page),
+    distrusted: sheets.filter(it => it.oldest_stray() == before_any_decision).map(it => it.page),
   }
 }
 

@@ -20,9 +20,9 @@ pub fn earlier_of(one: Revision?, other: Revision?) -> Revision? {
   if one is some(a) and other is some(b) { min(a, b) } else { one else other }
 }
 
-// Whether pencil that dates from `source` allows for marks as old as `oldest`. None means no marks.
-pub spec fn reaches_back_to(source: Revision?, oldest: Revision?) -> Bool {
-  oldest is none or (source is some(own) and own <= (oldest else 0))
+// Whether pencil that dates from `since` allows for marks as old as `oldest`. None means no marks.
+pub spec fn reaches_back_to(since: Revision?, oldest: Revision?) -> Bool {
+  oldest is none or (since is some(own) and own <= (oldest else 0))
 }
 
 pub fn History.oldest_at(self, measure: Int) -> Revision? {

@@ -73,7 +73,7 @@ pub fn change_reopens_exactly(
   is_stale = sheet.is_stale(after, section)
   is_reported = sheet.is_reopened(after, section, since: before.revision)
   spec is_under_pencil = any measure in sheet.page.first..=sheet.page.last {
-    (not sheet.has_gained(measure) or sheet.source_at(measure) is not none)
+    (not sheet.has_gained(measure) or sheet.revision_at(measure) is not none)
       and (before.mark(section, measure) != after.mark(section, measure)
         or before.mark(:violin_1, measure) != after.mark(:violin_1, measure))
   }
@@ -100,15 +100,15 @@ pub fn correction_keeps_finished_work(
     (sheet.keeps(measure, correction) and not sheet.has_gained(measure))
       or (bowings.is_settled(section, measure)
         and bowings.mark(section, measure) == ""
-        and not (after.source_at(measure) is some(source)
-          and bowings.has_changed(section, measure, source)))
+        and not (after.revision_at(measure) is some(since)
+          and bowings.has_changed(section, measure, since)))
   }
 
   // A measure that it gained before may since have been split, and worked on for another page.
   spec only_loses = every measure in page.first..=page.last {
     sheet.keeps(measure, correction)
       and (not sheet.has_gained(measure)
-        or reaches_back_to(sheet.source_at(measure), correction.history.oldest_at(measure)))
+        or reaches_back_to(sheet.revision_at(measure), correction.history.oldest_at(measure)))
   }
 
   is_done = after.status(bowings, section) is :done
@@ -344,7 +344,7 @@ pub fn untouched_measure_is_never_erased(
   }
 
   proof_only(
-    booklet.sheets.all(it => not has_measure(it, measure) or it.source_at(measure) is none)
+    booklet.sheets.all(it => not has_measure(it, measure) or it.revision_at(measure) is none)
   )
 }
 
@@ -356,10 +356,10 @@ spec fn is_untouched(booklet: Booklet, measure: Measure) -> Bool {
 
 spec fn is_untouched_on(sheet: Sheet, measure: Measure) -> Bool {
   sheet.page.first <= sheet.page.last
-    and sheet.stray_marks() is none
+    and sheet.oldest_stray() is none
     and sheet.hold?.revision != 0
     and (not has_measure(sheet, measure)
-      or (sheet.source_at(measure) is none and sheet.first_given is none and sheet.hold is none))
+      or (sheet.revision_at(measure) is none and sheet.first_given is none and sheet.hold is none))
 }
 
 fn try_to_correct(edit booklet: Booklet, printed: Edition, measure: Measure) {
@@ -370,12 +370,12 @@ fn try_to_correct(edit booklet: Booklet, printed: Edition, measure: Measure) {
   spec before = booklet
   booklet.correct(printed)
   prove booklet.history.oldest_at(measure) is none
-  prove every sheet in booklet.sheets { sheet.stray_marks() is none }
+  prove every sheet in booklet.sheets { sheet.oldest_stray() is none }
 
   proof numbers_rise(booklet)
   prove every sheet in booklet.sheets { before.sheets.has(sheet) or sheet.hold is none }
   prove every sheet in booklet.sheets {
-    not has_measure(sheet, measure) or sheet.source_at(measure) is none
+    not has_measure(sheet, measure) or sheet.revision_at(measure) is none
   }
 }
 
@@ -444,7 +444,7 @@ fn moved(
       and has_measure(taker, measure)
       and taker.has_gained(measure)
       and taker.hold is none
-      and reaches_back_to(taker.source_at(measure), correction.history.oldest_at(measure))
+      and reaches_back_to(taker.revision_at(measure), correction.history.oldest_at(measure))
   }
 
   claim every revision: Revision {
@@ -521,7 +521,12 @@ pub fn done_page_has_the_right_marks(
 
 // How old the marks over the measure may be, by all that its copy records.
 spec fn oldest_known(sheet: Sheet, past: History, measure: Measure) -> Revision? {
-  own = if has_measure(sheet, measure) { sheet.oldest_marks() } else { sheet.stray_marks() }
+  own = if has_measure(sheet, measure) {
+    sheet.oldest_stray_or_given()
+  } else {
+    sheet.oldest_stray()
+  }
+
   earlier_of(past.oldest_at(measure), own)
 }
 
@@ -550,17 +555,17 @@ spec fn is_on_paper(
 ) -> Bool {
   if not has_measure(sheet, measure) { return true }
   if sheet.has_gained(measure) {
-    return is_no_older(sheet.source_at(measure), bowings, section, measure, spot)
+    return is_no_older(sheet.revision_at(measure), bowings, section, measure, spot)
   }
 
   is_right = spot.shows(bowings.mark(section, measure))
   match sheet.pencil {
     :clean => spot is :blank
     :old_marks | :begun(0) => true
-    :begun(source) => source <= bowings.revision
-      and (bowings.has_changed(section, measure, source) or is_right or spot is :blank)
-    :copied(source) =>
-      source <= bowings.revision and (bowings.has_changed(section, measure, source) or is_right)
+    :begun(since) => since <= bowings.revision
+      and (bowings.has_changed(section, measure, since) or is_right or spot is :blank)
+    :copied(since) =>
+      since <= bowings.revision and (bowings.has_changed(section, measure, since) or is_right)
   }
 }
 
@@ -579,10 +584,10 @@ spec fn is_in_hand(
   if not reaches_back_to(sheet.first_given, held.revision) { return false }
   if is_gained and sheet.gain?.is_in_job == false { return false }
   if sheet.pencil is :clean | :old_marks { return false }
-  source = sheet.source_at(measure) else return false
-  is_changed = bowings.has_changed(section, measure, source)
+  since = sheet.revision_at(measure) else return false
+  is_changed = bowings.has_changed(section, measure, since)
   must_write = mark != "" and (is_changed or is_gained or sheet.pencil is :begun(_))
-  source <= held.revision <= bowings.revision
+  since <= held.revision <= bowings.revision
     and (bowings.has_changed(section, measure, held.revision)
       or (mark is not none
         and strokes.erases == is_changed

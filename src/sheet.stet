@@ -37,6 +37,22 @@ pub data Gain {
   history: History = History.empty(),  // the copy's, as of the page's last correction
 }
 
+// The service can't see the paper, so a page records which revision the marks over each measure may
+// date from. A measure has to be erased if it has changed since then. `revision_at` gives that
+// revision, from four fields.
+//
+// `pencil` dates all of the page's measures but those that it has gained, and moves forward with
+// each finished job. If editions were never corrected, it would be all that's needed.
+//
+// A gained measure was listed on the wrong page, so nobody knows which jobs were done to it. It
+// dates from the oldest of the other three, which a finished job doesn't move forward:
+// - `gain.history` has what any page's helpers may have put there, up to this page's last
+//   correction.
+// - `first_given` has what this page's helpers may have put there since.
+// - `stray` has marks that no job accounts for.
+//
+// A correction adds each page's `first_given` and `stray` to the copy's history, which is how the
+// next page to list a measure learns of them.
 pub type Sheet {
   pub readonly page: Page,
   pub readonly pencil: Pencil,
@@ -61,7 +77,7 @@ pub fn Sheet.new(page: Page, has_old_marks: Bool) -> Sheet {
 // Whether the page's pencil and its hold date from that revision or before. A page that was ahead
 // of its score would take the next changes for ones that it already had.
 pub fn Sheet.is_within(self, revision: Revision) -> Bool {
-  (@pencil.source() else 0) <= revision
+  (@pencil.revision() else 0) <= revision
     and (@hold?.revision else 0) <= revision
     and (@first_given else 0) <= revision
     and (@stray else 0) <= revision
@@ -71,7 +87,7 @@ pub fn Sheet.is_within(self, revision: Revision) -> Bool {
 // ## What may be on the paper
 
 // The revision that its marks date from, or none if it has none.
-fn Pencil.source(self) -> Revision? {
+fn Pencil.revision(self) -> Revision? {
   match self {
     :clean => none
     :old_marks => before_any_decision
@@ -79,23 +95,24 @@ fn Pencil.source(self) -> Revision? {
   }
 }
 
-// The earliest revision whose marks the page may have brought to its present measures, apart from
-// what's in the copy's history. If they're listed wrongly, nobody knows which jobs were done to
-// them.
-pub fn Sheet.oldest_marks(self) -> Revision? { earlier_of(@stray_marks(), @first_given) }
-
-pub fn Sheet.stray_marks(self) -> Revision? {
-  if @pencil.source() == before_any_decision { before_any_decision } else { @stray }
+// The oldest marks that may be anywhere on the paper. Until a job that erases a page's old marks is
+// finished, only `pencil` records them, and `finish` then moves them to `stray`.
+pub fn Sheet.oldest_stray(self) -> Revision? {
+  if @pencil.revision() == before_any_decision { before_any_decision } else { @stray }
 }
+
+// The oldest marks that this page may have brought to the measures that it lists now, which is what
+// a correction adds to the copy's history.
+pub fn Sheet.oldest_stray_or_given(self) -> Revision? { earlier_of(@oldest_stray(), @first_given) }
 
 pub fn Sheet.has_gained(self, measure: Int) -> Bool {
   @gain is some(gain) and not (gain.kept_first <= measure <= gain.kept_last)
 }
 
 // The revision that any pencil over this measure dates from, or none if it's blank.
-pub fn Sheet.source_at(self, measure: Int) -> Revision? {
-  if not @has_gained(measure) { return @pencil.source() }
-  earlier_of(@oldest_marks(), @gain?.history.oldest_at(measure))
+pub fn Sheet.revision_at(self, measure: Int) -> Revision? {
+  if not @has_gained(measure) { return @pencil.revision() }
+  earlier_of(@oldest_stray_or_given(), @gain?.history.oldest_at(measure))
 }
 
 // ## What a page needs
@@ -110,7 +127,7 @@ pub spec fn Sheet.all_settled(self, bowings: Score, section: Section) -> Bool {
 // Whether a measure on the page has changed since pencil was put to it.
 pub spec fn Sheet.any_changed(self, bowings: Score, section: Section) -> Bool {
   any measure in @page.first..=@page.last {
-    @source_at(measure) is some(source) and bowings.has_changed(section, measure, source)
+    @revision_at(measure) is some(since) and bowings.has_changed(section, measure, since)
   }
 }
 
@@ -144,14 +161,15 @@ fn Sheet.need(self, bowings: Score, section: Section) -> Status {
 pub fn Sheet.is_stale(self, bowings: Score, section: Section) -> Bool {
   claim result
     == (@any_changed(bowings, section) or any measure in @page.first..=@page.last {
-      @source_at(measure) is not none and not bowings.is_settled(section, measure)
+      @revision_at(measure) is not none and not bowings.is_settled(section, measure)
     })
 
-  is_blank = @pencil is :clean and @oldest_marks() is none and @gain?.history.is_blank() != false
+  is_blank =
+    @pencil is :clean and @oldest_stray_or_given() is none and @gain?.history.is_blank() != false
   if is_blank { return false }
   for measure in @page.first..@page.last + 1 {
-    source = @source_at(measure) else continue
-    if bowings.has_changed(section, measure, source) or not bowings.is_settled(section, measure) {
+    since = @revision_at(measure) else continue
+    if bowings.has_changed(section, measure, since) or not bowings.is_settled(section, measure) {
       return true
     }
   }
@@ -202,7 +220,7 @@ fn Sheet.is_outdated(self, bowings: Score, section: Section) -> Bool {
 }
 
 fn Sheet.must_erase(self, bowings: Score, section: Section, measure: Int) -> Bool {
-  @source_at(measure) is some(source) and bowings.has_changed(section, measure, source)
+  @revision_at(measure) is some(since) and bowings.has_changed(section, measure, since)
 }
 
 fn Sheet.is_copied(self, bowings: Score, section: Section) -> Bool {
@@ -336,7 +354,7 @@ pub fn Sheet.finish(edit self, helper_id: Str, revision: Revision) {
   if held.helper_id != helper_id { fail Refusal.held_by_another }
   if held.revision != revision { fail Refusal.other_revision }
   if @gain?.is_in_job == true { @gain = none }
-  @stray = @stray_marks()
+  @stray = @oldest_stray()
   @pencil = :copied(revision)
   @hold = none
 }
@@ -380,8 +398,8 @@ pub spec fn Sheet.carries_on_from(self, earlier: [Sheet]) -> Bool {
 
 // Whether it allows for no marks on the measures that it has gained but those in that history.
 pub spec fn Sheet.knows_only(self, history: History) -> Bool {
-  @oldest_marks() is none and every measure in @page.first..=@page.last {
-    not @has_gained(measure) or @source_at(measure) == history.oldest_at(measure)
+  @oldest_stray_or_given() is none and every measure in @page.first..=@page.last {
+    not @has_gained(measure) or @revision_at(measure) == history.oldest_at(measure)
   }
 }
 

@@ -19,7 +19,7 @@ pub SheetV2 is store.Row {
 fn SheetV2.upgraded(self) -> Sheet {
   // A page that was finished before there were corrections may have come with old marks.
   is_unknown = @pencil is :copied(_) and @oldest is none
-  stray = if is_unknown { before_any_decision } else { earlier_of(@oldest, @pencil.source()) }
+  stray = if is_unknown { before_any_decision } else { earlier_of(@oldest, @pencil.revision()) }
   Sheet { page: @page, pencil: @pencil, hold: @hold, gain: @gain, stray }
 }
 
