@@ -50,8 +50,8 @@ pub fn Correction.new(sheets: [Sheet], past: History, later: [Page]) -> Correcti
   }
 }
 
-// A page that gains any of these measures from a distrusted page may be the same piece of paper.
-pub fn Correction.stray_from(self, first: Int, last: Int) -> Revision? {
-  is_distrusted = @distrusted.any(page => max(first, page.first) <= min(last, page.last))
-  if is_distrusted { before_any_decision } else { none }
+// Whether a distrusted page had any of these measures. If so, a page that gains them may be the
+// same piece of paper.
+pub fn Correction.distrusts(self, first: Int, last: Int) -> Bool {
+  @distrusted.any(page => max(first, page.first) <= min(last, page.last))
 }

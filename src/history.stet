@@ -20,6 +20,9 @@ pub fn earlier_of(one: Revision?, other: Revision?) -> Revision? {
   if one is some(a) and other is some(b) { min(a, b) } else { one else other }
 }
 
+// Whether the marks date from that revision or before, or there are none.
+pub fn is_no_later(made: Revision?, revision: Revision) -> Bool { (made else revision) <= revision }
+
 // Whether pencil that dates from `since` allows for marks as old as `oldest`. None means no marks.
 pub spec fn reaches_back_to(since: Revision?, oldest: Revision?) -> Bool {
   oldest is none or (since is some(own) and own <= (oldest else 0))
@@ -49,7 +52,7 @@ pub fn History.is_blank(self) -> Bool {
 
 // Whether it names no later revision than that.
 pub fn History.is_within(self, revision: Revision) -> Bool {
-  @runs.all(run => (run.oldest else 0) <= revision)
+  @runs.all(run => is_no_later(run.oldest, revision))
 }
 
 // Just the part that a page needs.

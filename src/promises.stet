@@ -5,7 +5,7 @@ import ./correction { Correction }
 import ./edition { Edition, Page }
 import ./history { earlier_of, History, reaches_back_to }
 import ./score { Choice, Mark, Measure, Pending, Revision, Score, Section }
-import ./sheet { Job, Sheet }
+import ./sheet { before_any_decision, Job, Sheet }
 
 // What a leader sends, whether they type the marks or follow the concertmaster's.
 pub data Passage { section: Section, choice: Choice, seen: Revision }
@@ -357,7 +357,7 @@ spec fn is_untouched(booklet: Booklet, measure: Measure) -> Bool {
 spec fn is_untouched_on(sheet: Sheet, measure: Measure) -> Bool {
   sheet.page.first <= sheet.page.last
     and sheet.oldest_stray() is none
-    and sheet.hold?.revision != 0
+    and sheet.hold?.revision != before_any_decision
     and (not has_measure(sheet, measure)
       or (sheet.revision_at(measure) is none and sheet.first_given is none and sheet.hold is none))
 }
@@ -487,7 +487,7 @@ pub fn done_page_has_the_right_marks(
     invariant sheet.is_within(bowings.revision) and past.is_within(bowings.revision)
     invariant is_spoiled
       or is_no_older(oldest_known(sheet, past, measure), bowings, section, measure, spot)
-    invariant not has_old_marks or oldest_known(sheet, past, measure) == 0
+    invariant not has_old_marks or oldest_known(sheet, past, measure) == before_any_decision
     invariant is_spoiled or is_on_paper(sheet, bowings, section, measure, spot)
     invariant is_spoiled or is_in_hand(sheet, bowings, section, measure, strokes)
 
@@ -539,7 +539,7 @@ spec fn is_no_older(
   spot: Spot,
 ) -> Bool {
   since = oldest else return spot is :blank
-  since == 0
+  since == before_any_decision
     or spot is :blank
     or spot.shows(bowings.mark(section, measure))
     or bowings.has_changed(section, measure, since)
@@ -561,7 +561,8 @@ spec fn is_on_paper(
   is_right = spot.shows(bowings.mark(section, measure))
   match sheet.pencil {
     :clean => spot is :blank
-    :old_marks | :begun(0) => true
+    :old_marks => true
+    :begun(since) if since == before_any_decision => true
     :begun(since) => since <= bowings.revision
       and (bowings.has_changed(section, measure, since) or is_right or spot is :blank)
     :copied(since) =>

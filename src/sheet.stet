@@ -8,7 +8,7 @@ import json { Json }
 import server/store
 import ./correction { Correction }
 import ./edition { is_on_another, Page }
-import ./history { earlier_of, History }
+import ./history { earlier_of, History, is_no_later }
 import ./score { MarkedMeasure, Measure, Revision, Score, Section }
 
 // Until a helper first claims it, a page is `clean`, or has `old_marks` because it came with them
@@ -49,7 +49,7 @@ pub data Gain {
 // - `gain.history` has what any page's helpers may have put there, up to this page's last
 //   correction.
 // - `first_given` has what this page's helpers may have put there since.
-// - `stray` has marks that no job accounts for.
+// - `stray` has marks that no job accounts for, such as those that the copy came with.
 //
 // A correction adds each page's `first_given` and `stray` to the copy's history, which is how the
 // next page to list a measure learns of them.
@@ -77,10 +77,10 @@ pub fn Sheet.new(page: Page, has_old_marks: Bool) -> Sheet {
 // Whether the page's pencil and its hold date from that revision or before. A page that was ahead
 // of its score would take the next changes for ones that it already had.
 pub fn Sheet.is_within(self, revision: Revision) -> Bool {
-  (@pencil.revision() else 0) <= revision
-    and (@hold?.revision else 0) <= revision
-    and (@first_given else 0) <= revision
-    and (@stray else 0) <= revision
+  is_no_later(@pencil.revision(), revision)
+    and is_no_later(@hold?.revision, revision)
+    and is_no_later(@first_given, revision)
+    and is_no_later(@stray, revision)
     and @gain?.history.is_within(revision) != false
 }
 
@@ -113,6 +113,11 @@ pub fn Sheet.has_gained(self, measure: Int) -> Bool {
 pub fn Sheet.revision_at(self, measure: Int) -> Revision? {
   if not @has_gained(measure) { return @pencil.revision() }
   earlier_of(@oldest_stray_or_given(), @gain?.history.oldest_at(measure))
+}
+
+// Whether no measure can have any pencil over it.
+fn Sheet.is_blank(self) -> Bool {
+  @pencil is :clean and @oldest_stray_or_given() is none and @gain?.history.is_blank() != false
 }
 
 // ## What a page needs
@@ -164,9 +169,8 @@ pub fn Sheet.is_stale(self, bowings: Score, section: Section) -> Bool {
       @revision_at(measure) is not none and not bowings.is_settled(section, measure)
     })
 
-  is_blank =
-    @pencil is :clean and @oldest_stray_or_given() is none and @gain?.history.is_blank() != false
-  if is_blank { return false }
+  // This is only for speed. A list of copies asks about every page, and many have no pencil yet.
+  if @is_blank() { return false }
   for measure in @page.first..@page.last + 1 {
     since = @revision_at(measure) else continue
     if bowings.has_changed(section, measure, since) or not bowings.is_settled(section, measure) {
@@ -380,7 +384,9 @@ pub fn Sheet.send_back(edit self) {
 }
 
 // Whether it's like a page that came with old marks, and that nobody has finished yet.
-pub spec fn Sheet.has_unknown_marks(self) -> Bool { @pencil is :old_marks | :begun(0) }
+pub spec fn Sheet.has_unknown_marks(self) -> Bool {
+  @pencil is :old_marks or @pencil == :begun(before_any_decision)
+}
 
 // ## Correcting its measures
 
@@ -408,8 +414,10 @@ pub fn Sheet.inserted(page: Page, correction: Correction) -> Sheet {
   claim result.page == page and result.pencil is :clean and result.hold is none
   claim every measure: Int { result.has_gained(measure) }
 
+  // The range of measures that it keeps is empty, since it has gained them all.
   gain = Gain { kept_first: 1, kept_last: 0, history: correction.history.of_page(page) }
-  Sheet { page, pencil: :clean, gain, stray: correction.stray_from(page.first, page.last) }
+  stray = if correction.distrusts(page.first, page.last) { before_any_decision } else { none }
+  Sheet { page, pencil: :clean, gain, stray }
 }
 
 // Whether the page alone had the measure, and no other has it once it's corrected. A list can't say
@@ -437,6 +445,7 @@ pub fn Sheet.corrected(self, page: Page, correction: Correction) -> Sheet {
 
   if page == @page { return self }
 
+  // It keeps the measures that are its alone both before and after, unless it had gained them.
   (before, after) = (@page.unshared(correction.earlier), page.unshared(correction.later))
   (first, last) = (max(before.0, after.0), min(before.1, after.1))
   gain = Gain {
@@ -445,9 +454,12 @@ pub fn Sheet.corrected(self, page: Page, correction: Correction) -> Sheet {
     history: correction.history.of_page(page),
   }
 
-  at_start = correction.stray_from(page.first, min(page.last, first - 1))
-  at_end = correction.stray_from(max(page.first, last + 1), page.last)
+  // It gains measures on either side of those. If a distrusted page had any of them, this one
+  // may have its old marks, which are at least as old as any stray ones that it had already.
+  is_distrusted = correction.distrusts(page.first, min(page.last, first - 1))
+    or correction.distrusts(max(page.first, last + 1), page.last)
+  stray = if is_distrusted { before_any_decision } else { @stray }
 
   // The history now has its claims, which weren't for the measures that it gains.
-  Sheet { ..self, page, gain, first_given: none, stray: at_start else at_end else @stray }
+  Sheet { ..self, page, gain, first_given: none, stray }
 }

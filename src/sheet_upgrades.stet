@@ -23,7 +23,7 @@ fn SheetV2.upgraded(self) -> Sheet {
   Sheet { page: @page, pencil: @pencil, hold: @hold, gain: @gain, stray }
 }
 
-// Version 1 saved a page with old marks as `begun(0)`, both before and after it was claimed.
+// Version 1 saved a page with old marks as `begun`, both before and after it was claimed.
 data SheetV1 { page: Page, pencil: Pencil, hold: Hold? = none }
 pub SheetV1 is store.Row
 
@@ -39,6 +39,6 @@ fn SheetV1.upgraded(self) -> SheetV2 {
         == as_saved.must_erase(bowings, section, measure)
   }
 
-  is_unclaimed = @pencil == :begun(0) and @hold is none
+  is_unclaimed = @pencil == :begun(before_any_decision) and @hold is none
   SheetV2 { page: @page, pencil: if is_unclaimed { :old_marks } else { @pencil }, hold: @hold }
 }

@@ -1,5 +1,6 @@
 // The rules on what a change may do to a copy that already exists. They compare the rows before and
 // after, and call nothing that the routes use to edit a copy, so that one slip can't be in both.
+// For the same reason, they write 0 for the revision that sheet.stet calls `before_any_decision`.
 part of state
 
 type WorkRule = pages | jobs | loans | claims | holds | pencil
