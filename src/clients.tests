@@ -1,13 +1,29 @@
 // Helpers for the tests that call the server.
 import json
-import server/scenarios { Reply, TestClient, anonymous, as_user }
+import server/scenarios { Reply, StoredRow, TestClient, anonymous, as_user, stored_rows }
 
 pub fn sign_up(name: Str) -> TestClient {
   as_user(name).with_login(anonymous().post("/join", "name={name}&password={name}+password", :form))
 }
 
+// The body of a request to sign up or log in.
+pub fn account(name: Str) -> Text {
+  json.object().put("name", name).put("password", "a long password").finish()
+}
+
 // The status and the error's code, as in "409 has_leader".
 pub fn refusal(reply: Reply) -> Text { "{reply.status()} {reply.text_at("error")}" }
+
+pub fn id_of(path: Str) -> Str { path.cut_last('/').1 else panic("a path has a slash") }
+
+// Every saved row, apart from the accounts.
+pub fn library_rows() -> List<StoredRow> {
+  ["orchestras", "seats", "pieces", "scores", "editions", "booklets"].flat_map(
+    it => stored_rows(it)
+  )
+}
+
+// ## An orchestra and its people
 
 // An orchestra, with a client for each kind of person in it.
 pub data Band {
@@ -42,6 +58,8 @@ fn recruit(librarian: TestClient, path: Str, name: Str, seat: Str) -> TestClient
   expect librarian.put("{path}/people/{name}", seat).status() == 200
   person
 }
+
+// ## Pieces, editions and copies
 
 // Adds a piece, and returns its path.
 pub fn Band.add_piece(
@@ -129,6 +147,8 @@ pub fn Band.stale_copies(self) -> List<Text> {
   List.filled_by(shown.int_at("copies.size"), i => shown.text_at("copies.{i}.label"))
 }
 
+// ## Bowings
+
 // Settles a passage, having just read the concertmaster's marks.
 pub fn decide(
   leader: TestClient,
@@ -159,6 +179,36 @@ pub fn following(how: Str, seen: Int) -> Text {
 // The same request's body, as a preview.
 pub fn previewed(body: Str) -> Text { body.trim_suffix("}") + `,"preview":true}` }
 
+// The pages that a decision's reply lists, as in "A [1,2]".
+pub fn reopened(reply: Reply) -> List<Text> {
+  List.filled_by(reply.int_at("reopened.size"), i => {
+    "{reply.text_at("reopened.{i}.label")} {reply.json_at("reopened.{i}.pages")}"
+  })
+}
+
+// The reply to following, as in "revision 2, settled 10, reopened A [1,2]".
+pub fn outcome(reply: Reply) -> Text {
+  counts = "revision {reply.int_at("revision")}, settled {reply.int_at("settled")}"
+  ([counts] + reopened(reply).map(pages => "reopened {pages}")).join(", ")
+}
+
+// A section's pending list, with each item as in "Suite 1-10" or "Suite 4 (up, down, hooked)".
+pub fn Band.pending(self, section: Str, query: Str = "") -> List<Text> {
+  shown = @helper.get("{@path}/pending/{section}{query}")
+  List.filled_by(shown.int_at("items.size"), i => {
+    [title, kind, first, last] = ["title", "kind", "first", "last"].map(
+      field => shown.text_at("items.{i}.{field}")
+    ) else panic("there are four")
+    if kind == "new" { return "{title} {first}-{last}" }
+
+    expect kind == "changed" and last == first
+    marks = ["was", "now", "own"].map(field => shown.text_at("items.{i}.{field}"))
+    "{title} {first} ({marks.join(", ")})"
+  })
+}
+
+// ## Jobs
+
 pub fn claim_page(helper: TestClient, copy_path: Str, page: Int) -> Reply {
   helper.post("{copy_path}/pages/{page}/claim", "")
 }
@@ -188,17 +238,65 @@ pub fn Band.queue(self, query: Str = "") -> List<Text> {
   })
 }
 
-// A section's pending list, with each item as in "Suite 1-10" or "Suite 4 (up, down, hooked)".
-pub fn Band.pending(self, section: Str, query: Str = "") -> List<Text> {
-  shown = @helper.get("{@path}/pending/{section}{query}")
-  List.filled_by(shown.int_at("items.size"), i => {
-    [title, kind, first, last] = ["title", "kind", "first", "last"].map(
-      field => shown.text_at("items.{i}.{field}")
-    ) else panic("there are four")
-    if kind == "new" { return "{title} {first}-{last}" }
+// ## One copy, from start to finish
 
-    expect kind == "changed" and last == first
-    marks = ["was", "now", "own"].map(field => shown.text_at("items.{i}.{field}"))
-    "{title} {first} ({marks.join(", ")})"
+// A piece of 30 measures, with one edition for the first violins and one copy of that.
+pub data Suite { band: Band, piece: Text, edition_id: Text, desk: Text }
+
+pub const three_pages: List<(Int, Int, Int)> = [(1, 1, 10), (2, 11, 22), (3, 23, 30)]
+
+pub fn new_suite(pages: [(Int, Int, Int)] = three_pages, has_old_marks: Bool = false) -> Suite {
+  band = new_band("a")
+  piece = band.add_piece("Suite", measures: 30)
+  body = "\{\"name\":\"Peters\",\"section\":\"violin_1\",\"pages\":{page_list(pages)}}"
+  edition_id = band.librarian.post("{piece}/editions", body).text_at("id")
+  Suite {
+    band,
+    piece,
+    edition_id,
+    desk: band.add_copy_of(piece, edition_id, "Desk 1", has_old_marks),
+  }
+}
+
+pub fn Suite.settle(self, first: Int, last: Int, marks: [(Int, Str)] = []) {
+  expect decide(@band.concertmaster, @piece, "violin_1", first, last, marks).status() == 200
+}
+
+pub fn Suite.correct(self, pages: [(Int, Int, Int)]) -> Reply {
+  correct(@band.librarian, @piece, @edition_id, pages)
+}
+
+pub fn Suite.statuses(self) -> Text { @band.statuses(@desk) }
+
+// Claims and finishes the page, and returns its job, as in "erase [1,2], write 2 up".
+pub fn Suite.do_job(self, page: Int) -> Text {
+  job = claim_page(@band.helper, @desk, page)
+  expect finish_page(@band.helper, @desk, page, job.int_at("revision")).status() == 200
+  marks = List.filled_by(job.int_at("write.size"), i => {
+    "{job.int_at("write.{i}.measure")} {job.text_at("write.{i}.mark")}"
   })
+
+  "erase {job.json_at("erase")}, write {marks.join("; ")}"
+}
+
+// All 30 measures are settled, with "down" at 2 and at 25.
+pub fn settled_suite() -> Suite {
+  suite = new_suite()
+  suite.settle(1, 30, [(2, "down"), (25, "down")])
+  suite
+}
+
+// The helper has then finished all three pages.
+pub fn ready_suite() -> Suite {
+  suite = settled_suite()
+  suite.band.copy_pages(suite.desk, [1, 2, 3])
+  suite
+}
+
+// Only 1 to 10 are settled, and page 1 is finished.
+pub fn begun_suite(has_old_marks: Bool = false) -> Suite {
+  suite = new_suite(three_pages, has_old_marks)
+  suite.settle(1, 10, [(2, "down")])
+  _ = suite.do_job(1)
+  suite
 }

@@ -9,8 +9,9 @@ import server/scenarios {
 }
 import server/verbs { Verbs }
 import ./clients {
-  Band, claim_page, correct, decide, finish_page, follow, following, new_band, page_list, previewed,
-  refusal, send_back, sign_up,
+  account, begun_suite, claim_page, correct, decide, finish_page, follow, following, id_of,
+  library_rows, new_band, new_suite, outcome, page_list, previewed, ready_suite, refusal, reopened,
+  send_back, settled_suite, sign_up, three_pages,
 }
 import ./score { Section }
 
@@ -191,10 +192,6 @@ test "anyone may leave, which ends just their own claims" {
     expect band.violist.delete("{band.path}/people/A-Violist").status() == 204
     expect band.librarian.put("{band.path}/people/bo", `{"leads":"viola"}`).status() == 200
   })
-}
-
-fn account(name: Str) -> Text {
-  json.object().put("name", name).put("password", "a long password").finish()
 }
 
 // The server, or if IS_OLDER is set, just the sign-up of an earlier version, which allowed an @.
@@ -618,7 +615,7 @@ test "the queue goes by first rehearsal, and then in the order that things were 
     expect band.queue("?limit=2") == ["copying Past V p1", "copying Late V p1"]
     expect band.helper.get("{band.path}/queue?limit=3").json_at("has_more") == "true"
     expect band.helper.get("{band.path}/queue?limit=4").json_at("has_more") == "false"
-    expect band.queue("?piece_id={pieces[1].cut_last('/').1 else ""}") == ["copying Tie V p1"]
+    expect band.queue("?piece_id={id_of(pieces[1])}") == ["copying Tie V p1"]
   })
 }
 
@@ -657,13 +654,6 @@ test "the queue skips what's unsettled, claimed, done or at home" {
 
     _ = band.librarian.delete("{second}/loan")
     expect band.queue().has("copying Suite B p1")
-  })
-}
-
-// The pages that a decision's reply lists, as in "A [1,2]".
-fn reopened(reply: Reply) -> List<Text> {
-  List.filled_by(reply.int_at("reopened.size"), i => {
-    "{reply.text_at("reopened.{i}.label")} {reply.json_at("reopened.{i}.pages")}"
   })
 }
 
@@ -928,8 +918,6 @@ test "a section's list has whole runs of new measures, and each changed one with
   })
 }
 
-fn id_of(path: Str) -> Str { path.cut_last('/').1 else panic("a path has a slash") }
-
 test "a section's list goes in the queue's order, and takes a piece and a limit as that does" {
   with_server(() => {
     band = new_band("a")
@@ -951,12 +939,6 @@ test "a section's list goes in the queue's order, and takes a piece and a limit 
       expect band.helper.get("{list}?limit={limit}").status() == 400
     }
   })
-}
-
-// The reply to following, as in "revision 2, settled 10, reopened A [1,2]".
-fn outcome(reply: Reply) -> Text {
-  counts = "revision {reply.int_at("revision")}, settled {reply.int_at("settled")}"
-  ([counts] + reopened(reply).map(pages => "reopened {pages}")).join(", ")
 }
 
 test "a leader sees what's left to follow, and answers without retyping" {
@@ -1307,59 +1289,6 @@ test "whatever fails while a correction overlaps other work, it reaches every co
   })
 }
 
-// A piece of 30 measures, with one edition for the first violins and one copy of that.
-data Suite { band: Band, piece: Text, edition_id: Text, desk: Text }
-
-const three_pages: List<(Int, Int, Int)> = [(1, 1, 10), (2, 11, 22), (3, 23, 30)]
-
-fn new_suite(pages: [(Int, Int, Int)] = three_pages, has_old_marks: Bool = false) -> Suite {
-  band = new_band("a")
-  piece = band.add_piece("Suite", measures: 30)
-  body = "\{\"name\":\"Peters\",\"section\":\"violin_1\",\"pages\":{page_list(pages)}}"
-  edition_id = band.librarian.post("{piece}/editions", body).text_at("id")
-  Suite {
-    band,
-    piece,
-    edition_id,
-    desk: band.add_copy_of(piece, edition_id, "Desk 1", has_old_marks),
-  }
-}
-
-fn Suite.settle(self, first: Int, last: Int, marks: [(Int, Str)] = []) {
-  expect decide(@band.concertmaster, @piece, "violin_1", first, last, marks).status() == 200
-}
-
-fn Suite.correct(self, pages: [(Int, Int, Int)]) -> Reply {
-  correct(@band.librarian, @piece, @edition_id, pages)
-}
-
-fn Suite.statuses(self) -> Text { @band.statuses(@desk) }
-
-// Claims and finishes the page, and returns its job, as in "erase [1,2], write 2 up".
-fn Suite.do_job(self, page: Int) -> Text {
-  job = claim_page(@band.helper, @desk, page)
-  expect finish_page(@band.helper, @desk, page, job.int_at("revision")).status() == 200
-  marks = List.filled_by(job.int_at("write.size"), i => {
-    "{job.int_at("write.{i}.measure")} {job.text_at("write.{i}.mark")}"
-  })
-
-  "erase {job.json_at("erase")}, write {marks.join("; ")}"
-}
-
-// All 30 measures are settled, with "down" at 2 and at 25.
-fn settled_suite() -> Suite {
-  suite = new_suite()
-  suite.settle(1, 30, [(2, "down"), (25, "down")])
-  suite
-}
-
-// The helper has then finished all three pages.
-fn ready_suite() -> Suite {
-  suite = settled_suite()
-  suite.band.copy_pages(suite.desk, [1, 2, 3])
-  suite
-}
-
 test "logging out ends just that token, and leaves its person's claims" {
   with_server(() => {
     suite = settled_suite()
@@ -1589,14 +1518,6 @@ test "a page gets no credit for a measure that's split only after the correction
   })
 }
 
-// Only 1 to 10 are settled, and page 1 is finished.
-fn begun_suite(has_old_marks: Bool = false) -> Suite {
-  suite = new_suite(three_pages, has_old_marks)
-  suite.settle(1, 10, [(2, "down")])
-  _ = suite.do_job(1)
-  suite
-}
-
 test "a finished page that gains untouched measures isn't stale, and doesn't erase them" {
   with_server(() => {
     suite = begun_suite()
@@ -1719,12 +1640,6 @@ test "a preview that's asked for in the wrong place is refused" {
     expect band.helper.post("{desk}/pages/3/redo", `{}`).status() == 200
     expect band.helper.post("{desk}/pages/3/claim", "").status() == 200
   })
-}
-
-fn library_rows() -> List<scenarios.StoredRow> {
-  ["orchestras", "seats", "pieces", "scores", "editions", "booklets"].flat_map(
-    it => stored_rows(it)
-  )
 }
 
 // It fails for a new route until that has a request here.
