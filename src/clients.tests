@@ -75,26 +75,42 @@ pub fn Band.add_piece(
   "{@path}/pieces/{@librarian.post("{@path}/pieces", body.finish()).text_at("id")}"
 }
 
-// Sends an edition, given the measure that ends each of its pages.
-pub fn Band.add_edition(self, piece: Str, section: Str, page_ends: [Int]) -> Reply {
-  pages = List.filled_by(page_ends.size, i => {
-    first = if i == 0 { 1 } else { page_ends[i - 1] + 1 }
-    SentPage { number: i + 1, first, last: page_ends[i] }
-  })
+// A page's number, its first measure and its last.
+pub type Listing = (Int, Int, Int)
 
-  body = json.object().put("name", "Urtext").put("section", section).put("pages", pages)
-  @librarian.post("{piece}/editions", body.finish())
+// Pages that are numbered from 1, and end with these measures.
+pub fn pages_ending_at(ends: [Int]) -> List<Listing> {
+  List.filled_by(ends.size, i => (i + 1, if i == 0 { 1 } else { ends[i - 1] + 1 }, ends[i]))
 }
 
 data SentPage is json.Json { number: Int, first: Int, last: Int }
 
-// Each page is its number, first measure and last measure.
-pub fn page_list(pages: [(Int, Int, Int)]) -> Text {
-  json.encode(pages.map(((number, first, last)) => SentPage { number, first, last }))
+fn sent_pages(pages: [Listing]) -> List<SentPage> {
+  pages.map(((number, first, last)) => SentPage { number, first, last })
 }
 
-pub fn correct(person: TestClient, piece: Str, edition_id: Str, pages: [(Int, Int, Int)]) -> Reply {
-  person.patch("{piece}/editions/{edition_id}", "\{\"pages\":{page_list(pages)}}")
+pub fn page_list(pages: [Listing]) -> Text { json.encode(sent_pages(pages)) }
+
+pub fn edition_body(section: Str, pages: [Listing], name: Str = "Urtext") -> Text {
+  json.object().put("name", name).put("section", section).put("pages", sent_pages(pages)).finish()
+}
+
+pub fn Band.add_edition(
+  self,
+  piece: Str,
+  section: Str,
+  pages: [Listing],
+  name: Str = "Urtext",
+) -> Reply {
+  @librarian.post("{piece}/editions", edition_body(section, pages, name))
+}
+
+pub fn correction_body(pages: [Listing]) -> Text {
+  json.object().put("pages", sent_pages(pages)).finish()
+}
+
+pub fn correct(person: TestClient, piece: Str, edition_id: Str, pages: [Listing]) -> Reply {
+  person.patch("{piece}/editions/{edition_id}", correction_body(pages))
 }
 
 // Adds a copy, in an edition of its own, and returns its path.
@@ -106,7 +122,7 @@ pub fn Band.add_copy(
   page_ends: [Int],
   has_old_marks: Bool = false,
 ) -> Text {
-  edition_id = @add_edition(piece, section, page_ends).text_at("id")
+  edition_id = @add_edition(piece, section, pages_ending_at(page_ends)).text_at("id")
   @add_copy_of(piece, edition_id, label, has_old_marks)
 }
 
@@ -132,8 +148,7 @@ pub fn Band.statuses(self, copy_path: Str) -> Text {
   "{shown.text_at("status")}: {pages.join(" ")}"
 }
 
-// Each of a copy's pages, as its number, first measure and last measure.
-pub fn Band.pages(self, copy_path: Str) -> List<(Int, Int, Int)> {
+pub fn Band.pages(self, copy_path: Str) -> List<Listing> {
   shown = @helper.get(copy_path)
   List.filled_by(shown.int_at("pages.size"), i => {
     page = "pages.{i}"
@@ -243,13 +258,12 @@ pub fn Band.queue(self, query: Str = "") -> List<Text> {
 // A piece of 30 measures, with one edition for the first violins and one copy of that.
 pub data Suite { band: Band, piece: Text, edition_id: Text, desk: Text }
 
-pub const three_pages: List<(Int, Int, Int)> = [(1, 1, 10), (2, 11, 22), (3, 23, 30)]
+pub const three_pages: List<Listing> = [(1, 1, 10), (2, 11, 22), (3, 23, 30)]
 
-pub fn new_suite(pages: [(Int, Int, Int)] = three_pages, has_old_marks: Bool = false) -> Suite {
+pub fn new_suite(pages: [Listing] = three_pages, has_old_marks: Bool = false) -> Suite {
   band = new_band("a")
   piece = band.add_piece("Suite", measures: 30)
-  body = "\{\"name\":\"Peters\",\"section\":\"violin_1\",\"pages\":{page_list(pages)}}"
-  edition_id = band.librarian.post("{piece}/editions", body).text_at("id")
+  edition_id = band.add_edition(piece, "violin_1", pages, "Peters").text_at("id")
   Suite {
     band,
     piece,
@@ -262,7 +276,7 @@ pub fn Suite.settle(self, first: Int, last: Int, marks: [(Int, Str)] = []) {
   expect decide(@band.concertmaster, @piece, "violin_1", first, last, marks).status() == 200
 }
 
-pub fn Suite.correct(self, pages: [(Int, Int, Int)]) -> Reply {
+pub fn Suite.correct(self, pages: [Listing]) -> Reply {
   correct(@band.librarian, @piece, @edition_id, pages)
 }
 

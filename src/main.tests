@@ -9,9 +9,10 @@ import server/scenarios {
 }
 import server/verbs { Verbs }
 import ./clients {
-  account, begun_suite, claim_page, correct, decide, finish_page, follow, following, id_of,
-  library_rows, new_band, new_suite, outcome, page_list, previewed, ready_suite, refusal, reopened,
-  send_back, settled_suite, sign_up, three_pages,
+  account, begun_suite, claim_page, correct, correction_body, decide, edition_body, finish_page,
+  follow, following, id_of, library_rows, Listing, new_band, new_suite, outcome, page_list,
+  pages_ending_at, previewed, ready_suite, refusal, reopened, send_back, settled_suite, sign_up,
+  three_pages,
 }
 import ./score { Section }
 
@@ -418,10 +419,10 @@ test "a librarian lists each edition's page breaks" {
   with_server(() => {
     band = new_band("a")
     piece = band.add_piece("Suite")
-    expect refusal(band.add_edition(piece, "viola", [4, 11])) == "400 wrong_end"
+    expect refusal(band.add_edition(piece, "viola", [(1, 1, 4), (2, 5, 11)])) == "400 wrong_end"
     expect band.add_edition(piece, "viola", []).status() == 400
 
-    id = band.add_edition(piece, "viola", [4, 12]).text_at("id")
+    id = band.add_edition(piece, "viola", [(1, 1, 4), (2, 5, 12)]).text_at("id")
     expect band.helper.get("{piece}/editions").json_at("editions.0.pages.1")
       == `{"number":2,"first":5,"last":12}`
 
@@ -450,7 +451,7 @@ test "a copy has a label of its own, and goes with its piece" {
   with_server(() => {
     band = new_band("a")
     piece = band.add_piece("Suite")
-    id = band.add_edition(piece, "viola", [12]).text_at("id")
+    id = band.add_edition(piece, "viola", [(1, 1, 12)]).text_at("id")
     new_copy = json.object().put("edition_id", id).put("label", "Desk 1").finish()
     expect refusal(band.helper.post("{piece}/copies", new_copy)) == "403 not_librarian"
     expect band.librarian.post("{band.add_piece("Other")}/copies", new_copy).status() == 404
@@ -472,7 +473,7 @@ test "a label is taken if it differs from another only in spaces or invisible ch
   with_server(() => {
     band = new_band("a")
     piece = band.add_piece("Suite")
-    id = band.add_edition(piece, "violin_1", [12]).text_at("id")
+    id = band.add_edition(piece, "violin_1", [(1, 1, 12)]).text_at("id")
     labels: List<(Str, Bool)> = [
       ("Desk 1", true),
       ("Desk  1", false),
@@ -1132,12 +1133,8 @@ test "a librarian corrects an edition's pages, and the helpers' work carries ove
     band = new_band("a")
     (lib, lead, ann, bo) = (band.librarian, band.concertmaster, band.helper, band.new_helper("bo"))
     suite = band.add_piece("Suite", measures: 30)
-    [peters, other] = ["Peters", "Other"].map(name => {
-      pages = page_list([(1, 1, 10), (2, 11, 22), (3, 23, 30)])
-      body = "\{\"name\":\"{name}\",\"section\":\"violin_1\",\"pages\":{pages}}"
-      lib.post("{suite}/editions", body).text_at("id")
-    }) else panic("there are two")
-
+    peters = band.add_edition(suite, "violin_1", three_pages, "Peters").text_at("id")
+    other = band.add_edition(suite, "violin_1", three_pages, "Other").text_at("id")
     desk_1 = band.add_copy_of(suite, peters, "Desk 1")
     desk_2 = band.add_copy_of(suite, peters, "Desk 2")
     spare = band.add_copy_of(suite, other, "Spare")
@@ -1147,7 +1144,7 @@ test "a librarian corrects an edition's pages, and the helpers' work carries ove
     expect claim_page(bo, desk_2, 1).status() == 200
 
     // A break moves between two untouched pages.
-    tens: List<(Int, Int, Int)> = [(1, 1, 10), (2, 11, 20), (3, 21, 30)]
+    tens: List<Listing> = [(1, 1, 10), (2, 11, 20), (3, 21, 30)]
     corrected = correct(lib, suite, peters, tens)
     expect corrected.status() == 200
     expect corrected.body
@@ -1229,7 +1226,7 @@ test "a ready copy isn't ready while a page has gained a mark, and a dropped pag
   with_server(() => {
     band = new_band("a")
     piece = band.add_piece("Suite")
-    id = band.add_edition(piece, "violin_1", [4, 8, 12]).text_at("id")
+    id = band.add_edition(piece, "violin_1", pages_ending_at([4, 8, 12])).text_at("id")
     (desk_1, desk_2) =
       (band.add_copy_of(piece, id, "Desk 1"), band.add_copy_of(piece, id, "Desk 2"))
     _ = decide(band.concertmaster, piece, "violin_1", 1, 12, [(2, "down"), (5, "up")])
@@ -1237,7 +1234,7 @@ test "a ready copy isn't ready while a page has gained a mark, and a dropped pag
     _ = claim_page(band.helper, desk_2, 3)
 
     // Page 1 gains a mark, and page 2 gains only measures that have none.
-    pages: List<(Int, Int, Int)> = [(1, 1, 5), (2, 6, 12)]
+    pages: List<Listing> = [(1, 1, 5), (2, 6, 12)]
     expect refusal(correct(band.librarian, piece, id, pages)) == "409 in_use"
     expect band.librarian.delete("{desk_2}/pages/3/claim").status() == 204
     expect correct(band.librarian, piece, id, pages).status() == 200
@@ -1258,7 +1255,7 @@ test "whatever fails while a correction overlaps other work, it reaches every co
   with_server(() => {
     band = new_band("a")
     piece = band.add_piece("Suite")
-    id = band.add_edition(piece, "violin_1", [4, 12]).text_at("id")
+    id = band.add_edition(piece, "violin_1", [(1, 1, 4), (2, 5, 12)]).text_at("id")
     desk = band.add_copy_of(piece, id, "Desk 1")
     _ = decide(band.concertmaster, piece, "violin_1", 1, 12, [(5, "up")])
     _ = claim_page(band.helper, desk, 1)
@@ -1406,7 +1403,7 @@ test "a correction that would drop or change a held page is refused, and says wh
     expect claim_page(bo, desk_2, 2).status() == 200
 
     saved = stored_rows("editions") + stored_rows("booklets")
-    moved: List<(Int, Int, Int)> = [(1, 1, 10), (2, 11, 20), (3, 21, 30)]
+    moved: List<Listing> = [(1, 1, 10), (2, 11, 20), (3, 21, 30)]
     for pages in [moved, [(2, 1, 10), (3, 11, 22), (4, 23, 30)], [(1, 1, 10), (3, 11, 30)]] {
       reply = suite.correct(pages)
       expect refusal(reply) == "409 in_use"
@@ -1446,7 +1443,7 @@ test "a measure moves once its page has been reported, and a change to it is the
     _ = suite.do_job(1)
     expect claim_page(bo, suite.desk, 2).status() == 200
 
-    moved: List<(Int, Int, Int)> = [(1, 1, 10), (2, 11, 20), (3, 21, 30)]
+    moved: List<Listing> = [(1, 1, 10), (2, 11, 20), (3, 21, 30)]
     expect suite.correct(moved).status() == 409
     expect finish_page(bo, suite.desk, 2, 1).status() == 200
     expect suite.correct(moved).status() == 200
@@ -1457,8 +1454,8 @@ test "a measure moves once its page has been reported, and a change to it is the
   })
 }
 
-const split_at_10: List<(Int, Int, Int)> = [(1, 1, 10), (2, 10, 22), (3, 23, 30)]
-const renumbered_from_2: List<(Int, Int, Int)> = [(2, 1, 10), (3, 10, 22), (4, 23, 30)]
+const split_at_10: List<Listing> = [(1, 1, 10), (2, 10, 22), (3, 23, 30)]
+const renumbered_from_2: List<Listing> = [(2, 1, 10), (3, 10, 22), (4, 23, 30)]
 
 test "renumbering gives a page no credit for the other half of a split measure" {
   with_server(() => {
@@ -1619,7 +1616,7 @@ test "a preview that's asked for in the wrong place is refused" {
       requests += [
         (band.concertmaster, "POST", "{piece}/bowings/violin_1{query}", `{"first":1,"last":30}`),
         (band.violist, "POST", "{piece}/bowings/viola/follow{query}", following("take", seen: 1)),
-        (band.librarian, "PATCH", "{edition}{query}", "\{\"pages\":{page_list([(1, 1, 30)])}}"),
+        (band.librarian, "PATCH", "{edition}{query}", correction_body([(1, 1, 30)])),
         (band.librarian, "DELETE", "{desk}{query}", ""),
       ]
     }
@@ -1650,7 +1647,6 @@ test "no write changes a library if it's sent anything that it doesn't read" {
     orchestra = "/orchestras/:orchestra_id"
     piece = "{orchestra}/pieces/:piece_id"
     (edition, desk) = ("{piece}/editions/:edition_id", "{piece}/copies/:copy_id")
-    pages = "\"pages\":{page_list([(1, 1, 30)])}"
     ids = [
       (":orchestra_id", id_of(band.path)),
       (":piece_id", id_of(suite.piece)),
@@ -1659,7 +1655,7 @@ test "no write changes a library if it's sent anything that it doesn't read" {
       (":page", "1"),
       (":name", "a-helper"),
     ]
-    other_edition = band.add_edition(suite.piece, "viola", [30]).text_at("id")
+    other_edition = band.add_edition(suite.piece, "viola", [(1, 1, 30)]).text_at("id")
 
     // Each of these works, in this order.
     requests: List<(TestClient, Str, Text, Text)> = [
@@ -1675,8 +1671,8 @@ test "no write changes a library if it's sent anything that it doesn't read" {
       (lib, "PATCH", piece, `{"title":"Partita"}`),
       (band.concertmaster, "POST", "{piece}/bowings/:section", `{"first":1,"last":30}`),
       (band.violist, "POST", "{piece}/bowings/:section/follow", following("take", seen: 1)),
-      (lib, "POST", "{piece}/editions", "\{\"name\":\"Urtext\",\"section\":\"bass\",{pages}}"),
-      (lib, "PATCH", edition, "\{{pages}}"),
+      (lib, "POST", "{piece}/editions", edition_body("bass", [(1, 1, 30)])),
+      (lib, "PATCH", edition, correction_body([(1, 1, 30)])),
       (lib, "POST", "{piece}/copies", "\{\"edition_id\":\"{other_edition}\",\"label\":\"Desk 2\"}"),
       (lib, "POST", "{desk}/pages/:page/claim", ""),
       (lib, "DELETE", "{desk}/pages/:page/claim", ""),
@@ -1728,7 +1724,6 @@ fn told_of_piece(client: TestClient, piece: Str, edition_id: Str, copy_id: Str) 
   (pieces, piece_id) = piece.cut_last('/')
   orchestra = pieces.trim_suffix("/pieces")
   desk = "{piece}/copies/{copy_id}"
-  pages = `[{"number":1,"first":1,"last":3}]`
   replies = [
     client.get("{orchestra}/queue?piece_id={piece_id else ""}"),
     client.get("{orchestra}/copies?piece_id={piece_id else ""}"),
@@ -1738,10 +1733,7 @@ fn told_of_piece(client: TestClient, piece: Str, edition_id: Str, copy_id: Str) 
     client.post("{piece}/bowings/violin_1", `{"first":1,"last":99}`),
     client.post("{piece}/bowings/violin_1/follow", following("take", seen: 1)),
     client.get("{piece}/editions"),
-    client.post(
-      "{piece}/editions",
-      "\{\"name\":\"Urtext\",\"section\":\"bass\",\"pages\":{pages}}",
-    ),
+    client.post("{piece}/editions", edition_body("bass", [(1, 1, 3)])),
     correct(client, piece, edition_id, [(1, 1, 3)]),
     client.delete("{piece}/editions/{edition_id}"),
     client.post(
@@ -1838,7 +1830,7 @@ fn set_up_customer(name: Str) -> Customer {
   }
 
   desks = Section.all.map(section => band.add_copy(piece, section.name, "{name} desk", [4, 8, 12]))
-  unused = band.add_edition(piece, "viola", [12]).text_at("id")
+  unused = band.add_edition(piece, "viola", [(1, 1, 12)]).text_at("id")
   _ = band.librarian.delete("{piece}/editions/{unused}")
   band.copy_pages(desks[0], [1])
   _ = claim_page(band.helper, desks[0], 2)
