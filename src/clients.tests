@@ -59,6 +59,15 @@ fn recruit(librarian: TestClient, path: Str, name: Str, seat: Str) -> TestClient
   person
 }
 
+// Has `send` make an outsider's request for a path in this orchestra, and returns its status. They
+// have to be told just what they would be if there were no such orchestra.
+pub fn Band.outsider_status(self, path: Str, send: fn(Str) -> Reply) -> Int {
+  told = send(path)
+  of_none = send(path.replace(@path, "/orchestras/none"))
+  expect told.status() == of_none.status() and told.body == of_none.body
+  told.status()
+}
+
 // ## Pieces, editions and copies
 
 // Adds a piece, and returns its path.

@@ -827,9 +827,7 @@ test "a page that's sent back is erased throughout, wherever its copy is and wha
     expect send_back(ann, violas, 9).status() == 404
 
     outsider = sign_up("outsider")
-    told = send_back(outsider, desk_2, 1)
-    expect told.status() == 404
-    expect told.body == send_back(outsider, desk_2.replace(band.path, "/orchestras/none"), 1).body
+    expect band.outsider_status(desk_2, path => send_back(outsider, path, 1)) == 404
     expect band.statuses(desk_2) == "stale: to_copy to_erase"
   })
 }
@@ -1060,10 +1058,7 @@ test "only a section's leader follows, and only a passage that makes sense" {
     }
 
     (outsider, route) = (sign_up("outsider"), "{piece}/bowings/viola/follow")
-    told = outsider.post(route, following("take", seen: 1))
-    of_none =
-      outsider.post(route.replace(band.path, "/orchestras/none"), following("take", seen: 1))
-    expect told.status() == 404 and told.body == of_none.body
+    expect band.outsider_status(route, it => outsider.post(it, following("take", seen: 1))) == 404
     expect stored_rows("scores") == saved
   })
 }
@@ -1214,9 +1209,7 @@ test "a librarian corrects an edition's pages, and the helpers' work carries ove
 
     expect correct(lib, suite, "unknown", split).status() == 404
     outsider = sign_up("outsider")
-    told = correct(outsider, suite, peters, split)
-    of_none = correct(outsider, suite.replace(band.path, "/orchestras/none"), peters, split)
-    expect told.status() == 404 and told.body == of_none.body
+    expect band.outsider_status(suite, path => correct(outsider, path, peters, split)) == 404
     expect stored_rows("editions") + stored_rows("booklets") == saved
     expect band.pages(desk_2) == tens and band.statuses(desk_2) == "ready: done done done"
   })
@@ -1624,10 +1617,7 @@ test "a preview that's asked for in the wrong place is refused" {
     outsider = sign_up("outsider")
     for (client, method, path, body) in requests {
       expect client.new_request(method, path, body).send().status() == 400
-      told = outsider.new_request(method, path, body).send()
-      of_none =
-        outsider.new_request(method, path.replace(band.path, "/orchestras/none"), body).send()
-      expect told.status() == of_none.status() and told.body == of_none.body
+      expect band.outsider_status(path, it => outsider.new_request(method, it, body).send()) == 400
       expect anonymous().new_request(method, path, body).send().status() == 401
     }
 
