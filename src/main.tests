@@ -12,7 +12,7 @@ import ./clients {
   account, begun_suite, claim_page, correct, correction_body, decide, edition_body, finish_page,
   follow, following, id_of, library_rows, Listing, new_band, new_suite, outcome, page_list,
   pages_ending_at, previewed, ready_suite, refusal, reopened, send_back, settled_suite, sign_up,
-  three_pages,
+  Suite, three_pages,
 }
 import ./score { Section }
 
@@ -1123,95 +1123,186 @@ test "a leader never takes a change that they haven't seen, however the two requ
   })
 }
 
-test "a librarian corrects an edition's pages, and the helpers' work carries over" {
-  with_server(() => {
-    band = new_band("a")
-    (lib, lead, ann, bo) = (band.librarian, band.concertmaster, band.helper, band.new_helper("bo"))
-    suite = band.add_piece("Suite", measures: 30)
-    peters = band.add_edition(suite, "violin_1", three_pages, "Peters").text_at("id")
-    other = band.add_edition(suite, "violin_1", three_pages, "Other").text_at("id")
-    desk_1 = band.add_copy_of(suite, peters, "Desk 1")
-    desk_2 = band.add_copy_of(suite, peters, "Desk 2")
-    spare = band.add_copy_of(suite, other, "Spare")
-    _ = decide(lead, suite, "violin_1", 1, 20, [(2, "down"), (15, "up")])
-    band.copy_pages(desk_1, [1])
-    expect lib.put("{desk_1}/loan", `{"borrower":"Ines"}`).status() == 204
-    expect claim_page(bo, desk_2, 1).status() == 200
+// The suite's edition has a second copy, and another edition with the same pages has a spare one.
+data Shelf { suite: Suite, desk_2: Text, other_id: Text, spare: Text, bo: TestClient }
 
-    // A break moves between two untouched pages.
-    tens: List<Listing> = [(1, 1, 10), (2, 11, 20), (3, 21, 30)]
-    corrected = correct(lib, suite, peters, tens)
+// Measures 1 to 20 are settled. Page 1 of Desk 1 is finished, and Ines has taken that copy home. Bo
+// holds page 1 of Desk 2.
+fn busy_shelf() -> Shelf {
+  suite = new_suite()
+  (band, piece) = (suite.band, suite.piece)
+  other_id = band.add_edition(piece, "violin_1", three_pages, "Other").text_at("id")
+  desk_2 = band.add_copy_of(piece, suite.edition_id, "Desk 2")
+  spare = band.add_copy_of(piece, other_id, "Spare")
+  bo = band.new_helper("bo")
+
+  suite.settle(1, 20, [(2, "down"), (15, "up")])
+  band.copy_pages(suite.desk, [1])
+  expect band.librarian.put("{suite.desk}/loan", `{"borrower":"Ines"}`).status() == 204
+  expect claim_page(bo, desk_2, 1).status() == 200
+  Shelf { suite, desk_2, other_id, spare, bo }
+}
+
+// This moves the break between pages 2 and 3.
+const tens: List<Listing> = [(1, 1, 10), (2, 11, 20), (3, 21, 30)]
+const tens_with_last_split: List<Listing> = [(1, 1, 10), (2, 11, 20), (3, 21, 25), (5, 26, 30)]
+
+// The edition has then been corrected to `tens`, and Bo has finished pages 1 and 2 of Desk 2. The
+// rest is settled, with "tied" at 21, at revision 3.
+fn corrected_shelf() -> Shelf {
+  shelf = busy_shelf()
+  suite = shelf.suite
+  expect suite.correct(tens).status() == 200
+  expect claim_page(shelf.bo, shelf.desk_2, 2).status() == 200
+  for page in [1, 2] {
+    expect finish_page(shelf.bo, shelf.desk_2, page, 1).status() == 200
+  }
+
+  suite.settle(21, 30, [(21, "slur")])
+  suite.settle(21, 21, [(21, "tied")])
+  shelf
+}
+
+test "a correction reaches its edition and that edition's copies, and outlasts a crash" {
+  with_server(() => {
+    Shelf { suite, desk_2, spare, .. } = busy_shelf()
+    band = suite.band
+    corrected = suite.correct(tens)
     expect corrected.status() == 200
     expect corrected.body
-      == "\{\"id\":\"{peters}\",\"name\":\"Peters\",\"section\":\"violin_1\",\"pages\":{page_list(tens)}}"
+      == "\{\"id\":\"{suite.edition_id}\",\"name\":\"Peters\",\"section\":\"violin_1\",\"pages\":{page_list(tens)}}"
+
     kill()
     start([])
-    expect ann.get("{suite}/editions").json_at("editions.0") == corrected.body
-    expect band.pages(desk_1) == tens and band.pages(desk_2) == tens
-    expect band.statuses(desk_1) == "unfinished: done to_copy waiting"
-    expect ann.get(desk_1).text_at("borrower") == "Ines"
+    expect band.helper.get("{suite.piece}/editions").json_at("editions.0") == corrected.body
+    expect band.pages(suite.desk) == tens and band.pages(desk_2) == tens
+    expect band.pages(spare) == three_pages
+    expect band.statuses(spare) == "unfinished: to_copy waiting waiting"
+  })
+}
+
+test "a correction keeps each copy's work, claims and loan, and isn't a decision" {
+  with_server(() => {
+    Shelf { suite, desk_2, .. } = busy_shelf()
+    (band, ann) = (suite.band, suite.band.helper)
+    expect suite.correct(tens).status() == 200
+
+    kill()
+    start([])
+    expect suite.statuses() == "unfinished: done to_copy waiting"
+    expect ann.get(suite.desk).text_at("borrower") == "Ines"
     expect band.statuses(desk_2) == "unfinished: claimed to_copy waiting"
     expect ann.get(desk_2).text_at("pages.0.claimed_by") == "bo"
-    expect band.pages(spare)[1] == (2, 11, 22)
-    expect band.statuses(spare) == "unfinished: to_copy waiting waiting"
-    expect band.queue() == ["copying Suite Desk 2 p2", "copying Suite Spare p1"]
-    expect ann.get("{suite}/bowings/violin_1").int_at("revision") == 1
+    expect ann.get("{suite.piece}/bowings/violin_1").int_at("revision") == 1
+  })
+}
 
-    // The jobs and the decisions go by the corrected pages.
+test "the queue, the jobs and the decisions go by the corrected pages" {
+  with_server(() => {
+    Shelf { suite, desk_2, bo, .. } = busy_shelf()
+    (band, lead) = (suite.band, suite.band.concertmaster)
+    expect suite.correct(tens).status() == 200
+
+    kill()
+    start([])
+    expect band.queue() == ["copying Suite Desk 2 p2", "copying Suite Spare p1"]
     expect finish_page(bo, desk_2, 1, 1).text_at("page_status") == "done"
     expect claim_page(bo, desk_2, 2).body
       == `{"revision":1,"erase":[],"write":[{"measure":15,"mark":"up"}]}`
     expect finish_page(bo, desk_2, 2, 1).status() == 200
-    expect reopened(decide(lead, suite, "violin_1", 21, 30, [(21, "slur")])) == []
-    expect reopened(decide(lead, suite, "violin_1", 21, 21, [(21, "tied")])) == []
+
+    // Measure 21 is no longer on the page that Bo has just finished.
+    expect reopened(decide(lead, suite.piece, "violin_1", 21, 30, [(21, "slur")])) == []
+    expect reopened(decide(lead, suite.piece, "violin_1", 21, 21, [(21, "tied")])) == []
     expect band.statuses(desk_2) == "unfinished: done done to_copy"
+  })
+}
 
-    // A page is split, and joined again.
-    split = tens[..2] + [(3, 21, 25), (5, 26, 30)]
-    expect correct(lib, suite, peters, split).status() == 200
-    expect band.statuses(desk_2) == "unfinished: done done to_copy to_copy"
-    expect band.pages(band.add_copy_of(suite, peters, "Desk 3")) == split
-    expect correct(lib, suite, peters, tens).status() == 200
+test "a copy that's added after a correction has the corrected pages" {
+  with_server(() => {
+    suite = corrected_shelf().suite
+    expect suite.correct(tens_with_last_split).status() == 200
+    desk_3 = suite.band.add_copy_of(suite.piece, suite.edition_id, "Desk 3")
+    expect suite.band.pages(desk_3) == tens_with_last_split
+  })
+}
+
+test "an untouched page can be split and joined again, and is then just to be copied" {
+  with_server(() => {
+    Shelf { suite, desk_2, .. } = corrected_shelf()
+    ann = suite.band.helper
+    expect suite.correct(tens_with_last_split).status() == 200
+    expect suite.band.statuses(desk_2) == "unfinished: done done to_copy to_copy"
+
+    expect suite.correct(tens).status() == 200
     expect claim_page(ann, desk_2, 5).status() == 404
-    tied = `[{"measure":21,"mark":"tied"}]`
-    job = claim_page(ann, desk_2, 3)
-    expect job.json_at("erase") == "[]" and job.json_at("write") == tied
+    expect claim_page(ann, desk_2, 3).body
+      == `{"revision":3,"erase":[],"write":[{"measure":21,"mark":"tied"}]}`
     expect finish_page(ann, desk_2, 3, 3).text_at("copy_status") == "ready"
-    unchanged = stored_rows("editions") + stored_rows("booklets") + stored_rows("scores")
-    expect correct(lib, suite, peters, tens).body == corrected.body
-    expect stored_rows("editions") + stored_rows("booklets") + stored_rows("scores") == unchanged
-    expect ann.get("{suite}/bowings/violin_1").int_at("revision") == 3
+  })
+}
 
-    // Old marks are erased from the measures that a page gains.
-    hired = band.add_copy_of(suite, other, "Hired", has_old_marks: true)
-    expect correct(lib, suite, other, tens).status() == 200
+test "sending an edition the pages that it has gets the same reply, and changes nothing" {
+  with_server(() => {
+    Shelf { suite, desk_2, .. } = corrected_shelf()
+    expect suite.correct(tens_with_last_split).status() == 200
+    corrected = suite.correct(tens)
+    suite.band.copy_pages(desk_2, [3])
+
+    saved = library_rows()
+    again = suite.correct(tens)
+    expect again.status() == 200 and again.body == corrected.body
+    expect library_rows() == saved
+    expect suite.band.helper.get("{suite.piece}/bowings/violin_1").int_at("revision") == 3
+  })
+}
+
+test "old marks are erased from the measures that a page gains" {
+  with_server(() => {
+    Shelf { suite, other_id, .. } = corrected_shelf()
+    band = suite.band
+    hired = band.add_copy_of(suite.piece, other_id, "Hired", has_old_marks: true)
+    expect correct(band.librarian, suite.piece, other_id, tens).status() == 200
     expect band.stale_copies() == ["Hired"]
-    erasing = claim_page(ann, hired, 3)
-    expect erasing.json_at("erase") == "[21,22,23,24,25,26,27,28,29,30]"
-    expect erasing.json_at("write") == tied
 
-    // A refusal changes nothing.
-    saved = stored_rows("editions") + stored_rows("booklets")
-    expect refusal(correct(lib, suite, peters, [(1, 1, 10), (2, 12, 30)])) == "400 broken_run"
-    expect refusal(correct(lib, suite, peters, [(1, 1, 29)])) == "400 wrong_end"
-    expect refusal(correct(lib, suite, peters, [(2, 1, 10), (1, 11, 30)])) == "400 out_of_order"
-    for body in [
-      Text(`{}`),
-      `{"pages":[]}`,
-      "\{\"section\":\"viola\",\"pages\":{page_list(split)}}",
-    ] {
-      expect lib.patch("{suite}/editions/{peters}", body).status() == 400
+    job = claim_page(band.helper, hired, 3)
+    expect job.json_at("erase") == "[21,22,23,24,25,26,27,28,29,30]"
+    expect job.json_at("write") == `[{"measure":21,"mark":"tied"}]`
+  })
+}
+
+test "a correction that makes no sense is refused, and changes nothing" {
+  with_server(() => {
+    Shelf { suite, desk_2, .. } = corrected_shelf()
+    band = suite.band
+    band.copy_pages(desk_2, [3])
+
+    saved = library_rows()
+    expect refusal(suite.correct([(1, 1, 10), (2, 12, 30)])) == "400 broken_run"
+    expect refusal(suite.correct([(1, 1, 29)])) == "400 wrong_end"
+    expect refusal(suite.correct([(2, 1, 10), (1, 11, 30)])) == "400 out_of_order"
+    with_section = "\{\"section\":\"viola\",\"pages\":{page_list(tens_with_last_split)}}"
+    for body in [Text(`{}`), `{"pages":[]}`, with_section] {
+      expect band.librarian.patch("{suite.piece}/editions/{suite.edition_id}", body).status() == 400
     }
 
-    for pages in [split, tens] {
-      expect refusal(correct(lead, suite, peters, pages)) == "403 not_librarian"
-    }
-
-    expect correct(lib, suite, "unknown", split).status() == 404
-    outsider = sign_up("outsider")
-    expect band.outsider_status(suite, path => correct(outsider, path, peters, split)) == 404
-    expect stored_rows("editions") + stored_rows("booklets") == saved
+    expect correct(band.librarian, suite.piece, "unknown", tens_with_last_split).status() == 404
+    expect library_rows() == saved
     expect band.pages(desk_2) == tens and band.statuses(desk_2) == "ready: done done done"
+  })
+}
+
+test "only a librarian corrects an edition, even to the pages that it has" {
+  with_server(() => {
+    Suite { band, piece, edition_id, .. } = corrected_shelf().suite
+    outsider = sign_up("outsider")
+    saved = library_rows()
+    for pages in [tens_with_last_split, tens] {
+      expect refusal(correct(band.concertmaster, piece, edition_id, pages)) == "403 not_librarian"
+      expect band.outsider_status(piece, path => correct(outsider, path, edition_id, pages)) == 404
+    }
+
+    expect library_rows() == saved
   })
 }
 
@@ -1396,8 +1487,7 @@ test "a correction that would drop or change a held page is refused, and says wh
     expect claim_page(bo, desk_2, 2).status() == 200
 
     saved = stored_rows("editions") + stored_rows("booklets")
-    moved: List<Listing> = [(1, 1, 10), (2, 11, 20), (3, 21, 30)]
-    for pages in [moved, [(2, 1, 10), (3, 11, 22), (4, 23, 30)], [(1, 1, 10), (3, 11, 30)]] {
+    for pages in [tens, [(2, 1, 10), (3, 11, 22), (4, 23, 30)], [(1, 1, 10), (3, 11, 30)]] {
       reply = suite.correct(pages)
       expect refusal(reply) == "409 in_use"
       expect reply.text_at("message")
@@ -1406,7 +1496,7 @@ test "a correction that would drop or change a held page is refused, and says wh
 
     // The other refusals come first.
     expect refusal(suite.correct([(1, 1, 10), (2, 12, 30)])) == "400 broken_run"
-    expect refusal(correct(bo, suite.piece, suite.edition_id, moved)) == "403 not_librarian"
+    expect refusal(correct(bo, suite.piece, suite.edition_id, tens)) == "403 not_librarian"
     expect stored_rows("editions") + stored_rows("booklets") == saved
     expect band.pages(suite.desk) == three_pages and band.pages(desk_2) == three_pages
 
@@ -1421,7 +1511,7 @@ test "a helper's job is for their page as it's listed, however a claim and a cor
     suite.settle(1, 30, [(21, "down")])
     replies = simulate(only: [], () => tasks.map_index(2, i => {
       if i == 0 { return claim_page(suite.band.helper, suite.desk, 2) }
-      suite.correct([(1, 1, 10), (2, 11, 20), (3, 21, 30)])
+      suite.correct(tens)
     }))
 
     expect (replies[0].int_at("write.size"), replies[1].status()) is (1, 409) | (0, 200)
@@ -1436,10 +1526,9 @@ test "a measure moves once its page has been reported, and a change to it is the
     _ = suite.do_job(1)
     expect claim_page(bo, suite.desk, 2).status() == 200
 
-    moved: List<Listing> = [(1, 1, 10), (2, 11, 20), (3, 21, 30)]
-    expect suite.correct(moved).status() == 409
+    expect suite.correct(tens).status() == 409
     expect finish_page(bo, suite.desk, 2, 1).status() == 200
-    expect suite.correct(moved).status() == 200
+    expect suite.correct(tens).status() == 200
 
     suite.settle(21, 21, [(21, "up")])
     expect suite.do_job(3) == "erase [21], write 21 up"
