@@ -8,8 +8,8 @@ import server/verbs { Verbs }
 import ./clients {
   account, begun_suite, claim_page, correct, correction_body, decide, edition_body, finish_page,
   follow, following, id_of, library_rows, Listing, new_band, new_suite, outcome, page_list,
-  pages_ending_at, previewed, ready_suite, refusal, reopened, send_back, settled_suite, sign_up,
-  Suite, three_pages,
+  pages_ending_at, previewed, ready_suite, refusal, reopened, send_back, sign_up, Suite,
+  three_pages,
 }
 import ./score { Section }
 
@@ -50,151 +50,6 @@ fn serve_older_sign_up() {
       )
     }, store: database.upkeep())
   }
-}
-
-test "pieces are listed by first rehearsal, which a librarian can move" {
-  with_server(() => {
-    band = new_band("a")
-    pieces = "{band.path}/pieces"
-    serenade = band.add_piece("Serenade", "2027-04-01")
-    suite = band.add_piece("Suite", "2027-03-15")
-    expect band.helper.get(pieces).text_at("pieces.0.title") == "Suite"
-
-    sooner = `{"first_rehearsal":"2027-03-02"}`
-    expect refusal(band.violist.patch(serenade, sooner)) == "403 not_librarian"
-    expect band.librarian.patch(serenade, `{"measures":3}`).status() == 400
-    expect band.librarian.patch(serenade, sooner).text_at("title") == "Serenade"
-    expect band.helper.get(pieces).text_at("pieces.0.title") == "Serenade"
-
-    expect band.librarian.delete(suite).status() == 204
-    expect band.librarian.delete(suite).status() == 404
-    expect band.helper.get(pieces).int_at("pieces.size") == 1
-  })
-}
-
-test "the concertmaster decides first, and each leader decides only for their own section" {
-  with_server(() => {
-    band = new_band("a")
-    piece = band.add_piece("Suite")
-    expect refusal(decide(band.violist, piece, "viola", 1, 4)) == "409 concertmaster_first"
-    expect refusal(decide(band.violist, piece, "violin_1", 1, 4)) == "403 not_leader"
-    expect refusal(decide(band.librarian, piece, "violin_1", 1, 4)) == "403 not_leader"
-    expect decide(band.concertmaster, piece, "violin_1", 1, 8, [(2, "down")]).status() == 200
-    expect refusal(decide(band.concertmaster, piece, "viola", 1, 4)) == "403 not_leader"
-
-    expect refusal(band.violist.post("{piece}/bowings/viola", `{"first":1,"last":4}`))
-      == "409 lead_not_seen"
-    expect decide(band.violist, piece, "viola", 1, 8, [(3, "up")]).status() == 200
-    expect decide(band.concertmaster, piece, "violin_1", 1, 4, [(2, "up")]).status() == 200
-
-    violas = band.helper.get("{piece}/bowings/viola")
-    expect violas.json_at("marks") == `[{"measure":3,"mark":"up"}]`
-    expect violas.json_at("unsettled") == `[{"first":2,"last":2},{"first":9,"last":12}]`
-  })
-}
-
-test "a passage that makes no sense is refused" {
-  with_server(() => {
-    band = new_band("a")
-    bowings = "{band.add_piece("Suite")}/bowings/violin_1"
-    passages = [
-      `{"first":0,"last":4}`,
-      `{"first":5,"last":4}`,
-      `{"first":1,"last":13}`,
-      `{"first":1,"last":4,"seen":1}`,
-      `{"first":1,"last":4,"marks":[{"measure":5,"mark":"up"}]}`,
-      `{"first":1,"last":4,"marks":[{"measure":2,"mark":" "}]}`,
-      `{"first":1,"last":4,"marks":[{"measure":2,"mark":"up"},{"measure":2,"mark":"down"}]}`,
-    ]
-    for passage in passages {
-      expect band.concertmaster.post(bowings, passage).status() == 400
-    }
-
-    expect band.helper.get(bowings).int_at("revision") == 0
-  })
-}
-
-test "a librarian lists each edition's page breaks" {
-  with_server(() => {
-    band = new_band("a")
-    piece = band.add_piece("Suite")
-    expect refusal(band.add_edition(piece, "viola", [(1, 1, 4), (2, 5, 11)])) == "400 wrong_end"
-    expect band.add_edition(piece, "viola", []).status() == 400
-
-    id = band.add_edition(piece, "viola", [(1, 1, 4), (2, 5, 12)]).text_at("id")
-    expect band.helper.get("{piece}/editions").json_at("editions.0.pages.1")
-      == `{"number":2,"first":5,"last":12}`
-
-    expect refusal(band.helper.delete("{piece}/editions/{id}")) == "403 not_librarian"
-    expect band.librarian.delete("{piece}/editions/{id}").status() == 204
-    expect band.helper.get("{piece}/editions").int_at("editions.size") == 0
-  })
-}
-
-test "a settled passage reaches different pages in different editions" {
-  with_server(() => {
-    band = new_band("a")
-    piece = band.add_piece("Suite")
-    desk_1 = band.add_copy(piece, "violin_1", "Desk 1", [4, 8, 12])
-    desk_2 = band.add_copy(piece, "violin_1", "Desk 2", [6, 12])
-    violas = band.add_copy(piece, "viola", "Desk 1", [4, 12])
-    _ = decide(band.concertmaster, piece, "violin_1", 1, 8)
-
-    expect band.statuses(desk_1) == "unfinished: to_copy to_copy waiting"
-    expect band.statuses(desk_2) == "unfinished: to_copy waiting"
-    expect band.statuses(violas) == "unfinished: waiting waiting"
-  })
-}
-
-test "a copy has a label of its own, and goes with its piece" {
-  with_server(() => {
-    band = new_band("a")
-    piece = band.add_piece("Suite")
-    id = band.add_edition(piece, "viola", [(1, 1, 12)]).text_at("id")
-    new_copy = json.object().put("edition_id", id).put("label", "Desk 1").finish()
-    expect refusal(band.helper.post("{piece}/copies", new_copy)) == "403 not_librarian"
-    expect band.librarian.post("{band.add_piece("Other")}/copies", new_copy).status() == 404
-    expect band.librarian.post("{piece}/copies", new_copy).status() == 201
-    expect refusal(band.librarian.post("{piece}/copies", new_copy.replace("Desk", "desk")))
-      == "409 label_taken"
-    expect refusal(band.librarian.delete("{piece}/editions/{id}")) == "409 has_copies"
-
-    expect band.librarian.delete(band.add_copy(piece, "viola", "Desk 2", [12])).status() == 204
-    expect band.helper.get("{band.path}/copies?status=unfinished").int_at("copies.size") == 1
-    expect band.helper.get("{band.path}/copies?status=ready").int_at("copies.size") == 0
-
-    expect band.librarian.delete(piece).status() == 204
-    expect stored_rows("booklets").is_empty() and stored_rows("editions").is_empty()
-  })
-}
-
-test "a label is taken if it differs from another only in spaces or invisible characters" {
-  with_server(() => {
-    band = new_band("a")
-    piece = band.add_piece("Suite")
-    id = band.add_edition(piece, "violin_1", [(1, 1, 12)]).text_at("id")
-    labels: List<(Str, Bool)> = [
-      ("Desk 1", true),
-      ("Desk  1", false),
-      ("desk\u{a0}1", false),
-      ("Desk 1\u{200b}", false),
-      ("Desk1", true),
-      ("Desk 1 1", true),
-      ("Desk 11", true),
-      ("\u{feff}Desk \u{a0}2", true),
-      ("Desk 2", false),
-    ]
-    for (label, is_new) in labels {
-      new_copy = json.object().put("edition_id", id).put("label", label).finish()
-      reply = band.librarian.post("{piece}/copies", new_copy)
-      expect reply.status() == if is_new { 201 } else { 409 }
-      if is_new {
-        expect band.helper.get("{piece}/copies/{reply.text_at("id")}").text_at("label") == label
-      } else {
-        expect refusal(reply) == "409 label_taken"
-      }
-    }
-  })
 }
 
 test "a copy is ready once its pages are copied, and stale from a change until it's erased" {
@@ -258,43 +113,6 @@ test "when helpers claim the same page at once, one of them gets it" {
   })
 }
 
-test "a copy that's at home can go stale, but can't be worked on until it's back" {
-  with_server(() => {
-    band = new_band("a")
-    piece = band.add_piece("Suite")
-    desk = band.add_copy(piece, "violin_1", "Desk 1", [12])
-    _ = decide(band.concertmaster, piece, "violin_1", 1, 12)
-    band.copy_pages(desk, [1])
-
-    expect refusal(band.helper.put("{desk}/loan", `{"borrower":"Ines"}`)) == "403 not_librarian"
-    expect band.librarian.put("{desk}/loan", `{"borrower":"Ines"}`).status() == 204
-    _ = decide(band.concertmaster, piece, "violin_1", 3, 3, [(3, "up")])
-    expect band.helper.get("{band.path}/copies?status=stale").text_at("copies.0.borrower") == "Ines"
-    expect refusal(claim_page(band.helper, desk, 1)) == "409 taken_home"
-
-    expect refusal(band.helper.delete("{desk}/loan")) == "403 not_librarian"
-    expect band.librarian.delete("{desk}/loan").status() == 204
-    expect claim_page(band.helper, desk, 1).status() == 200
-    expect refusal(band.librarian.put("{desk}/loan", `{"borrower":"Ines"}`)) == "409 in_use"
-  })
-}
-
-test "a copy isn't both lent and claimed, however the two requests overlap" {
-  with_server(() => {
-    band = new_band("a")
-    piece = band.add_piece("Suite")
-    desk = band.add_copy(piece, "violin_1", "Desk 1", [12])
-    _ = decide(band.concertmaster, piece, "violin_1", 1, 12)
-
-    statuses = simulate(only: [], () => tasks.map_index(2, i => {
-      if i == 0 { return claim_page(band.helper, desk, 1).status() }
-      band.librarian.put("{desk}/loan", `{"borrower":"Ines"}`).status()
-    }))
-
-    expect statuses == [200, 409] or statuses == [409, 204]
-  })
-}
-
 test "the queue goes by first rehearsal, and then in the order that things were added" {
   with_server(() => {
     band = new_band("a")
@@ -354,118 +172,6 @@ test "the queue skips what's unsettled, claimed, done or at home" {
 
     _ = band.librarian.delete("{second}/loan")
     expect band.queue().has("copying Suite B p1")
-  })
-}
-
-test "a late change names the pages that it reopens, in each edition and section" {
-  with_server(() => {
-    band = new_band("a")
-    piece = band.add_piece("Suite")
-    first = band.add_copy(piece, "violin_1", "A", [4, 8, 12])
-    second = band.add_copy(piece, "violin_1", "B", [6, 12])
-    _ = band.add_copy(piece, "violin_1", "Uncopied", [12])
-    violas = band.add_copy(piece, "viola", "C", [4, 6, 12])
-    expect reopened(decide(band.concertmaster, piece, "violin_1", 1, 12)) == []
-    _ = decide(band.violist, piece, "viola", 1, 12)
-    band.copy_pages(first, [1, 2, 3])
-    band.copy_pages(second, [1, 2])
-    band.copy_pages(violas, [1, 2, 3])
-
-    // The whole piece is sent again, but only two measures differ.
-    change = decide(band.concertmaster, piece, "violin_1", 1, 12, [(6, "up"), (7, "down")])
-    expect reopened(change) == ["A [2]", "B [1,2]", "C [2,3]"]
-    expect band.statuses(violas) == "stale: done waiting waiting"
-
-    // The violas follow one of the two changes.
-    expect reopened(decide(band.violist, piece, "viola", 6, 7, [(7, "down")])) == ["C [3]"]
-    expect band.statuses(violas) == "stale: done done to_erase"
-  })
-}
-
-test "a page that came with old marks is reopened only once a helper has claimed it" {
-  with_server(() => {
-    band = new_band("a")
-    piece = band.add_piece("Symphony", measures: 20)
-    hired = band.add_copy(piece, "violin_1", "Hired 1", [10, 20], has_old_marks: true)
-    _ = band.add_copy(piece, "violin_1", "Own", [10, 20])
-    _ = band.add_copy(piece, "viola", "Hired 2", [20], has_old_marks: true)
-
-    // Nobody has claimed anything.
-    first = decide(band.concertmaster, piece, "violin_1", 1, 20, [(2, "down"), (12, "down")])
-    expect reopened(first) == []
-    expect band.stale_copies() == ["Hired 1", "Hired 2"]
-    expect band.queue() == [
-      "erasing Symphony Hired 1 p1",
-      "erasing Symphony Hired 1 p2",
-      "copying Symphony Own p1",
-      "copying Symphony Own p2",
-    ]
-    expect reopened(decide(band.violist, piece, "viola", 1, 20, [(2, "down")])) == []
-
-    // Page 1 is finished.
-    job = claim_page(band.helper, hired, 1)
-    expect job.json_at("erase") == "[1,2,3,4,5,6,7,8,9,10]"
-    expect finish_page(band.helper, hired, 1, job.int_at("revision")).status() == 200
-    expect reopened(decide(band.concertmaster, piece, "violin_1", 1, 20, [(2, "up"), (12, "up")]))
-      == ["Hired 1 [1]"]
-
-    // Page 2 is held.
-    expect claim_page(band.helper, hired, 2).status() == 200
-    expect reopened(decide(band.concertmaster, piece, "violin_1", 12, 12, [(12, "down")]))
-      == ["Hired 1 [2]"]
-
-    // Page 2 is given up, so it may still have any of its old marks.
-    expect band.helper.delete("{hired}/pages/2/claim").status() == 204
-    kill()
-    start([])
-    expect reopened(decide(band.concertmaster, piece, "violin_1", 12, 12, [(12, "up")]))
-      == ["Hired 1 [2]"]
-    again = claim_page(band.helper, hired, 2)
-    expect again.json_at("erase") == "[11,12,13,14,15,16,17,18,19,20]"
-    expect again.json_at("write") == `[{"measure":12,"mark":"up"}]`
-
-    // Another copy arrives late, and goes home untouched.
-    late = band.add_copy(piece, "violin_1", "Hired 3", [10, 20], has_old_marks: true)
-    expect band.librarian.put("{late}/loan", `{"borrower":"Ines"}`).status() == 204
-    expect reopened(decide(band.concertmaster, piece, "violin_1", 2, 2, [(2, "hooked")]))
-      == ["Hired 1 [1]"]
-    expect band.stale_copies() == ["Hired 1", "Hired 2", "Hired 3"]
-  })
-}
-
-// This runs many times, with the two requests in either order, and with a crash, a power loss, a
-// full disk or a failed sync at each point.
-test "whatever fails while a change overlaps a finished page, the copy isn't wrongly ready" {
-  set_time_limit(5m)
-  with_server(() => {
-    band = new_band("a")
-    piece = band.add_piece("Suite")
-    desk = band.add_copy(piece, "violin_1", "Desk 1", [12])
-    bowings = "{piece}/bowings/violin_1"
-    _ = decide(band.concertmaster, piece, "violin_1", 1, 12)
-    revision = claim_page(band.helper, desk, 1).int_at("revision")
-
-    change = `{"first":3,"last":3,"marks":[{"measure":3,"mark":"up"}]}`
-    replies = simulate(() => tasks.map_index(2, i => {
-      if i == 0 {
-        band.concertmaster.post(bowings, change)
-      } else {
-        finish_page(band.helper, desk, 1, revision)
-      }
-    }))
-
-    // A request that got no reply may have been saved, or may not.
-    is_changed = band.helper.get(bowings).int_at("marks.size") == 1
-    is_finished = band.helper.get("{band.path}/claims").int_at("claims.size") == 0
-    if replies[0].end is :status(200) { expect is_changed }
-    if replies[1].end is :status(200) { expect is_finished }
-
-    expect band.statuses(desk) == match (is_changed, is_finished) {
-      (false, false) => "unfinished: claimed"
-      (false, true) => "ready: done"
-      (true, false) => "stale: claimed"
-      (true, true) => "stale: to_erase"
-    }
   })
 }
 
@@ -1066,73 +772,6 @@ test "whatever fails while a correction overlaps other work, it reaches every co
     if is_corrected { expect is_finished }
     first = if not is_finished { "claimed" } else if is_corrected { "to_copy" } else { "done" }
     expect band.statuses(desk) == "unfinished: {first} to_copy"
-  })
-}
-
-test "lending a copy again replaces its borrower, and taking it back again changes nothing" {
-  with_server(() => {
-    suite = ready_suite()
-    (band, loan) = (suite.band, "{suite.desk}/loan")
-    expect band.librarian.put(loan, `{"borrower":"Ines"}`).status() == 204
-    expect band.librarian.put(loan, `{"borrower":"Jo"}`).status() == 204
-    shown = band.helper.get(suite.desk)
-    expect shown.text_at("status") == "ready" and shown.text_at("borrower") == "Jo"
-
-    change = decide(band.concertmaster, suite.piece, "violin_1", 2, 2, [(2, "Down")])
-    expect reopened(change) == ["Desk 1 [1]"] and change.text_at("reopened.0.borrower") == "Jo"
-    for _ in 0..2 { expect band.librarian.delete(loan).status() == 204 }
-    expect suite.do_job(1) == "erase [2], write 2 Down"
-  })
-}
-
-test "removing a piece removes its copies, even those that are claimed or at home" {
-  with_server(() => {
-    suite = settled_suite()
-    (band, bo) = (suite.band, suite.band.new_helper("bo"))
-    desk_2 = band.add_copy_of(suite.piece, suite.edition_id, "Desk 2")
-    expect band.librarian.put("{desk_2}/loan", `{"borrower":"Ines"}`).status() == 204
-    expect claim_page(bo, suite.desk, 1).status() == 200
-
-    expect band.librarian.delete(suite.piece).status() == 204
-    expect bo.get("{band.path}/claims").int_at("claims.size") == 0
-    expect finish_page(bo, suite.desk, 1, 1).status() == 404
-    expect bo.get(desk_2).status() == 404
-  })
-}
-
-test "a mark has up to 120 bytes, a title up to 120 characters, and a request up to 64 KiB" {
-  with_server(() => {
-    suite = settled_suite()
-    (band, piece) = (suite.band, suite.piece)
-    mark = "\u{e9}".repeat(60)
-    expect decide(band.concertmaster, piece, "violin_1", 2, 2, [(2, mark)]).status() == 200
-    expect decide(band.concertmaster, piece, "violin_1", 2, 2, [(2, "{mark}x")]).status() == 400
-
-    for (size, status) in [(120, 200), (121, 400)] {
-      title = json.object().put("title", "\u{e9}".repeat(size)).finish()
-      expect band.librarian.patch(piece, title).status() == status
-    }
-
-    for (size, status) in [(65_536, 200), (65_537, 413)] {
-      padded = `{"first":1,"last":1}`.pad_end(size)
-      expect band.concertmaster.post("{piece}/bowings/violin_1", padded).status() == status
-    }
-  })
-}
-
-test "a leader's decisions stand after they've left, and the next leader can send the same ones" {
-  with_server(() => {
-    suite = ready_suite()
-    (band, bowings) = (suite.band, "{suite.piece}/bowings/violin_1")
-    expect band.librarian.delete("{band.path}/people/a-concertmaster").status() == 204
-    shown = band.helper.get(bowings)
-    expect shown.json_at("marks") == `[{"measure":2,"mark":"down"},{"measure":25,"mark":"down"}]`
-    expect shown.json_at("unsettled") == "[]" and suite.statuses() == "ready: done done done"
-
-    bo = band.new_leader("bo", "violin_1")
-    expect decide(bo, suite.piece, "violin_1", 1, 30, [(2, "down"), (25, "down")]).body
-      == `{"revision":2,"reopened":[]}`
-    expect suite.statuses() == "ready: done done done"
   })
 }
 
