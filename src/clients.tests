@@ -315,11 +315,3 @@ pub fn ready_suite() -> Suite {
   suite.band.copy_pages(suite.desk, [1, 2, 3])
   suite
 }
-
-// Only 1 to 10 are settled, and page 1 is finished.
-pub fn begun_suite(has_old_marks: Bool = false) -> Suite {
-  suite = new_suite(three_pages, has_old_marks)
-  suite.settle(1, 10, [(2, "down")])
-  _ = suite.do_job(1)
-  suite
-}
