@@ -1,4 +1,5 @@
-// These tests run the real server on a simulated network, disk and clock.
+// Runs the real server on a simulated network, disk and clock. The tests here cover every route at
+// once, and src/scenes/ has those on each subject.
 import json
 import server/access_test { Customer }
 import server/request_search
@@ -11,6 +12,8 @@ import ./clients {
 import ./score { Section }
 
 with scenarios
+
+// ## Starting the server
 
 pub fn with_server(scene: fn()) { scenarios.run(main, scene) }
 
@@ -48,6 +51,8 @@ fn serve_older_sign_up() {
     }, store: database.upkeep())
   }
 }
+
+// ## What a write may be sent
 
 // It fails for a new route until that has a request here.
 test "no write changes a library if it's sent anything that it doesn't read" {
@@ -128,6 +133,8 @@ test "no write changes a library if it's sent anything that it doesn't read" {
     }
   })
 }
+
+// ## What an outsider is told
 
 // What a client is told by each route about a piece, or about its edition or its copy.
 fn told_of_piece(client: TestClient, piece: Str, edition_id: Str, copy_id: Str) -> List<Text> {
@@ -212,7 +219,9 @@ test "an outsider is told the same of another orchestra's things as of ones that
   })
 }
 
-// The next two tests find each route by themselves, and start from an orchestra like this one.
+// ## Tests that find each route by themselves
+
+// Both start from an orchestra like this one.
 fn set_up_customer(name: Str) -> Customer {
   band = new_band(name)
   spare = band.new_helper("{name}-spare")
