@@ -300,7 +300,7 @@ pub spec fn Booklet.would_disturb(self, held: HeldPage, pages: [Page]) -> Bool {
 }
 
 // Whether every page that's held is among these.
-pub spec fn Booklet.is_free_for(self, pages: [Page]) -> Bool {
+pub spec fn Booklet.allows_correction_to(self, pages: [Page]) -> Bool {
   every sheet in @sheets { sheet.hold is none or pages.has(sheet.page) }
 }
 
@@ -311,7 +311,7 @@ pub spec fn Booklet.keeps_held_pages_of(self, earlier: Booklet) -> Bool {
 // Nobody can tell when a helper pencils, so a page has to stay as it is for as long as they hold
 // it.
 pub fn Booklet.check_correction(self, pages: [Page]) {
-  claim succeeds == @is_free_for(pages)
+  claim succeeds == @allows_correction_to(pages)
   claim if fails HeldPage(held) { @would_disturb(held, pages) }
 
   for sheet in @sheets {
@@ -346,7 +346,7 @@ spec fn Booklet.has_none_older(self, measure: Measure, since: Revision?) -> Bool
 // Gives the copy its edition's corrected pages. A page is known by its number.
 pub fn Booklet.correct(edit self, printed: Edition) {
   claim @is_correction_of(old self, printed)
-  claim if (old self).is_free_for(printed.pages) { @keeps_held_pages_of(old self) }
+  claim if (old self).allows_correction_to(printed.pages) { @keeps_held_pages_of(old self) }
   spec made = Correction(old @sheets, old @history, printed.pages)
   claim @history == made.history
   claim every at, page in printed.pages { @sheets[at] == carried_over(page, old @sheets, made) }

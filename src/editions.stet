@@ -47,7 +47,7 @@ fn add(
   })
 }
 
-data Correction is Json { pages: Pages }
+data NewPages is Json { pages: Pages }
 
 fn correct(
   caller: SignedIn<Text>,
@@ -55,11 +55,11 @@ fn correct(
   orchestra_id: Str,
   piece_id: Str,
   edition_id: Str,
-  correction: Correction,
+  new: NewPages,
 ) -> Response {
   database.write(request, caller, (state, tx) => {
     viewer = state.writer(tx, orchestra_id)
-    printed = state.correct_edition(viewer, piece_id, edition_id, correction.pages) catch e {
+    printed = state.correct_edition(viewer, piece_id, edition_id, new.pages) catch e {
       match e {
         Flaw(flaw) => fail explained(flaw)
         HeldPage(held) => return in_use(held, tx.members)

@@ -342,7 +342,9 @@ pub fn State.correct_edition(
   printed = Edition(listed.name, listed.section, pages, @piece(viewer, piece_id).measures)
   keys = @booklets.all_with_key(it => it.edition, viewer.key_in(piece_id, edition_id)).keys()
   for at, key in keys {
-    invariant every i in 0..at { @booklets.row(keys[i]) is some(it) and it.is_free_for(pages) }
+    invariant every i in 0..at {
+      @booklets.row(keys[i]) is some(it) and it.allows_correction_to(pages)
+    }
 
     _ = @booklets.read(key, booklet => booklet.check_correction(pages))
   }

@@ -8,11 +8,11 @@ import ./score { Choice, Mark, Measure, Pending, Revision, Score, Section }
 import ./sheet { before_any_decision, Job, Sheet }
 
 // What a leader sends, whether they type the marks or follow the concertmaster's.
-pub data Passage { section: Section, choice: Choice, seen: Revision }
+pub data Proposal { section: Section, choice: Choice, seen: Revision }
 
-// A passage that's refused changes nothing.
-fn try_to_decide(edit bowings: Score, passage: Passage) {
-  _ = bowings.apply(passage.section, passage.choice, passage.seen) catch _ {}
+// A proposal that's refused changes nothing.
+fn try_to_decide(edit bowings: Score, proposal: Proposal) {
+  _ = bowings.apply(proposal.section, proposal.choice, proposal.seen) catch _ {}
 }
 
 fn has_measure(sheet: Sheet, measure: Int) -> Bool {
@@ -31,20 +31,20 @@ pub fn no_done_page_is_outdated(
   take sheet: Sheet,
   section: Section,
   at_claim: Score,
-  passages: [Passage],
+  proposals: [Proposal],
 ) -> ProofOnly<Bool> {
   claim if succeeds { result }
 
   _ = sheet.start(at_claim, section, "helper", Moment.epoch())
   var bowings = copy at_claim
-  for passage in passages {
+  for proposal in proposals {
     invariant bowings.revision >= at_claim.revision
     invariant every measure: Int {
       bowings.has_changed(section, measure, at_claim.revision)
         or bowings.mark(section, measure) == at_claim.mark(section, measure)
     }
 
-    try_to_decide(edit bowings, passage)
+    try_to_decide(edit bowings, proposal)
   }
 
   sheet.finish("helper", at_claim.revision)
@@ -59,14 +59,14 @@ pub fn change_reopens_exactly(
   sheet: Sheet,
   section: Section,
   before: Score,
-  passage: Passage,
+  proposal: Proposal,
 ) -> ProofOnly<Bool> {
   require sheet.status(before, section) is :done
   require sheet.is_within(before.revision)  // `State.is_valid` says so of every saved page.
   claim result
 
   var after = copy before
-  try_to_decide(edit after, passage)
+  try_to_decide(edit after, proposal)
   spec is_untouched =
     marks_agree(before, after, section, sheet) and marks_agree(before, after, :violin_1, sheet)
   is_done = sheet.status(after, section) is :done
@@ -142,15 +142,15 @@ pub fn followed_mark_is_remembered(
   take bowings: Score,
   section: Section,
   measure: Measure,
-  passages: [Passage],
+  proposals: [Proposal],
 ) -> ProofOnly<Bool> {
   claim result
 
   var last_followed = bowings.followed(section, measure).map(mark => Text(mark))
-  for passage in passages {
+  for proposal in proposals {
     invariant bowings.followed(section, measure) == last_followed
 
-    try_to_decide(edit bowings, passage)
+    try_to_decide(edit bowings, proposal)
     if bowings.is_settled(section, measure) {
       last_followed = bowings.mark(:violin_1, measure).map(mark => Text(mark))
     }
@@ -162,7 +162,7 @@ pub fn followed_mark_is_remembered(
 // ## A page's whole life, from the day that its copy is added
 
 pub type Event =
-  | decide(Passage)
+  | decide(Proposal)
   | start(helper_id: Text, now: Moment)
   | finish(helper_id: Text, revision: Revision)
   | give_up
@@ -175,7 +175,7 @@ fn is_possible(page: Page, earlier: [Sheet], bowings: Score) -> Bool {
 }
 
 // What a helper has done, as the replies to them would tell it.
-type Work = claimed(Job) | finished | sent_back | neither
+type Outcome = claimed(Job) | finished | sent_back | neither
 
 // `past` is the history of the page's copy.
 fn play(
@@ -184,9 +184,9 @@ fn play(
   section: Section,
   edit bowings: Score,
   event: Event,
-) -> Work {
+) -> Outcome {
   match event {
-    :decide(passage) => try_to_decide(edit bowings, passage)
+    :decide(proposal) => try_to_decide(edit bowings, proposal)
     :start(helper_id, now) => {
       job = sheet.start(bowings, section, helper_id, now) catch _ { return :neither }
       return :claimed(job)
@@ -223,7 +223,7 @@ pub fn only_claimed_pages_are_reopened(
   section: Section,
   take bowings: Score,
   events: [Event],
-  passage: Passage,
+  proposal: Proposal,
 ) -> ProofOnly<Bool> {
   claim if succeeds { result }
 
@@ -238,7 +238,7 @@ pub fn only_claimed_pages_are_reopened(
   }
 
   var after = copy bowings
-  _ = after.apply(passage.section, passage.choice, passage.seen)
+  _ = after.apply(proposal.section, proposal.choice, proposal.seen)
   spec is_untouched =
     marks_agree(bowings, after, section, sheet) and marks_agree(bowings, after, :violin_1, sheet)
   is_reported = sheet.is_reopened(after, section, since: bowings.revision)
@@ -304,7 +304,7 @@ fn is_stale_until_erased(
 // ## A clean copy's whole life, in which no page is sent back
 
 pub type CopyEvent =
-  | decide(Passage)
+  | decide(Proposal)
   | start(number: Int, helper_id: Text, now: Moment)
   | finish(number: Int, helper_id: Text, revision: Revision)
   | give_up(number: Int)
@@ -328,7 +328,7 @@ pub fn untouched_measure_is_never_erased(
     invariant is_untouched(booklet, measure)
 
     match event {
-      :decide(passage) => try_to_decide(edit bowings, passage)
+      :decide(proposal) => try_to_decide(edit bowings, proposal)
       :start(number, helper_id, now) => {
         is_given = booklet.sheets.any(it => it.page.number == number and has_measure(it, measure))
         job = booklet.start(number, bowings, helper_id, now) catch _ { continue }
