@@ -4,7 +4,9 @@ import json { Json }
 import server/http { Request, Response, SignedIn }
 import server/verbs { Verbs }
 import ./booklet { Booklet }
-import ./score { Choice, How, Mark, MarkedMeasure, Measure, Refusal, Revision, Score, Section }
+import ./score {
+  Choice, How, Mark, MarkedMeasure, Measure, Proposal, Refusal, Revision, Score, Section,
+}
 import ./state { CopyId, database, State, Viewer }
 
 pub fn add_routes(edit router: http.Router<Text>) {
@@ -170,9 +172,7 @@ fn decide_and_report(
   edit state: State,
   viewer: Viewer,
   piece_id: Str,
-  section: Section,
-  choice: Choice,
-  seen: Revision,
+  proposal: Proposal,
 ) -> Decided {
   // The reply names a page exactly when a helper has worked on it, and the decision has changed a
   // mark that it follows.
@@ -203,31 +203,22 @@ fn decide_and_report(
       }
   }
 
-  applied = state.decide(viewer, piece_id, section, choice, seen) catch Refusal(why) {
-    fail explained(why)
-  }
+  applied = state.decide(viewer, piece_id, proposal) catch Refusal(why) { fail explained(why) }
 
   bowings = state.score(viewer, piece_id)
   Decided {
     revision: bowings.revision,
     reopened: reopened_copies(state, viewer, piece_id, bowings, applied.since),
-    settled: if choice is :follow(..) { applied.settled } else { none },
+    settled: if proposal.choice is :follow(..) { applied.settled } else { none },
   }
 }
 
 // Makes the decision on a copy of the state, which shares its rows and is then dropped.
-fn preview(
-  state: State,
-  viewer: Viewer,
-  piece_id: Str,
-  section: Section,
-  choice: Choice,
-  seen: Revision,
-) -> Decided {
+fn preview(state: State, viewer: Viewer, piece_id: Str, proposal: Proposal) -> Decided {
   var trial = copy state
 
   // allow(lost-edit): a preview isn't saved
-  reply = decide_and_report(edit trial, viewer, piece_id, section, choice, seen)
+  reply = decide_and_report(edit trial, viewer, piece_id, proposal)
   Decided { ..reply, revision: state.score(viewer, piece_id).revision }
 }
 
@@ -237,24 +228,20 @@ pub fn preview_foretells_the_request(
   edit state: State,
   viewer: Viewer,
   piece_id: Str,
-  section: Section,
-  choice: Choice,
-  seen: Revision,
+  proposal: Proposal,
 ) -> ProofOnly<Bool> fails nothing {
   claim result
 
   before = copy state
-  reply = decide_and_report(edit state, viewer, piece_id, section, choice, seen) catch refusal {
-    _ = preview(before, viewer, piece_id, section, choice, seen) catch foretold {
+  reply = decide_and_report(edit state, viewer, piece_id, proposal) catch refusal {
+    _ = preview(before, viewer, piece_id, proposal) catch foretold {
       return proof_only(identical(foretold, refusal))
     }
 
     return proof_only(false)
   }
 
-  shown = preview(before, viewer, piece_id, section, choice, seen) catch _ {
-    return proof_only(false)
-  }
+  shown = preview(before, viewer, piece_id, proposal) catch _ { return proof_only(false) }
 
   proof_only(
     shown.reopened == reply.reopened
@@ -272,7 +259,8 @@ fn decide(
   passage: Passage,
 ) -> Response {
   choice = Choice.typed(passage.first, passage.mark_by_measure())
-  respond(caller, request, orchestra_id, piece_id, section, choice, passage.seen, passage.preview)
+  proposal = Proposal { section, choice, seen: passage.seen }
+  respond(caller, request, orchestra_id, piece_id, proposal, is_preview: passage.preview)
 }
 
 data Following is Json {
@@ -293,9 +281,8 @@ fn follow(
 ) -> Response {
   check_order(following.first, following.last)
   choice = Choice.follow(following.first, following.last, following.how)
-  respond(
-    caller, request, orchestra_id, piece_id, section, choice, following.seen, following.preview,
-  )
+  proposal = Proposal { section, choice, seen: following.seen }
+  respond(caller, request, orchestra_id, piece_id, proposal, is_preview: following.preview)
 }
 
 fn respond(
@@ -303,19 +290,17 @@ fn respond(
   request: Request,
   orchestra_id: Str,
   piece_id: Str,
-  section: Section,
-  choice: Choice,
-  seen: Revision,
+  proposal: Proposal,
   is_preview: Bool,
 ) -> Response {
   database.write(request, caller, (state, tx) => {
     viewer = state.writer(tx, orchestra_id)
     if is_preview {
       tx.rollback()  // This leaves its idempotency key free for the request itself.
-      return http.json_of(200, preview(state, viewer, piece_id, section, choice, seen))
+      return http.json_of(200, preview(state, viewer, piece_id, proposal))
     }
 
-    http.json_of(200, decide_and_report(edit state, viewer, piece_id, section, choice, seen))
+    http.json_of(200, decide_and_report(edit state, viewer, piece_id, proposal))
   })
 }
 

@@ -220,34 +220,27 @@ pub fn State.score(self, viewer: Viewer, piece_id: Str) -> Score {
 // The revision that a decision began from, and how many measures it settled.
 pub data Applied { since: Revision, settled: Size }
 
-pub fn State.decide(
-  edit self,
-  viewer: Viewer,
-  piece_id: Str,
-  section: Section,
-  choice: Choice,
-  seen: Revision,
-) -> Applied {
+pub fn State.decide(edit self, viewer: Viewer, piece_id: Str, proposal: Proposal) -> Applied {
   // What's news since the revision before is just the marks that this decision changed.
   claim if succeeds {
     (old self).saved_score(viewer, piece_id) is some(before)
       and @saved_score(viewer, piece_id) is some(after)
       and result.since == before.revision
       and after.revision
-        == before.revision + if choice is :typed(..) or result.settled > 0 { 1 } else { 0 }
+        == before.revision + if proposal.choice is :typed(..) or result.settled > 0 { 1 } else { 0 }
       and every other: Section, measure: Int {
         after.has_changed(other, measure, before.revision)
           == (after.mark(other, measure) != before.mark(other, measure))
       }
   }
 
-  if viewer.seat.leads != section {
+  if viewer.seat.leads != proposal.section {
     fail error.forbidden("Only that section's leader can decide its bowings.", code: "not_leader")
   }
 
   var bowings = @score(viewer, piece_id)
   since = bowings.revision
-  settled = bowings.apply(section, choice, seen)
+  settled = bowings.apply(proposal)
   if bowings.revision > since { @scores.put(viewer.key(piece_id), bowings) }
   Applied { since, settled }
 }

@@ -11,15 +11,12 @@ import ./booklet { Booklet, numbers_rise }
 import ./correction { Correction }
 import ./edition { Edition, Page }
 import ./history { earlier_of, History, reaches_back_to }
-import ./score { Choice, Mark, Measure, Pending, Revision, Score, Section }
+import ./score { Mark, Measure, Pending, Proposal, Revision, Score, Section }
 import ./sheet { before_any_decision, Job, Sheet }
-
-// What a leader sends, whether they type the marks or follow the concertmaster's.
-pub data Proposal { section: Section, choice: Choice, seen: Revision }
 
 // A proposal that's refused changes nothing.
 fn try_to_decide(edit bowings: Score, proposal: Proposal) {
-  _ = bowings.apply(proposal.section, proposal.choice, proposal.seen) catch _ {}
+  _ = bowings.apply(proposal) catch _ {}
 }
 
 fn has_measure(sheet: Sheet, measure: Int) -> Bool {

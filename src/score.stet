@@ -399,12 +399,15 @@ pub type Choice =
   | typed(first: Measure, marks: List<Mark>)
   | follow(first: Measure, last: Measure, how: How)
 
+// A decision as a leader sends it, which may yet be refused.
+pub data Proposal { section: Section, choice: Choice, seen: Revision }
+
 // Returns how many measures it settled.
-pub fn Score.apply(edit self, section: Section, choice: Choice, seen: Revision) -> Size {
+pub fn Score.apply(edit self, proposal: Proposal) -> Size {
   claim if fails { identical(self, old self) }
-  claim @differs_only_in(section, old self) and @carries_on_from(old self)
+  claim @differs_only_in(proposal.section, old self) and @carries_on_from(old self)
   claim if succeeds {
-    if choice is :typed(..) or result > 0 {
+    if proposal.choice is :typed(..) or result > 0 {
       @revision == old @revision + 1
     } else {
       identical(self, old self)
@@ -428,7 +431,8 @@ pub fn Score.apply(edit self, section: Section, choice: Choice, seen: Revision) 
     }
   }
 
-  match choice {
+  (section, seen) = (proposal.section, proposal.seen)
+  match proposal.choice {
     :typed(first, marks) => {
       @decide(section, first, marks, seen)
       marks.size

@@ -11,7 +11,7 @@ import ./booklet { Booklet, HeldPage }
 import ./edition { Edition, Pages }
 import ./founding { Invitation }
 import ./name { label_key, Name }
-import ./score { Choice, Measure, Revision, Score, Section }
+import ./score { Measure, Proposal, Revision, Score, Section }
 import ./sheet { Gain, Sheet }
 
 pub data Orchestra { name: Name, founder_id: Text }

@@ -78,7 +78,7 @@ pub fn only_claimed_pages_are_reopened(
   }
 
   var after = copy bowings
-  _ = after.apply(proposal.section, proposal.choice, proposal.seen)
+  _ = after.apply(proposal)
   spec is_untouched =
     marks_agree(bowings, after, section, sheet) and marks_agree(bowings, after, :violin_1, sheet)
   is_reported = sheet.is_reopened(after, section, since: bowings.revision)
