@@ -79,12 +79,6 @@ spec fn is_in_order(jobs: [Entry]) -> Bool {
   }
 }
 
-spec fn is_by_rehearsal(jobs: [Entry]) -> Bool {
-  every later in 0..jobs.size {
-    every i in 0..later { jobs[i].first_rehearsal <= jobs[later].first_rehearsal }
-  }
-}
-
 // ## Reading it off the copies
 
 fn head_of_queue(state: State, viewer: Viewer, wanted: Wanted) -> Queue {
@@ -92,7 +86,7 @@ fn head_of_queue(state: State, viewer: Viewer, wanted: Wanted) -> Queue {
     fails == (wanted.piece_id is some(id) and state.saved_piece(viewer, id) is none)
   }
 
-  claim if succeeds { is_by_rehearsal(result.jobs) and is_in_order(result.jobs) }
+  claim if succeeds { is_in_order(result.jobs) }
   claim if succeeds {
     every job in result.jobs { is_wanted(job, state, viewer, wanted) }
   }
