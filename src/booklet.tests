@@ -7,6 +7,8 @@ import ./sheet { Status }
 // Six measures, two sections and two marks, so that steps often meet.
 const measure_count = 6
 
+fn all_bars() -> List<Int> { List.filled_by(measure_count, i => i + 1) }
+
 type Bar = Int where 1 <= it <= measure_count
 type Stroke = unmarked | down | up
 type PageIndex = Int where 0 <= it < 16  // Four copies have up to four pages each. It wraps around.
@@ -50,11 +52,9 @@ data ModelPage {
 
 data ModelClaim { helper: Helper, job: Job, revision: Revision, overtaken: Set<Int> = Set() }
 
-fn all_bars() -> Set<Int> { Set.of([1, 2, 3, 4, 5, 6]) }
-
 fn ModelPage.distrust(edit self) {
   @is_touched = true
-  @outdated = all_bars()
+  @outdated = Set.of(all_bars())
   @had_unknown_marks = true
 }
 
@@ -116,9 +116,7 @@ fn World.add_copy(edit self, section: Section, end: Measure, next: Measure, has_
 
 // ## What the model expects
 
-fn ModelPage.bars(self) -> List<Int> {
-  [1, 2, 3, 4, 5, 6].filter(bar => @page.first <= bar <= @page.last)
-}
+fn ModelPage.bars(self) -> List<Int> { all_bars().filter(bar => @page.first <= bar <= @page.last) }
 
 fn World.is_settled(self, model: ModelPage) -> Bool {
   model.bars().all(bar => @settled.has((model.section, bar)))
@@ -235,8 +233,7 @@ fn World.decide(edit self, section: Section, first: Bar, marks: [Mark], reading:
 }
 
 fn World.follow(edit self, first: Bar, last: Bar, how: How, reading: Reading) {
-  bars =
-    [1, 2, 3, 4, 5, 6].filter(bar => first <= bar <= last and @pending(:viola, bar) is not none)
+  bars = all_bars().filter(bar => first <= bar <= last and @pending(:viola, bar) is not none)
   before = copy @bowings
   if bars.any(bar => reading.missed.has(bar)) {
     expect @bowings.follow(:viola, first, last, how, reading.revision) fails :lead_not_seen
