@@ -1,3 +1,6 @@
+import ./booklet { Booklet }
+import ./edition { Edition, Pages }
+
 // The concertmaster has settled six measures, with marks on 2, 4 and 6.
 fn settled_score() -> Score {
   var bowings = Score(6)
@@ -107,24 +110,53 @@ test "after the concertmaster's change, another section's page waits for its own
 
 // ## Corrections
 
-// These pages all have the same number, so none counts as sharing a measure with another.
-fn correction_of(sheets: [Sheet]) -> Correction { Correction(sheets, History.empty(), later: []) }
+// Each page is its number, its first measure and its last.
+fn edition_of(pages: [(Int, Int, Int)]) -> Edition {
+  listed = pages.map(((number, first, last)) => Page { number, first, last })
+  Edition("Urtext", :violin_1, Pages(listed), 6)
+}
 
-fn Sheet.moved_to(self, first: Measure, last: Measure, others: [Sheet] = []) -> Sheet {
-  @corrected(Page { number: 1, first, last }, correction_of([self] + others))
+// The numbers leave room for a new page on either side.
+fn two_page_copy(has_old_marks: Bool = false) -> Booklet {
+  Booklet("Desk", "e", edition_of([(2, 1, 4), (3, 5, 6)]), has_old_marks)
+}
+
+fn Booklet.copy_page(edit self, number: Int, bowings: Score) {
+  _ = @start(number, bowings, "ann", Moment.epoch())
+  @finish(number, "ann", bowings.revision)
+}
+
+// Page 2 is finished, and nobody has touched page 3.
+fn half_done_copy(bowings: Score) -> Booklet {
+  var booklet = two_page_copy()
+  booklet.copy_page(2, bowings)
+  booklet
+}
+
+// The page with that number, as it would be if the copy were corrected to these pages.
+fn Booklet.page_after(self, pages: [(Int, Int, Int)], number: Int) -> Sheet {
+  var booklet = copy self
+  booklet.correct(edition_of(pages))
+  booklet.sheet(number) else panic("the pages have that number")
 }
 
 test "a finished page stays done if it only loses measures, or gains blank ones" {
   bowings = settled_score()
-  sheet = copied_sheet(bowings).moved_to(each(1, 3), each(3, 4, 5), [sheet_of(5, 6)])
+  (first, last) = (each(1, 3), each(3, 4, 5))
+  var pages: List<(Int, Int, Int)> = [(2, first, last), (3, last + 1, 6)]
+  if first > 1 { pages.insert(0, (1, 1, first - 1)) }
+
+  sheet = half_done_copy(bowings).page_after(pages, number: 2)
   expect sheet.status(bowings, :violin_1) == :done and not sheet.is_stale(bowings, :violin_1)
 }
 
 test "a finished page that gains a mark needs just that mark" {
   bowings = settled_score()
-  var sheet = copied_sheet(bowings).moved_to(1, 6, [sheet_of(5, 6)])
+  var booklet = half_done_copy(bowings)
+  booklet.correct(edition_of([(2, 1, 6)]))
+  var sheet = copy booklet.sheets[0]
   expect sheet.status(bowings, :violin_1) == :to_copy and not sheet.is_stale(bowings, :violin_1)
-  expect sheet.moved_to(1, 4).status(bowings, :violin_1) == :done
+  expect booklet.page_after([(2, 1, 4), (3, 5, 6)], number: 2).status(bowings, :violin_1) == :done
 
   expect sheet.start_as("bo", bowings) == "erase [], write 6 up"
   sheet.finish("bo", 1)
@@ -134,9 +166,9 @@ test "a finished page that gains a mark needs just that mark" {
 // This test and the next are of pages that were corrected while held, as older data may have.
 test "a helper gets no credit for what their page has gained, unless they claim it again" {
   bowings = settled_score()
-  var sheet = sheet_of(1, 4)
-  _ = sheet.start_as("ann", bowings)
-  sheet = sheet.moved_to(1, 6, [sheet_of(5, 6)])
+  var booklet = two_page_copy()
+  _ = booklet.start(2, bowings, "ann", Moment.epoch())
+  var sheet = booklet.page_after([(2, 1, 6)], number: 2)
   if each(false, true) {
     expect sheet.start_as("ann", bowings) == "erase [], write 2 down; 4 up; 6 up"
   } else {
@@ -149,20 +181,17 @@ test "a helper gets no credit for what their page has gained, unless they claim 
 }
 
 test "a helper whose work has moved to another page gets an empty job" {
-  var bowings = settled_score(), sheet = copied_sheet(bowings)
+  var bowings = settled_score(), booklet = half_done_copy(bowings)
   bowings.decide(:violin_1, 4, ["down"], seen: 0)
-  _ = sheet.start_as("ann", bowings)
-  sheet = sheet.moved_to(1, 3)
+  _ = booklet.start(2, bowings, "ann", Moment.epoch())
+  var sheet = booklet.page_after([(2, 1, 3), (3, 4, 6)], number: 2)
   expect sheet.start_as("ann", bowings) == "erase [], write "
 }
 
 test "a mark that was pencilled for another page is erased once it changes" {
   var bowings = settled_score()
-  others = [copied_sheet(bowings), sheet_of(5, 6)]
-  var sheet = each(
-    sheet_of(5, 6).moved_to(4, 6, others),
-    Sheet.inserted(Page { number: 2, first: 4, last: 6 }, correction_of(others)),
-  )
+  number = each(3, 4)  // the page that's there, or a new one
+  var sheet = half_done_copy(bowings).page_after([(2, 1, 3), (number, 4, 6)], number)
   expect sheet.status(bowings, :violin_1) == :to_copy and not sheet.is_stale(bowings, :violin_1)
 
   bowings.decide(:violin_1, 4, [""], seen: 0)
@@ -173,15 +202,13 @@ test "a mark that was pencilled for another page is erased once it changes" {
 test "measures from a page that had old marks, or was sent back, are erased even if it was finished" {
   bowings = settled_score()
   is_hired = each(false, true)
-  var other = sheet_of(5, 6, has_old_marks: is_hired)
-  if not is_hired { other.send_back() }
-  if each(false, true) {
-    _ = other.start_as("ann", bowings)
-    other.finish("ann", 1)
-  }
+  var booklet = two_page_copy(has_old_marks: is_hired)
+  booklet.copy_page(2, bowings)
+  if not is_hired { booklet.send_back(3) }
+  if each(false, true) { booklet.copy_page(3, bowings) }
 
-  var grown = copied_sheet(bowings).moved_to(1, 6, [other])
-  var inserted = Sheet.inserted(Page { number: 2, first: 5, last: 6 }, correction_of([other]))
+  var grown = booklet.page_after([(2, 1, 6)], number: 2)
+  var inserted = booklet.page_after([(2, 1, 4), (4, 5, 6)], number: 4)
   expect grown.is_stale(bowings, :violin_1) and inserted.is_stale(Score(6), :violin_1)
   expect grown.start_as("bo", bowings) == "erase [5, 6], write 6 up"
   expect inserted.start_as("bo", bowings) == "erase [5, 6], write 6 up"
