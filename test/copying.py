@@ -1,5 +1,5 @@
 #!/usr/bin/env python3
-"""Tries the built server over a real socket and a real disk, on the largest piece that it allows."""
+"""Has a helper copy the largest piece, and redo a page after a change and after it's sent back."""
 from client import call, even_pages, join, start
 
 SECTIONS = ["violin_1", "violin_2", "viola", "cello", "bass"]
