@@ -2,20 +2,19 @@
 """Has helpers claim all that they can in the largest library, and then be removed or leave."""
 from concurrent.futures import ThreadPoolExecutor
 
-from client import call, even_pages, join, send, start
+from client import Server, call, send
+from library import PAGES, add_copies, add_edition, add_opera, even_pages, found_orchestra, recruit
 
-PIECES, COPIES, PAGES, MEASURES, MAX_HELD = 50, 100, 300, 4_000, 1_000
+# With the most copies for each piece, these fill an orchestra's quotas on copies and on measures.
+PIECES, PIECE_MEASURES = 50, 4_000
+MAX_HELD = 1_000
 
 
-def add_piece(librarian, orchestra):
+def add_settled_piece(lib, orchestra):
     """Adds a piece that's settled throughout, and returns the paths of its copies."""
-    opera = {"title": "Opera", "first_rehearsal": "2027-03-10", "measures": MEASURES}
-    piece = f"{orchestra}/pieces/" + call(librarian, "POST", f"{orchestra}/pieces", opera, 201)["id"]
-    call(librarian, "POST", f"{piece}/bowings/violin_1", {"first": 1, "last": MEASURES})
-    edition = {"name": "Urtext", "section": "violin_1", "pages": even_pages(MEASURES, PAGES)}
-    edition_id = call(librarian, "POST", f"{piece}/editions", edition, 201)["id"]
-    copies = [{"edition_id": edition_id, "label": f"Desk {desk + 1}"} for desk in range(COPIES)]
-    return [f"{piece}/copies/" + call(librarian, "POST", f"{piece}/copies", copy, 201)["id"] for copy in copies]
+    piece = add_opera(lib, orchestra, PIECE_MEASURES)
+    call(lib, "POST", f"{piece}/bowings/violin_1", {"first": 1, "last": PIECE_MEASURES})
+    return add_copies(lib, add_edition(lib, piece, "violin_1", even_pages(PIECE_MEASURES)))
 
 
 def claim_all(helper, copies, pages):
@@ -31,15 +30,11 @@ def claim_all(helper, copies, pages):
     return held
 
 
-server = start()
-try:
-    lib, hoarder, leaver = join("lib"), join("hoarder"), join("leaver")
-    orchestra = "/orchestras/" + call(lib, "POST", "/orchestras", {"name": "Sinfonia"}, 201)["id"]
-    call(lib, "PUT", f"{orchestra}/people/lib", {"is_librarian": True, "leads": "violin_1"})
-    for name in ["hoarder", "leaver"]:
-        call(lib, "PUT", f"{orchestra}/people/{name}", {})
+with Server() as server:
+    lib, orchestra = found_orchestra(leads="violin_1")
+    hoarder, leaver = recruit(lib, orchestra, "hoarder"), recruit(lib, orchestra, "leaver")
     with ThreadPoolExecutor(4) as pool:
-        copies = sum(pool.map(lambda _: add_piece(lib, orchestra), range(PIECES)), [])
+        copies = sum(pool.map(lambda _: add_settled_piece(lib, orchestra), range(PIECES)), [])
 
     # Removing the leaver rewrites each copy that they hold a page in, with the hoarder's claims too.
     assert claim_all(leaver, copies, [1]) == MAX_HELD
@@ -48,9 +43,7 @@ try:
     call(leaver, "GET", f"{orchestra}/queue", status=404)
 
     # The count outlasts a crash, and finishing a page makes room for another.
-    server.kill()
-    server.wait()
-    server = start()
+    server.crash_and_restart()
     claims = call(hoarder, "GET", f"{orchestra}/claims")["claims"]
     assert len(claims) == MAX_HELD
     copy = f"{orchestra}/pieces/{claims[0]['piece_id']}/copies/{claims[0]['copy_id']}"
@@ -65,5 +58,3 @@ try:
     assert claim_all(leaver, copies, [1]) == MAX_HELD
     call(leaver, "DELETE", f"{orchestra}/people/leaver", status=204)
     call(leaver, "GET", f"{orchestra}/queue", status=404)
-finally:
-    server.kill()

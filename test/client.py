@@ -1,4 +1,4 @@
-"""What the scripts share: starting the built server, and calling it.
+"""Starting the built server, and calling it.
 
 A script starts in an empty folder, with the program's path in PROGRAM and a free port in PORT.
 """
@@ -9,19 +9,39 @@ import socket
 import subprocess
 import time
 
+PROGRAM = os.environ["PROGRAM"]
 PORT = int(os.environ["PORT"])
 
 
-def start():
-    """Starts the server, and waits until it's listening."""
-    server = subprocess.Popen([os.environ["PROGRAM"]], stdout=subprocess.DEVNULL, stderr=open("server.log", "a"))
-    while server.poll() is None:
-        try:
-            socket.create_connection(("127.0.0.1", PORT)).close()
-            return server
-        except ConnectionRefusedError:
-            time.sleep(0.05)
-    raise AssertionError("the server didn't start")
+class Server:
+    """Runs the built server for the length of a `with` block."""
+
+    def __enter__(self):
+        self._start()
+        return self
+
+    def __exit__(self, *_):
+        self.process.kill()
+
+    def crash_and_restart(self):
+        self.process.kill()
+        self.process.wait()
+        self._start()
+
+    def stop(self):
+        self.process.terminate()
+        assert self.process.wait(30) == 0, "the server didn't stop cleanly"
+
+    def _start(self):
+        """Starts the server, and waits until it's listening."""
+        self.process = subprocess.Popen([PROGRAM], stdout=subprocess.DEVNULL, stderr=open("server.log", "a"))
+        while self.process.poll() is None:
+            try:
+                socket.create_connection(("127.0.0.1", PORT)).close()
+                return
+            except ConnectionRefusedError:
+                time.sleep(0.05)
+        raise AssertionError("the server didn't start")
 
 
 def send(token, method, path, body=None):
@@ -46,9 +66,3 @@ def call(token, method, path, body=None, status=200):
 
 def join(name):
     return call(None, "POST", "/join", {"name": name, "password": "a long password"})["token"]
-
-
-def even_pages(measures, count):
-    """An edition's pages, with about as many measures on each."""
-    ends = [measures * number // count for number in range(count + 1)]
-    return [{"number": n, "first": ends[n - 1] + 1, "last": ends[n]} for n in range(1, count + 1)]

@@ -1,51 +1,22 @@
 #!/usr/bin/env python3
 """Has a helper copy the largest piece, and redo a page after a change and after it's sent back."""
-from client import call, even_pages, join, start
+from client import Server, call
+from library import (
+    COPIES, MARK_BYTES, MEASURES, PAGES, SECTIONS,
+    add_copies, add_edition, add_opera, do_job, even_pages, found_orchestra, mark_all, recruit,
+)
 
-SECTIONS = ["violin_1", "violin_2", "viola", "cello", "bass"]
-MEASURES, PAGES, COPIES, MARK_BYTES = 10_000, 300, 100, 120
-
-
-def settle(leader, piece, section, mark):
-    """Puts this mark on every measure, in passages that fit in a request."""
-    seen = call(leader, "GET", f"{piece}/bowings/violin_1")["revision"]
-    for first in range(1, MEASURES + 1, 400):
-        marks = [{"measure": measure, "mark": mark} for measure in range(first, first + 400)]
-        passage = {"first": first, "last": first + 399, "marks": marks, "seen": seen}
-        call(leader, "POST", f"{piece}/bowings/{section}", passage)
-
-
-def add_copies(librarian, piece):
-    """Adds an edition for each section, and returns the paths of their copies."""
-    pages = even_pages(MEASURES, PAGES)
-    paths = []
+with Server() as server:
+    lib, orchestra = found_orchestra()
+    piece = add_opera(lib, orchestra)
+    copies, leaders = [], {}
     for section in SECTIONS:
-        edition = {"name": "Urtext", "section": section, "pages": pages}
-        edition_id = call(librarian, "POST", f"{piece}/editions", edition, 201)["id"]
-        for desk in range(COPIES // len(SECTIONS)):
-            copy = {"edition_id": edition_id, "label": f"Desk {desk + 1}"}
-            paths.append(f"{piece}/copies/" + call(librarian, "POST", f"{piece}/copies", copy, 201)["id"])
-    return paths
+        edition = add_edition(lib, piece, section, even_pages())
+        copies += add_copies(lib, edition, COPIES // len(SECTIONS))
 
-
-def do_job(helper, copy, page):
-    job = call(helper, "POST", f"{copy}/pages/{page}/claim")
-    call(helper, "POST", f"{copy}/pages/{page}/done", {"revision": job["revision"]})
-    return job
-
-
-server = start()
-try:
-    lib = join("lib")
-    orchestra = "/orchestras/" + call(lib, "POST", "/orchestras", {"name": "Sinfonia"}, 201)["id"]
-    opera = {"title": "Opera", "first_rehearsal": "2027-03-10", "measures": MEASURES}
-    piece = f"{orchestra}/pieces/" + call(lib, "POST", f"{orchestra}/pieces", opera, 201)["id"]
-    copies = add_copies(lib, piece)
-
-    leaders = {section: join(section) for section in SECTIONS}
-    for section, leader in leaders.items():
-        call(lib, "PUT", f"{orchestra}/people/{section}", {"leads": section})
-        settle(leader, piece, section, "v" * MARK_BYTES)
+    for section in SECTIONS:
+        leaders[section] = recruit(lib, orchestra, section, leads=section)
+        mark_all(leaders[section], piece, section, "v" * MARK_BYTES)
 
     queue = call(lib, "GET", f"{orchestra}/queue?limit=1000")
     assert len(queue["jobs"]) == 1000 and queue["has_more"]
@@ -58,9 +29,7 @@ try:
     assert [copy["pages"] for copy in reopened] == [[PAGES]], reopened
 
     # All of that is really on the disk.
-    server.kill()
-    server.wait()
-    server = start()
+    server.crash_and_restart()
     assert len(call(lib, "GET", f"{orchestra}/copies?status=stale")["copies"]) == 1
     assert do_job(lib, copies[0], PAGES)["erase"] == [MEASURES]
     assert len(call(lib, "GET", f"{orchestra}/copies?status=ready")["copies"]) == 1
@@ -72,8 +41,4 @@ try:
     assert len(job["erase"]) == len(job["write"]) == 34
     assert call(lib, "GET", copies[0])["status"] == "ready"
     call(lib, "DELETE", piece, status=204)
-
-    server.terminate()
-    assert server.wait(30) == 0, "the server didn't stop cleanly"
-finally:
-    server.kill()
+    server.stop()

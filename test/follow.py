@@ -1,17 +1,12 @@
 #!/usr/bin/env python3
 """Has the concertmaster change every measure of the largest piece, and the other leaders answer."""
-from client import call, even_pages, join, start
+from client import Server, call
+from library import (
+    COPIES, MARK_BYTES, MEASURES, PAGES, SECTIONS,
+    add_copies, add_edition, add_opera, even_pages, found_orchestra, mark_all, recruit,
+)
 
-SECTIONS = ["violin_2", "viola", "cello", "bass"]
-MEASURES, PAGES, COPIES, MARK_BYTES = 10_000, 300, 100, 120
 OLD, NEW = "v" * MARK_BYTES, "n" * MARK_BYTES
-
-
-def mark_all(mark):
-    """The concertmaster puts this mark on every measure, in passages that fit in a request."""
-    for first in range(1, MEASURES + 1, 400):
-        marks = [{"measure": measure, "mark": mark} for measure in range(first, first + 400)]
-        call(lead, "POST", f"{piece}/bowings/violin_1", {"first": first, "last": first + 399, "marks": marks})
 
 
 def pending(section):
@@ -30,32 +25,22 @@ def follow(section, how):
     return [copy["pages"] for copy in done["reopened"]]
 
 
-server = start()
-try:
-    lead = join("lead")
-    orchestra = "/orchestras/" + call(lead, "POST", "/orchestras", {"name": "Sinfonia"}, 201)["id"]
-    call(lead, "PUT", f"{orchestra}/people/lead", {"is_librarian": True, "leads": "violin_1"})
-    opera = {"title": "Opera", "first_rehearsal": "2027-03-10", "measures": MEASURES}
-    piece = f"{orchestra}/pieces/" + call(lead, "POST", f"{orchestra}/pieces", opera, 201)["id"]
-    mark_all(OLD)
+with Server() as server:
+    lead, orchestra = found_orchestra(leads="violin_1")
+    piece = add_opera(lead, orchestra)
+    mark_all(lead, piece, "violin_1", OLD)
 
-    leaders = {section: join(section) for section in SECTIONS}
-    for section in SECTIONS:
-        call(lead, "PUT", f"{orchestra}/people/{section}", {"leads": section})
+    leaders = {section: recruit(lead, orchestra, section, leads=section) for section in SECTIONS[1:]}
+    for section in leaders:
         assert [(item["first"], item["last"]) for item in pending(section)["items"]] == [(1, MEASURES)]
         assert follow(section, "take") == []
 
-    edition = {"name": "Urtext", "section": "viola", "pages": even_pages(MEASURES, PAGES)}
-    edition_id = call(lead, "POST", f"{piece}/editions", edition, 201)["id"]
-    for desk in range(COPIES):
-        copy = call(lead, "POST", f"{piece}/copies", {"edition_id": edition_id, "label": f"Desk {desk + 1}"}, 201)
-        call(lead, "POST", f"{piece}/copies/{copy['id']}/pages/{PAGES}/claim")
+    for copy in add_copies(lead, add_edition(lead, piece, "viola", even_pages())):
+        call(lead, "POST", f"{copy}/pages/{PAGES}/claim")
 
     # This is the most that a score can hold: a mark for each section, and a `was` for four of them.
-    mark_all(NEW)
-    server.kill()
-    server.wait()
-    server = start()
+    mark_all(lead, piece, "violin_1", NEW)
+    server.crash_and_restart()
     listed = pending("viola")
     assert listed["has_more"]
     assert [(item["first"], item["was"], item["now"], item["own"]) for item in listed["items"]] == [
@@ -65,5 +50,3 @@ try:
     assert follow("viola", "match") == [[PAGES]] * COPIES
     assert follow("cello", "keep") == []
     assert follow("bass", "take") == []
-finally:
-    server.kill()
