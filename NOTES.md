@@ -36,7 +36,8 @@ These are the ones that neither SPEC.md nor README.md gives.
 **People**
 - A founding key is needed even in a retry. A `founding_key` that's neither text nor null gets 400, whether
   or not the server has a key.
-- A name with an @ gets `bad_name` even if an older account has it.
+- Account names that differ only in case are the same name. One with an @ gets `bad_name` even if an older
+  account has it.
 - A librarian seats people by their account's name, without asking them. So a stranger can leave someone
   as the last librarian of an orchestra, which they then can't leave.
 - A section has at most one leader. A leader's decisions stand after they've left.
@@ -44,7 +45,8 @@ These are the ones that neither SPEC.md nor README.md gives.
 
 **Pieces, editions and copies**
 - Measures are counted straight through a piece, from 1. A work whose numbers start again in each movement
-  can be entered as one piece per movement. A piece's length can't be edited.
+  can be entered as one piece per movement. A piece's length can't be edited, and nor can an edition's name
+  or section.
 - An edition's pages have to cover every measure, in order. Two pages may share a measure that's split
   between them, and a change to it reopens both.
 - An edition can be removed once it has no copies. Removing a piece removes its bowings, editions and
@@ -75,11 +77,12 @@ These are the ones that neither SPEC.md nor README.md gives.
 - A page that's finished after a change comes straight back as an erasing job. So does one that was given
   up and then changed, since it may carry some of the old marks.
 - Two helpers may hold different pages of one copy.
-- A claim doesn't expire. Claiming a page that you hold gives you its job again, with the latest marks.
+- A claim doesn't expire. Claiming a page that you hold gives you its job again, with the latest marks, as
+  long as the page is still settled.
 - A report of done from someone who doesn't hold the page changes nothing. Its refusal tells them to send
   the page back if they pencilled on it.
 - A page can be sent back even while it's waiting, or its copy is at home. It's then like a page with old
-  marks.
+  marks, and sending it back again changes nothing.
 
 **Corrections**
 - A correction that can be read is refused for who sent it, then for an unknown edition, then for its

@@ -239,7 +239,7 @@ test "a page isn't sent back behind its helper's back, however the requests over
   })
 }
 
-// The two reports have the same revision, so only the key tells them apart (see NOTES.md).
+// The two reports have the same revision, so only the key tells them apart (see README.md).
 test "a report that's retried under its key doesn't finish the job of a page that was sent back" {
   with_server(() => {
     band = new_band("a")
